@@ -1,0 +1,76 @@
+// Follows each check through a project's handovers, to say who earned it.
+//
+// A check belongs to the first student who made it pass. Nothing that happens later moves it, so
+// leaving loses nothing, and a repair gains nothing.
+
+// A check's place in its project's list, counting from 1.
+pub type CheckNumber = Int
+
+// What a mentor found at the end of one student's turn.
+pub data Handover { student: Text, passing: List<CheckNumber> }
+
+// Returns none if the check has never passed.
+pub fn earner(history: [Handover], check: CheckNumber) -> Text? {
+  claim (result is none) == every handover in history { not handover.passing.has(check) }
+  claim every turn in 0..history.size {
+    if is_first_pass(history, turn, check) { result == some(history[turn].student) }
+  }
+
+  history.first_where(handover => handover.passing.has(check))?.student
+}
+
+spec fn is_first_pass(history: [Handover], turn: Int, check: CheckNumber) -> Bool {
+  0 <= turn < history.size
+    and history[turn].passing.has(check)
+    and every earlier in 0..turn { not history[earlier].passing.has(check) }
+}
+
+// Whatever later students do, a check stays with the one who earned it.
+pub proof fn leaving_forfeits_nothing(then: [Handover], now: [Handover], check: CheckNumber) {
+  require then.size <= now.size, every turn in 0..then.size { now[turn] == then[turn] }
+
+  claim if earner(then, check) is not none { earner(now, check) == earner(then, check) }
+}
+
+// The same students took the same turns, and the two histories differ only in what became of checks
+// that had already passed.
+pub spec fn differ_only_in_breaks(a: [Handover], b: [Handover]) -> Bool {
+  a.size == b.size and every turn in 0..a.size {
+    a[turn].student == b[turn].student and every check: CheckNumber {
+      a[turn].passing.has(check) == b[turn].passing.has(check)
+        or any earlier in 0..turn { a[earlier].passing.has(check) }
+    }
+  }
+}
+
+pub proof fn breaks_move_no_check(a: [Handover], b: [Handover], check: CheckNumber) {
+  require differ_only_in_breaks(a, b)
+
+  claim earner(a, check) == earner(b, check)
+}
+
+// What one turn did. A check is gained when it passes for the first time, and repaired when it
+// passes again after being broken.
+pub data Changes {
+  gained: List<CheckNumber> = [],
+  broken: List<CheckNumber> = [],
+  repaired: List<CheckNumber> = [],
+}
+
+// Returns the changes of each handover, in order.
+pub fn changes(history: [Handover]) -> List<Changes> {
+  var all = List<Changes>(), ever_passed = Set<CheckNumber>(), before = List<CheckNumber>()
+  for handover in history {
+    fresh = handover.passing.filter(check => not before.has(check))
+    all.push(Changes {
+      gained: fresh.filter(check => not ever_passed.has(check)),
+      broken: before.filter(check => not handover.passing.has(check)),
+      repaired: fresh.filter(check => ever_passed.has(check)),
+    })
+
+    ever_passed.extend(fresh)
+    before = handover.passing
+  }
+
+  all
+}
