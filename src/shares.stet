@@ -1,0 +1,162 @@
+// Divides a fee by the weight of the checks that each student earned.
+import decimal
+import ./credit { CheckNumber, Handover }
+import ./terms { Check, Fee, Weight }
+
+pub data Share { student: Text, weight: Int, amount: Int }
+
+// A check that's paid for, and whom it pays.
+pub data Credit { check: CheckNumber, student: Text, weight: Weight }
+
+// Returns a credit for each check that has an earner and is `passing` at acceptance, in order.
+pub fn credits(checks: [Check], history: [Handover], passing: [CheckNumber]) -> List<Credit> {
+  claim result == credits_up_to(checks.size, checks, history, passing)
+
+  // No earned check goes unpaid, nothing else is paid for, and no check is paid for twice.
+  claim every check in passing {
+    if 1 <= check <= checks.size and credit.earner(history, check) is some(student) {
+      result.has(Credit { check, student, weight: checks[check - 1].weight })
+    }
+  }
+
+  claim every each in result {
+    passing.has(each.check) and credit.earner(history, each.check) == some(each.student)
+  }
+
+  claim every i in 1..result.size { result[i - 1].check < result[i].check }
+
+  var paid = List<Credit>()
+  for index, check in checks {
+    invariant paid == credits_up_to(index, checks, history, passing)
+
+    if passing.has(index + 1) and credit.earner(history, index + 1) is some(student) {
+      paid.push(Credit { check: index + 1, student, weight: check.weight })
+    }
+  }
+
+  paid
+}
+
+spec fn credits_up_to(
+  last: Int,
+  checks: [Check],
+  history: [Handover],
+  passing: [CheckNumber],
+) -> [Credit] {
+  if not (1 <= last <= checks.size) { return [] }
+  earlier = credits_up_to(last - 1, checks, history, passing)
+  if passing.has(last) and credit.earner(history, last) is some(student) {
+    earlier + [Credit { check: last, student, weight: checks[last - 1].weight }]
+  } else {
+    earlier
+  }
+}
+
+spec fn weight_of(student: Str, paid: [Credit]) -> Int {
+  paid.sum(each => if each.student == student { each.weight } else { 0 })
+}
+
+// Whether `amount` is `fee * weight / whole`, rounded up or down.
+spec fn is_rounded_part(amount: Int, fee: Int, weight: Int, whole: Int) -> Bool {
+  (amount - 1) * whole < fee * weight < (amount + 1) * whole
+}
+
+// Each share is rounded down, and the units that are left go to the shares that lost the most. A
+// tie goes to the student with the lowest-numbered check. It mustn't depend on the order of the
+// turns, which a student could change by breaking something and coming back to repair it.
+pub fn divide(fee: Fee, paid: [Credit]) -> List<Share> {
+  proved require not paid.is_empty()
+
+  claim result.sum(share => share.amount) == fee
+  claim every each in paid {
+    any share in result { share.student == each.student }
+  }
+
+  claim every i, a in result {
+    every j, b in result { i == j or a.student != b.student }
+  }
+
+  claim every share in result {
+    share.weight == weight_of(share.student, paid) and share.weight > 0
+  }
+
+  claim every share in result {
+    is_rounded_part(share.amount, fee, share.weight, paid.sum(each => each.weight))
+  }
+
+  (students, weights) = add_up(paid)
+  amounts = decimal.split_by_weights(fee, weights) else panic("some check has been earned")
+  var shares = List<Share>()
+  for at, student in students {
+    invariant shares.size == at and shares.sum(share => share.amount) == amounts[..at].sum()
+    invariant every i in 0..at {
+      shares[i] == Share { student: students[i], weight: weights[i], amount: amounts[i] }
+    }
+
+    shares.push(Share { student, weight: weights[at], amount: amounts[at] })
+  }
+
+  shares
+}
+
+// Returns the students, and the weight that each of them has earned.
+fn add_up(paid: [Credit]) -> (List<Text>, List<Int>) {
+  claim are_totals(result.0, result.1, paid)
+
+  var students = List<Text>(), weights = List<Int>()
+  for done, each in paid {
+    invariant are_totals(students, weights, paid[..done])
+    invariant every other: Text { students.has(other) or weight_of(other, paid[..done]) == 0 }
+
+    if students.find(each.student) is some(at) {
+      weights[at] += each.weight
+    } else {
+      students.push(each.student)
+      weights.push(each.weight)
+    }
+  }
+
+  (students, weights)
+}
+
+spec fn are_totals(students: [Text], weights: [Int], paid: [Credit]) -> Bool {
+  students.size == weights.size
+    and weights.sum() == paid.sum(each => each.weight)
+    and (every each in paid { students.has(each.student) })
+    and (every i, a in students {
+      every j, b in students { i == j or a != b }
+    })
+    and every i, student in students { weights[i] == weight_of(student, paid) and weights[i] > 0 }
+}
+
+// However checks were broken and repaired along the way, the same ones pay the same students.
+// `divide` is given nothing else, so the shares are the same too.
+pub proof fn breaks_earn_nothing(
+  checks: [Check],
+  a: [Handover],
+  b: [Handover],
+  passing: [CheckNumber],
+) {
+  require credit.differ_only_in_breaks(a, b)
+
+  claim credits(checks, a, passing) == credits(checks, b, passing)
+
+  same_credits_up_to(checks.size, checks, a, b, passing)
+}
+
+proof fn same_credits_up_to(
+  last: Int,
+  checks: [Check],
+  a: [Handover],
+  b: [Handover],
+  passing: [CheckNumber],
+) {
+  require credit.differ_only_in_breaks(a, b)
+
+  claim credits_up_to(last, checks, a, passing) == credits_up_to(last, checks, b, passing)
+
+  if 1 <= last <= checks.size {
+    credit.breaks_move_no_check(a, b, last)
+    same_credits_up_to(last - 1, checks, a, b, passing)
+  }
+}
