@@ -1,29 +1,14 @@
 // These tests run the real server on a simulated network, disk and clock.
-import server/scenarios { TestClient, anonymous, as_user, kill, start }
+import server/scenarios { anonymous, kill, start }
+import ./testing { log_in, shop, sign_up }
 
 with scenarios
 
-fn with_server(scene: fn()) {
-  scenarios.run(main, settings: ["ADMIN_NAME=head", "ADMIN_PASSWORD=head password"], scene)
-}
-
-fn sign_up(name: Str) -> TestClient {
-  as_user(name).with_login(anonymous().post("/join", "name={name}&password={name}+password", :form))
-}
-
-fn log_in(name: Str) -> TestClient {
-  as_user(name)
-    .with_login(anonymous().post("/login", "name={name}&password={name}+password", :form))
-}
-
-const shop = """
-  \{"title":"Shop","fee":1000,"skills":["web"],"claim_window_seconds":5,"checks":[
-    \{"name":"Catalog","weight":3},\{"name":"Cart","weight":2},\{"name":"Payment","weight":1}]}
-  """
+pub fn with_server(scene: fn()) { scenarios.run(main, settings: testing.settings, scene) }
 
 test "a mentor posts a project once for each idempotency key, even across a crash" {
   with_server(() => {
-    head = log_in("head").with_header("idempotency-key", "k")
+    head = log_in("head").client.with_header("idempotency-key", "k")
     posted = head.post("/projects", shop)
     expect posted.status() == 201
     expect posted.int_at("checks.2.number") == 3 and posted.text_at("checks.2.name") == "Payment"

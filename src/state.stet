@@ -3,9 +3,18 @@ import server/saved_state { Tx }
 import server/store
 import ./access { Role }
 import ./project { Project }
+import ./terms { Skill }
 
-pub type State { pub projects: store.Table<Text, Project> = store.Table() }
+pub type Skills = List<Skill> where it.size <= 100
+
+pub type State {
+  pub projects: store.Table<Text, Project> = store.Table(),
+  pub skills: store.Table<Text, Skills> = store.Table(),  // by member
+}
+
 pub State is store.Tables
+
+pub fn State.skills_of(self, member: Str) -> Skills { @skills.get(member) else [] }
 
 pub const database = saved_state.Database<State>.new()
 
@@ -13,12 +22,15 @@ pub State is saved_state.Stored {
   keeps_members = true
 
   fn rules(before: State, after: State, edit tx: Tx) {
-    State { projects } = after  // A new table won't compile until it's listed here.
+    State { projects, skills } = after  // A new table won't compile until it's listed here.
 
     posted_by_mentor = projects.all_changes(before.projects, (_, was, _) => {
       was is not none or tx.role >= Role.mentor.rank
     })
 
     tx.guard_rule("only a mentor posts a project", posted_by_mentor)
+
+    skills_by_mentor = skills.all_changes(before.skills, (_, _, _) => tx.role >= Role.mentor.rank)
+    tx.guard_rule("only a mentor records skills", skills_by_mentor)
   }
 }

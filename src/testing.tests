@@ -1,0 +1,40 @@
+// A school for scenario tests, with an admin called head.
+import server/scenarios { Reply, TestClient, anonymous, as_user }
+
+pub const settings: List<Text> = ["ADMIN_NAME=head", "ADMIN_PASSWORD=head password"]
+
+// Three checks, of weights 3, 2 and 1.
+pub const shop = """
+  \{"title":"Shop","fee":1000,"skills":["web"],"claim_window_seconds":5,"checks":[
+    \{"name":"Catalog","weight":3},\{"name":"Cart","weight":2},\{"name":"Payment","weight":1}]}
+  """
+
+pub data Person { id: Text, client: TestClient }
+
+fn enter(path: Str, name: Str) -> Person {
+  reply = anonymous().post(path, "name={name}&password={name}+password", :form)
+  Person { id: reply.text_at("id"), client: as_user(name).with_login(reply) }
+}
+
+pub fn sign_up(name: Str) -> Person { enter("/join", name) }
+
+pub fn log_in(name: Str) -> Person { enter("/login", name) }
+
+pub fn Person.get(self, path: Str) -> Reply { @client.get(path) }
+
+pub fn Person.post(self, path: Str, body: Str = "") -> Reply { @client.post(path, body) }
+
+pub fn Person.set_skills(self, member: Person, skills: Str) -> Reply {
+  @client.put("/members/{member.id}/skills", "\{\"skills\":{skills}}")
+}
+
+pub fn Person.set_role(self, member: Person, role: Str) -> Reply {
+  @client.put("/members/{member.id}/role", "\{\"role\":\"{role}\"}")
+}
+
+// Signs up a student who qualifies for the shop.
+pub fn Person.enroll(self, name: Str) -> Person {
+  student = sign_up(name)
+  expect @set_skills(student, `["web"]`).status() == 200
+  student
+}
