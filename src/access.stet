@@ -1,7 +1,9 @@
 // Who may do what. A route that takes `Staff` is for mentors and admins.
 import error
 import json { Json }
-import server/http { Staff }
+import server/http { SignedIn, Staff }
+import ./project { Project }
+import ./state { Skills, State }
 
 // The rank is the member's role in server/members, where a higher role includes the lower ones.
 pub table Role | rank: Int {
@@ -18,4 +20,26 @@ pub fn role_with_rank(rank: Int) -> Role {
 
 pub fn require_admin(caller: Staff<Text>) {
   if caller.role < Role.admin.rank { fail error.forbidden("only an admin may do this") }
+}
+
+// Who is asking. A handler finds a project through one of these, and not in the table.
+pub check Viewer { pub readonly id: Text, is_mentor: Bool, skills: Skills }
+
+pub fn viewer_for(state: State, caller: SignedIn<Text>) -> Viewer {
+  Viewer {
+    id: caller.id,
+    is_mentor: caller.role >= Role.mentor.rank,
+    skills: state.skills_of(caller.id),
+  }
+}
+
+pub fn Viewer.may_see(self, project: Project) -> Bool {
+  @is_mentor or project.terms.is_met_by(@skills)
+}
+
+// A project that the viewer may not see gets 404, as if it didn't exist.
+pub fn find_project(state: State, viewer: Viewer, id: Str) -> Project {
+  project = error.found(state.projects.get(id))
+  if not viewer.may_see(project) { fail error.not_found() }
+  project
 }

@@ -31,3 +31,5 @@ pub data Terms is Json {
   // How long after the first claim others may still claim, so that a slow connection loses nothing.
   claim_window_seconds: WindowSeconds = 86_400,
 }
+
+pub fn Terms.is_met_by(self, skills: [Skill]) -> Bool { @skills.all(skill => skills.has(skill)) }

@@ -38,3 +38,8 @@ pub fn Person.enroll(self, name: Str) -> Person {
   expect @set_skills(student, `["web"]`).status() == 200
   student
 }
+
+// Returns the new project's path.
+pub fn Person.post_project(self, terms: Str) -> Text {
+  "/projects/{@post("/projects", terms).text_at("id")}"
+}

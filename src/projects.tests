@@ -1,0 +1,64 @@
+import server/scenarios { anonymous, kill, start }
+import ./main
+import ./testing { log_in, shop, sign_up }
+
+with scenarios
+
+test "a mentor posts a project once for each idempotency key, even across a crash" {
+  main.with_server(() => {
+    head = log_in("head").client.with_header("idempotency-key", "k")
+    posted = head.post("/projects", shop)
+    expect posted.status() == 201
+    expect posted.int_at("checks.2.number") == 3 and posted.text_at("checks.2.name") == "Payment"
+
+    kill()
+    start([])
+    expect head.post("/projects", shop).text_at("id") == posted.text_at("id")
+  })
+}
+
+test "only a mentor posts a project" {
+  main.with_server(() => {
+    expect sign_up("amal").post("/projects", shop).status() == 403
+    expect anonymous().post("/projects", shop).status() == 401
+  })
+}
+
+test "bad terms are refused" {
+  main.with_server(() => {
+    head = log_in("head")
+    for (good, bad) in [
+      (`"fee":1000`, `"fee":0`),
+      (`"fee":1000`, `"fee":10.5`),
+      (`"fee":1000`, `"fee":1000000000001`),
+      (`"weight":3`, `"weight":0`),
+      (`"Shop"`, `" "`),
+      (`["web"]`, `[]`),
+      (`["web"]`, `["Web"]`),
+      (`seconds":5`, `seconds":0`),
+    ] {
+      expect head.post("/projects", shop.replace(good, bad)).status() == 400
+    }
+
+    no_checks = `{"title":"Shop","fee":1,"skills":["web"],"checks":[]}`
+    expect head.post("/projects", no_checks).status() == 400
+  })
+}
+
+test "a student sees the projects whose every skill they have, newest first" {
+  main.with_server(() => {
+    head = log_in("head")
+    (amal, stranger) = (head.enroll("amal"), sign_up("stranger"))
+    easy = head.post_project(shop)
+    hard = head.post_project(shop.replace(`["web"]`, `["web","sql"]`))
+    expect amal.get(easy).text_at("checks.1.name") == "Cart"
+    expect amal.get(hard).status() == 404 and stranger.get(easy).status() == 404
+    expect amal.get("/projects").int_at("projects.size") == 1
+    expect stranger.get("/projects").int_at("projects.size") == 0
+
+    first = head.get("/projects?limit=1")
+    second = head.get("/projects?limit=1&from={first.text_at("next")}")
+    expect hard.ends_with(first.text_at("projects.0.id"))
+    expect easy.ends_with(second.text_at("projects.0.id"))
+  })
+}
