@@ -2,6 +2,7 @@
 import error
 import json { Json }
 import server/http { SignedIn, Staff }
+import server/saved_state { Tx }
 import ./project { Project }
 import ./state { Skills, State }
 
@@ -26,15 +27,18 @@ pub fn require_admin(caller: Staff<Text>) {
 pub check Viewer { pub readonly id: Text, is_mentor: Bool, skills: Skills }
 
 pub fn viewer_for(state: State, caller: SignedIn<Text>) -> Viewer {
-  Viewer {
-    id: caller.id,
-    is_mentor: caller.role >= Role.mentor.rank,
-    skills: state.skills_of(caller.id),
-  }
+  viewer_with(state, caller.id, caller.role)
+}
+
+// Use this inside a change, so that a proof of the rules knows who it's for.
+pub fn writer_for(state: State, tx: Tx) -> Viewer { viewer_with(state, tx.user_id, tx.role) }
+
+fn viewer_with(state: State, id: Str, rank: Int) -> Viewer {
+  Viewer { id, is_mentor: rank >= Role.mentor.rank, skills: state.skills_of(id) }
 }
 
 pub fn Viewer.may_see(self, project: Project) -> Bool {
-  @is_mentor or project.terms.is_met_by(@skills)
+  @is_mentor or project.terms.is_met_by(@skills) or project.claimants().has(@id)
 }
 
 // A project that the viewer may not see gets 404, as if it didn't exist.
@@ -42,4 +46,10 @@ pub fn find_project(state: State, viewer: Viewer, id: Str) -> Project {
   project = error.found(state.projects.get(id))
   if not viewer.may_see(project) { fail error.not_found() }
   project
+}
+
+pub fn Viewer.require_qualified_student(self, project: Project) {
+  if @is_mentor or not project.terms.is_met_by(@skills) {
+    fail error.forbidden("this takes a student who has the project's skills", code: "not_qualified")
+  }
 }

@@ -1,4 +1,40 @@
-// One project, from the day that it's posted. Nothing here knows about HTTP or the store.
+// One project, from the day that it's posted. Each method is one step of its life, and refuses a
+// step that comes at the wrong stage. Who may take the step is left to access.stet.
+import error
 import ./terms { Terms }
 
-pub data Project { terms: Terms }
+// `students` is in the order that they claimed.
+pub data Claims { students: List<Text>, close_at: Moment }
+
+pub type Stage = open | claimed(Claims)
+
+pub data Project { terms: Terms, stage: Stage = :open }
+
+pub fn Project.claimants(self) -> List<Text> {
+  if @stage is :claimed(claims) { claims.students } else { [] }
+}
+
+pub fn Project.claims_close_at(self) -> Moment? {
+  if @stage is :claimed(claims) { claims.close_at } else { none }
+}
+
+// The first claim opens the window in which others may claim too. A repeat keeps its place.
+pub fn Project.add_claim(edit self, student: Str, now: Moment) {
+  match edit @stage {
+    :open => {
+      close_at = now + Duration.from_seconds(@terms.claim_window_seconds)
+      @stage = :claimed(Claims { students: [student], close_at })
+    }
+    :claimed(claims) => _ = claims.students.push_unique(student)
+  }
+}
+
+// With no claims left the window ends, so that nobody can run it down unseen.
+pub fn Project.withdraw_claim(edit self, student: Str) {
+  if not @claimants().has(student) {
+    fail error.conflict("you have no claim on this project", code: "not_claimed")
+  }
+
+  if edit @stage is :claimed(claims) { claims.students.retain(other => other != student) }
+  if @claimants().is_empty() { @stage = :open }
+}

@@ -1,8 +1,9 @@
 // The routes that post and show projects.
+import format { Flat }
 import json { Json }
 import server/http { Created, Reply, Request, Response, SignedIn, Staff }
 import server/verbs { Verbs }
-import ./access
+import ./access { Viewer }
 import ./paging { Wanted }
 import ./project { Project }
 import ./state { database }
@@ -16,19 +17,42 @@ pub fn add_routes(edit router: http.Router<Text>) {
   router.with(http.Options { max_body: 400_000 }, group => group.write("POST /projects", post))
 }
 
+// A project in a list, or in the reply to a step. It doesn't say who else has claimed, since the
+// outcome would then show which of them has earned less.
+pub data Summary {
+  id: Text,
+  title: Text,
+  fee: Fee,
+  claims: Int,
+  claimed_by_you: Bool,
+  claims_close_at: Moment?,
+}
+
+pub Summary is Json { writes_null = true }
+
+pub fn summary(viewer: Viewer, id: Str, project: Project) -> Summary {
+  claimants = project.claimants()
+  Summary {
+    id,
+    title: project.terms.title,
+    fee: project.terms.fee,
+    claims: claimants.size,
+    claimed_by_you: claimants.has(viewer.id),
+    claims_close_at: project.claims_close_at(),
+  }
+}
+
 data CheckView is Json { number: Int, name: Text, weight: Weight }
 
 data ProjectView is Json {
-  id: Text,
-  title: Text,
+  summary: Flat<Summary>,
   description: Text,
-  fee: Fee,
   skills: List<Text>,
   claim_window_seconds: Int,
   checks: List<CheckView>,
 }
 
-fn view(id: Str, project: Project) -> ProjectView {
+fn view(viewer: Viewer, id: Str, project: Project) -> ProjectView {
   terms = project.terms
   var checks = List<CheckView>()
   for index, check in terms.checks {
@@ -36,10 +60,8 @@ fn view(id: Str, project: Project) -> ProjectView {
   }
 
   ProjectView {
-    id,
-    title: terms.title,
+    summary: Flat(summary(viewer, id, project)),
     description: terms.description,
-    fee: terms.fee,
     skills: terms.skills.map(skill => skill),
     claim_window_seconds: terms.claim_window_seconds,
     checks,
@@ -50,17 +72,16 @@ fn post(mentor: Staff<Text>, request: Request, terms: Terms) -> Response {
   database.write(request, mentor, (state, tx) => {
     (id, project) = (tx.new_id(), Project { terms })
     state.projects.insert(id, project)
-    Created(view(id, project)).respond()
+    Created(view(access.writer_for(state, tx), id, project)).respond()
   })
 }
 
 fn show(caller: SignedIn<Text>, request: Request, id: Str) -> ProjectView {
   database.read(request, state => {
-    view(id, access.find_project(state, access.viewer_for(state, caller), id))
+    viewer = access.viewer_for(state, caller)
+    view(viewer, id, access.find_project(state, viewer, id))
   })
 }
-
-data Summary is Json { id: Text, title: Text, fee: Fee }
 
 data ProjectPage { projects: List<Summary>, next: Text? }
 ProjectPage is Json { writes_null = true }
@@ -69,8 +90,7 @@ fn list(caller: SignedIn<Text>, request: Request, wanted: Wanted) -> ProjectPage
   database.read(request, state => {
     viewer = access.viewer_for(state, caller)
     page = state.projects.all().reversed().page(wanted.from, wanted.limit, (id, project) => {
-      if not viewer.may_see(project) { return none }
-      some(Summary { id, title: project.terms.title, fee: project.terms.fee })
+      if viewer.may_see(project) { some(summary(viewer, id, project)) } else { none }
     })
 
     ProjectPage { projects: page.items, next: page.next }

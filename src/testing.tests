@@ -43,3 +43,7 @@ pub fn Person.enroll(self, name: Str) -> Person {
 pub fn Person.post_project(self, terms: Str) -> Text {
   "/projects/{@post("/projects", terms).text_at("id")}"
 }
+
+pub fn Person.add_claim(self, project: Str) -> Reply { @client.put("{project}/claim", "") }
+
+pub fn Person.withdraw_claim(self, project: Str) -> Reply { @client.delete("{project}/claim") }
