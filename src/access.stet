@@ -37,8 +37,13 @@ fn viewer_with(state: State, id: Str, rank: Int) -> Viewer {
   Viewer { id, is_mentor: rank >= Role.mentor.rank, skills: state.skills_of(id) }
 }
 
+// An insider may also see who worked on the project, and what they did.
+pub fn Viewer.is_insider(self, project: Project) -> Bool {
+  @is_mentor or project.was_worked_on_by(@id)
+}
+
 pub fn Viewer.may_see(self, project: Project) -> Bool {
-  @is_mentor or project.terms.is_met_by(@skills) or project.claimants().has(@id)
+  @is_insider(project) or project.terms.is_met_by(@skills) or project.claimants().has(@id)
 }
 
 // A project that the viewer may not see gets 404, as if it didn't exist.

@@ -1,4 +1,5 @@
-import server/scenarios { wait }
+import tasks
+import server/scenarios { move_clock, power_loss, start, wait }
 import ./main
 import ./testing { log_in, shop, sign_up }
 
@@ -28,5 +29,53 @@ test "the first claim opens the window, and it ends when the last is withdrawn" 
     expect amal.withdraw_claim(project).int_at("claims") == 1
     expect amal.withdraw_claim(project).text_at("error") == "not_claimed"
     expect bilal.withdraw_claim(project).json_at("claims_close_at") == "null"
+  })
+}
+
+test "a tie goes to the claimant with less in hand, and then to the earlier claim" {
+  main.with_server(() => {
+    head = log_in("head")
+    (amal, bilal) = (head.enroll("amal"), head.enroll("bilal"))
+    for expected in ["bilal", "amal", "bilal"] {
+      project = head.post_project(shop)
+      for student in [bilal, amal] { _ = student.add_claim(project) }
+      wait(4s)
+      expect head.get(project).text_at("status") == "open"
+      wait(2s)
+      expect head.get(project).text_at("worker.name") == expected
+    }
+
+    expect head.get("/projects?status=in_progress").int_at("projects.size") == 3
+    expect head.get("/projects?status=open").int_at("projects.size") == 0
+  })
+}
+
+test "a claimant who no longer qualifies is passed over" {
+  main.with_server(() => {
+    head = log_in("head")
+    (amal, bilal) = (head.enroll("amal"), head.enroll("bilal"))
+    (both, alone) = (head.post_project(shop), head.post_project(shop))
+    _ = (amal.add_claim(both), bilal.add_claim(both), amal.add_claim(alone))
+    _ = head.set_skills(amal, "[]")
+    wait(6s)
+    expect head.get(both).text_at("worker.name") == "bilal"
+    expect head.get(alone).text_at("status") == "open" and head.get(alone).int_at("claims") == 0
+  })
+}
+
+test "claims made at once all count, and one of them gets the work after a power loss" {
+  main.with_server(() => {
+    head = log_in("head")
+    students = ["amal", "bilal", "dana"].map(name => head.enroll(name))
+    project = head.post_project(shop.replace(`seconds":5`, `seconds":600`))
+    _ = simulate(only: [], () => tasks.map_index(3, i => students[i].add_claim(project)))
+    expect head.get(project).int_at("claims") == 3
+
+    power_loss()
+    move_clock(1h)
+    start([])
+    wait(2s)
+    expect students.count(student => student.get(project).json_at("worker") != "null") == 1
+    expect students.all(student => student.add_claim(project).text_at("error") == "not_open")
   })
 }

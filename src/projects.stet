@@ -2,12 +2,14 @@
 import format { Flat }
 import json { Json }
 import server/http { Created, Reply, Request, Response, SignedIn, Staff }
+import server/members { Members }
 import server/verbs { Verbs }
 import ./access { Viewer }
 import ./paging { Wanted }
-import ./project { Project }
+import ./project { Project, Status }
 import ./state { database }
-import ./terms { Fee, Terms, Weight }
+import ./terms { Terms, Weight }
+import ./views { Summary }
 
 pub fn add_routes(edit router: http.Router<Text>) {
   router.read("GET /projects", list)
@@ -15,31 +17,6 @@ pub fn add_routes(edit router: http.Router<Text>) {
 
   // The longest terms fit in this even if every byte is escaped.
   router.with(http.Options { max_body: 400_000 }, group => group.write("POST /projects", post))
-}
-
-// A project in a list, or in the reply to a step. It doesn't say who else has claimed, since the
-// outcome would then show which of them has earned less.
-pub data Summary {
-  id: Text,
-  title: Text,
-  fee: Fee,
-  claims: Int,
-  claimed_by_you: Bool,
-  claims_close_at: Moment?,
-}
-
-pub Summary is Json { writes_null = true }
-
-pub fn summary(viewer: Viewer, id: Str, project: Project) -> Summary {
-  claimants = project.claimants()
-  Summary {
-    id,
-    title: project.terms.title,
-    fee: project.terms.fee,
-    claims: claimants.size,
-    claimed_by_you: claimants.has(viewer.id),
-    claims_close_at: project.claims_close_at(),
-  }
 }
 
 data CheckView is Json { number: Int, name: Text, weight: Weight }
@@ -52,7 +29,7 @@ data ProjectView is Json {
   checks: List<CheckView>,
 }
 
-fn view(viewer: Viewer, id: Str, project: Project) -> ProjectView {
+fn view(everyone: Members, viewer: Viewer, id: Str, project: Project) -> ProjectView {
   terms = project.terms
   var checks = List<CheckView>()
   for index, check in terms.checks {
@@ -60,7 +37,7 @@ fn view(viewer: Viewer, id: Str, project: Project) -> ProjectView {
   }
 
   ProjectView {
-    summary: Flat(summary(viewer, id, project)),
+    summary: Flat(views.summary(everyone, viewer, id, project)),
     description: terms.description,
     skills: terms.skills.map(skill => skill),
     claim_window_seconds: terms.claim_window_seconds,
@@ -72,25 +49,34 @@ fn post(mentor: Staff<Text>, request: Request, terms: Terms) -> Response {
   database.write(request, mentor, (state, tx) => {
     (id, project) = (tx.new_id(), Project { terms })
     state.projects.insert(id, project)
-    Created(view(access.writer_for(state, tx), id, project)).respond()
+    Created(view(tx.members, access.writer_for(state, tx), id, project)).respond()
   })
 }
 
 fn show(caller: SignedIn<Text>, request: Request, id: Str) -> ProjectView {
+  everyone = database.members()
   database.read(request, state => {
     viewer = access.viewer_for(state, caller)
-    view(viewer, id, access.find_project(state, viewer, id))
+    view(everyone, viewer, id, access.find_project(state, viewer, id))
   })
 }
+
+data Filter is http.Query { status: Status? }
 
 data ProjectPage { projects: List<Summary>, next: Text? }
 ProjectPage is Json { writes_null = true }
 
-fn list(caller: SignedIn<Text>, request: Request, wanted: Wanted) -> ProjectPage {
+fn list(caller: SignedIn<Text>, request: Request, wanted: Wanted, filter: Filter) -> ProjectPage {
+  everyone = database.members()
   database.read(request, state => {
     viewer = access.viewer_for(state, caller)
     page = state.projects.all().reversed().page(wanted.from, wanted.limit, (id, project) => {
-      if viewer.may_see(project) { some(summary(viewer, id, project)) } else { none }
+      if filter.status is some(status) and project.status() != status { return none }
+      if viewer.may_see(project) {
+        some(views.summary(everyone, viewer, id, project))
+      } else {
+        none
+      }
     })
 
     ProjectPage { projects: page.items, next: page.next }

@@ -7,14 +7,27 @@ import ./terms { Skill }
 
 pub type Skills = List<Skill> where it.size <= 100
 
+pub data ProjectIndexes { claims_close: store.Due, worker: store.Index<Text> }
+
+pub ProjectIndexes is store.Indexes<Text, Project> {
+  fn add_keys(edit self, _id: Text, project: Project) {
+    @claims_close.add(project.claims_close_at())
+    if project.worker() is some(student) { @worker.add(student) }
+  }
+}
+
 pub type State {
-  pub projects: store.Table<Text, Project> = store.Table(),
+  pub projects: store.Table<Text, Project, store.InMemory, ProjectIndexes> = store.Table(),
   pub skills: store.Table<Text, Skills> = store.Table(),  // by member
 }
 
 pub State is store.Tables
 
 pub fn State.skills_of(self, member: Str) -> Skills { @skills.get(member) else [] }
+
+pub fn State.qualifies(self, student: Str, project: Project) -> Bool {
+  project.terms.is_met_by(@skills_of(student))
+}
 
 pub const database = saved_state.Database<State>.new()
 
