@@ -53,8 +53,24 @@ pub fn find_project(state: State, viewer: Viewer, id: Str) -> Project {
   project
 }
 
+pub fn find_as_insider(state: State, viewer: Viewer, id: Str) -> Project {
+  project = find_project(state, viewer, id)
+  if not viewer.is_insider(project) {
+    fail error.forbidden("only mentors and those who worked on the project may see this")
+  }
+
+  project
+}
+
 pub fn Viewer.require_qualified_student(self, project: Project) {
   if @is_mentor or not project.terms.is_met_by(@skills) {
     fail error.forbidden("this takes a student who has the project's skills", code: "not_qualified")
+  }
+}
+
+// A former student may become a mentor, and mustn't then judge a project that could pay them.
+pub fn Viewer.require_impartial_mentor(self, project: Project) {
+  if not @is_mentor or project.was_worked_on_by(@id) {
+    fail error.forbidden("this takes a mentor who hasn't worked on the project", code: "own_work")
   }
 }

@@ -6,8 +6,18 @@
 // A check's place in its project's list, counting from 1.
 pub type CheckNumber = Int
 
+pub type Note = Text where it.size <= 2_000
+
+// Who ran the checks, and when.
+pub data Review { mentor: Text, at: Moment, note: Note = "" }
+
 // What a mentor found at the end of one student's turn.
-pub data Handover { student: Text, passing: List<CheckNumber> }
+pub data Handover {
+  student: Text,
+  student_note: Note = "",
+  passing: List<CheckNumber>,
+  review: Review,
+}
 
 // Returns none if the check has never passed.
 pub fn earner(history: [Handover], check: CheckNumber) -> Text? {

@@ -1,4 +1,4 @@
-fn turn(student: Str, take passing: List<CheckNumber>) -> Handover { Handover { student, passing } }
+import ./testing { turn }
 
 test "a check stays with its earner while others break and repair it" {
   history = [turn("amal", [1, 2]), turn("bilal", [2, 3]), turn("dana", [1, 2, 3])]

@@ -2,32 +2,61 @@
 // step that comes at the wrong stage. Who may take the step is left to access.stet.
 import error
 import json { Json }
+import ./credit { CheckNumber, Handover, Note, Review }
 import ./terms { Terms }
+
+// A quota on what's stored. It stops new turns, so that one which has begun can always be recorded.
+const max_handovers = 200
 
 // `students` is in the order that they claimed.
 pub data Claims { students: List<Text>, close_at: Moment }
 
-pub type Stage = open | claimed(Claims) | in_progress(student: Text)
+pub type Stage =
+  | open
+  | claimed(Claims)
+  | in_progress(student: Text)
+  | handed_in(student: Text, note: Note)  // It's waiting for a mentor to run the checks.
+  | complete                              // Every check passes, so there's no work to claim.
 
 // The stage as callers see it.
-pub type Status = open | in_progress
+pub type Status = open | in_progress | handed_in | complete
 pub Status is Json
 
-pub data Project { terms: Terms, stage: Stage = :open }
+pub data Project { terms: Terms, stage: Stage = :open, history: List<Handover> = [] }
 
 pub fn Project.status(self) -> Status {
   match @stage {
     :open | :claimed(_) => :open
     :in_progress(_) => :in_progress
+    :handed_in(_, _) => :handed_in
+    :complete => :complete
   }
 }
 
 // The student whose turn it is.
 pub fn Project.worker(self) -> Text? {
-  if @stage is :in_progress(student) { student } else { none }
+  match @stage {
+    :in_progress(student) | :handed_in(student, _) => student
+    else => none
+  }
 }
 
-pub fn Project.was_worked_on_by(self, member: Str) -> Bool { @worker() == some(member) }
+pub fn Project.hand_in_note(self) -> Note? {
+  if @stage is :handed_in(_, note) { note } else { none }
+}
+
+pub fn Project.was_worked_on_by(self, member: Str) -> Bool {
+  @worker() == some(member) or @history.any(handover => handover.student == member)
+}
+
+// Whether the check passed at the latest handover.
+pub fn Project.passes(self, check: CheckNumber) -> Bool {
+  @history.last() is some(latest) and latest.passing.has(check)
+}
+
+pub fn Project.is_earned(self, check: CheckNumber) -> Bool {
+  credit.earner(@history, check) is not none
+}
 
 pub fn Project.claimants(self) -> List<Text> {
   if @stage is :claimed(claims) { claims.students } else { [] }
@@ -39,6 +68,10 @@ pub fn Project.claims_close_at(self) -> Moment? {
 
 // The first claim opens the window in which others may claim too. A repeat keeps its place.
 pub fn Project.add_claim(edit self, student: Str, now: Moment) {
+  if @history.size >= max_handovers {
+    fail error.conflict("this project has had too many handovers", code: "too_many_handovers")
+  }
+
   match edit @stage {
     :open => {
       close_at = now + Duration.from_seconds(@terms.claim_window_seconds)
@@ -64,4 +97,40 @@ pub fn Project.close_claims(edit self, chosen: Text?) {
   require @stage is :claimed(_)
 
   @stage = if chosen is some(student) { :in_progress(student) } else { :open }
+}
+
+// Asks for a mentor to run the checks. A repeat replaces the note.
+pub fn Project.hand_in(edit self, student: Str, take note: Note) {
+  @require_turn_of(student)
+  @stage = :handed_in(student, note)
+}
+
+// Ends the student's turn. They needn't have handed in, since they may be out of reach.
+pub fn Project.record_handover(edit self, student: Str, found: [CheckNumber], take review: Review) {
+  @require_turn_of(student)
+  passing = @known_checks(found)
+  student_note: Note = @hand_in_note() else ""
+  @stage = @stage_between_turns(passing)
+  @history.push(Handover { student, student_note, passing, review })
+}
+
+fn Project.stage_between_turns(self, passing: [CheckNumber]) -> Stage {
+  if passing.size == @terms.checks.size { :complete } else { :open }
+}
+
+fn Project.require_turn_of(self, student: Str) {
+  if @worker() != some(student) {
+    fail error.conflict("that student isn't working on this project", code: "not_their_turn")
+  }
+}
+
+// Returns the numbers in order, and each only once. Fails if one isn't a check of this project.
+fn Project.known_checks(self, numbers: [CheckNumber]) -> List<CheckNumber> {
+  if numbers.any(number => not (1 <= number <= @terms.checks.size)) {
+    fail error.bad_request("this project has no check with that number", code: "unknown_check")
+  }
+
+  var known = numbers.sorted()
+  known.dedup()
+  known
 }

@@ -19,7 +19,8 @@ pub fn add_routes(edit router: http.Router<Text>) {
   router.with(http.Options { max_body: 400_000 }, group => group.write("POST /projects", post))
 }
 
-data CheckView is Json { number: Int, name: Text, weight: Weight }
+// `earned` tells a student, before they claim, that making this check pass would pay them nothing.
+data CheckView is Json { number: Int, name: Text, weight: Weight, passing: Bool, earned: Bool }
 
 data ProjectView is Json {
   summary: Flat<Summary>,
@@ -33,7 +34,9 @@ fn view(everyone: Members, viewer: Viewer, id: Str, project: Project) -> Project
   terms = project.terms
   var checks = List<CheckView>()
   for index, check in terms.checks {
-    checks.push(CheckView { number: index + 1, name: check.name, weight: check.weight })
+    number = index + 1
+    (passing, earned) = (project.passes(number), project.is_earned(number))
+    checks.push(CheckView { number, name: check.name, weight: check.weight, passing, earned })
   }
 
   ProjectView {

@@ -1,3 +1,5 @@
+import ./testing { turn }
+
 // Returns each student's amount, when the checks in `passing` are accepted.
 fn pay(
   fee: Fee,
@@ -8,8 +10,6 @@ fn pay(
   checks = weights.map(weight => Check { name: "a check", weight })
   divide(fee, credits(checks, history, passing)).map(share => (share.student, share.amount))
 }
-
-fn turn(student: Str, take passing: List<CheckNumber>) -> Handover { Handover { student, passing } }
 
 test "the fee is divided by weight, and the odd unit goes to the largest remainder" {
   history = [turn("amal", [1]), turn("bilal", [1, 2]), turn("dana", [1, 2, 3])]

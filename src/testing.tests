@@ -1,5 +1,7 @@
 // A school for scenario tests, with an admin called head.
-import server/scenarios { Reply, TestClient, anonymous, as_user }
+import json
+import server/scenarios { Reply, TestClient, anonymous, as_user, wait }
+import ./credit { Handover, Review }
 
 pub const settings: List<Text> = ["ADMIN_NAME=head", "ADMIN_PASSWORD=head password"]
 
@@ -47,3 +49,25 @@ pub fn Person.post_project(self, terms: Str) -> Text {
 pub fn Person.add_claim(self, project: Str) -> Reply { @client.put("{project}/claim", "") }
 
 pub fn Person.withdraw_claim(self, project: Str) -> Reply { @client.delete("{project}/claim") }
+
+// Claims the project, and waits for its window to end.
+pub fn Person.begin_turn(self, project: Str) {
+  expect @add_claim(project).status() == 200
+  wait(6s)
+}
+
+pub fn Person.record(self, project: Str, student: Person, take passing: List<Int>) -> Reply {
+  body = json.object().put("student", student.id).put("passing", passing).finish()
+  @post("{project}/handovers", body)
+}
+
+// Has the student take a whole turn, which ends with these checks passing.
+pub fn Person.oversee_turn(self, project: Str, student: Person, take passing: List<Int>) {
+  student.begin_turn(project)
+  expect @record(project, student, passing).status() == 200
+}
+
+// A handover for tests that need no server.
+pub fn turn(student: Str, take passing: List<Int>) -> Handover {
+  Handover { student, passing, review: Review { mentor: "maha", at: Moment.epoch() } }
+}

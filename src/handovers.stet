@@ -1,0 +1,78 @@
+// The routes that end a student's turn, and show what each turn did.
+import json { Json }
+import server/http { Request, Response, SignedIn, Staff }
+import server/verbs { Verbs }
+import ./access
+import ./credit { CheckNumber, Review, Note }
+import ./state { database }
+import ./steps
+import ./views { Person }
+
+pub fn add_routes(edit router: http.Router<Text>) {
+  router.write("POST /projects/:id/hand-in", hand_in)
+  router.write("POST /projects/:id/handovers", record)
+  router.read("GET /projects/:id/handovers", list)
+}
+
+data HandIn is Json { note: Note = "" }
+
+fn hand_in(caller: SignedIn<Text>, request: Request, id: Str, body: HandIn) -> Response {
+  database.write(request, caller, (state, tx) => {
+    steps.apply(edit state, tx, id, (viewer, project) => project.hand_in(viewer.id, body.note))
+  })
+}
+
+// The mentor names the student, so that a late or repeated request can't credit the next one.
+data NewHandover is Json { student: Text, passing: List<CheckNumber>, note: Note = "" }
+
+fn record(mentor: Staff<Text>, request: Request, id: Str, body: NewHandover) -> Response {
+  database.write(request, mentor, (state, tx) => {
+    steps.apply(edit state, tx, id, (viewer, project) => {
+      viewer.require_impartial_mentor(project)
+      review = Review { mentor: viewer.id, at: tx.now, note: body.note }
+      project.record_handover(body.student, body.passing, review)
+    })
+  })
+}
+
+data HandoverView is Json {
+  number: Int,
+  student: Person,
+  student_note: Text,
+  mentor: Person,
+  mentor_note: Text,
+  recorded_at: Moment,
+  passing: List<CheckNumber>,
+  gained: List<CheckNumber>,
+  broken: List<CheckNumber>,
+  repaired: List<CheckNumber>,
+}
+
+// `hand_in_note` is the note of a turn that's waiting for a mentor.
+data History { handovers: List<HandoverView>, hand_in_note: Text? }
+History is Json { writes_null = true }
+
+fn list(caller: SignedIn<Text>, request: Request, id: Str) -> History {
+  everyone = database.members()
+  database.read(request, state => {
+    project = access.find_as_insider(state, access.viewer_for(state, caller), id)
+    var handovers = List<HandoverView>()
+    for turn, did in credit.changes(project.history) {
+      handover = project.history[turn]
+      handovers.push(HandoverView {
+        number: turn + 1,
+        student: views.person(everyone, handover.student),
+        student_note: handover.student_note,
+        mentor: views.person(everyone, handover.review.mentor),
+        mentor_note: handover.review.note,
+        recorded_at: handover.review.at,
+        passing: handover.passing,
+        gained: did.gained,
+        broken: did.broken,
+        repaired: did.repaired,
+      })
+    }
+
+    History { handovers, hand_in_note: project.hand_in_note() }
+  })
+}

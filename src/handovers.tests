@@ -1,0 +1,89 @@
+import tasks
+import server/scenarios { wait }
+import ./main
+import ./testing { log_in, shop }
+
+with scenarios
+
+test "the history shows what each turn gained, broke and repaired" {
+  main.with_server(() => {
+    head = log_in("head")
+    (amal, bilal, project) = (head.enroll("amal"), head.enroll("bilal"), head.post_project(shop))
+    amal.begin_turn(project)
+    expect bilal.post("{project}/hand-in", `{}`).text_at("error") == "not_their_turn"
+    expect amal.post("{project}/hand-in", `{"note":"On main"}`).text_at("status") == "handed_in"
+    expect head.get("{project}/handovers").text_at("hand_in_note") == "On main"
+    expect head.record(project, amal, [1]).text_at("status") == "open"
+
+    // Bilal loses his connection, and never hands in.
+    head.oversee_turn(project, bilal, [2, 2])
+    checks = amal.get(project)
+    expect checks.json_at("checks.0")
+      == `{"number":1,"name":"Catalog","weight":3,"passing":false,"earned":true}`
+    expect checks.json_at("checks.2.earned") == "false"
+
+    head.oversee_turn(project, amal, [3, 1, 2])
+    history = bilal.get("{project}/handovers")
+    expect history.text_at("handovers.0.student_note") == "On main"
+    expect history.json_at("handovers.1.gained") == "[2]"
+    expect history.json_at("handovers.1.broken") == "[1]"
+    expect history.json_at("handovers.2.gained") == "[3]"
+    expect history.json_at("handovers.2.repaired") == "[1]"
+    expect bilal.get(project).text_at("status") == "complete"
+    expect bilal.add_claim(project).text_at("error") == "not_open"
+  })
+}
+
+test "a handover has to name the current worker, and real checks" {
+  main.with_server(() => {
+    head = log_in("head")
+    (amal, bilal, project) = (head.enroll("amal"), head.enroll("bilal"), head.post_project(shop))
+    expect head.record(project, amal, [1]).text_at("error") == "not_their_turn"
+    amal.begin_turn(project)
+    expect head.record(project, bilal, [1]).text_at("error") == "not_their_turn"
+    for bad in [0, 4, -1] { expect head.record(project, amal, [1, bad]).status() == 400 }
+    expect head.get("{project}/handovers").int_at("handovers.size") == 0
+  })
+}
+
+test "nobody judges a project that they worked on, even once they're a mentor" {
+  main.with_server(() => {
+    head = log_in("head")
+    (amal, bilal, project) = (head.enroll("amal"), head.enroll("bilal"), head.post_project(shop))
+    amal.begin_turn(project)
+    expect amal.record(project, amal, [1]).status() == 403
+    _ = head.set_role(amal, "mentor")
+    expect amal.record(project, amal, [1]).text_at("error") == "own_work"
+    _ = head.record(project, amal, [1])
+    bilal.begin_turn(project)
+    expect amal.record(project, bilal, [1]).text_at("error") == "own_work"
+  })
+}
+
+test "only those who worked on a project see its history, and they keep that right" {
+  main.with_server(() => {
+    head = log_in("head")
+    (amal, bilal, project) = (head.enroll("amal"), head.enroll("bilal"), head.post_project(shop))
+    head.oversee_turn(project, amal, [1])
+    _ = head.set_skills(amal, "[]")
+    expect amal.get("{project}/handovers").status() == 200
+    expect amal.add_claim(project).text_at("error") == "not_qualified"
+    expect bilal.get("{project}/handovers").status() == 403
+  })
+}
+
+test "when two mentors record the same turn at once, only one of them does" {
+  main.with_server(() => {
+    head = log_in("head")
+    (amal, maha, project) = (head.enroll("amal"), head.enroll("maha"), head.post_project(shop))
+    _ = head.set_role(maha, "mentor")
+    amal.begin_turn(project)
+    mentors = [head, maha]
+    statuses = simulate(only: [], () => {
+      tasks.map_index(2, i => mentors[i].record(project, amal, [1]).status())
+    })
+
+    expect statuses.sorted() == [200, 409]
+    expect head.get("{project}/handovers").int_at("handovers.size") == 1
+  })
+}
