@@ -9,6 +9,7 @@ import server/config
 import server/http
 import server/members
 import server/saved_state
+import ./acceptance
 import ./access { Role }
 import ./accounts
 import ./claims
@@ -23,6 +24,7 @@ fn add_routes(edit router: http.Router<Text>) {
   projects.add_routes(edit router)
   claims.add_routes(edit router)
   handovers.add_routes(edit router)
+  acceptance.add_routes(edit router)
   router.health("/healthz", () => true)
 }
 

@@ -3,6 +3,7 @@
 import error
 import json { Json }
 import ./credit { CheckNumber, Handover, Note, Review }
+import ./shares { Share }
 import ./terms { Terms }
 
 // A quota on what's stored. It stops new turns, so that one which has begun can always be recorded.
@@ -11,15 +12,23 @@ const max_handovers = 200
 // `students` is in the order that they claimed.
 pub data Claims { students: List<Text>, close_at: Moment }
 
+// The shares are stored, so that a later change to the rules can't alter what someone was owed.
+pub data Acceptance { passing: List<CheckNumber>, shares: List<Share>, review: Review }
+
+pub fn Acceptance.share_of(self, student: Str) -> Share? {
+  @shares.first_where(share => share.student == student)
+}
+
 pub type Stage =
   | open
   | claimed(Claims)
   | in_progress(student: Text)
   | handed_in(student: Text, note: Note)  // It's waiting for a mentor to run the checks.
   | complete                              // Every check passes, so there's no work to claim.
+  | accepted(Acceptance)
 
 // The stage as callers see it.
-pub type Status = open | in_progress | handed_in | complete
+pub type Status = open | in_progress | handed_in | complete | accepted
 pub Status is Json
 
 pub data Project { terms: Terms, stage: Stage = :open, history: List<Handover> = [] }
@@ -30,6 +39,7 @@ pub fn Project.status(self) -> Status {
     :in_progress(_) => :in_progress
     :handed_in(_, _) => :handed_in
     :complete => :complete
+    :accepted(_) => :accepted
   }
 }
 
@@ -112,6 +122,44 @@ pub fn Project.record_handover(edit self, student: Str, found: [CheckNumber], ta
   student_note: Note = @hand_in_note() else ""
   @stage = @stage_between_turns(passing)
   @history.push(Handover { student, student_note, passing, review })
+}
+
+// Divides the fee over the checks that were `found` passing. This can't be undone, so an earned
+// check that's left out has to be named in `waived`, and a slip of the mentor's can't cost anyone.
+pub fn Project.accept(edit self, found: [CheckNumber], waived: [CheckNumber], take review: Review) {
+  @require_between_turns()
+  passing = @known_checks(found)
+  failing = @known_checks(waived)
+  if failing.any(check => passing.has(check)) {
+    fail error.bad_request("a check can't be both passing and waived", code: "waived_and_passing")
+  }
+
+  for check in 1..=@terms.checks.size {
+    if passing.has(check) and not @is_earned(check) {
+      fail error.conflict("a passing check has never passed at a handover", code: "not_earned")
+    }
+
+    if @is_earned(check) and not passing.has(check) and not failing.has(check) {
+      fail error.conflict("an earned check is neither passing nor waived", code: "not_waived")
+    }
+  }
+
+  paid = shares.credits(@terms.checks, @history, passing)
+  if paid.is_empty() {
+    fail error.conflict("no check passes, so there's nobody to pay", code: "nothing_passes")
+  }
+
+  @stage = :accepted(Acceptance { passing, shares: shares.divide(@terms.fee, paid), review })
+}
+
+fn Project.require_between_turns(self) {
+  match @stage {
+    :open | :claimed(_) | :complete => {}
+    :in_progress(_) | :handed_in(_, _) => {
+      fail error.conflict("record the current student's handover first", code: "turn_under_way")
+    }
+    :accepted(_) => fail error.conflict("this project has ended", code: "ended")
+  }
 }
 
 fn Project.stage_between_turns(self, passing: [CheckNumber]) -> Stage {

@@ -71,3 +71,13 @@ pub fn Person.oversee_turn(self, project: Str, student: Person, take passing: Li
 pub fn turn(student: Str, take passing: List<Int>) -> Handover {
   Handover { student, passing, review: Review { mentor: "maha", at: Moment.epoch() } }
 }
+
+pub fn Person.accept(
+  self,
+  project: Str,
+  take passing: List<Int>,
+  take waived: List<Int> = [],
+) -> Reply {
+  body = json.object().put("passing", passing).put("waived", waived).finish()
+  @post("{project}/acceptance", body)
+}

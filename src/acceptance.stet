@@ -1,0 +1,41 @@
+// The routes that end a project, and show how its fee was divided.
+import error
+import json { Json }
+import server/http { Request, Response, SignedIn, Staff }
+import server/verbs { Verbs }
+import ./access
+import ./credit { CheckNumber, Note, Review }
+import ./state { database }
+import ./statement { Statement }
+import ./steps
+
+pub fn add_routes(edit router: http.Router<Text>) {
+  router.write("POST /projects/:id/acceptance", accept)
+  router.read("GET /projects/:id/shares", show_shares)
+}
+
+data NewAcceptance is Json {
+  passing: List<CheckNumber>,
+  waived: List<CheckNumber> = [],
+  note: Note = "",
+}
+
+fn accept(mentor: Staff<Text>, request: Request, id: Str, body: NewAcceptance) -> Response {
+  database.write(request, mentor, (state, tx) => {
+    steps.apply(edit state, tx, id, (viewer, project) => {
+      viewer.require_impartial_mentor(project)
+      review = Review { mentor: viewer.id, at: tx.now, note: body.note }
+      project.accept(body.passing, body.waived, review)
+    })
+  })
+}
+
+fn show_shares(caller: SignedIn<Text>, request: Request, id: Str) -> Statement {
+  everyone = database.members()
+  database.read(request, state => {
+    project = access.find_as_insider(state, access.viewer_for(state, caller), id)
+    :accepted(acceptance) = project.stage
+      else fail error.conflict("this project hasn't been accepted", code: "not_accepted")
+    statement.of(everyone, project, acceptance)
+  })
+}

@@ -1,0 +1,77 @@
+import tasks
+import server/scenarios { wait }
+import ./main
+import ./testing { log_in, shop }
+
+with scenarios
+
+test "the fee is divided among three students, and each share is explained" {
+  main.with_server(() => {
+    head = log_in("head")
+    (amal, bilal, dana) = (head.enroll("amal"), head.enroll("bilal"), head.enroll("dana"))
+    project = head.post_project(shop)
+    head.oversee_turn(project, amal, [1])
+    head.oversee_turn(project, bilal, [2])
+    head.oversee_turn(project, dana, [1, 2, 3])
+    expect amal.get("{project}/shares").text_at("error") == "not_accepted"
+    expect amal.accept(project, [1, 2, 3]).status() == 403
+    expect head.accept(project, [1, 2, 3]).text_at("status") == "accepted"
+
+    shares = amal.get("{project}/shares")
+    expect [0, 1, 2].map(i => shares.int_at("shares.{i}.amount")) == [500, 333, 167]
+    expect shares.text_at("shares.0.explanation")
+      == "Was the first to pass check 1. "
+        + "That's 3 of the 6 in weight that was accepted. That part of the fee of 1000 is 500."
+    expect shares.text_at("shares.1.explanation").ends_with("is 333, rounded down. Broke check 1.")
+    expect shares.text_at("shares.2.explanation").contains("167, rounded up. Repaired check 1.")
+    expect head.enroll("omar").get("{project}/shares").status() == 403
+  })
+}
+
+test "an earned check can only be left out by waiving it" {
+  main.with_server(() => {
+    head = log_in("head")
+    (amal, bilal, project) = (head.enroll("amal"), head.enroll("bilal"), head.post_project(shop))
+    head.oversee_turn(project, amal, [1])
+    head.oversee_turn(project, bilal, [2])
+    expect head.accept(project, [2]).text_at("error") == "not_waived"
+    expect head.accept(project, [1, 2], waived: [1]).status() == 400
+    expect head.accept(project, [2], waived: [1]).status() == 200
+
+    shares = amal.get("{project}/shares")
+    expect shares.int_at("shares.0.amount") == 0 and shares.json_at("shares.0.lost") == "[1]"
+    expect shares.int_at("shares.1.amount") == 1000
+  })
+}
+
+test "acceptance needs a passing check, an earner for each, and no turn under way" {
+  main.with_server(() => {
+    head = log_in("head")
+    (amal, bilal, project) = (head.enroll("amal"), head.enroll("bilal"), head.post_project(shop))
+    expect head.accept(project, []).text_at("error") == "nothing_passes"
+    head.oversee_turn(project, amal, [1])
+    expect head.accept(project, [1, 2]).text_at("error") == "not_earned"
+    expect head.accept(project, [1, 4]).text_at("error") == "unknown_check"
+    bilal.begin_turn(project)
+    expect head.accept(project, [1]).text_at("error") == "turn_under_way"
+    _ = head.record(project, bilal, [1])
+    _ = head.set_role(amal, "mentor")
+    expect amal.accept(project, [1]).text_at("error") == "own_work"
+
+    // A claim that's waiting ends with the project.
+    _ = bilal.add_claim(project)
+    expect head.accept(project, [1]).int_at("claims") == 0
+    wait(6s)
+    expect head.get(project).text_at("status") == "accepted"
+  })
+}
+
+test "a fee is divided once, even if two acceptances arrive together" {
+  main.with_server(() => {
+    head = log_in("head")
+    project = head.post_project(shop)
+    head.oversee_turn(project, head.enroll("amal"), [1])
+    statuses = simulate(only: [], () => tasks.map_index(2, _ => head.accept(project, [1]).status()))
+    expect statuses.sorted() == [200, 409]
+  })
+}
