@@ -37,6 +37,7 @@ fn give_out(edit state: State, edit _tx: Tx, id: Str) {
   qualified = project.claimants().filter(student => state.qualifies(student, project))
   claimants = qualified.map(student => Claimant {
     student,
+    earned: state.earned_by(student),
     projects_in_hand: state.projects.count_by(it => it.worker, student),
   })
 

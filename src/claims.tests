@@ -1,7 +1,7 @@
 import tasks
 import server/scenarios { move_clock, power_loss, start, wait }
 import ./main
-import ./testing { log_in, shop, sign_up }
+import ./testing { Person, log_in, shop, sign_up }
 
 with scenarios
 
@@ -77,5 +77,40 @@ test "claims made at once all count, and one of them gets the work after a power
     wait(2s)
     expect students.count(student => student.get(project).json_at("worker") != "null") == 1
     expect students.all(student => student.add_claim(project).text_at("error") == "not_open")
+  })
+}
+
+// Has the student do a whole project alone.
+fn earn(head: Person, student: Person, fee: Int) {
+  project = head.post_project(shop.replace("1000", "{fee}"))
+  head.oversee_turn(project, student, [1, 2, 3])
+  expect head.accept(project, [1, 2, 3]).status() == 200
+}
+
+test "the lowest earner is served first, though they claim last and have work in hand" {
+  main.with_server(() => {
+    head = log_in("head")
+    (amal, bilal) = (head.enroll("amal"), head.enroll("bilal"))
+    for fee in [60, 40] { earn(head, amal, fee) }
+    earn(head, bilal, 99)
+    expect amal.get("/me").int_at("earned") == 100 and bilal.get("/me").int_at("earned") == 99
+
+    bilal.begin_turn(head.post_project(shop))
+    project = head.post_project(shop)
+    for student in [amal, bilal] { _ = student.add_claim(project) }
+    wait(6s)
+    expect head.get(project).text_at("worker.name") == "bilal"
+  })
+}
+
+test "what's earned while the window is open counts" {
+  main.with_server(() => {
+    head = log_in("head")
+    (amal, bilal) = (head.enroll("amal"), head.enroll("bilal"))
+    project = head.post_project(shop.replace(`seconds":5`, `seconds":20`))
+    for student in [amal, bilal] { _ = student.add_claim(project) }
+    earn(head, amal, 1)
+    wait(20s)
+    expect head.get(project).text_at("worker.name") == "bilal"
   })
 }

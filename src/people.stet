@@ -1,4 +1,4 @@
-// The routes for members' roles and skills.
+// The routes for members' roles, skills and earnings.
 import error
 import json { Json }
 import server/http { Request, Response, SignedIn, Staff }
@@ -15,7 +15,7 @@ pub fn add_routes(edit router: http.Router<Text>) {
   router.write("PUT /members/:id/role", set_role)
 }
 
-data MemberView is Json { id: Text, name: Text, role: Role, skills: Skills }
+data MemberView is Json { id: Text, name: Text, role: Role, skills: Skills, earned: Int }
 
 fn view(state: State, member: Member) -> MemberView {
   MemberView {
@@ -23,6 +23,7 @@ fn view(state: State, member: Member) -> MemberView {
     name: member.name,
     role: access.role_with_rank(member.role),
     skills: state.skills_of(member.id),
+    earned: state.earned_by(member.id),
   }
 }
 

@@ -59,6 +59,15 @@ pub fn Project.was_worked_on_by(self, member: Str) -> Bool {
   @worker() == some(member) or @history.any(handover => handover.student == member)
 }
 
+// There are none until the project is accepted.
+pub fn Project.shares(self) -> [Share] {
+  if @stage is :accepted(acceptance) { acceptance.shares } else { [] }
+}
+
+pub fn Project.amount_for(self, student: Str) -> Int {
+  @shares().sum(share => if share.student == student { share.amount } else { 0 })
+}
+
 // Whether the check passed at the latest handover.
 pub fn Project.passes(self, check: CheckNumber) -> Bool {
   @history.last() is some(latest) and latest.passing.has(check)

@@ -1,11 +1,15 @@
 // Decides which of a project's claimants is served first.
 
-pub data Claimant { student: Text, projects_in_hand: Int }
+pub data Claimant { student: Text, earned: Int, projects_in_hand: Int }
 
-// `claimants` is in the order that they claimed, which settles any tie that's left.
+// The lowest earner wins, and then whoever has less work in hand. `claimants` is in the order that
+// they claimed, which settles any tie that's left.
 pub fn first_served(claimants: [Claimant]) -> Claimant? {
   claim (result is none) == claimants.is_empty()
   claim if result is some(chosen) { claimants.has(chosen) }
+  claim if result is some(chosen) {
+    every other in claimants { chosen.earned <= other.earned }
+  }
 
-  claimants.min_by(claimant => claimant.projects_in_hand)
+  claimants.min_by(claimant => (claimant.earned, claimant.projects_in_hand))
 }

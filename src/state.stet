@@ -7,12 +7,17 @@ import ./terms { Skill }
 
 pub type Skills = List<Skill> where it.size <= 100
 
-pub data ProjectIndexes { claims_close: store.Due, worker: store.Index<Text> }
+pub data ProjectIndexes {
+  claims_close: store.Due,
+  worker: store.Index<Text>,
+  paid: store.Index<Text>,
+}
 
 pub ProjectIndexes is store.Indexes<Text, Project> {
   fn add_keys(edit self, _id: Text, project: Project) {
     @claims_close.add(project.claims_close_at())
     if project.worker() is some(student) { @worker.add(student) }
+    for share in project.shares() { @paid.add(share.student) }
   }
 }
 
@@ -27,6 +32,16 @@ pub fn State.skills_of(self, member: Str) -> Skills { @skills.get(member) else [
 
 pub fn State.qualifies(self, student: Str, project: Project) -> Bool {
   project.terms.is_met_by(@skills_of(student))
+}
+
+// This is added up from the shares each time, so that there's no second total to get out of step.
+pub fn State.earned_by(self, student: Str) -> Int {
+  var earned = 0
+  for row in @projects.all_with_key(it => it.paid, student) {
+    earned += row.value().amount_for(student)
+  }
+
+  earned
 }
 
 pub const database = saved_state.Database<State>.new()
