@@ -17,6 +17,7 @@ pub data Handover {
   student_note: Note = "",
   passing: List<CheckNumber>,
   review: Review,
+  corrected_from: List<CheckNumber>? = none,  // What was first recorded as passing.
 }
 
 // Returns none if the check has never passed.

@@ -11,6 +11,7 @@ import ./views { Person }
 pub fn add_routes(edit router: http.Router<Text>) {
   router.write("POST /projects/:id/hand-in", hand_in)
   router.write("POST /projects/:id/handovers", record)
+  router.write("PUT /projects/:id/handovers/:number", correct)
   router.read("GET /projects/:id/handovers", list)
 }
 
@@ -35,6 +36,24 @@ fn record(mentor: Staff<Text>, request: Request, id: Str, body: NewHandover) -> 
   })
 }
 
+data Correction is Json { passing: List<CheckNumber>, note: Note = "" }
+
+fn correct(
+  mentor: Staff<Text>,
+  request: Request,
+  id: Str,
+  number: Int,
+  body: Correction,
+) -> Response {
+  database.write(request, mentor, (state, tx) => {
+    steps.apply(edit state, tx, id, (viewer, project) => {
+      viewer.require_impartial_mentor(project)
+      review = Review { mentor: viewer.id, at: tx.now, note: body.note }
+      project.correct_handover(number, body.passing, review)
+    })
+  })
+}
+
 data HandoverView is Json {
   number: Int,
   student: Person,
@@ -43,6 +62,7 @@ data HandoverView is Json {
   mentor_note: Text,
   recorded_at: Moment,
   passing: List<CheckNumber>,
+  corrected_from: List<CheckNumber>?,
   gained: List<CheckNumber>,
   broken: List<CheckNumber>,
   repaired: List<CheckNumber>,
@@ -67,6 +87,7 @@ fn list(caller: SignedIn<Text>, request: Request, id: Str) -> History {
         mentor_note: handover.review.note,
         recorded_at: handover.review.at,
         passing: handover.passing,
+        corrected_from: handover.corrected_from,
         gained: did.gained,
         broken: did.broken,
         repaired: did.repaired,

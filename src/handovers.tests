@@ -87,3 +87,27 @@ test "when two mentors record the same turn at once, only one of them does" {
     expect head.get("{project}/handovers").int_at("handovers.size") == 1
   })
 }
+
+test "the latest handover can be corrected until the next turn begins" {
+  main.with_server(() => {
+    head = log_in("head")
+    (amal, bilal, project) = (head.enroll("amal"), head.enroll("bilal"), head.post_project(shop))
+    head.oversee_turn(project, amal, [1, 2, 3])
+    expect amal.correct(project, 1, [1]).status() == 403
+    for missing in [0, 2] { expect head.correct(project, missing, [1]).status() == 404 }
+    expect head.correct(project, 1, [1, 2]).text_at("status") == "open"
+    _ = bilal.add_claim(project)
+    expect head.correct(project, 1, [1]).int_at("claims") == 1
+    history = amal.get("{project}/handovers")
+    expect history.json_at("handovers.0.passing") == "[1]"
+    expect history.json_at("handovers.0.corrected_from") == "[1,2,3]"
+
+    wait(6s)
+    expect head.correct(project, 1, []).text_at("error") == "final"
+    _ = head.record(project, bilal, [1, 2])
+    expect head.correct(project, 1, []).text_at("error") == "final"
+    _ = head.accept(project, [1, 2])
+    expect head.correct(project, 2, []).text_at("error") == "ended"
+    expect bilal.get("/me").int_at("earned") == 400
+  })
+}

@@ -129,8 +129,25 @@ pub fn Project.record_handover(edit self, student: Str, found: [CheckNumber], ta
   @require_turn_of(student)
   passing = @known_checks(found)
   student_note: Note = @hand_in_note() else ""
-  @stage = @stage_between_turns(passing)
+  @set_stage_after(passing)
   @history.push(Handover { student, student_note, passing, review })
+}
+
+// Mends a mentor's mistake. Only the latest handover can be corrected, and only until the next turn
+// begins, since that student's pay depends on what was already earned.
+pub fn Project.correct_handover(edit self, number: Int, found: [CheckNumber], take review: Review) {
+  if not (1 <= number <= @history.size) { fail error.not_found() }
+  if number < @history.size or @worker() is not none {
+    fail error.conflict("the next turn has begun, so this handover is final", code: "final")
+  }
+
+  @require_between_turns()
+  passing = @known_checks(found)
+  @set_stage_after(passing)
+  edit latest = @history[number - 1]
+  if latest.corrected_from is none { latest.corrected_from = latest.passing }
+  latest.passing = passing
+  latest.review = review
 }
 
 // Divides the fee over the checks that were `found` passing. This can't be undone, so an earned
@@ -171,8 +188,13 @@ fn Project.require_between_turns(self) {
   }
 }
 
-fn Project.stage_between_turns(self, passing: [CheckNumber]) -> Stage {
-  if passing.size == @terms.checks.size { :complete } else { :open }
+// Claims that are waiting are kept, unless there's no work left for them.
+fn Project.set_stage_after(edit self, passing: [CheckNumber]) {
+  if passing.size == @terms.checks.size {
+    @stage = :complete
+  } else if @stage is not :claimed(_) {
+    @stage = :open
+  }
 }
 
 fn Project.require_turn_of(self, student: Str) {

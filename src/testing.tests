@@ -81,3 +81,7 @@ pub fn Person.accept(
   body = json.object().put("passing", passing).put("waived", waived).finish()
   @post("{project}/acceptance", body)
 }
+
+pub fn Person.correct(self, project: Str, number: Int, take passing: List<Int>) -> Reply {
+  @client.put("{project}/handovers/{number}", json.object().put("passing", passing).finish())
+}
