@@ -11,6 +11,7 @@ import ./steps
 
 pub fn add_routes(edit router: http.Router<Text>) {
   router.write("POST /projects/:id/acceptance", accept)
+  router.write("POST /projects/:id/cancellation", cancel)
   router.read("GET /projects/:id/shares", show_shares)
 }
 
@@ -26,6 +27,17 @@ fn accept(mentor: Staff<Text>, request: Request, id: Str, body: NewAcceptance) -
       viewer.require_impartial_mentor(project)
       review = Review { mentor: viewer.id, at: tx.now, note: body.note }
       project.accept(body.passing, body.waived, review)
+    })
+  })
+}
+
+data Cancellation is Json { note: Note = "" }
+
+fn cancel(mentor: Staff<Text>, request: Request, id: Str, body: Cancellation) -> Response {
+  database.write(request, mentor, (state, tx) => {
+    steps.apply(edit state, tx, id, (viewer, project) => {
+      viewer.require_impartial_mentor(project)
+      project.cancel(Review { mentor: viewer.id, at: tx.now, note: body.note })
     })
   })
 }

@@ -75,3 +75,23 @@ test "a fee is divided once, even if two acceptances arrive together" {
     expect statuses.sorted() == [200, 409]
   })
 }
+
+test "a canceled project pays nobody, and an accepted one can't be canceled" {
+  main.with_server(() => {
+    head = log_in("head")
+    (amal, dropped, done) = (head.enroll("amal"), head.post_project(shop), head.post_project(shop))
+    amal.begin_turn(dropped)
+    expect head.post("{dropped}/cancellation", `{}`).text_at("error") == "turn_under_way"
+    _ = head.record(dropped, amal, [1])
+    expect amal.post("{dropped}/cancellation", `{}`).status() == 403
+    expect head.post("{dropped}/cancellation", `{"note":"No client"}`).status() == 200
+    expect amal.get("{dropped}/handovers").text_at("canceled.mentor_note") == "No client"
+    expect amal.add_claim(dropped).text_at("error") == "not_open"
+    expect head.accept(dropped, [1]).text_at("error") == "ended"
+    expect amal.get("/me").int_at("earned") == 0
+
+    head.oversee_turn(done, amal, [1])
+    _ = head.accept(done, [1])
+    expect head.post("{done}/cancellation", `{}`).text_at("error") == "ended"
+  })
+}

@@ -68,8 +68,10 @@ data HandoverView is Json {
   repaired: List<CheckNumber>,
 }
 
+data Canceled is Json { mentor: Person, mentor_note: Text, at: Moment }
+
 // `hand_in_note` is the note of a turn that's waiting for a mentor.
-data History { handovers: List<HandoverView>, hand_in_note: Text? }
+data History { handovers: List<HandoverView>, hand_in_note: Text?, canceled: Canceled? }
 History is Json { writes_null = true }
 
 fn list(caller: SignedIn<Text>, request: Request, id: Str) -> History {
@@ -94,6 +96,16 @@ fn list(caller: SignedIn<Text>, request: Request, id: Str) -> History {
       })
     }
 
-    History { handovers, hand_in_note: project.hand_in_note() }
+    canceled: Canceled? = if project.stage is :canceled(review) {
+      Canceled {
+        mentor: views.person(everyone, review.mentor),
+        mentor_note: review.note,
+        at: review.at,
+      }
+    } else {
+      none
+    }
+
+    History { handovers, hand_in_note: project.hand_in_note(), canceled }
   })
 }

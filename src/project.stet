@@ -26,9 +26,10 @@ pub type Stage =
   | handed_in(student: Text, note: Note)  // It's waiting for a mentor to run the checks.
   | complete                              // Every check passes, so there's no work to claim.
   | accepted(Acceptance)
+  | canceled(Review)
 
 // The stage as callers see it.
-pub type Status = open | in_progress | handed_in | complete | accepted
+pub type Status = open | in_progress | handed_in | complete | accepted | canceled
 pub Status is Json
 
 pub data Project { terms: Terms, stage: Stage = :open, history: List<Handover> = [] }
@@ -40,6 +41,7 @@ pub fn Project.status(self) -> Status {
     :handed_in(_, _) => :handed_in
     :complete => :complete
     :accepted(_) => :accepted
+    :canceled(_) => :canceled
   }
 }
 
@@ -178,13 +180,19 @@ pub fn Project.accept(edit self, found: [CheckNumber], waived: [CheckNumber], ta
   @stage = :accepted(Acceptance { passing, shares: shares.divide(@terms.fee, paid), review })
 }
 
+// For a client who withdraws. There's no fee, so nobody is paid.
+pub fn Project.cancel(edit self, take review: Review) {
+  @require_between_turns()
+  @stage = :canceled(review)
+}
+
 fn Project.require_between_turns(self) {
   match @stage {
     :open | :claimed(_) | :complete => {}
     :in_progress(_) | :handed_in(_, _) => {
       fail error.conflict("record the current student's handover first", code: "turn_under_way")
     }
-    :accepted(_) => fail error.conflict("this project has ended", code: "ended")
+    :accepted(_) | :canceled(_) => fail error.conflict("this project has ended", code: "ended")
   }
 }
 
