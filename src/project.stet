@@ -128,6 +128,10 @@ pub fn Project.hand_in(edit self, student: Str, take note: Note) {
 
 // Ends the student's turn. They needn't have handed in, since they may be out of reach.
 pub fn Project.record_handover(edit self, student: Str, found: [CheckNumber], take review: Review) {
+  claim if succeeds {
+    @history.last() is some(latest) and same_checks(latest.passing, found)
+  }
+
   @require_turn_of(student)
   passing = @known_checks(found)
   student_note: Note = @hand_in_note() else ""
@@ -155,6 +159,10 @@ pub fn Project.correct_handover(edit self, number: Int, found: [CheckNumber], ta
 // Divides the fee over the checks that were `found` passing. This can't be undone, so an earned
 // check that's left out has to be named in `waived`, and a slip of the mentor's can't cost anyone.
 pub fn Project.accept(edit self, found: [CheckNumber], waived: [CheckNumber], take review: Review) {
+  claim if succeeds {
+    @stage is :accepted(acceptance) and same_checks(acceptance.passing, found)
+  }
+
   @require_between_turns()
   passing = @known_checks(found)
   failing = @known_checks(waived)
@@ -213,6 +221,8 @@ fn Project.require_turn_of(self, student: Str) {
 
 // Returns the numbers in order, and each only once. Fails if one isn't a check of this project.
 fn Project.known_checks(self, numbers: [CheckNumber]) -> List<CheckNumber> {
+  claim if succeeds { same_checks(result, numbers) }
+
   if numbers.any(number => not (1 <= number <= @terms.checks.size)) {
     fail error.bad_request("this project has no check with that number", code: "unknown_check")
   }
@@ -220,4 +230,8 @@ fn Project.known_checks(self, numbers: [CheckNumber]) -> List<CheckNumber> {
   var known = numbers.sorted()
   known.dedup()
   known
+}
+
+spec fn same_checks(a: [CheckNumber], b: [CheckNumber]) -> Bool {
+  (every check in a { b.has(check) }) and every check in b { a.has(check) }
 }

@@ -2,6 +2,7 @@
 import server/saved_state { Tx }
 import server/store
 import ./access { Role }
+import ./invariants
 import ./project { Project }
 import ./terms { Skill }
 
@@ -52,13 +53,57 @@ pub State is saved_state.Stored {
   fn rules(before: State, after: State, edit tx: Tx) {
     State { projects, skills } = after  // A new table won't compile until it's listed here.
 
-    posted_by_mentor = projects.all_changes(before.projects, (_, was, _) => {
-      was is not none or tx.role >= Role.mentor.rank
+    is_mentor = tx.role >= Role.mentor.rank
+    skills_by_mentor = skills.all_changes(before.skills, (_, _, _) => is_mentor)
+    tx.guard_rule("only a mentor records skills", skills_by_mentor)
+
+    posted_by_mentor = projects.all_changes(before.projects, (_, was, now) => {
+      was is not none
+        or (is_mentor and now is some(new) and new.stage is :open and new.history.is_empty())
     })
 
-    tx.guard_rule("only a mentor posts a project", posted_by_mentor)
+    tx.guard_rule("a mentor posts a project, with no history", posted_by_mentor)
 
-    skills_by_mentor = skills.all_changes(before.skills, (_, _, _) => tx.role >= Role.mentor.rank)
-    tx.guard_rule("only a mentor records skills", skills_by_mentor)
+    fixed = all_edits(before, after, invariants.keeps_terms_and_ending)
+    kept_fixed = tx.keeps_rule("a project keeps its terms, and its ending is final", fixed)
+    proved require kept_fixed
+
+    history = all_edits(before, after, invariants.keeps_history)
+    kept_history = tx.keeps_rule("a handover is final once the next turn begins", history)
+    proved require kept_history
+
+    credited = all_edits(before, after, invariants.credits_the_worker)
+    kept_credited = tx.keeps_rule("a turn ends with its student's handover", credited)
+    proved require kept_credited
+
+    adds_up = all_edits(before, after, (_, now) => invariants.adds_up(now))
+    kept_adds_up = tx.keeps_rule("the shares add up to the fee", adds_up)
+    proved require kept_adds_up
+
+    earned = all_edits(before, after, (_, now) => invariants.pays_the_earners(now))
+    kept_earned = tx.keeps_rule("the shares go to those who earned the checks", earned)
+    proved require kept_earned
+
+    impartial = all_edits(before, after, (was, now) => {
+      invariants.is_judged_impartially(was, now, tx.user_id, is_mentor)
+    })
+
+    kept_impartial =
+      tx.keeps_rule("only a mentor who didn't work on it judges a project", impartial)
+    proved require kept_impartial
+
+    fair = all_edits(before, after, (was, now) => {
+      invariants.is_given_out_fairly(before, was, now, tx.now)
+    })
+
+    tx.guard_rule("work goes to the lowest earner among its qualified claimants", fair)
   }
+}
+
+// Whether every project that was edited passes `rule`. One that was removed never does.
+inline fn all_edits(before: State, after: State, rule: fn(Project, Project) -> Bool) -> Bool {
+  after.projects.all_changes(before.projects, (_, old_row, new_row) => {
+    was = old_row else return true
+    new_row is some(now) and rule(was, now)
+  })
 }

@@ -1,0 +1,64 @@
+// What `State.rules` demands of every change to a project, whichever route or job makes it. `was`
+// is the project before the change, and `now` is the project after it.
+import ./project { Project }
+import ./shares
+import ./state { State }
+
+fn has_ended(project: Project) -> Bool { project.stage is :accepted(_) | :canceled(_) }
+
+pub fn keeps_terms_and_ending(was: Project, now: Project) -> Bool {
+  now.terms == was.terms and (not has_ended(was) or now == was)
+}
+
+// A handover is never removed or given to another student. Only the latest can be edited, and only
+// while nobody has begun the next turn.
+pub fn keeps_history(was: Project, now: Project) -> Bool {
+  now.history.size >= was.history.size and every turn, handover in was.history {
+    now.history[turn] == handover
+      or (turn == was.history.size - 1
+        and was.worker() is none
+        and now.history[turn].student == handover.student)
+  }
+}
+
+// A turn only ends with a handover in its student's name, and there's no other way to get one.
+pub fn credits_the_worker(was: Project, now: Project) -> Bool {
+  if was.worker() is some(student) and now.worker() != some(student) {
+    now.history.size == was.history.size + 1 and now.history[was.history.size].student == student
+  } else {
+    now.history.size == was.history.size
+  }
+}
+
+pub fn adds_up(now: Project) -> Bool {
+  :accepted(acceptance) = now.stage else return true
+  acceptance.shares.sum(share => share.amount) == now.terms.fee
+}
+
+// This ties what's stored to the claims in shares.stet.
+pub fn pays_the_earners(now: Project) -> Bool {
+  :accepted(acceptance) = now.stage else return true
+  paid = shares.credits(now.terms.checks, now.history, acceptance.passing)
+  not paid.is_empty() and acceptance.shares == shares.divide(now.terms.fee, paid)
+}
+
+pub fn is_judged_impartially(was: Project, now: Project, by: Str, is_mentor: Bool) -> Bool {
+  is_judged = now.history != was.history or has_ended(now)
+  not is_judged
+    or (is_mentor
+      and was.worker() != some(by)
+      and was.history.all(handover => handover.student != by))
+}
+
+pub fn is_given_out_fairly(state: State, was: Project, now: Project, at: Moment) -> Bool {
+  chosen = now.worker() else return true
+  if was.worker() == some(chosen) { return true }
+  :claimed(claims) = was.stage else return false
+  earned = state.earned_by(chosen)
+  at >= claims.close_at
+    and claims.students.has(chosen)
+    and state.qualifies(chosen, was)
+    and claims.students.all(
+      other => not state.qualifies(other, was) or earned <= state.earned_by(other)
+    )
+}
