@@ -1,17 +1,93 @@
 // These tests run the real server on a simulated network, disk and clock.
-import server/scenarios
+import json
+import server/access_test { Customer }
+import server/request_search
+import server/scenarios { Reply, wait }
 import ./model
-import ./testing
+import ./testing { Person, log_in, shop, sign_up }
+
+with scenarios
 
 pub fn with_server(scene: fn()) { scenarios.run(main, settings: testing.settings, scene) }
 
-test "the server agrees with a plain model" (rounds: model.Rounds, fee: model.SmallFee)
-    with scenarios {
+test "the server agrees with a plain model" (rounds: model.Rounds, fee: model.SmallFee) {
   set_time_limit(5m)
   with_server(() => model.compare(rounds, fee))
 }
 
-test "the server agrees with the plain model over 150 turns" with scenarios {
+test "the server agrees with the plain model over 150 turns" {
   set_time_limit(2m)
   with_server(() => model.compare(model.many_rounds(150), 29))
+}
+
+fn with_key(person: Person, key: Str) -> Person {
+  Person { ..person, client: person.client.with_header("idempotency-key", key) }
+}
+
+// This runs many times, each with another crash, power loss, full disk or failed sync.
+test "whatever fails, an acknowledged step is kept, and a retry pays nobody twice" {
+  set_time_limit(5m)
+  with_server(() => {
+    head = log_in("head")
+    (amal, bilal, project) = (head.enroll("amal"), head.enroll("bilal"), head.post_project(shop))
+    head.oversee_turn(project, amal, [1])
+    bilal.begin_turn(project)
+    (recording, accepting) = (with_key(head, "record"), with_key(head, "accept"))
+    (recorded, accepted) = simulate(() => {
+      (recording.record(project, bilal, [1, 2]), accepting.accept(project, [1, 2]))
+    })
+
+    if recorded.end is :status(200) { expect head.get(project).json_at("worker") == "null" }
+    if accepted.end is :status(200) { expect head.get(project).text_at("status") == "accepted" }
+
+    expect recording.record(project, bilal, [1, 2]).status() == 200
+    expect accepting.accept(project, [1, 2]).status() == 200
+    expect head.get("{project}/handovers").int_at("handovers.size") == 2
+    expect amal.get("/me").int_at("earned") == 600 and bilal.get("/me").int_at("earned") == 400
+  })
+}
+
+// A customer here is one student, whose skill nobody else has. They have a project at each stage.
+fn set_up_customer(name: Str) -> Customer {
+  password = "{name} password"
+  _ = sign_up(name).post(
+    "/password",
+    json.object().put("password", password).put("new_password", password).finish(),
+  )
+  (head, student, spare) = (log_in("head"), log_in(name), log_in(name))
+  _ = head.set_skills(student, "[\"{name.lower_ascii()}\"]")
+  _ = head.set_role(student, "student")
+  terms = shop.replace("web", name.lower_ascii()).replace("Shop", "Shop of {name}")
+  (done, dropped) = (head.post_project(terms), head.post_project(terms))
+  (current, waiting) =
+    (head.post_project(terms), head.post_project(terms.replace(":5,", ":86400,")))
+  for project in [done, current, waiting] { _ = student.add_claim(project) }
+  _ = (student.withdraw_claim(waiting), student.add_claim(waiting))
+  wait(6s)
+  _ = student.post("{current}/hand-in", "\{\"note\":\"From {name}\"}")
+  _ = (head.record(done, student, [1]), head.correct(done, 1, [1, 2]), head.accept(done, [1, 2]))
+  _ = head.post("{dropped}/cancellation", "\{}")
+  Customer {
+    people: [student.client],
+    staff: [head.client],
+    staff_only: [
+      "/members/*",
+      "POST /projects",
+      "POST PUT /projects/:id/handovers/*",
+      "/projects/:id/acceptance",
+      "/projects/:id/cancellation",
+    ],
+    leavers: [(spare.client, spare.client.new_request("POST", "/logout", ""))],
+  }
+}
+
+test "each route keeps students' projects and earnings apart" {
+  set_time_limit(5m)
+  access_test.run(with_server, set_up_customer)
+}
+
+// This sends thousands of generated requests, and fails if one breaks a rule, panics or gets a 500.
+test "no sequence of requests breaks a rule" (seed: request_search.Seed) {
+  set_time_limit(5m)
+  request_search.run(with_server, seed, set_up_customer)
 }
