@@ -1,0 +1,99 @@
+#!/usr/bin/env python3
+"""Takes the largest project through the built server, and kills the server before reading its pay.
+
+Each turn waits out a claim window of a second, so this takes three unless it's given a number.
+"""
+import json
+import os
+import subprocess
+import sys
+import time
+import urllib.error
+import urllib.request
+
+TURNS = int(sys.argv[1]) if len(sys.argv) > 1 else 3
+FEE, CHECKS, MAX_HANDOVERS = 10**12, 200, 200
+PASSWORD = "a long password"
+slowest = (0, "")
+
+
+def start():
+    env = dict(os.environ, ADMIN_NAME="head", ADMIN_PASSWORD=PASSWORD)
+    server = subprocess.Popen([os.environ["PROGRAM"]], env=env, stdout=subprocess.PIPE)
+    assert server.stdout.readline(), "the server didn't start"
+    return server
+
+
+def call(who, method, path, body=None):
+    global slowest
+    headers = {"content-type": "application/json"}
+    if who:
+        headers["authorization"] = "Bearer " + who["token"]
+    data = None if body is None else json.dumps(body).encode()
+    request = urllib.request.Request(os.environ["URL"].rstrip("/") + path, data, headers, method=method)
+    began = time.monotonic()
+    with urllib.request.urlopen(request, timeout=60) as reply:
+        answer = json.load(reply)
+    if who:
+        slowest = max(slowest, (time.monotonic() - began, f"{method} {path}"))
+    return answer
+
+
+def text(size):
+    return "\x01" * size  # JSON takes six bytes for each of these.
+
+
+def take_turn(head, student, project, passing):
+    call(student, "PUT", project + "/claim")
+    deadline = time.monotonic() + 60
+    while call(student, "GET", project)["status"] == "open":
+        assert time.monotonic() < deadline, "the work wasn't given out"
+        time.sleep(0.2)
+    call(student, "POST", project + "/hand-in", {"note": text(2000)})
+    handover = {"student": student["id"], "passing": passing, "note": text(2000)}
+    call(head, "POST", project + "/handovers", handover)
+
+
+server = start()
+try:
+    head = call(None, "POST", "/login", {"name": "head", "password": PASSWORD})
+    skills = [f"{n:03}" + text(57) for n in range(100)]
+    project = "/projects/" + call(head, "POST", "/projects", {
+        "title": text(200),
+        "description": text(10_000),
+        "fee": FEE,
+        "skills": skills[-20:],
+        "checks": [{"name": text(200), "weight": 10**6}] * CHECKS,
+        "claim_window_seconds": 1,
+    })["id"]
+
+    # Each student gains one check, breaks the one before it, and repairs the one before that.
+    students = []
+    for turn in range(1, TURNS + 1):
+        student = call(None, "POST", "/join", {"name": f"student{turn}", "password": PASSWORD})
+        call(head, "PUT", f"/members/{student['id']}/skills", {"skills": skills})
+        take_turn(head, student, project, [n for n in range(1, turn + 1) if n != turn - 1])
+        students.append(student)
+
+    if TURNS == MAX_HANDOVERS:
+        try:
+            call(students[0], "PUT", project + "/claim")
+            sys.exit("a turn was allowed past the quota")
+        except urllib.error.HTTPError as refusal:
+            assert json.load(refusal)["error"] == "too_many_handovers"
+
+    call(head, "POST", project + "/acceptance", {"passing": list(range(1, TURNS + 1))})
+    server.kill()
+    server.wait()
+    server = start()
+
+    expected = [FEE // TURNS + (turn < FEE % TURNS) for turn in range(TURNS)]
+    assert [share["amount"] for share in call(head, "GET", project + "/shares")["shares"]] == expected
+    assert [call(student, "GET", "/me")["earned"] for student in students] == expected
+    assert len(call(head, "GET", project + "/handovers")["handovers"]) == TURNS
+    assert call(head, "GET", "/members?limit=200")["members"][1]["earned"] == expected[0]
+    assert call(head, "GET", "/projects")["projects"][0]["status"] == "accepted"
+    print(f"slowest request: {slowest[0] * 1000:.0f} ms, {slowest[1]}")
+finally:
+    server.kill()
+    server.wait()
