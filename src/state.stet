@@ -38,8 +38,10 @@ pub fn State.qualifies(self, student: Str, project: Project) -> Bool {
 // This is added up from the shares each time, so that there's no second total to get out of step.
 pub fn State.earned_by(self, student: Str) -> Int {
   var earned = 0
-  for row in @projects.all_with_key(it => it.paid, student) {
-    earned += row.value().amount_for(student)
+  for id in @projects.all_with_key(it => it.paid, student).keys() {
+    // `read` borrows the row, where a walk's `value` would copy its whole history.
+    earned += @projects.read(id, project => project.amount_for(student))
+      else panic("an indexed row is there")
   }
 
   earned
