@@ -27,3 +27,28 @@
    accepted, nobody can change it or divide its fee again.
 6. Only a mentor records results, and never on a project that they worked on.
 7. Other students can't see my earnings, apart from my share of a project that we both worked on.
+
+## Other rules
+
+- All fees are in one currency, in its smallest unit. The service says what's owed, and pays nobody.
+- Each share is rounded down, and the units left over go to the largest remainders. A tie goes to
+  the student with the lowest-numbered paid check. A tiny share can round to 0.
+- No check passes when a project is posted, so a mentor should leave out any that already do.
+- Between equal earners, the one with fewer projects in hand is served first, and then the earlier
+  claim. Earnings and skills are taken as they are when the claim window ends.
+- When a window ends, the other claims lapse, and their students claim again after the handover. If
+  no claimant still qualifies, or the last one withdraws, the next claim opens a new window.
+- A turn has no time limit, and losing a skill doesn't end it. It ends when a mentor records it.
+- A student may come back to a project, and has one share for all of their turns.
+- Mentors can't claim work. Any mentor can act on any project that they didn't work on.
+- A check can only pass at acceptance if it has passed at some handover.
+- A correction keeps what was first recorded, as `corrected_from`.
+- A student sees the projects that they qualify for, have claimed or have worked on. Only mentors
+  and those who worked on a project see its worker, handovers and shares.
+- A project's terms can't be edited: cancel it and post it again. A canceled project pays nobody.
+- Accounts are never deleted, and a forgotten password can't be reset. Mentors still see what such
+  an account is owed. An admin can't change the role of an admin.
+- Sizes: a fee is up to 10^12 and a weight up to 10^6. A project has 1 to 200 checks and 1 to 20
+  skills, and takes no claims after 200 handovers. A member has up to 100 skills. A title or a
+  check's name has up to 200 bytes, a description 10,000 and a note 2,000. A skill has up to 60, with
+  no capitals from A to Z. A claim window is from a second to 30 days.
