@@ -59,12 +59,17 @@ pub State is saved_state.Stored {
     skills_by_mentor = skills.all_changes(before.skills, (_, _, _) => is_mentor)
     tx.guard_rule("only a mentor records skills", skills_by_mentor)
 
-    posted_by_mentor = projects.all_changes(before.projects, (_, was, now) => {
-      was is not none
-        or (is_mentor and now is some(new) and new.stage is :open and new.history.is_empty())
+    posted_by_mentor =
+      projects.all_changes(before.projects, (_, was, _) => was is not none or is_mentor)
+    tx.guard_rule("only a mentor posts a project", posted_by_mentor)
+
+    // The rules below are about edits, so this stops a new project from getting around them.
+    fresh = projects.all_changes(before.projects, (_, was, now) => {
+      was is not none or (now is some(new) and new.stage is :open and new.history.is_empty())
     })
 
-    tx.guard_rule("a mentor posts a project, with no history", posted_by_mentor)
+    kept_fresh = tx.keeps_rule("a project starts open, with no history", fresh)
+    proved require kept_fresh
 
     fixed = all_edits(before, after, invariants.keeps_terms_and_ending)
     kept_fixed = tx.keeps_rule("a project keeps its terms, and its ending is final", fixed)

@@ -48,7 +48,7 @@ test "only a mentor records skills or posts a project, which starts with no hist
   expect broken_by("omar", :student, :open, state => state.projects.put("new", fresh))
     .contains("posts")
   expect broken_by("maha", :mentor, :open, state => state.projects.put("new", shop(:open)))
-    .contains("posts")
+    .contains("no history")
   expect broken_by("maha", :mentor, :open, state => state.projects.put("new", fresh)) == ""
 }
 
