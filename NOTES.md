@@ -35,12 +35,14 @@
   the student with the lowest-numbered paid check. A tiny share can round to 0.
 - No check passes when a project is posted, so a mentor should leave out any that already do.
 - Between equal earners, the one with fewer projects in hand is served first, and then the earlier
-  claim. Earnings and skills are taken as they are when the claim window ends.
+  claim. Earnings, skills and roles are taken as they are when the claim window ends.
 - When a window ends, the other claims lapse, and their students claim again after the handover. If
   no claimant still qualifies, or the last one withdraws, the next claim opens a new window.
-- A turn has no time limit, and losing a skill doesn't end it. It ends when a mentor records it.
+- A turn has no time limit, and losing a skill or becoming a mentor doesn't end it. It ends when a
+  mentor records it.
 - A student may come back to a project, and has one share for all of their turns.
-- Mentors can't claim work. Any mentor can act on any project that they didn't work on.
+- Mentors can't claim work, and a claimant who has become one is passed over. Any mentor can act on
+  any project that they didn't work on.
 - A check can only pass at acceptance if it has passed at some handover.
 - A correction keeps what was first recorded, as `corrected_from`.
 - A student sees the projects that they qualify for, have claimed or have worked on. Only mentors

@@ -32,9 +32,9 @@ fn withdraw(caller: SignedIn<Text>, request: Request, id: Str) -> Response {
 
 // Runs when a project's claim window ends. Claimants are judged as they are now, and not as they
 // were when they claimed.
-fn give_out(edit state: State, edit _tx: Tx, id: Str) {
+fn give_out(edit state: State, edit tx: Tx, id: Str) {
   var project = state.projects.get(id) else panic("a project that's due is there")
-  qualified = project.claimants().filter(student => state.qualifies(student, project))
+  qualified = project.claimants().filter(student => state.qualifies(tx.members, student, project))
   claimants = qualified.map(student => Claimant {
     student,
     earned: state.earned_by(student),

@@ -63,6 +63,31 @@ test "a claimant who no longer qualifies is passed over" {
   })
 }
 
+test "a claimant who is a mentor when the window ends is passed over" {
+  main.with_server(() => {
+    head = log_in("head")
+    (amal, bilal, dana) = (head.enroll("amal"), head.enroll("bilal"), head.enroll("dana"))
+    (both, alone) = (head.post_project(shop), head.post_project(shop))
+    for student in [amal, dana, bilal] { _ = student.add_claim(both) }
+    for student in [amal, dana] { _ = student.add_claim(alone) }
+    _ = (head.set_role(amal, "mentor"), head.set_role(dana, "admin"))
+    wait(6s)
+    expect head.get(both).text_at("worker.name") == "bilal"
+    expect head.get(alone).text_at("status") == "open" and head.get(alone).int_at("claims") == 0
+  })
+}
+
+test "a claimant who is a student again when the window ends keeps their place" {
+  main.with_server(() => {
+    head = log_in("head")
+    (amal, bilal, project) = (head.enroll("amal"), head.enroll("bilal"), head.post_project(shop))
+    for student in [amal, bilal] { _ = student.add_claim(project) }
+    for role in ["mentor", "student"] { expect head.set_role(amal, role).status() == 200 }
+    wait(6s)
+    expect head.get(project).text_at("worker.name") == "amal"
+  })
+}
+
 test "claims made at once all count, and one of them gets the work after a power loss" {
   main.with_server(() => {
     head = log_in("head")

@@ -1,5 +1,6 @@
 // What `State.rules` demands of every change to a project, whichever route or job makes it. `was`
 // is the project before the change, and `now` is the project after it.
+import server/members { Members }
 import ./project { Project }
 import ./shares
 import ./state { State }
@@ -50,15 +51,21 @@ pub fn is_judged_impartially(was: Project, now: Project, by: Str, is_mentor: Boo
       and was.history.all(handover => handover.student != by))
 }
 
-pub fn is_given_out_fairly(state: State, was: Project, now: Project, at: Moment) -> Bool {
+pub fn is_given_out_fairly(
+  state: State,
+  everyone: Members,
+  was: Project,
+  now: Project,
+  at: Moment,
+) -> Bool {
   chosen = now.worker() else return true
   if was.worker() == some(chosen) { return true }
   :claimed(claims) = was.stage else return false
   earned = state.earned_by(chosen)
   at >= claims.close_at
     and claims.students.has(chosen)
-    and state.qualifies(chosen, was)
+    and state.qualifies(everyone, chosen, was)
     and claims.students.all(
-      other => not state.qualifies(other, was) or earned <= state.earned_by(other)
+      other => not state.qualifies(everyone, other, was) or earned <= state.earned_by(other)
     )
 }

@@ -1,4 +1,5 @@
 // The stored data, and the rules that every change to it has to pass.
+import server/members { Members }
 import server/saved_state { Tx }
 import server/store
 import ./access { Role }
@@ -31,8 +32,11 @@ pub State is store.Tables
 
 pub fn State.skills_of(self, member: Str) -> Skills { @skills.get(member) else [] }
 
-pub fn State.qualifies(self, student: Str, project: Project) -> Bool {
-  project.terms.is_met_by(@skills_of(student))
+// Work is only for students, so a claimant who has since been made a mentor doesn't qualify.
+pub fn State.qualifies(self, everyone: Members, id: Str, project: Project) -> Bool {
+  everyone.get(id) is some(member)
+    and member.role < Role.mentor.rank
+    and project.terms.is_met_by(@skills_of(id))
 }
 
 // This is added up from the shares each time, so that there's no second total to get out of step.
@@ -100,7 +104,7 @@ pub State is saved_state.Stored {
     proved require kept_impartial
 
     fair = all_edits(before, after, (was, now) => {
-      invariants.is_given_out_fairly(before, was, now, tx.now)
+      invariants.is_given_out_fairly(before, tx.members, was, now, tx.now)
     })
 
     tx.guard_rule("work goes to the lowest earner among its qualified claimants", fair)

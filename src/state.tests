@@ -1,5 +1,6 @@
 // These tests break each rule in `State.rules` on purpose. The routes never do, so nothing else
 // would notice if a rule were weakened or removed.
+import server/members
 import ./credit { Review }
 import ./project { Acceptance, Claims, Stage }
 import ./shares { Share }
@@ -92,9 +93,30 @@ test "shares add up, follow the checks, and are set by an impartial mentor" {
   }).contains("judges")
 }
 
-fn may_give(student: Str, take claimants: List<Text>, time_left: Duration = 0s) -> Bool {
-  claims = Claims { students: claimants, close_at: Moment.epoch() + time_left }
-  broken_in_shop(:claimed(claims), shop => shop.stage = :in_progress(student)) == ""
+// Amal has earned 50, and the others nothing. Omar lacks the skill, and Maha is a mentor.
+fn may_give(student: Str, claimants: [Text], time_left: Duration = 0s) -> Bool {
+  var before = State {}, tx = saved_state.fake_tx("", Moment.epoch()), ids = Map<Text, Text>()
+  for name in ["amal", "dana", "omar", "maha"] {
+    id = members.add_account(edit tx, name, members.no_password(), database).id
+    if name != "omar" { before.skills.put(id, ["web"]) }
+    ids[name] = id
+  }
+
+  members.set_role(edit tx, ids["maha"], Role.mentor.rank, members.allowed_by_app(), database)
+  share = Share { student: ids["amal"], weight: 1, amount: 50 }
+  before.projects.put("earlier", shop(:accepted(Acceptance {
+    passing: [1],
+    shares: [share],
+    review,
+  })))
+
+  students = claimants.map(name => ids[name])
+  before.projects.put("shop", shop(:claimed(Claims { students, close_at: tx.now + time_left })))
+
+  var after = copy before
+  after.projects.put("shop", shop(:in_progress(ids[student])))
+  saved_state.run_rules(before, after, edit tx)
+  tx.broken_rule is none
 }
 
 test "work only goes to the lowest earner among qualified claimants, once the window ends" {
@@ -102,5 +124,6 @@ test "work only goes to the lowest earner among qualified claimants, once the wi
   expect not may_give("amal", ["amal", "dana"])
   expect not may_give("dana", ["amal"])
   expect not may_give("omar", ["omar"])
+  expect not may_give("maha", ["maha"]) and may_give("amal", ["maha", "amal"])
   expect not may_give("dana", ["dana"], time_left: 1s)
 }
