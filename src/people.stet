@@ -18,6 +18,8 @@ pub fn add_routes(edit router: http.Router<Text>) {
 data MemberView is Json { id: Text, name: Text, role: Role, skills: Skills, earned: Int }
 
 fn view(state: State, member: Member) -> MemberView {
+  claim result.id == member.id and result.earned == state.total_owed(member.id)
+
   MemberView {
     id: member.id,
     name: member.name,
@@ -28,6 +30,9 @@ fn view(state: State, member: Member) -> MemberView {
 }
 
 fn show_self(caller: SignedIn<Text>, request: Request) -> MemberView {
+  claim before view(_, member) { member.id == caller.id }
+  claim if succeeds { view returned result }
+
   member = error.found(database.members().get(caller.id))
   database.read(request, state => view(state, member))
 }

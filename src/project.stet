@@ -66,7 +66,15 @@ pub fn Project.shares(self) -> [Share] {
   if @stage is :accepted(acceptance) { acceptance.shares } else { [] }
 }
 
+// What the project owes the student, for claims. It shares no code with `amount_for`.
+pub spec fn Project.owes(self, student: Str) -> Int {
+  :accepted(acceptance) = @stage else return 0
+  acceptance.shares.filter(share => share.student == student).sum(share => share.amount)
+}
+
 pub fn Project.amount_for(self, student: Str) -> Int {
+  claim result == @owes(student)
+
   @shares().sum(share => if share.student == student { share.amount } else { 0 })
 }
 

@@ -17,6 +17,11 @@ pub data ProjectIndexes {
 
 pub ProjectIndexes is store.Indexes<Text, Project> {
   fn add_keys(edit self, _id: Text, project: Project) {
+    claim every student: Text {
+      @paid.has(student)
+        == ((old @paid).has(student) or project.shares().any(share => share.student == student))
+    }
+
     @claims_close.add(project.claims_close_at())
     if project.worker() is some(student) { @worker.add(student) }
     for share in project.shares() { @paid.add(share.student) }
@@ -39,16 +44,59 @@ pub fn State.qualifies(self, everyone: Members, id: Str, project: Project) -> Bo
     and project.terms.is_met_by(@skills_of(id))
 }
 
+// What every accepted project owes the student. Unlike `earned_by`, it uses no index.
+pub spec fn State.total_owed(self, student: Str) -> Int {
+  @projects.entries().sum(entry => entry.1.owes(student))
+}
+
 // This is added up from the shares each time, so that there's no second total to get out of step.
 pub fn State.earned_by(self, student: Str) -> Int {
+  claim result == @total_owed(student)
+
   var earned = 0
-  for id in @projects.all_with_key(it => it.paid, student).keys() {
+  ids = @projects.all_with_key(it => it.paid, student).keys()
+  prove ids.all_distinct(id => id)
+  prove every id in ids { @projects.row(id) is not none }
+  prove every id: Text {
+    if @projects.row(id) is some(project)
+        and project.shares().any(share => share.student == student) {
+      ids.has(id)
+    }
+  }
+
+  prove every id: Text { ids.has(id) or @owed_on(id, student) == 0 }
+  for done, id in ids {
+    invariant earned == ids[..done].sum(each => @owed_on(each, student))
+
     // `read` borrows the row, where a walk's `value` would copy its whole history.
     earned += @projects.read(id, project => project.amount_for(student))
       else panic("an indexed row is there")
   }
 
+  spec all = @projects.entries().map(entry => entry.0)
+  prove all.all_distinct(id => id)
+  prove every id in ids { all.has(id) }
+  proof sum_without_zeros(all, ids, id => @owed_on(id, student))
+  prove @total_owed(student) == all.sum(id => @owed_on(id, student))
   earned
+}
+
+spec fn State.owed_on(self, project_id: Str, student: Str) -> Int {
+  if @projects.row(project_id) is some(project) { project.owes(student) } else { 0 }
+}
+
+// A sum stays the same if it leaves out ids whose amounts are 0.
+proof fn sum_without_zeros(all: [Text], kept: [Text], amount: fn(Text) -> Int) {
+  require all.all_distinct(id => id), kept.all_distinct(id => id)
+  require every id in kept { all.has(id) }
+  require every id in all { kept.has(id) or amount(id) == 0 }
+
+  claim kept.sum(amount) == all.sum(amount)
+
+  if all.last() is some(last) {
+    rest = if kept.find(last) is some(at) { kept.without(at) } else { kept }
+    sum_without_zeros(all[..all.size - 1], rest, amount)
+  }
 }
 
 pub const database = saved_state.Database<State>.new()
