@@ -1,8 +1,10 @@
 // How students claim work, and how it's given out.
 import server/http { Request, Response, SignedIn }
 import server/jobs
+import server/members { Members }
 import server/saved_state { Tx }
 import server/verbs { Verbs }
+import ./project { Project }
 import ./queue { Claimant }
 import ./state { database, State }
 import ./steps
@@ -30,17 +32,39 @@ fn withdraw(caller: SignedIn<Text>, request: Request, id: Str) -> Response {
   })
 }
 
-// Runs when a project's claim window ends. Claimants are judged as they are now, and not as they
-// were when they claimed.
+// Runs when a project's claim window ends.
 fn give_out(edit state: State, edit tx: Tx, id: Str) {
   var project = state.projects.get(id) else panic("a project that's due is there")
-  qualified = project.claimants().filter(student => state.qualifies(tx.members, student, project))
+  is_due = project.claims_close_at() is some(close_at) and close_at <= tx.now
+  if not is_due { panic("the job only runs once the claim window has ended") }
+
+  project.close_claims(next_worker(state, tx.members, project))
+  state.projects.put(id, project)
+}
+
+// Claimants are judged as they are now, and not as they were when they claimed.
+fn next_worker(state: State, everyone: Members, project: Project) -> Text? {
+  spec students = project.claimants()
+  claim (result is none)
+    == every student in students { not state.qualifies(everyone, student, project) }
+  claim if result is some(chosen) {
+    students.has(chosen) and state.qualifies(everyone, chosen, project)
+  }
+
+  claim if result is some(chosen) {
+    every other in students {
+      if state.qualifies(everyone, other, project) {
+        state.total_owed(chosen) <= state.total_owed(other)
+      }
+    }
+  }
+
+  qualified = project.claimants().filter(student => state.qualifies(everyone, student, project))
   claimants = qualified.map(student => Claimant {
     student,
     earned: state.earned_by(student),
     projects_in_hand: state.projects.count_by(it => it.worker, student),
   })
 
-  project.close_claims(queue.first_served(claimants)?.student)
-  state.projects.put(id, project)
+  queue.first_served(claimants)?.student
 }

@@ -11,5 +11,16 @@ pub fn first_served(claimants: [Claimant]) -> Claimant? {
     every other in claimants { chosen.earned <= other.earned }
   }
 
+  // Anyone else who has earned as little has more in hand, or as much and a later claim.
+  claim if result is some(chosen) {
+    any place, served in claimants {
+      served == chosen and every i, other in claimants {
+        other.earned > chosen.earned
+          or other.projects_in_hand > chosen.projects_in_hand
+          or (other.projects_in_hand == chosen.projects_in_hand and i >= place)
+      }
+    }
+  }
+
   claimants.min_by(claimant => (claimant.earned, claimant.projects_in_hand))
 }

@@ -39,8 +39,13 @@ pub fn State.skills_of(self, member: Str) -> Skills { @skills.get(member) else [
 
 // Work is only for students, so a claimant who has since been made a mentor doesn't qualify.
 pub fn State.qualifies(self, everyone: Members, id: Str, project: Project) -> Bool {
+  claim result
+    == (everyone.get(id)?.role == some(Role.student.rank) and every needed in project.terms.skills {
+      @skills.row(id) is some(recorded) and any skill in recorded { skill == needed }
+    })
+
   everyone.get(id) is some(member)
-    and member.role < Role.mentor.rank
+    and member.role == Role.student.rank
     and project.terms.is_met_by(@skills_of(id))
 }
 
@@ -155,7 +160,8 @@ pub State is saved_state.Stored {
       invariants.is_given_out_fairly(before, tx.members, was, now, tx.now)
     })
 
-    tx.guard_rule("work goes to the lowest earner among its qualified claimants", fair)
+    kept_fair = tx.keeps_rule("work goes to the lowest earner among its qualified claimants", fair)
+    proved require kept_fair
   }
 }
 
