@@ -69,3 +69,31 @@ pub fn is_given_out_fairly(
       other => not state.qualifies(everyone, other, was) or earned <= state.earned_by(other)
     )
 }
+
+// `is_given_out_fairly` trusts the list of claimants, so nobody can put someone else on it.
+pub fn adds_only_own_claim(was: Project, now: Project, by: Str) -> Bool {
+  now.claimants().all(student => student == by or was.claimants().has(student))
+}
+
+// Nor can they take a qualified student off it, while the project still needs a worker.
+pub fn keeps_others_claims(
+  state: State,
+  everyone: Members,
+  was: Project,
+  now: Project,
+  by: Str,
+) -> Bool {
+  now.stage is not :open | :claimed(_) or was.claimants().all(student => {
+    student == by or now.claimants().has(student) or not state.qualifies(everyone, student, was)
+  })
+}
+
+// A window lasts as long as the terms say, so that nobody is rushed out of claiming.
+pub fn keeps_the_window(was: Project, now: Project, at: Moment) -> Bool {
+  :claimed(claims) = now.stage else return true
+  if was.stage is :claimed(earlier) {
+    claims.close_at == earlier.close_at
+  } else {
+    claims.close_at == at + Duration.from_seconds(was.terms.claim_window_seconds)
+  }
+}

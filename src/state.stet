@@ -156,6 +156,22 @@ pub State is saved_state.Stored {
       tx.keeps_rule("only a mentor who didn't work on it judges a project", impartial)
     proved require kept_impartial
 
+    own_claim =
+      all_edits(before, after, (was, now) => invariants.adds_only_own_claim(was, now, tx.user_id))
+    kept_own_claim = tx.keeps_rule("nobody claims work for someone else", own_claim)
+    proved require kept_own_claim
+
+    others_claims = all_edits(before, after, (was, now) => {
+      invariants.keeps_others_claims(before, tx.members, was, now, tx.user_id)
+    })
+
+    kept_others_claims = tx.keeps_rule("nobody drops someone else's claim", others_claims)
+    proved require kept_others_claims
+
+    window = all_edits(before, after, (was, now) => invariants.keeps_the_window(was, now, tx.now))
+    kept_window = tx.keeps_rule("a claim window lasts as long as the terms say", window)
+    proved require kept_window
+
     fair = all_edits(before, after, (was, now) => {
       invariants.is_given_out_fairly(before, tx.members, was, now, tx.now)
     })

@@ -93,30 +93,44 @@ test "shares add up, follow the checks, and are set by an impartial mentor" {
   }).contains("judges")
 }
 
-// Amal has earned 50, and the others nothing. Omar lacks the skill, and Maha is a mentor.
-fn may_give(student: Str, claimants: [Text], time_left: Duration = 0s) -> Bool {
-  var before = State {}, tx = saved_state.fake_tx("", Moment.epoch()), ids = Map<Text, Text>()
+// Replaces each student's name by their id, which isn't known until they've joined.
+fn with_ids(stage: Stage, ids: Map<Text, Text>) -> Stage {
+  match stage {
+    :claimed(claims) =>
+      :claimed(Claims { ..claims, students: claims.students.map(name => ids[name]) })
+    :in_progress(name) => :in_progress(ids[name])
+    else => stage
+  }
+}
+
+// Returns the first rule that's broken when `user` moves the shop to another stage, or "". Amal has
+// earned 50, and the others nothing. Omar lacks the skill, Maha is a mentor, and "" is the job.
+fn broken_by_move(user: Str, was: Stage, now: Stage) -> Text {
+  var before = State {}, joining = saved_state.fake_tx("", Moment.epoch()), ids = Map<Text, Text>()
   for name in ["amal", "dana", "omar", "maha"] {
-    id = members.add_account(edit tx, name, members.no_password(), database).id
+    id = members.add_account(edit joining, name, members.no_password(), database).id
     if name != "omar" { before.skills.put(id, ["web"]) }
     ids[name] = id
   }
 
-  members.set_role(edit tx, ids["maha"], Role.mentor.rank, members.allowed_by_app(), database)
-  share = Share { student: ids["amal"], weight: 1, amount: 50 }
-  before.projects.put("earlier", shop(:accepted(Acceptance {
-    passing: [1],
-    shares: [share],
-    review,
-  })))
+  members.set_role(edit joining, ids["maha"], Role.mentor.rank, members.allowed_by_app(), database)
+  shares: List<Share> = [Share { student: ids["amal"], weight: 1, amount: 50 }]
+  before.projects.put("earlier", shop(:accepted(Acceptance { passing: [1], shares, review })))
+  before.projects.put("shop", shop(with_ids(was, ids)))
 
-  students = claimants.map(name => ids[name])
-  before.projects.put("shop", shop(:claimed(Claims { students, close_at: tx.now + time_left })))
-
-  var after = copy before
-  after.projects.put("shop", shop(:in_progress(ids[student])))
+  var after = copy before, tx = saved_state.fake_tx(ids.get(user) else "", Moment.epoch())
+  swap(edit tx.members, edit joining.members)
+  after.projects.put("shop", shop(with_ids(now, ids)))
   saved_state.run_rules(before, after, edit tx)
-  tx.broken_rule is none
+  tx.broken_rule?.text() else ""
+}
+
+fn claimed(take students: List<Text>, time_left: Duration = 24h) -> Stage {
+  :claimed(Claims { students, close_at: Moment.epoch() + time_left })
+}
+
+fn may_give(student: Str, take claimants: List<Text>, time_left: Duration = 0s) -> Bool {
+  broken_by_move("", claimed(claimants, time_left), :in_progress(student)) == ""
 }
 
 test "work only goes to the lowest earner among qualified claimants, once the window ends" {
@@ -126,4 +140,27 @@ test "work only goes to the lowest earner among qualified claimants, once the wi
   expect not may_give("omar", ["omar"])
   expect not may_give("maha", ["maha"]) and may_give("amal", ["maha", "amal"])
   expect not may_give("dana", ["dana"], time_left: 1s)
+}
+
+test "a student only adds or withdraws their own claim" {
+  (alone, both) = (claimed(["amal"]), claimed(["amal", "dana"]))
+  expect broken_by_move("amal", :open, alone) == "" and broken_by_move("amal", alone, :open) == ""
+  expect broken_by_move("dana", alone, both) == "" and broken_by_move("dana", both, alone) == ""
+  expect broken_by_move("dana", :open, alone).contains("for someone else")
+  expect broken_by_move("amal", alone, both).contains("for someone else")
+  expect broken_by_move("amal", both, alone).contains("drops")
+  expect broken_by_move("amal", both, :open).contains("drops")
+}
+
+test "a window only ends without a worker if no claimant qualifies" {
+  expect broken_by_move("", claimed(["omar", "maha"], 0s), :open) == ""
+  expect broken_by_move("", claimed(["omar", "amal"], 0s), :open).contains("drops")
+}
+
+test "a window isn't shortened or stretched" {
+  for other in [23h, 25h] {
+    expect broken_by_move("amal", :open, claimed(["amal"], other)).contains("window")
+    expect broken_by_move("dana", claimed(["amal"]), claimed(["amal", "dana"], other))
+      .contains("window")
+  }
 }
