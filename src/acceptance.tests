@@ -28,6 +28,23 @@ test "the fee is divided among three students, and each share is explained" {
   })
 }
 
+test "an extra turn to repair a break changes nobody's pay, whoever takes it" {
+  main.with_server(() => {
+    head = log_in("head")
+    students = ["amal", "bilal", "dana"].map(name => head.enroll(name))
+    (amal, bilal) = (students[0], students[1])
+    for done, repairer in students {
+      project = head.post_project(shop.replace("1000", "1001"))
+      head.oversee_turn(project, amal, [1])
+      head.oversee_turn(project, bilal, [2])
+      head.oversee_turn(project, repairer, [1, 2])
+      expect head.accept(project, [1, 2]).status() == 200
+      expect students.map(student => student.get("/me").int_at("earned"))
+        == [601 * (done + 1), 400 * (done + 1), 0]
+    }
+  })
+}
+
 test "an earned check can only be left out by waiving it" {
   main.with_server(() => {
     head = log_in("head")

@@ -60,6 +60,56 @@ pub proof fn breaks_move_no_check(a: [Handover], b: [Handover], check: CheckNumb
   claim earner(a, check) == earner(b, check)
 }
 
+spec fn passed_before(history: [Handover], turn: Int, check: CheckNumber) -> Bool {
+  any earlier in 0..min(turn, history.size) { history[earlier].passing.has(check) }
+}
+
+// `detour` has the turns of `direct`, at the positions in `places`, though checks that had already
+// passed may have been broken or repaired in them. It may also have any number of extra turns, by
+// anyone, which only break and repair.
+pub spec fn is_detour(direct: [Handover], detour: [Handover], places: [Int]) -> Bool {
+  places.size == direct.size
+    and (every place in places { 0 <= place < detour.size })
+    and (every turn in 0..places.size {
+      every earlier in 0..turn { places[earlier] < places[turn] }
+    })
+    and (every turn, place in places {
+      detour[place].student == direct[turn].student and every check: CheckNumber {
+        detour[place].passing.has(check) == direct[turn].passing.has(check)
+          or passed_before(direct, turn, check)
+      }
+    })
+    and every place, handover in detour {
+      places.has(place) or every check in handover.passing { passed_before(detour, place, check) }
+    }
+}
+
+pub proof fn detours_move_no_check(
+  direct: [Handover],
+  detour: [Handover],
+  places: [Int],
+  check: CheckNumber,
+) {
+  require is_detour(direct, detour, places)
+
+  claim earner(direct, check) == earner(detour, check)
+
+  first = direct.find_where(handover => handover.passing.has(check))
+  if first is some(turn) {
+    prove is_first_pass(direct, turn, check)
+    prove detour[places[turn]].passing.has(check)
+  }
+
+  if detour.find_where(handover => handover.passing.has(check)) is some(place) {
+    prove is_first_pass(detour, place, check)
+    prove places.has(place)
+    if places.find(place) is some(turn) {
+      prove first is some(earliest) and earliest <= turn
+      prove first == some(turn)
+    }
+  }
+}
+
 // What one turn did. A check is gained when it passes for the first time, and repaired when it
 // passes again after being broken.
 pub data Changes {

@@ -136,7 +136,62 @@ pub proof fn breaks_earn_nothing(
 
   claim credits(checks, a, passing) == credits(checks, b, passing)
 
+  prove every check: CheckNumber { credit.earner(a, check) == credit.earner(b, check) } by {
+    credit.breaks_move_no_check(a, b, check)
+  }
+
   same_credits_up_to(checks.size, checks, a, b, passing)
+}
+
+// The same holds if the breaks and repairs took extra turns, whoever took them.
+pub proof fn extra_turns_earn_nothing(
+  checks: [Check],
+  direct: [Handover],
+  detour: [Handover],
+  places: [Int],
+  passing: [CheckNumber],
+) {
+  require credit.is_detour(direct, detour, places)
+
+  claim credits(checks, direct, passing) == credits(checks, detour, passing)
+
+  prove every check: CheckNumber {
+    credit.earner(direct, check) == credit.earner(detour, check)
+  } by {
+    credit.detours_move_no_check(direct, detour, places, check)
+  }
+
+  same_credits_up_to(checks.size, checks, direct, detour, passing)
+}
+
+// The usual case, spelled out. A student hands over with some earlier checks broken. Then they or a
+// friend take one more turn, which ends as the first one could have.
+pub proof fn a_turn_to_repair_earns_nothing(
+  checks: [Check],
+  direct: [Handover],
+  detour: [Handover],
+  turn: Size,
+  passing: [CheckNumber],
+) {
+  require turn < direct.size, detour.size == direct.size + 1
+  require every earlier in 0..turn { detour[earlier] == direct[earlier] }
+  require detour[turn].student == direct[turn].student
+  require every check in detour[turn].passing { direct[turn].passing.has(check) }
+  require every check in direct[turn].passing {
+    detour[turn].passing.has(check) or any earlier in 0..turn { direct[earlier].passing.has(check) }
+  }
+
+  require detour[turn + 1].passing == direct[turn].passing
+  require every later in turn + 1..direct.size { detour[later + 1] == direct[later] }
+
+  claim credits(checks, direct, passing) == credits(checks, detour, passing)
+
+  places = range_list(0, direct.size).map(each => if each <= turn { each } else { each + 1 })
+  prove every place in 0..detour.size {
+    place == turn + 1 or places[if place <= turn { place } else { place - 1 }] == place
+  }
+
+  extra_turns_earn_nothing(checks, direct, detour, places, passing)
 }
 
 proof fn same_credits_up_to(
@@ -146,12 +201,9 @@ proof fn same_credits_up_to(
   b: [Handover],
   passing: [CheckNumber],
 ) {
-  require credit.differ_only_in_breaks(a, b)
+  require every check: CheckNumber { credit.earner(a, check) == credit.earner(b, check) }
 
   claim credits_up_to(last, checks, a, passing) == credits_up_to(last, checks, b, passing)
 
-  if 1 <= last <= checks.size {
-    credit.breaks_move_no_check(a, b, last)
-    same_credits_up_to(last - 1, checks, a, b, passing)
-  }
+  if 1 <= last <= checks.size { same_credits_up_to(last - 1, checks, a, b, passing) }
 }
