@@ -1,6 +1,6 @@
 // Divides a fee by the weight of the checks that each student earned.
-import decimal
 import ./credit { CheckNumber, Handover }
+import ./rounding { keeps_its_unit, shortfall }
 import ./terms { Check, Fee, Weight }
 
 pub data Share { student: Text, weight: Int, amount: Int }
@@ -54,6 +54,11 @@ spec fn weight_of(student: Str, paid: [Credit]) -> Int {
   paid.sum(each => if each.student == student { each.weight } else { 0 })
 }
 
+// `credits` is in the order of the checks, so this is lower for a lower-numbered check.
+spec fn first_credit(student: Str, paid: [Credit]) -> Int {
+  paid.find_where(each => each.student == student) else paid.size
+}
+
 // Whether `amount` is `fee * weight / whole`, rounded up or down.
 spec fn is_rounded_part(amount: Int, fee: Int, weight: Int, whole: Int) -> Bool {
   (amount - 1) * whole < fee * weight < (amount + 1) * whole
@@ -82,8 +87,20 @@ pub fn divide(fee: Fee, paid: [Credit]) -> List<Share> {
     is_rounded_part(share.amount, fee, share.weight, paid.sum(each => each.weight))
   }
 
+  // No share has an odd unit that another has more right to.
+  claim every a in result {
+    every b in result {
+      keeps_its_unit(
+        shortfall(a.amount, fee, a.weight, paid.sum(each => each.weight)),
+        shortfall(b.amount, fee, b.weight, paid.sum(each => each.weight)),
+        paid.sum(each => each.weight),
+        first_credit(a.student, paid) < first_credit(b.student, paid),
+      )
+    }
+  }
+
   (students, weights) = add_up(paid)
-  amounts = decimal.split_by_weights(fee, weights) else panic("some check has been earned")
+  amounts = rounding.split(fee, weights)
   var shares = List<Share>()
   for at, student in students {
     invariant shares.size == at and shares.sum(share => share.amount) == amounts[..at].sum()
@@ -100,9 +117,18 @@ pub fn divide(fee: Fee, paid: [Credit]) -> List<Share> {
 // Returns the students, and the weight that each of them has earned.
 fn add_up(paid: [Credit]) -> (List<Text>, List<Int>) {
   claim are_totals(result.0, result.1, paid)
+  claim every j, b in result.0 {
+    every i in 0..j { first_credit(result.0[i], paid) < first_credit(b, paid) }
+  }
 
   var students = List<Text>(), weights = List<Int>()
-  for each in paid {
+  for done, each in paid {
+    invariant are_totals(students, weights, paid[..done])
+    invariant every student in students { first_credit(student, paid) < done }
+    invariant every j, b in students {
+      every i in 0..j { first_credit(students[i], paid) < first_credit(b, paid) }
+    }
+
     if students.find(each.student) is some(at) {
       weights[at] += each.weight
     } else {
