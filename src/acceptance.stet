@@ -5,7 +5,9 @@ import server/http { Request, Response, SignedIn, Staff }
 import server/verbs { Verbs }
 import ./access
 import ./credit { CheckNumber, Note, Review }
+import ./project { Project }
 import ./state { database }
+import ./project { Project }
 import ./statement { Statement }
 import ./steps
 
@@ -22,6 +24,10 @@ data NewAcceptance is Json {
 }
 
 fn accept(mentor: Staff<Text>, request: Request, id: Str, body: NewAcceptance) -> Response {
+  claim before Project.accept(_, found, waived, _) {
+    found == body.passing and waived == body.waived
+  }
+
   database.write(request, mentor, (state, tx) => {
     steps.apply(edit state, tx, id, (viewer, project) => {
       viewer.require_impartial_mentor(project)

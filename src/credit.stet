@@ -30,6 +30,10 @@ pub fn earner(history: [Handover], check: CheckNumber) -> Text? {
   history.first_where(handover => handover.passing.has(check))?.student
 }
 
+pub spec fn has_ever_passed(history: [Handover], check: CheckNumber) -> Bool {
+  any handover in history { handover.passing.has(check) }
+}
+
 spec fn is_first_pass(history: [Handover], turn: Int, check: CheckNumber) -> Bool {
   0 <= turn < history.size
     and history[turn].passing.has(check)

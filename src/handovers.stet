@@ -4,6 +4,7 @@ import server/http { Request, Response, SignedIn, Staff }
 import server/verbs { Verbs }
 import ./access
 import ./credit { CheckNumber, Review, Note }
+import ./project { Project }
 import ./state { database }
 import ./steps
 import ./views { Person }
@@ -27,6 +28,10 @@ fn hand_in(caller: SignedIn<Text>, request: Request, id: Str, body: HandIn) -> R
 data NewHandover is Json { student: Text, passing: List<CheckNumber>, note: Note = "" }
 
 fn record(mentor: Staff<Text>, request: Request, id: Str, body: NewHandover) -> Response {
+  claim before Project.record_handover(_, student, found, _) {
+    student == body.student and found == body.passing
+  }
+
   database.write(request, mentor, (state, tx) => {
     steps.apply(edit state, tx, id, (viewer, project) => {
       viewer.require_impartial_mentor(project)
@@ -45,6 +50,8 @@ fn correct(
   number: Int,
   body: Correction,
 ) -> Response {
+  claim before Project.correct_handover(_, _, found, _) { found == body.passing }
+
   database.write(request, mentor, (state, tx) => {
     steps.apply(edit state, tx, id, (viewer, project) => {
       viewer.require_impartial_mentor(project)

@@ -14,9 +14,17 @@ import ./access { Role }
 import ./accounts
 import ./claims
 import ./handovers
+import ./invariants
 import ./people
+import ./project { Project }
 import ./projects
+import ./shares
 import ./state { database }
+
+// `State.rules` can't see a waiver, since it isn't stored. So a fee is only divided by the step
+// that demands one, and only the route that's given one takes that step.
+claim never uses shares.divide except [Project.accept, invariants.pays_the_earners]
+claim never uses Project.accept except [acceptance.accept]
 
 fn add_routes(edit router: http.Router<Text>) {
   accounts.add_routes(edit router)

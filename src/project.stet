@@ -2,7 +2,7 @@
 // step that comes at the wrong stage. Who may take the step is left to access.stet.
 import error
 import json { Json }
-import ./credit { CheckNumber, Handover, Note, Review }
+import ./credit { CheckNumber, Handover, Note, Review, has_ever_passed }
 import ./shares { Share }
 import ./terms { Terms }
 
@@ -97,6 +97,9 @@ pub fn Project.claims_close_at(self) -> Moment? {
 
 // The first claim opens the window in which others may claim too. A repeat keeps its place.
 pub fn Project.add_claim(edit self, student: Str, now: Moment) {
+  claim succeeds == (old @stage is :open | :claimed(_) and old @history.size < max_handovers)
+  claim if succeeds { @stage is :claimed(claims) and claims.students.has(student) }
+
   if @history.size >= max_handovers {
     fail error.conflict("this project has had too many handovers", code: "too_many_handovers")
   }
@@ -136,6 +139,7 @@ pub fn Project.hand_in(edit self, student: Str, take note: Note) {
 
 // Ends the student's turn. They needn't have handed in, since they may be out of reach.
 pub fn Project.record_handover(edit self, student: Str, found: [CheckNumber], take review: Review) {
+  claim succeeds == ((old self).worker() == some(student) and (old self).has_checks(found))
   claim if succeeds {
     @history.last() is some(latest) and same_checks(latest.passing, found)
   }
@@ -150,6 +154,10 @@ pub fn Project.record_handover(edit self, student: Str, found: [CheckNumber], ta
 // Mends a mentor's mistake. Only the latest handover can be corrected, and only until the next turn
 // begins, since that student's pay depends on what was already earned.
 pub fn Project.correct_handover(edit self, number: Int, found: [CheckNumber], take review: Review) {
+  claim if succeeds {
+    @history.last() is some(latest) and same_checks(latest.passing, found)
+  }
+
   if not (1 <= number <= @history.size) { fail error.not_found() }
   if number < @history.size or @worker() is not none {
     fail error.conflict("the next turn has begun, so this handover is final", code: "final")
@@ -169,6 +177,31 @@ pub fn Project.correct_handover(edit self, number: Int, found: [CheckNumber], ta
 pub fn Project.accept(edit self, found: [CheckNumber], waived: [CheckNumber], take review: Review) {
   claim if succeeds {
     @stage is :accepted(acceptance) and same_checks(acceptance.passing, found)
+  }
+
+  // An earned check only goes unpaid if it's waived, and every check that's accepted pays someone.
+  claim if succeeds {
+    every check in 1..=@terms.checks.size {
+      if has_ever_passed(@history, check) { found.has(check) or waived.has(check) }
+    }
+  }
+
+  claim if succeeds {
+    every check in found { has_ever_passed(@history, check) }
+  }
+
+  // A mentor who says of each earned check that it passes, or else waives it, isn't refused.
+  claim if (old self).is_between_turns()
+      and not found.is_empty()
+      and (old self).has_checks(found)
+      and (old self).has_checks(waived)
+      and (every check in found {
+        has_ever_passed(old @history, check) and not waived.has(check)
+      })
+      and (every handover in old @history {
+        every check in handover.passing { found.has(check) or waived.has(check) }
+      }) {
+    succeeds
   }
 
   @require_between_turns()
@@ -229,6 +262,7 @@ fn Project.require_turn_of(self, student: Str) {
 
 // Returns the numbers in order, and each only once. Fails if one isn't a check of this project.
 fn Project.known_checks(self, numbers: [CheckNumber]) -> List<CheckNumber> {
+  claim succeeds == @has_checks(numbers)
   claim if succeeds { same_checks(result, numbers) }
 
   if numbers.any(number => not (1 <= number <= @terms.checks.size)) {
@@ -243,3 +277,9 @@ fn Project.known_checks(self, numbers: [CheckNumber]) -> List<CheckNumber> {
 spec fn same_checks(a: [CheckNumber], b: [CheckNumber]) -> Bool {
   (every check in a { b.has(check) }) and every check in b { a.has(check) }
 }
+
+spec fn Project.has_checks(self, numbers: [CheckNumber]) -> Bool {
+  every number in numbers { 1 <= number <= @terms.checks.size }
+}
+
+spec fn Project.is_between_turns(self) -> Bool { @stage is :open | :claimed(_) | :complete }
