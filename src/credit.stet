@@ -34,7 +34,7 @@ pub spec fn has_ever_passed(history: [Handover], check: CheckNumber) -> Bool {
   any handover in history { handover.passing.has(check) }
 }
 
-spec fn is_first_pass(history: [Handover], turn: Int, check: CheckNumber) -> Bool {
+pub spec fn is_first_pass(history: [Handover], turn: Int, check: CheckNumber) -> Bool {
   0 <= turn < history.size
     and history[turn].passing.has(check)
     and every earlier in 0..turn { not history[earlier].passing.has(check) }
@@ -122,10 +122,42 @@ pub data Changes {
   repaired: List<CheckNumber> = [],
 }
 
+spec fn passes_at(history: [Handover], turn: Int, check: CheckNumber) -> Bool {
+  0 <= turn < history.size and history[turn].passing.has(check)
+}
+
+pub spec fn is_break(history: [Handover], turn: Int, check: CheckNumber) -> Bool {
+  passes_at(history, turn - 1, check) and not passes_at(history, turn, check)
+}
+
+pub spec fn is_repair(history: [Handover], turn: Int, check: CheckNumber) -> Bool {
+  passes_at(history, turn, check)
+    and not passes_at(history, turn - 1, check)
+    and passed_before(history, turn, check)
+}
+
+// Whether this lists just what that turn did. A gain is the first pass, which is what `earner`
+// pays.
+pub spec fn Changes.describes(self, history: [Handover], turn: Int) -> Bool {
+  every check: CheckNumber {
+    @gained.has(check) == is_first_pass(history, turn, check)
+      and @broken.has(check) == is_break(history, turn, check)
+      and @repaired.has(check) == is_repair(history, turn, check)
+  }
+}
+
 // Returns the changes of each handover, in order.
 pub fn changes(history: [Handover]) -> List<Changes> {
+  claim result.size == history.size and every turn, did in result { did.describes(history, turn) }
+
   var all = List<Changes>(), ever_passed = Set<CheckNumber>(), before = List<CheckNumber>()
-  for handover in history {
+  for turn, handover in history {
+    invariant all.size == turn and every earlier, did in all { did.describes(history, earlier) }
+    invariant every check: CheckNumber { before.has(check) == passes_at(history, turn - 1, check) }
+    invariant every check: CheckNumber {
+      ever_passed.has(check) == passed_before(history, turn, check)
+    }
+
     fresh = handover.passing.filter(check => not before.has(check))
     all.push(Changes {
       gained: fresh.filter(check => not ever_passed.has(check)),

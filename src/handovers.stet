@@ -1,9 +1,10 @@
 // The routes that end a student's turn, and show what each turn did.
 import json { Json }
 import server/http { Request, Response, SignedIn, Staff }
+import server/members { Members }
 import server/verbs { Verbs }
 import ./access
-import ./credit { CheckNumber, Review, Note }
+import ./credit { Changes, CheckNumber, Handover, Review, Note }
 import ./project { Project }
 import ./state { database }
 import ./steps
@@ -82,37 +83,56 @@ data History { handovers: List<HandoverView>, hand_in_note: Text?, canceled: Can
 History is Json { writes_null = true }
 
 fn list(caller: SignedIn<Text>, request: Request, id: Str) -> History {
+  claim if succeeds { history_of returned result }
+
   everyone = database.members()
   database.read(request, state => {
-    project = access.find_as_insider(state, access.viewer_for(state, caller), id)
-    var handovers = List<HandoverView>()
-    for turn, did in credit.changes(project.history) {
-      handover = project.history[turn]
-      handovers.push(HandoverView {
-        number: turn + 1,
-        student: views.person(everyone, handover.student),
-        student_note: handover.student_note,
-        mentor: views.person(everyone, handover.review.mentor),
-        mentor_note: handover.review.note,
-        recorded_at: handover.review.at,
-        passing: handover.passing,
-        corrected_from: handover.corrected_from,
-        gained: did.gained,
-        broken: did.broken,
-        repaired: did.repaired,
-      })
-    }
-
-    canceled: Canceled? = if project.stage is :canceled(review) {
-      Canceled {
-        mentor: views.person(everyone, review.mentor),
-        mentor_note: review.note,
-        at: review.at,
-      }
-    } else {
-      none
-    }
-
-    History { handovers, hand_in_note: project.hand_in_note(), canceled }
+    history_of(everyone, access.find_as_insider(state, access.viewer_for(state, caller), id))
   })
+}
+
+fn history_of(everyone: Members, project: Project) -> History {
+  claim result.handovers.size == project.history.size
+  claim every turn, shown in result.handovers { shown.describes(project.history, turn) }
+
+  var handovers = List<HandoverView>()
+  for turn, did in credit.changes(project.history) {
+    invariant handovers.size == turn
+      and every earlier, shown in handovers { shown.describes(project.history, earlier) }
+
+    handover = project.history[turn]
+    handovers.push(HandoverView {
+      number: turn + 1,
+      student: views.person(everyone, handover.student),
+      student_note: handover.student_note,
+      mentor: views.person(everyone, handover.review.mentor),
+      mentor_note: handover.review.note,
+      recorded_at: handover.review.at,
+      passing: handover.passing,
+      corrected_from: handover.corrected_from,
+      gained: did.gained,
+      broken: did.broken,
+      repaired: did.repaired,
+    })
+  }
+
+  canceled: Canceled? = if project.stage is :canceled(review) {
+    Canceled {
+      mentor: views.person(everyone, review.mentor),
+      mentor_note: review.note,
+      at: review.at,
+    }
+  } else {
+    none
+  }
+
+  History { handovers, hand_in_note: project.hand_in_note(), canceled }
+}
+
+spec fn HandoverView.describes(self, history: [Handover], turn: Int) -> Bool {
+  0 <= turn < history.size
+    and @number == turn + 1
+    and @student.id == history[turn].student
+    and @passing == history[turn].passing
+    and Changes { gained: @gained, broken: @broken, repaired: @repaired }.describes(history, turn)
 }
