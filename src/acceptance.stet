@@ -1,5 +1,4 @@
 // The routes that end a project, and show how its fee was divided.
-import error
 import json { Json }
 import server/http { Request, Response, SignedIn, Staff }
 import server/verbs { Verbs }
@@ -49,11 +48,11 @@ fn cancel(mentor: Staff<Text>, request: Request, id: Str, body: Cancellation) ->
 }
 
 fn show_shares(caller: SignedIn<Text>, request: Request, id: Str) -> Statement {
+  claim if succeeds { statement.of returned result }
+
   everyone = database.members()
   database.read(request, state => {
     project = access.find_as_insider(state, access.viewer_for(state, caller), id)
-    :accepted(acceptance) = project.stage
-      else fail error.conflict("this project hasn't been accepted", code: "not_accepted")
-    statement.of(everyone, project, acceptance)
+    statement.of(everyone, project)
   })
 }

@@ -28,6 +28,29 @@ test "the fee is divided among three students, and each share is explained" {
   })
 }
 
+test "a statement lists each worker once, in the order that they began, with their checks in order" {
+  main.with_server(() => {
+    head = log_in("head")
+    (amal, bilal, project) = (head.enroll("amal"), head.enroll("bilal"), head.post_project(shop))
+    head.oversee_turn(project, bilal, [3])
+    head.oversee_turn(project, amal, [])
+    head.oversee_turn(project, bilal, [2, 3])
+    head.oversee_turn(project, amal, [])
+    head.oversee_turn(project, bilal, [1, 3])
+    expect head.accept(project, [3, 1], waived: [2]).status() == 200
+
+    shares = amal.get("{project}/shares")
+    expect shares.int_at("shares.size") == 2 and shares.text_at("shares.0.student.name") == "bilal"
+    expect shares.text_at("shares.0.explanation")
+      == "Was the first to pass checks 1, 3. "
+        + "That's 4 of the 4 in weight that was accepted. That part of the fee of 1000 is 1000. "
+        + "Also gained check 2, which failed at acceptance and so paid nobody. "
+        + "Repaired check 3. A repair adds nothing, since a check stays with whoever passed it first."
+    expect shares.text_at("shares.1.explanation")
+      == "Wasn't the first to pass any accepted check, so the share is 0. Broke checks 2, 3."
+  })
+}
+
 test "an extra turn to repair a break changes nobody's pay, whoever takes it" {
   main.with_server(() => {
     head = log_in("head")

@@ -15,8 +15,10 @@ pub data Claims { students: List<Text>, close_at: Moment }
 // The shares are stored, so that a later change to the rules can't alter what someone was owed.
 pub data Acceptance { passing: List<CheckNumber>, shares: List<Share>, review: Review }
 
-pub fn Acceptance.share_of(self, student: Str) -> Share? {
-  @shares.first_where(share => share.student == student)
+pub fn Acceptance.whole_weight(self) -> Int { @shares.sum(share => share.weight) }
+
+pub fn Acceptance.weight_for(self, student: Str) -> Int {
+  @shares.sum(share => if share.student == student { share.weight } else { 0 })
 }
 
 pub type Stage =

@@ -1,7 +1,8 @@
 // Explains each share of an accepted project, in figures and in words.
+import error
 import json { Json }
 import server/members { Members }
-import ./credit { CheckNumber, Changes }
+import ./credit { CheckNumber, Changes, Handover }
 import ./project { Acceptance, Project }
 import ./terms { Fee }
 import ./views { Person }
@@ -30,30 +31,32 @@ pub data Explained is Json {
 }
 
 // Everyone who took a turn is listed, in the order that they began, even if they're owed nothing.
-pub fn of(everyone: Members, project: Project, acceptance: Acceptance) -> Statement {
-  fee = project.terms.fee
-  passing_weight = acceptance.shares.sum(share => share.weight)
-  var shares = List<Explained>()
-  for student, did in changes_by_student(project) {
-    share = acceptance.share_of(student)
-    var explained = Explained {
-      student: views.person(everyone, student),
-      amount: share?.amount else 0,
-      weight: share?.weight else 0,
-      paid_for: did.gained.filter(check => acceptance.passing.has(check)).sorted(),
-      lost: did.gained.filter(check => not acceptance.passing.has(check)).sorted(),
-      broke: Set.of(did.broken).keys().sorted(),
-      repaired: Set.of(did.repaired).keys().sorted(),
-    }
-
-    explained.explanation = in_words(explained, fee, passing_weight)
-    shares.push(explained)
+pub fn of(everyone: Members, project: Project) -> Statement {
+  claim succeeds == (project.stage is :accepted(_))
+  claim if succeeds {
+    project.stage is :accepted(acceptance)
+      and result.fee == project.terms.fee
+      and result.passing == acceptance.passing
+      and result.passing_weight == acceptance.shares.sum(share => share.weight)
+      and every shown in result.shares { shown.describes(project, acceptance) }
   }
 
+  claim if succeeds {
+    result.shares.map(shown => shown.student.id) == workers(project.history)
+  }
+
+  :accepted(acceptance) = project.stage
+    else fail error.conflict("this project hasn't been accepted", code: "not_accepted")
+  changes = credit.changes(project.history)
+  shares = workers(project.history).map(student => {
+    did = changes_by(student, project.history, changes)
+    explain(views.person(everyone, student), did, project, acceptance)
+  })
+
   Statement {
-    fee,
+    fee: project.terms.fee,
     passing: acceptance.passing,
-    passing_weight,
+    passing_weight: acceptance.whole_weight(),
     accepted_by: views.person(everyone, acceptance.review.mentor),
     accepted_at: acceptance.review.at,
     mentor_note: acceptance.review.note,
@@ -61,16 +64,133 @@ pub fn of(everyone: Members, project: Project, acceptance: Acceptance) -> Statem
   }
 }
 
-fn changes_by_student(project: Project) -> Map<Text, Changes> {
-  var by_student = Map<Text, Changes>()
-  for turn, did in credit.changes(project.history) {
-    edit all = by_student.get_or_insert(project.history[turn].student, Changes {})
+// The figures are the stored ones, and the checks are the ones that `shares.credits` goes by.
+spec fn Explained.describes(self, project: Project, acceptance: Acceptance) -> Bool {
+  student = @student.id
+  history = project.history
+  @amount == project.owes(student)
+    and @weight
+      == acceptance.shares.filter(share => share.student == student).sum(share => share.weight)
+    and every check: CheckNumber {
+      is_theirs = credit.earner(history, check) == some(student)
+      @paid_for.has(check) == (is_theirs and acceptance.passing.has(check))
+        and @lost.has(check) == (is_theirs and not acceptance.passing.has(check))
+        and @broke.has(check) == has_broken(student, history, check)
+        and @repaired.has(check) == has_repaired(student, history, check)
+    }
+}
+
+spec fn is_all_done_by(student: Str, history: [Handover], did: Changes) -> Bool {
+  every check: CheckNumber {
+    did.gained.has(check) == (credit.earner(history, check) == some(student))
+      and did.broken.has(check) == has_broken(student, history, check)
+      and did.repaired.has(check) == has_repaired(student, history, check)
+  }
+}
+
+spec fn has_broken(student: Str, history: [Handover], check: CheckNumber) -> Bool {
+  any turn, handover in history {
+    handover.student == student and credit.is_break(history, turn, check)
+  }
+}
+
+spec fn has_repaired(student: Str, history: [Handover], check: CheckNumber) -> Bool {
+  any turn, handover in history {
+    handover.student == student and credit.is_repair(history, turn, check)
+  }
+}
+
+fn workers(history: [Handover]) -> List<Text> {
+  claim result.all_distinct(student => student)
+  claim every student: Text {
+    result.has(student) == history.any(handover => handover.student == student)
+  }
+
+  var students = List<Text>()
+  for handover in history { _ = students.push_unique(handover.student) }
+  students
+}
+
+// Puts together the `changes` of all the student's turns.
+fn changes_by(student: Str, history: [Handover], changes: [Changes]) -> Changes {
+  proved require changes.size == history.size
+    and every turn, did in changes { did.describes(history, turn) }
+
+  claim is_all_done_by(student, history, result)
+
+  var all = Changes {}
+  for turn, did in changes {
+    invariant every check: CheckNumber {
+      all.gained.has(check) == any i in 0..turn {
+        history[i].student == student and changes[i].gained.has(check)
+      }
+    }
+
+    invariant every check: CheckNumber {
+      all.broken.has(check) == any i in 0..turn {
+        history[i].student == student and changes[i].broken.has(check)
+      }
+    }
+
+    invariant every check: CheckNumber {
+      all.repaired.has(check) == any i in 0..turn {
+        history[i].student == student and changes[i].repaired.has(check)
+      }
+    }
+
+    if history[turn].student != student { continue }
     all.gained.extend(did.gained)
     all.broken.extend(did.broken)
     all.repaired.extend(did.repaired)
   }
 
-  by_student
+  prove every check: CheckNumber {
+    all.gained.has(check) == (credit.earner(history, check) == some(student))
+  } by {
+    if history.find_where(handover => handover.passing.has(check)) is some(turn) {
+      prove credit.is_first_pass(history, turn, check) and changes[turn].gained.has(check)
+    }
+  }
+
+  all
+}
+
+fn explain(student: Person, did: Changes, project: Project, acceptance: Acceptance) -> Explained {
+  proved require is_all_done_by(student.id, project.history, did)
+
+  claim result.student == student and result.describes(project, acceptance)
+
+  paid_for = in_order(did.gained.filter(check => acceptance.passing.has(check)))
+  lost = in_order(did.gained.filter(check => not acceptance.passing.has(check)))
+  prove every check: CheckNumber {
+    paid_for.has(check) == (did.gained.has(check) and acceptance.passing.has(check))
+  }
+
+  prove every check: CheckNumber {
+    lost.has(check) == (did.gained.has(check) and not acceptance.passing.has(check))
+  }
+
+  var explained = Explained {
+    student,
+    amount: project.amount_for(student.id),
+    weight: acceptance.weight_for(student.id),
+    paid_for,
+    lost,
+    broke: in_order(did.broken),
+    repaired: in_order(did.repaired),
+  }
+
+  explained.explanation = in_words(explained, project.terms.fee, acceptance.whole_weight())
+  explained
+}
+
+// Returns the checks sorted, and each only once.
+fn in_order(checks: [CheckNumber]) -> List<CheckNumber> {
+  claim every check: CheckNumber { result.has(check) == checks.has(check) }
+
+  var sorted = checks.sorted()
+  sorted.dedup()
+  sorted
 }
 
 fn in_words(share: Explained, fee: Fee, passing_weight: Int) -> Text {
