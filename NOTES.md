@@ -14,6 +14,10 @@
    project is posted.
 4. **Over what period is someone a "lower earner"?** Here it's all that they've earned from accepted
    projects. Work in hand only breaks ties, so one low earner can be given several projects at once.
+5. **May giving out work show who has earned less?** Here it may, as rule 7 says, since serving lower
+   earners first can't be done otherwise. Claimants aren't named, but students who tell each other
+   what they've claimed and earned can put bounds on a classmate's earnings. And someone who hears
+   that a classmate did a whole project alone can see its fee, if they qualify for it.
 
 ## Rules that must always hold
 
@@ -27,6 +31,9 @@
    accepted, nobody can change it or divide its fee again.
 6. Only a mentor records results, and never on a project that they worked on.
 7. Other students can't see my earnings, apart from my share of a project that we both worked on.
+   Giving out work may show who has earned less, and never an amount. If I claimed and qualify, I
+   learn whether I was first in line. If I've worked on the project, I also see who was given it, and
+   so that they've earned no more than any qualified claimant.
 
 ## Other rules
 
