@@ -1,11 +1,12 @@
 // The routes that end a project, and show how its fee was divided.
 import json { Json }
 import server/http { Request, Response, SignedIn, Staff }
+import server/members { Members }
 import server/verbs { Verbs }
 import ./access
 import ./credit { CheckNumber, Note, Review }
 import ./project { Project }
-import ./state { database }
+import ./state { database, State }
 import ./project { Project }
 import ./statement { Statement }
 import ./steps
@@ -51,8 +52,16 @@ fn show_shares(caller: SignedIn<Text>, request: Request, id: Str) -> Statement {
   claim if succeeds { statement.of returned result }
 
   everyone = database.members()
-  database.read(request, state => {
-    project = access.find_as_insider(state, access.viewer_for(state, caller), id)
-    statement.of(everyone, project)
-  })
+  database.read(request, state => statement_for(state, everyone, caller, id))
+}
+
+pub fn statement_for(
+  state: State,
+  everyone: Members,
+  caller: SignedIn<Text>,
+  id: Str,
+) -> Statement {
+  claim before statement.of(_, project) { identical(state.projects.row(id), some(project)) }
+
+  statement.of(everyone, access.find_as_insider(state, access.viewer_for(state, caller), id))
 }

@@ -6,7 +6,7 @@ import server/verbs { Verbs }
 import ./access
 import ./credit { Changes, CheckNumber, Handover, Review, Note }
 import ./project { Project }
-import ./state { database }
+import ./state { database, State }
 import ./steps
 import ./views { Person }
 
@@ -62,7 +62,7 @@ fn correct(
   })
 }
 
-data HandoverView is Json {
+pub data HandoverView is Json {
   number: Int,
   student: Person,
   student_note: Text,
@@ -76,19 +76,23 @@ data HandoverView is Json {
   repaired: List<CheckNumber>,
 }
 
-data Canceled is Json { mentor: Person, mentor_note: Text, at: Moment }
+pub data Canceled is Json { mentor: Person, mentor_note: Text, at: Moment }
 
 // `hand_in_note` is the note of a turn that's waiting for a mentor.
-data History { handovers: List<HandoverView>, hand_in_note: Text?, canceled: Canceled? }
-History is Json { writes_null = true }
+pub data History { handovers: List<HandoverView>, hand_in_note: Text?, canceled: Canceled? }
+pub History is Json { writes_null = true }
 
 fn list(caller: SignedIn<Text>, request: Request, id: Str) -> History {
   claim if succeeds { history_of returned result }
 
   everyone = database.members()
-  database.read(request, state => {
-    history_of(everyone, access.find_as_insider(state, access.viewer_for(state, caller), id))
-  })
+  database.read(request, state => history_for(state, everyone, caller, id))
+}
+
+pub fn history_for(state: State, everyone: Members, caller: SignedIn<Text>, id: Str) -> History {
+  claim before history_of(_, project) { identical(state.projects.row(id), some(project)) }
+
+  history_of(everyone, access.find_as_insider(state, access.viewer_for(state, caller), id))
 }
 
 fn history_of(everyone: Members, project: Project) -> History {

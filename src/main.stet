@@ -16,6 +16,7 @@ import ./claims
 import ./handovers
 import ./invariants
 import ./people
+import ./privacy
 import ./project { Project }
 import ./projects
 import ./shares

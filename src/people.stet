@@ -15,9 +15,9 @@ pub fn add_routes(edit router: http.Router<Text>) {
   router.write("PUT /members/:id/role", set_role)
 }
 
-data MemberView is Json { id: Text, name: Text, role: Role, skills: Skills, earned: Int }
+pub data MemberView is Json { id: Text, name: Text, role: Role, skills: Skills, earned: Int }
 
-fn view(state: State, member: Member) -> MemberView {
+pub fn view(state: State, member: Member) -> MemberView {
   claim result.id == member.id and result.earned == state.total_owed(member.id)
 
   MemberView {

@@ -5,9 +5,10 @@ import server/http { Created, Reply, Request, Response, SignedIn, Staff }
 import server/members { Members }
 import server/verbs { Verbs }
 import ./access { Viewer }
+import ./credit
 import ./paging { Wanted }
 import ./project { Project, Status }
-import ./state { database }
+import ./state { database, State }
 import ./terms { Terms, Weight }
 import ./views { Summary }
 
@@ -20,9 +21,9 @@ pub fn add_routes(edit router: http.Router<Text>) {
 }
 
 // `earned` tells a student, before they claim, that making this check pass would pay them nothing.
-data CheckView is Json { number: Int, name: Text, weight: Weight, passing: Bool, earned: Bool }
+pub data CheckView is Json { number: Int, name: Text, weight: Weight, passing: Bool, earned: Bool }
 
-data ProjectView is Json {
+pub data ProjectView is Json {
   summary: Flat<Summary>,
   description: Text,
   skills: List<Text>,
@@ -32,20 +33,34 @@ data ProjectView is Json {
 
 fn view(everyone: Members, viewer: Viewer, id: Str, project: Project) -> ProjectView {
   terms = project.terms
-  var checks = List<CheckView>()
-  for index, check in terms.checks {
-    number = index + 1
-    (passing, earned) = (project.passes(number), project.is_earned(number))
-    checks.push(CheckView { number, name: check.name, weight: check.weight, passing, earned })
-  }
-
   ProjectView {
     summary: Flat(views.summary(everyone, viewer, id, project)),
     description: terms.description,
     skills: terms.skills.map(skill => skill),
     claim_window_seconds: terms.claim_window_seconds,
-    checks,
+    checks: check_views(project),
   }
+}
+
+pub fn check_views(project: Project) -> List<CheckView> {
+  claim result.size == project.terms.checks.size
+  claim every index, check in project.terms.checks {
+    result[index].number == index + 1
+      and result[index].name == check.name
+      and result[index].weight == check.weight
+      and result[index].passing
+        == (project.history.last() is some(latest) and latest.passing.has(index + 1))
+      and result[index].earned == credit.has_ever_passed(project.history, index + 1)
+  }
+
+  var checks = List<CheckView>()
+  for index, check in project.terms.checks {
+    number = index + 1
+    (passing, earned) = (project.passes(number), project.is_earned(number))
+    checks.push(CheckView { number, name: check.name, weight: check.weight, passing, earned })
+  }
+
+  checks
 }
 
 fn post(mentor: Staff<Text>, request: Request, terms: Terms) -> Response {
@@ -57,11 +72,15 @@ fn post(mentor: Staff<Text>, request: Request, terms: Terms) -> Response {
 }
 
 fn show(caller: SignedIn<Text>, request: Request, id: Str) -> ProjectView {
+  claim if succeeds { view_for returned result }
+
   everyone = database.members()
-  database.read(request, state => {
-    viewer = access.viewer_for(state, caller)
-    view(everyone, viewer, id, access.find_project(state, viewer, id))
-  })
+  database.read(request, state => view_for(state, everyone, caller, id))
+}
+
+pub fn view_for(state: State, everyone: Members, caller: SignedIn<Text>, id: Str) -> ProjectView {
+  viewer = access.viewer_for(state, caller)
+  view(everyone, viewer, id, access.find_project(state, viewer, id))
 }
 
 data Filter is http.Query { status: Status? }
@@ -74,14 +93,21 @@ fn list(caller: SignedIn<Text>, request: Request, wanted: Wanted, filter: Filter
   database.read(request, state => {
     viewer = access.viewer_for(state, caller)
     page = state.projects.all().reversed().page(wanted.from, wanted.limit, (id, project) => {
-      if filter.status is some(status) and project.status() != status { return none }
-      if viewer.may_see(project) {
-        some(views.summary(everyone, viewer, id, project))
-      } else {
-        none
-      }
+      listing(everyone, viewer, filter.status, id, project)
     })
 
     ProjectPage { projects: page.items, next: page.next }
   })
+}
+
+// Returns none if the project is left out of the viewer's list.
+pub fn listing(
+  everyone: Members,
+  viewer: Viewer,
+  wanted: Status?,
+  id: Str,
+  project: Project,
+) -> Summary? {
+  if wanted is some(status) and project.status() != status { return none }
+  if viewer.may_see(project) { views.summary(everyone, viewer, id, project) } else { none }
 }

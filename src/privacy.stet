@@ -1,0 +1,168 @@
+// Proves that a student learns nothing of who worked on a project, or of what it paid them, unless
+// they worked on it too. Each function makes a reply, swaps a project for one that only differs in
+// what's hidden, and makes the reply again. Nothing calls them, so add one for each new route.
+import error
+import server/http { SignedIn }
+import server/members { Member, Members }
+import ./acceptance
+import ./access { Role }
+import ./credit
+import ./handovers
+import ./people
+import ./project { Project, Status }
+import ./projects
+import ./state { State }
+
+// This doesn't call access.stet, or a mistake there would change the rule along with the code.
+spec fn is_outsider(student: Str, project: Project) -> Bool {
+  (every handover in project.history { handover.student != student }) and match project.stage {
+    :in_progress(worker) | :handed_in(worker, _) => worker != student
+    :accepted(acceptance) => every share in acceptance.shares { share.student != student }
+    :open | :claimed(_) | :complete | :canceled(_) => true
+  }
+}
+
+// All that an outsider may know of a project is the same in both. Its workers, its other claimants,
+// its notes, the checks that were accepted and every share may differ.
+spec fn look_alike(student: Str, a: Project, b: Project) -> Bool {
+  is_outsider(student, a)
+    and is_outsider(student, b)
+    and a.terms == b.terms
+    and a.history.size == b.history.size
+    and (every turn, handover in a.history { handover.passing == b.history[turn].passing })
+    and match a.stage {
+      :open => b.stage is :open
+      :claimed(these) => b.stage is :claimed(those)
+        and these.close_at == those.close_at
+        and these.students.size == those.students.size
+        and these.students.count(each => each == student)
+          == those.students.count(each => each == student)
+      :in_progress(_) => b.stage is :in_progress(_)
+      :handed_in(_, _) => b.stage is :handed_in(_, _)
+      :complete => b.stage is :complete
+      :accepted(_) => b.stage is :accepted(_)
+      :canceled(_) => b.stage is :canceled(_)
+    }
+}
+
+// Whether a student mustn't notice if the project `secret_id` is swapped for `other`.
+spec fn is_hidden_swap(
+  state: State,
+  student: Str,
+  role: Int,
+  secret_id: Str,
+  other: Project,
+) -> Bool {
+  role == Role.student.rank
+    and state.projects.row(secret_id) is some(secret)
+    and look_alike(student, secret, other)
+}
+
+type Outcome<T> = replied(T) | refused(error.Error)
+
+inline fn outcome<T>(reply: fn() -> T fails error.Error) -> Outcome<T> {
+  :replied(reply() catch refusal { return :refused(refusal) })
+}
+
+pub fn showing_a_project_tells_nothing(
+  edit state: State,
+  everyone: Members,
+  caller: SignedIn<Text>,
+  id: Str,
+  secret_id: Str,
+  other: Project,
+) -> ProofOnly<Bool> fails nothing {
+  claim result
+
+  spec is_hidden = is_hidden_swap(state, caller.id, caller.role, secret_id, other)
+  proof {
+    if is_hidden and state.projects.row(secret_id) is some(secret) {
+      same_checks(caller.id, secret, other)
+    }
+  }
+
+  before = outcome(() => projects.view_for(state, everyone, caller, id))
+  state.projects.put(secret_id, other)
+  after = outcome(() => projects.view_for(state, everyone, caller, id))
+  proof_only(not is_hidden or identical(before, after))
+}
+
+pub fn a_history_tells_nothing(
+  edit state: State,
+  everyone: Members,
+  caller: SignedIn<Text>,
+  id: Str,
+  secret_id: Str,
+  other: Project,
+) -> ProofOnly<Bool> fails nothing {
+  claim result
+
+  spec is_hidden = is_hidden_swap(state, caller.id, caller.role, secret_id, other)
+  before = outcome(() => handovers.history_for(state, everyone, caller, id))
+  state.projects.put(secret_id, other)
+  after = outcome(() => handovers.history_for(state, everyone, caller, id))
+  proof_only(not is_hidden or identical(before, after))
+}
+
+pub fn a_statement_tells_nothing(
+  edit state: State,
+  everyone: Members,
+  caller: SignedIn<Text>,
+  id: Str,
+  secret_id: Str,
+  other: Project,
+) -> ProofOnly<Bool> fails nothing {
+  claim result
+
+  spec is_hidden = is_hidden_swap(state, caller.id, caller.role, secret_id, other)
+  before = outcome(() => acceptance.statement_for(state, everyone, caller, id))
+  state.projects.put(secret_id, other)
+  after = outcome(() => acceptance.statement_for(state, everyone, caller, id))
+  proof_only(not is_hidden or identical(before, after))
+}
+
+// A proof can't follow a page through a table that has changed, so this is about one row of it.
+pub fn a_listing_tells_nothing(
+  state: State,
+  everyone: Members,
+  caller: SignedIn<Text>,
+  wanted: Status?,
+  id: Str,
+  secret: Project,
+  other: Project,
+) -> ProofOnly<Bool> {
+  claim result
+
+  spec is_hidden = caller.role == Role.student.rank and look_alike(caller.id, secret, other)
+  viewer = access.viewer_for(state, caller)
+  before = projects.listing(everyone, viewer, wanted, id, secret)
+  after = projects.listing(everyone, viewer, wanted, id, other)
+  proof_only(not is_hidden or identical(before, after))
+}
+
+pub fn my_earnings_tell_nothing(
+  edit state: State,
+  member: Member,
+  secret_id: Str,
+  other: Project,
+) -> ProofOnly<Bool> {
+  claim result
+
+  spec is_hidden = is_hidden_swap(state, member.id, member.role, secret_id, other)
+  before = people.view(state, member)
+  state.projects.put(secret_id, other)
+  after = people.view(state, member)
+  proof_only(not is_hidden or identical(before, after))
+}
+
+proof fn same_checks(student: Str, a: Project, b: Project) {
+  require look_alike(student, a, b)
+
+  claim if projects.check_views(a) returns these and projects.check_views(b) returns those {
+    identical(these, those)
+  }
+
+  prove every check: Int {
+    credit.has_ever_passed(a.history, check) == credit.has_ever_passed(b.history, check)
+  }
+}
