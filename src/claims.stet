@@ -18,18 +18,22 @@ pub fn add_routes(edit router: http.Router<Text>) {
 }
 
 fn add(caller: SignedIn<Text>, request: Request, id: Str) -> Response {
-  database.write(request, caller, (state, tx) => {
-    steps.apply(edit state, tx, id, (viewer, project) => {
-      viewer.require_qualified_student(project)
-      project.add_claim(viewer.id, tx.now)
-    })
+  database.write(request, caller, (state, tx) => add_in(edit state, tx, id))
+}
+
+pub fn add_in(edit state: State, tx: Tx, id: Str) -> Response {
+  steps.apply(edit state, tx, id, (viewer, project) => {
+    viewer.require_qualified_student(project)
+    project.add_claim(viewer.id, tx.now)
   })
 }
 
 fn withdraw(caller: SignedIn<Text>, request: Request, id: Str) -> Response {
-  database.write(request, caller, (state, tx) => {
-    steps.apply(edit state, tx, id, (viewer, project) => project.withdraw_claim(viewer.id))
-  })
+  database.write(request, caller, (state, tx) => withdraw_in(edit state, tx, id))
+}
+
+pub fn withdraw_in(edit state: State, tx: Tx, id: Str) -> Response {
+  steps.apply(edit state, tx, id, (viewer, project) => project.withdraw_claim(viewer.id))
 }
 
 // Runs when a project's claim window ends.
@@ -43,7 +47,7 @@ fn give_out(edit state: State, edit tx: Tx, id: Str) {
 }
 
 // Claimants are judged as they are now, and not as they were when they claimed.
-fn next_worker(state: State, everyone: Members, project: Project) -> Text? {
+pub fn next_worker(state: State, everyone: Members, project: Project) -> Text? {
   spec students = project.claimants()
   claim (result is none)
     == every student in students { not state.qualifies(everyone, student, project) }
@@ -59,12 +63,21 @@ fn next_worker(state: State, everyone: Members, project: Project) -> Text? {
     }
   }
 
+  queue.first_served(contenders(state, everyone, project))?.student
+}
+
+pub fn contenders(state: State, everyone: Members, project: Project) -> List<Claimant> {
+  spec students = project.claimants().filter(student => state.qualifies(everyone, student, project))
+  claim result.size == students.size and every i, each in result {
+    each.student == students[i]
+      and each.earned == state.total_owed(students[i])
+      and each.projects_in_hand == state.projects.count_by(it => it.worker, students[i])
+  }
+
   qualified = project.claimants().filter(student => state.qualifies(everyone, student, project))
-  claimants = qualified.map(student => Claimant {
+  qualified.map(student => Claimant {
     student,
     earned: state.earned_by(student),
     projects_in_hand: state.projects.count_by(it => it.worker, student),
   })
-
-  queue.first_served(claimants)?.student
 }

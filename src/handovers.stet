@@ -2,6 +2,7 @@
 import json { Json }
 import server/http { Request, Response, SignedIn, Staff }
 import server/members { Members }
+import server/saved_state { Tx }
 import server/verbs { Verbs }
 import ./access
 import ./credit { Changes, CheckNumber, Handover, Review, Note }
@@ -20,9 +21,11 @@ pub fn add_routes(edit router: http.Router<Text>) {
 data HandIn is Json { note: Note = "" }
 
 fn hand_in(caller: SignedIn<Text>, request: Request, id: Str, body: HandIn) -> Response {
-  database.write(request, caller, (state, tx) => {
-    steps.apply(edit state, tx, id, (viewer, project) => project.hand_in(viewer.id, body.note))
-  })
+  database.write(request, caller, (state, tx) => hand_in_to(edit state, tx, id, body.note))
+}
+
+pub fn hand_in_to(edit state: State, tx: Tx, id: Str, note: Note) -> Response {
+  steps.apply(edit state, tx, id, (viewer, project) => project.hand_in(viewer.id, note))
 }
 
 // The mentor names the student, so that a late or repeated request can't credit the next one.

@@ -2,15 +2,18 @@
 // they worked on it too. Each function makes a reply, swaps a project for one that only differs in
 // what's hidden, and makes the reply again. Nothing calls them, so add one for each new route.
 import error
-import server/http { SignedIn }
+import server/http { Response, SignedIn }
 import server/members { Member, Members }
+import server/saved_state { Tx }
 import ./acceptance
 import ./access { Role }
-import ./credit
+import ./claims
+import ./credit { Note }
 import ./handovers
 import ./people
 import ./project { Project, Status }
 import ./projects
+import ./queue
 import ./state { State }
 
 // This doesn't call access.stet, or a mistake there would change the rule along with the code.
@@ -62,6 +65,16 @@ type Outcome<T> = replied(T) | refused(error.Error)
 
 inline fn outcome<T>(reply: fn() -> T fails error.Error) -> Outcome<T> {
   :replied(reply() catch refusal { return :refused(refusal) })
+}
+
+inline fn trial(
+  state: State,
+  write: fn(edit State) -> Response fails error.Error,
+) -> Outcome<Response> {
+  var draft = copy state
+
+  // allow(lost-edit): only the reply is compared
+  outcome(() => write(edit draft))
 }
 
 pub fn showing_a_project_tells_nothing(
@@ -153,6 +166,107 @@ pub fn my_earnings_tell_nothing(
   state.projects.put(secret_id, other)
   after = people.view(state, member)
   proof_only(not is_hidden or identical(before, after))
+}
+
+pub fn a_claim_tells_nothing(
+  edit state: State,
+  tx: Tx,
+  id: Str,
+  secret_id: Str,
+  other: Project,
+) -> ProofOnly<Bool> fails nothing {
+  claim result
+
+  spec is_hidden = is_hidden_swap(state, tx.user_id, tx.role, secret_id, other)
+  before = trial(state, draft => claims.add_in(edit draft, tx, id))
+  state.projects.put(secret_id, other)
+  after = trial(state, draft => claims.add_in(edit draft, tx, id))
+  proof_only(not is_hidden or identical(before, after))
+}
+
+pub fn a_withdrawal_tells_nothing(
+  edit state: State,
+  tx: Tx,
+  id: Str,
+  secret_id: Str,
+  other: Project,
+) -> ProofOnly<Bool> fails nothing {
+  claim result
+
+  spec is_hidden = is_hidden_swap(state, tx.user_id, tx.role, secret_id, other)
+  proof {
+    if is_hidden
+        and state.projects.row(secret_id)?.stage is some(:claimed(these))
+        and other.stage is :claimed(those) {
+      prove these.students.has(tx.user_id) == those.students.has(tx.user_id)
+      prove these.students.filter(each => each != tx.user_id).size
+        == these.students.size - these.students.count(each => each == tx.user_id)
+      prove those.students.filter(each => each != tx.user_id).size
+        == those.students.size - those.students.count(each => each == tx.user_id)
+    }
+  }
+
+  before = trial(state, draft => claims.withdraw_in(edit draft, tx, id))
+  state.projects.put(secret_id, other)
+  after = trial(state, draft => claims.withdraw_in(edit draft, tx, id))
+  proof_only(not is_hidden or identical(before, after))
+}
+
+pub fn a_hand_in_tells_nothing(
+  edit state: State,
+  tx: Tx,
+  id: Str,
+  note: Note,
+  secret_id: Str,
+  other: Project,
+) -> ProofOnly<Bool> fails nothing {
+  claim result
+
+  spec is_hidden = is_hidden_swap(state, tx.user_id, tx.role, secret_id, other)
+  before = trial(state, draft => handovers.hand_in_to(edit draft, tx, id, note))
+  state.projects.put(secret_id, other)
+  after = trial(state, draft => handovers.hand_in_to(edit draft, tx, id, note))
+  proof_only(not is_hidden or identical(before, after))
+}
+
+// Who is given the work does depend on earnings, but only on who has earned less than whom.
+pub proof fn giving_out_tells_no_amount(a: State, b: State, everyone: Members, project: Project) {
+  spec students = project.claimants()
+
+  require identical(a.skills, b.skills)
+  require every student in students {
+    a.projects.count_by(it => it.worker, student) == b.projects.count_by(it => it.worker, student)
+  }
+
+  require every x in students {
+    every y in students {
+      (a.total_owed(x) < a.total_owed(y)) == (b.total_owed(x) < b.total_owed(y))
+    }
+  }
+
+  claim if claims.next_worker(a, everyone, project) returns first
+      and claims.next_worker(b, everyone, project) returns second {
+    first == second
+  }
+
+  if claims.contenders(a, everyone, project) returns these
+      and claims.contenders(b, everyone, project) returns those {
+    prove every student in students {
+      a.qualifies(everyone, student, project) == b.qualifies(everyone, student, project)
+    }
+
+    filter_same(
+      students,
+      student => a.qualifies(everyone, student, project),
+      student => b.qualifies(everyone, student, project),
+    )
+    prove these.size == those.size
+    prove every i, each in these {
+      each.student == those[i].student and students.has(each.student)
+    }
+
+    queue.only_the_order_counts(these, those)
+  }
 }
 
 proof fn same_checks(student: Str, a: Project, b: Project) {

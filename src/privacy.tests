@@ -1,5 +1,5 @@
-// These tests run the server in two worlds that differ in what Amal has earned, and fail if any
-// route tells another student something different.
+// Most of these tests run the server in two worlds that differ in what Amal has earned, and fail if
+// any route tells another student something different.
 import json
 import server/scenarios { anonymous, wait }
 import server/two_worlds
@@ -102,5 +102,20 @@ test "a claimant who loses can't tell which of the others has earned least" {
     winner = if amal.get("/me").int_at("earned") == 0 { "amal" } else { "bilal" }
     expect head.get(project).text_at("worker.name") == winner
     worlds.also_get(pages)
+  })
+}
+
+test "a claimant who loses is only told who won if they've worked on the project" {
+  main.with_server(() => {
+    head = log_in("head")
+    (amal, bilal, dana) = (head.enroll("amal"), head.enroll("bilal"), head.enroll("dana"))
+    project = head.post_project(shop)
+    head.oversee_turn(project, bilal, [1])
+    for student in [amal, bilal, dana] { _ = student.add_claim(project) }
+    expect not bilal.get(project).contains(amal.id)
+
+    wait(6s)
+    expect bilal.get(project).text_at("worker.name") == "amal"
+    expect dana.get(project).json_at("worker") == "null"
   })
 }

@@ -24,3 +24,17 @@ pub fn first_served(claimants: [Claimant]) -> Claimant? {
 
   claimants.min_by(claimant => (claimant.earned, claimant.projects_in_hand))
 }
+
+// The choice depends on who has earned less than whom, and not on how much.
+pub proof fn only_the_order_counts(a: [Claimant], b: [Claimant]) {
+  require a.size == b.size
+  require every i, each in a {
+    each.student == b[i].student and each.projects_in_hand == b[i].projects_in_hand
+  }
+
+  require every i in 0..a.size {
+    every j in 0..a.size { (a[i].earned < a[j].earned) == (b[i].earned < b[j].earned) }
+  }
+
+  claim first_served(a)?.student == first_served(b)?.student
+}
