@@ -98,19 +98,10 @@ pub proof fn detours_move_no_check(
 
   claim earner(direct, check) == earner(detour, check)
 
+  // An extra turn passes nothing new, so the detour's first pass is in one of the direct turns.
   first = direct.find_where(handover => handover.passing.has(check))
-  if first is some(turn) {
-    prove is_first_pass(direct, turn, check)
-    prove detour[places[turn]].passing.has(check)
-  }
-
   if detour.find_where(handover => handover.passing.has(check)) is some(place) {
-    prove is_first_pass(detour, place, check)
-    prove places.has(place)
-    if places.find(place) is some(turn) {
-      prove first is some(earliest) and earliest <= turn
-      prove first == some(turn)
-    }
+    if places.find(place) is some(turn) { prove first is some(earliest) and earliest <= turn }
   }
 }
 

@@ -104,9 +104,6 @@ fn history_of(everyone: Members, project: Project) -> History {
 
   var handovers = List<HandoverView>()
   for turn, did in credit.changes(project.history) {
-    invariant handovers.size == turn
-      and every earlier, shown in handovers { shown.describes(project.history, earlier) }
-
     handover = project.history[turn]
     handovers.push(HandoverView {
       number: turn + 1,

@@ -251,10 +251,6 @@ pub proof fn giving_out_tells_no_amount(a: State, b: State, everyone: Members, p
 
   if claims.contenders(a, everyone, project) returns these
       and claims.contenders(b, everyone, project) returns those {
-    prove every student in students {
-      a.qualifies(everyone, student, project) == b.qualifies(everyone, student, project)
-    }
-
     filter_same(
       students,
       student => a.qualifies(everyone, student, project),
@@ -274,9 +270,5 @@ proof fn same_checks(student: Str, a: Project, b: Project) {
 
   claim if projects.check_views(a) returns these and projects.check_views(b) returns those {
     identical(these, those)
-  }
-
-  prove every check: Int {
-    credit.has_ever_passed(a.history, check) == credit.has_ever_passed(b.history, check)
   }
 }

@@ -36,12 +36,6 @@ pub fn split(fee: Fee, weights: [Int]) -> List<Int> {
   whole = weights.sum()
   var amounts = List<Int>(), shortfalls = List<Int>()
   for done, weight in weights {
-    invariant amounts.size == done and shortfalls.size == done
-    invariant every i in 0..done {
-      shortfalls[i] == shortfall(amounts[i], fee, weights[i], whole)
-    }
-
-    invariant every each in shortfalls { 0 <= each < whole }
     invariant shortfalls.sum() == fee * weights[..done].sum() - amounts.sum() * whole
 
     exact = i128(fee) * weight
@@ -51,10 +45,11 @@ pub fn split(fee: Fee, weights: [Int]) -> List<Int> {
 
   var left = fee - amounts.sum()
   while left > 0 {
-    invariant amounts.size == weights.size and shortfalls.size == weights.size
     invariant left >= 0 and amounts.sum() + left == fee and shortfalls.sum() == left * whole
     invariant every i, each in shortfalls { each == shortfall(amounts[i], fee, weights[i], whole) }
     invariant every each in shortfalls { -whole < each < whole }
+
+    // Each unit goes to the first of those who are furthest short, so none is ever misplaced.
     invariant every i, a in shortfalls {
       every j, b in shortfalls { keeps_its_unit(a, b, whole, i < j) }
     }

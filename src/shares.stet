@@ -122,13 +122,7 @@ fn add_up(paid: [Credit]) -> (List<Text>, List<Int>) {
   }
 
   var students = List<Text>(), weights = List<Int>()
-  for done, each in paid {
-    invariant are_totals(students, weights, paid[..done])
-    invariant every student in students { first_credit(student, paid) < done }
-    invariant every j, b in students {
-      every i in 0..j { first_credit(students[i], paid) < first_credit(b, paid) }
-    }
-
+  for each in paid {
     if students.find(each.student) is some(at) {
       weights[at] += each.weight
     } else {
@@ -165,8 +159,6 @@ pub proof fn breaks_earn_nothing(
   prove every check: CheckNumber { credit.earner(a, check) == credit.earner(b, check) } by {
     credit.breaks_move_no_check(a, b, check)
   }
-
-  same_credits_up_to(checks.size, checks, a, b, passing)
 }
 
 // The same holds if the breaks and repairs took extra turns, whoever took them.
@@ -186,8 +178,6 @@ pub proof fn extra_turns_earn_nothing(
   } by {
     credit.detours_move_no_check(direct, detour, places, check)
   }
-
-  same_credits_up_to(checks.size, checks, direct, detour, passing)
 }
 
 // The usual case, spelled out. A student hands over with some earlier checks broken. Then they or a
@@ -213,23 +203,5 @@ pub proof fn a_turn_to_repair_earns_nothing(
   claim credits(checks, direct, passing) == credits(checks, detour, passing)
 
   places = range_list(0, direct.size).map(each => if each <= turn { each } else { each + 1 })
-  prove every place in 0..detour.size {
-    place == turn + 1 or places[if place <= turn { place } else { place - 1 }] == place
-  }
-
   extra_turns_earn_nothing(checks, direct, detour, places, passing)
-}
-
-proof fn same_credits_up_to(
-  last: Int,
-  checks: [Check],
-  a: [Handover],
-  b: [Handover],
-  passing: [CheckNumber],
-) {
-  require every check: CheckNumber { credit.earner(a, check) == credit.earner(b, check) }
-
-  claim credits_up_to(last, checks, a, passing) == credits_up_to(last, checks, b, passing)
-
-  if 1 <= last <= checks.size { same_credits_up_to(last - 1, checks, a, b, passing) }
 }

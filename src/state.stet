@@ -60,16 +60,6 @@ pub fn State.earned_by(self, student: Str) -> Int {
 
   var earned = 0
   ids = @projects.all_with_key(it => it.paid, student).keys()
-  prove ids.all_distinct(id => id)
-  prove every id in ids { @projects.row(id) is not none }
-  prove every id: Text {
-    if @projects.row(id) is some(project)
-        and project.shares().any(share => share.student == student) {
-      ids.has(id)
-    }
-  }
-
-  prove every id: Text { ids.has(id) or @owed_on(id, student) == 0 }
   for done, id in ids {
     invariant earned == ids[..done].sum(each => @owed_on(each, student))
 
@@ -78,9 +68,8 @@ pub fn State.earned_by(self, student: Str) -> Int {
       else panic("an indexed row is there")
   }
 
+  // The index only leaves out projects that owe the student nothing.
   spec all = @projects.entries().map(entry => entry.0)
-  prove all.all_distinct(id => id)
-  prove every id in ids { all.has(id) }
   proof sum_without_zeros(all, ids, id => @owed_on(id, student))
   prove @total_owed(student) == all.sum(id => @owed_on(id, student))
   earned

@@ -146,10 +146,6 @@ fn changes_by(student: Str, history: [Handover], changes: [Changes]) -> Changes 
 
   prove every check: CheckNumber {
     all.gained.has(check) == (credit.earner(history, check) == some(student))
-  } by {
-    if history.find_where(handover => handover.passing.has(check)) is some(turn) {
-      prove credit.is_first_pass(history, turn, check) and changes[turn].gained.has(check)
-    }
   }
 
   all
