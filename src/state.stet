@@ -103,11 +103,13 @@ pub State is saved_state.Stored {
 
     is_mentor = tx.role >= Role.mentor.rank
     skills_by_mentor = skills.all_changes(before.skills, (_, _, _) => is_mentor)
-    tx.guard_rule("only a mentor records skills", skills_by_mentor)
+    kept_skills_by_mentor = tx.keeps_rule("only a mentor records skills", skills_by_mentor)
+    proved require kept_skills_by_mentor
 
     posted_by_mentor =
       projects.all_changes(before.projects, (_, was, _) => was is not none or is_mentor)
-    tx.guard_rule("only a mentor posts a project", posted_by_mentor)
+    kept_posted_by_mentor = tx.keeps_rule("only a mentor posts a project", posted_by_mentor)
+    proved require kept_posted_by_mentor
 
     // The rules below are about edits, so this stops a new project from getting around them.
     fresh = projects.all_changes(before.projects, (_, was, now) => {
