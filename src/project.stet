@@ -49,6 +49,10 @@ pub fn Project.status(self) -> Status {
 
 // The student whose turn it is.
 pub fn Project.worker(self) -> Text? {
+  claim (result is not none) == (@stage is :in_progress(_) | :handed_in(_, _))
+  claim if @stage is :in_progress(student) { result == some(student) }
+  claim if @stage is :handed_in(student, _) { result == some(student) }
+
   match @stage {
     :in_progress(student) | :handed_in(student, _) => student
     else => none
@@ -90,6 +94,8 @@ pub fn Project.is_earned(self, check: CheckNumber) -> Bool {
 }
 
 pub fn Project.claimants(self) -> List<Text> {
+  claim if @stage is :claimed(claims) { result == claims.students } else { result.is_empty() }
+
   if @stage is :claimed(claims) { claims.students } else { [] }
 }
 
