@@ -66,25 +66,56 @@ Lists take `limit`, and `from`, which is the previous page's `next`.
 
 ## What's proved, and what isn't
 
-**Proved,** for every route and job, taking the library's store on trust:
+The proofs take the library's store, accounts and JSON on trust, and are about calls that don't
+panic. The rules are those in NOTES.md.
 
-- An accepted project's stored shares are whole amounts that add up exactly to its fee.
-- Each check that passes at acceptance counts once, for the student at whose handover it first
-  passed, whatever happened later. Each of those students has one share, which is their weight's
-  exact part of the fee, rounded up or down.
-- With the same turns and the same checks accepted, the shares are the same however checks were
-  broken and repaired along the way.
-- A turn only ends with a handover in its student's name. A handover is never removed or given to
-  someone else, and can't be edited once the next turn has begun.
-- A project's terms never change, and nothing about it does once it's accepted or canceled.
-- Only a mentor who hasn't worked on a project records, corrects, accepts or cancels it.
+**Proved for every route and job,** and also checked on each change before it's saved:
 
-**Checked at run time, on every change:** work only goes to a qualified claimant, after the window,
-and never ahead of a qualified claimant who has earned less. Only mentors post projects and record
-skills.
+- *Rule 1.* An accepted project's stored shares are whole amounts that add up exactly to its fee.
+- *Rule 2.* Each check that passes at acceptance counts once, for the student at whose handover it
+  first passed, whatever happened later. Each of those students has one share, which is their
+  weight's exact part of the fee, rounded. The odd units go to the largest remainders, and on a tie
+  to the student with the lowest-numbered paid check.
+- *Rule 3.* With the same checks accepted, the shares are the same however checks were broken and
+  repaired along the way. That includes any number of extra turns, by the breaker or anyone else,
+  that only break and repair. A check that's *left* broken is another matter (NOTES.md, question 2).
+- *Rule 4.* Work only goes to a claimant who is a student and has every skill, after the window, and
+  never ahead of such a claimant who has earned less. Earnings are the sum of a student's shares in
+  all the stored projects. Nobody claims for someone else, drops a qualified student's claim while
+  the project stays open, or moves a window's end. Only mentors post projects and record skills.
+- *Rule 5.* A turn only ends with a handover in its student's name. A handover is never removed or
+  given to someone else, and can't be edited once the next turn has begun. A project's terms never
+  change, and nothing about it does once it's accepted or canceled.
+- *Rule 6.* Only a mentor who hasn't worked on a project records, corrects, accepts or cancels it.
 
-**Only tested:** adding up a student's earnings and matching their skills, which that check relies
-on; who wins a tie, for work or for an odd unit; that requests are carried out and replies show what's
-stored, including the explanations; who may see what; and surviving crashes and retries. The tests
-include a plain model of turns and pay, simulated faults, and the largest project on the built
-server. slow/most_handovers.sh takes that project through all 200 handovers.
+**Proved of today's routes:**
+
+- An acceptance is refused unless the mentor's request passes or waives every earned check. A
+  cancellation needs no waiver, and pays nobody.
+- A project takes a valid claim, handover or acceptance, and the last two record the checks that the
+  mentor sent. That the right callers get that far is only tested.
+- A statement lists each worker once, with their stored `amount` and `weight`. `paid_for` and `lost`
+  have just the checks that they passed first, which were and weren't accepted, and `broke` and
+  `repaired` just those of their turns. The `explanation` is only tested.
+- A history has every handover, with just the checks that it `gained`, left `broken` and `repaired`.
+- `earned` in `GET /me` is the sum of the caller's stored shares.
+- The function that picks a worker breaks a tie by fewer projects in hand, and then by the earlier
+  claim. Counting those projects, and that the job goes by that tie-break, are only tested.
+- *Rule 7.* If a student didn't work on a project, then who did, who else has claimed it and what it
+  paid anyone make no difference to their replies or refusals. That covers `GET /me`, a project, its
+  handovers and shares, a claim, a withdrawal, a hand-in, and each row of `GET /projects`. Who is
+  given work depends on the order of the claimants' earnings, and not on the amounts. These proofs,
+  in src/privacy.stet, are of the functions that make those replies. They trust each handler to pass
+  the real caller and add nothing, and say nothing of timing.
+
+**Only tested:**
+
+- Rule 7 for the whole server, including the order and paging of lists, and that students are kept
+  from the mentors' routes. The server is run in two worlds that differ in one student's earnings,
+  and another student has to be sent the same bytes by every route.
+- That a window's end is acted on, that a valid withdrawal, hand-in, correction or cancellation is
+  carried out, the other fields of replies, and the order of the lists in them.
+- Surviving crashes, retries and simultaneous requests.
+
+The tests include a plain model of turns and pay, simulated faults, and the largest project on the
+built server. slow/most_handovers.sh takes that project through all 200 handovers.
