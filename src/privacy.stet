@@ -6,7 +6,7 @@ import server/http { Response, SignedIn }
 import server/members { Member, Members }
 import server/saved_state { Tx }
 import ./acceptance
-import ./access { Role }
+import ./access { Role, Viewer }
 import ./claims
 import ./credit { Note }
 import ./handovers
@@ -15,6 +15,7 @@ import ./project { Project, Status }
 import ./projects
 import ./queue
 import ./state { State }
+import ./views
 
 // This doesn't call access.stet, or a mistake there would change the rule along with the code.
 spec fn is_outsider(student: Str, project: Project) -> Bool {
@@ -90,7 +91,9 @@ pub fn showing_a_project_tells_nothing(
   spec is_hidden = is_hidden_swap(state, caller.id, caller.role, secret_id, other)
   proof {
     if is_hidden and state.projects.row(secret_id) is some(secret) {
+      // A project's reply is its terms, its checks and its summary.
       same_checks(caller.id, secret, other)
+      same_summary(everyone, access.viewer_for(state, caller), secret_id, secret, other)
     }
   }
 
@@ -270,5 +273,15 @@ proof fn same_checks(student: Str, a: Project, b: Project) {
 
   claim if projects.check_views(a) returns these and projects.check_views(b) returns those {
     identical(these, those)
+  }
+}
+
+proof fn same_summary(everyone: Members, viewer: Viewer, id: Str, a: Project, b: Project) {
+  require not viewer.is_insider(a), look_alike(viewer.id, a, b)
+
+  claim viewer.may_see(a) == viewer.may_see(b)
+  claim if views.summary(everyone, viewer, id, a) returns this
+      and views.summary(everyone, viewer, id, b) returns that {
+    identical(this, that)
   }
 }
