@@ -259,7 +259,6 @@ pub proof fn giving_out_tells_no_amount(a: State, b: State, everyone: Members, p
       student => a.qualifies(everyone, student, project),
       student => b.qualifies(everyone, student, project),
     )
-    prove these.size == those.size
     prove every i, each in these {
       each.student == those[i].student and students.has(each.student)
     }
