@@ -46,6 +46,19 @@ test "a handover has to name the current worker, and real checks" {
   })
 }
 
+test "a handover that's retried two days later doesn't end the student's next turn" {
+  main.with_server(() => {
+    head = log_in("head")
+    (amal, project, recording) = (head.enroll("amal"), head.post_project(shop), head.with_key("k"))
+    recording.oversee_turn(project, amal, [1])
+    amal.begin_turn(project)
+    wait(48h)
+    expect recording.record(project, amal, [1]).status() == 200
+    expect head.get(project).text_at("status") == "in_progress"
+    expect head.get("{project}/handovers").int_at("handovers.size") == 1
+  })
+}
+
 test "nobody judges a project that they worked on, even once they're a mentor" {
   main.with_server(() => {
     head = log_in("head")

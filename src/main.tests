@@ -20,10 +20,6 @@ test "the server agrees with the plain model over 150 turns" {
   with_server(() => model.compare(model.many_rounds(150), 29))
 }
 
-fn with_key(person: Person, key: Str) -> Person {
-  Person { ..person, client: person.client.with_header("idempotency-key", key) }
-}
-
 // This runs many times, each with another crash, power loss, full disk or failed sync.
 test "whatever fails, an acknowledged step is kept, and a retry pays nobody twice" {
   set_time_limit(5m)
@@ -32,7 +28,7 @@ test "whatever fails, an acknowledged step is kept, and a retry pays nobody twic
     (amal, bilal, project) = (head.enroll("amal"), head.enroll("bilal"), head.post_project(shop))
     head.oversee_turn(project, amal, [1])
     bilal.begin_turn(project)
-    (recording, accepting) = (with_key(head, "record"), with_key(head, "accept"))
+    (recording, accepting) = (head.with_key("record"), head.with_key("accept"))
     (recorded, accepted) = simulate(() => {
       (recording.record(project, bilal, [1, 2]), accepting.accept(project, [1, 2]))
     })

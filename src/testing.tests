@@ -22,6 +22,10 @@ pub fn sign_up(name: Str) -> Person { enter("/join", name) }
 
 pub fn log_in(name: Str) -> Person { enter("/login", name) }
 
+pub fn Person.with_key(self, key: Str) -> Person {
+  Person { id: @id, client: @client.with_header("idempotency-key", key) }
+}
+
 pub fn Person.get(self, path: Str) -> Reply { @client.get(path) }
 
 pub fn Person.post(self, path: Str, body: Str = "") -> Reply { @client.post(path, body) }
