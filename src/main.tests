@@ -43,6 +43,39 @@ test "whatever fails, an acknowledged step is kept, and a retry pays nobody twic
   })
 }
 
+// Makes each kind of write to a project, under a key of its own, and returns the replies' bodies.
+fn keyed_writes(head: Person, amal: Person) -> List<Text> {
+  posts = ["post", "post another"].map(key => head.with_key(key).post("/projects", shop))
+  paths = posts.map(posted => "/projects/{posted.text_at("id")}")
+  (done, dropped) = (paths[0], paths[1])
+  var replies = posts
+  replies.push(amal.with_key("claim another").add_claim(dropped))
+  replies.push(amal.with_key("withdraw").withdraw_claim(dropped))
+  replies.push(head.with_key("cancel").post("{dropped}/cancellation", `{}`))
+  replies.push(amal.with_key("claim").add_claim(done))
+  wait(6s)
+  replies.push(amal.with_key("hand in").post("{done}/hand-in", `{}`))
+  replies.push(head.with_key("record").record(done, amal, [1]))
+  replies.push(head.with_key("correct").correct(done, 1, [1, 2]))
+  replies.push(head.with_key("accept").accept(done, [1, 2]))
+  expect replies.all(reply => reply.status() is 200 | 201)
+  replies.map(reply => reply.body)
+}
+
+test "for as long as its token works, a retry gets the first reply and isn't done again" {
+  set_time_limit(2m)
+  with_server(() => {
+    head = log_in("head")
+    amal = head.enroll("amal")
+    first = keyed_writes(head, amal)
+    while head.get("/me").status() == 200 {
+      expect keyed_writes(head, amal) == first
+      expect head.get("/projects").int_at("projects.size") == 2
+      wait(23h)
+    }
+  })
+}
+
 // A customer here is one student, whose skill nobody else has. They have a project at each stage.
 fn set_up_customer(name: Str) -> Customer {
   password = "{name} password"
