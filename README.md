@@ -41,7 +41,8 @@ call $mentor GET $project/shares
 ## Routes
 
 Bodies are JSON, and `?` marks an optional field. Checks are numbered from 1. An error has an `error`
-code and a `message`. A write to a project is safe to retry under the same `Idempotency-Key` header.
+code and a `message`. A write to a project is safe to retry under the same `Idempotency-Key` header
+for 30 days, which is also how long a token lasts. Send a new key with each new write.
 Lists take `limit`, and `from`, which is the previous page's `next`.
 
 | Route | Who | Body, or what it does |

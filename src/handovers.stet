@@ -28,7 +28,8 @@ pub fn hand_in_to(edit state: State, tx: Tx, id: Str, note: Note) -> Response {
   steps.apply(edit state, tx, id, (viewer, project) => project.hand_in(viewer.id, note))
 }
 
-// The mentor names the student, so that a late or repeated request can't credit the next one.
+// The mentor names the student, so that a late or repeated request can't credit another one. Only
+// an idempotency key keeps it from ending the same student's next turn.
 data NewHandover is Json { student: Text, passing: List<CheckNumber>, note: Note = "" }
 
 fn record(mentor: Staff<Text>, request: Request, id: Str, body: NewHandover) -> Response {

@@ -27,6 +27,15 @@ import ./state { database }
 claim never uses shares.divide except [Project.accept, invariants.pays_the_earners]
 claim never uses Project.accept except [acceptance.accept]
 
+const session_lifetime = 30 * 24h
+
+// Someone who loses their connection may retry days later, so a key outlasts the token that it was
+// sent with.
+const store_options = saved_state.Options {
+  members: members.Options { lifetime: session_lifetime },
+  idempotency_key_ttl: session_lifetime,
+}
+
 fn add_routes(edit router: http.Router<Text>) {
   accounts.add_routes(edit router)
   people.add_routes(edit router)
@@ -53,7 +62,7 @@ fn main() {
 
   // Check the settings first, since opening the data may upgrade it, and that can't be undone.
   http_config.validate(host)
-  with saved_state.Store = database.open() {
+  with saved_state.Store = database.open(store_options) {
     members.add_admin_from_env("ADMIN_NAME", "ADMIN_PASSWORD", database, role: Role.admin.rank)
     cores.each(config.core_count(port), _ => {
       http.serve(
