@@ -84,9 +84,9 @@ panic. The rules are those in NOTES.md.
   never ahead of such a claimant who has earned less. Earnings are the sum of a student's shares in
   all the stored projects. Nobody claims for someone else, drops a qualified student's claim while
   the project stays open, or moves a window's end. Only mentors post projects and record skills.
-- *Rule 5.* A turn only ends with a handover in its student's name. A handover is never removed or
-  given to someone else, and can't be edited once the next turn has begun. A project's terms never
-  change, and nothing about it does once it's accepted or canceled.
+- *Rule 5.* A turn only ends with a handover in its student's name. A handover is never removed, and
+  keeps its student and their note. It can't be edited once the next turn has begun, or by accepting
+  or canceling. A project's terms never change, and nothing about it does once it has ended.
 - *Rule 6.* Only a mentor who hasn't worked on a project records, corrects, accepts or cancels it.
 
 **Proved of today's routes:**

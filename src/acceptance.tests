@@ -74,7 +74,10 @@ test "an earned check can only be left out by waiving it" {
     (amal, bilal, project) = (head.enroll("amal"), head.enroll("bilal"), head.post_project(shop))
     head.oversee_turn(project, amal, [1])
     head.oversee_turn(project, bilal, [2])
-    expect head.accept(project, [2]).text_at("error") == "not_waived"
+    for one in [1, 2] {
+      expect head.accept(project, [one]).text_at("error") == "not_waived"
+    }
+
     expect head.accept(project, [1, 2], waived: [1]).status() == 400
     expect head.accept(project, [2], waived: [1]).status() == 200
 

@@ -11,14 +11,17 @@ pub fn keeps_terms_and_ending(was: Project, now: Project) -> Bool {
   now.terms == was.terms and (not has_ended(was) or now == was)
 }
 
-// A handover is never removed or given to another student. Only the latest can be edited, and only
-// while nobody has begun the next turn.
+// A handover is never removed, and keeps its student and their note. Only the latest can be edited,
+// and only while nobody has begun the next turn. Ending the project can't edit it, or an acceptance
+// could take away an earned check that wasn't waived.
 pub fn keeps_history(was: Project, now: Project) -> Bool {
   now.history.size >= was.history.size and every turn, handover in was.history {
     now.history[turn] == handover
       or (turn == was.history.size - 1
         and was.worker() is none
-        and now.history[turn].student == handover.student)
+        and not has_ended(now)
+        and now.history[turn].student == handover.student
+        and now.history[turn].student_note == handover.student_note)
   }
 }
 

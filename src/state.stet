@@ -124,7 +124,8 @@ pub State is saved_state.Stored {
     proved require kept_fixed
 
     history = all_edits(before, after, invariants.keeps_history)
-    kept_history = tx.keeps_rule("a handover is final once the next turn begins", history)
+    kept_history =
+      tx.keeps_rule("a handover is final once the next turn begins or the project ends", history)
     proved require kept_history
 
     credited = all_edits(before, after, invariants.credits_the_worker)

@@ -65,9 +65,20 @@ test "only the latest handover's results can change, and only between turns" {
   expect broken_in_shop(:open, shop => shop.history[1].passing = [1]) == ""
   expect broken_in_shop(:open, shop => shop.history[0].passing = []).contains("final")
   expect broken_in_shop(:open, shop => shop.history[1].student = "dana").contains("final")
+  expect broken_in_shop(:open, shop => shop.history[1].student_note = "Mine").contains("final")
   expect broken_in_shop(:open, shop => _ = shop.history.pop()).contains("final")
   expect broken_in_shop(:in_progress("dana"), shop => shop.history[1].passing = [1])
     .contains("final")
+}
+
+test "an acceptance can't take a check out of the latest handover" {
+  shares: List<Share> = [Share { student: "amal", weight: 1, amount: 100 }]
+  broken = broken_in_shop(:open, shop => {
+    shop.history[1].passing = [1]
+    shop.stage = :accepted(Acceptance { passing: [1], shares, review })
+  })
+
+  expect broken.contains("final")
 }
 
 test "a turn ends with a handover for its own student" {
