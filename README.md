@@ -82,8 +82,9 @@ panic. The rules are those in NOTES.md.
   that only break and repair. A check that's *left* broken is another matter (NOTES.md, question 2).
 - *Rule 4.* Work only goes to a claimant who is a student and has every skill, after the window, and
   never ahead of such a claimant who has earned less. Earnings are the sum of a student's shares in
-  all the stored projects. Nobody claims for someone else, drops a qualified student's claim while
-  the project stays open, or moves a window's end. Only mentors post projects and record skills.
+  all the stored projects. Nobody claims for someone else, moves a window's end, or drops
+  a qualified student's claim before the work is given out, the project ends or every check passes.
+  Only mentors post projects and record skills.
 - *Rule 5.* A turn only ends with a handover in its student's name. A handover is never removed, and
   keeps its student and their note. It can't be edited once the next turn has begun, or by accepting
   or canceling. A project's terms never change, and nothing about it does once it has ended.

@@ -91,6 +91,13 @@ pub fn keeps_others_claims(
   })
 }
 
+// A complete project drops its claims and takes no more, so it mustn't have work left.
+pub fn is_only_complete_when_done(now: Project) -> Bool {
+  now.stage is not :complete
+    or (now.history.last() is some(latest)
+      and every check in 1..=now.terms.checks.size { latest.passing.has(check) })
+}
+
 // A window lasts as long as the terms say, so that nobody is rushed out of claiming.
 pub fn keeps_the_window(was: Project, now: Project, at: Moment) -> Bool {
   :claimed(claims) = now.stage else return true

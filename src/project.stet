@@ -255,7 +255,7 @@ fn Project.require_between_turns(self) {
 
 // Claims that are waiting are kept, unless there's no work left for them.
 fn Project.set_stage_after(edit self, passing: [CheckNumber]) {
-  if passing.size == @terms.checks.size {
+  if every check in 1..=@terms.checks.size { passing.has(check) } {
     @stage = :complete
   } else if @stage is not :claimed(_) {
     @stage = :open

@@ -160,6 +160,10 @@ pub State is saved_state.Stored {
     kept_others_claims = tx.keeps_rule("nobody drops someone else's claim", others_claims)
     proved require kept_others_claims
 
+    done = all_edits(before, after, (_, now) => invariants.is_only_complete_when_done(now))
+    kept_done = tx.keeps_rule("a project is only complete if every check passes", done)
+    proved require kept_done
+
     window = all_edits(before, after, (was, now) => invariants.keeps_the_window(was, now, tx.now))
     kept_window = tx.keeps_rule("a claim window lasts as long as the terms say", window)
     proved require kept_window

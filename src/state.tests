@@ -94,6 +94,14 @@ test "a turn ends with a handover for its own student" {
   }
 }
 
+test "a project is only complete if every check passed at its latest handover" {
+  expect broken_in_shop(:open, shop => shop.stage = :complete) == ""
+  for check in [1, 2] {
+    expect broken_in_shop(:complete, shop => shop.history[1].passing = [check, check])
+      .contains("complete")
+  }
+}
+
 test "shares add up, follow the checks, and are set by an impartial mentor" {
   expect broken_in_shop(:open, shop => shop.stage = accepted(50, 50)) == ""
   expect broken_in_shop(:open, shop => shop.stage = accepted(50, 49)).contains("add up")
