@@ -50,6 +50,46 @@ test "a tie goes to the claimant with less in hand, and then to the earlier clai
   })
 }
 
+test "work that's been handed in is still in hand, until a mentor records it" {
+  main.with_server(() => {
+    head = log_in("head")
+    (amal, bilal, first) = (head.enroll("amal"), head.enroll("bilal"), head.post_project(shop))
+    amal.begin_turn(first)
+    expect amal.post("{first}/hand-in", `{}`).status() == 200
+    second = head.post_project(shop)
+    for student in [amal, bilal] { _ = student.add_claim(second) }
+    wait(6s)
+    expect head.get(second).text_at("worker.name") == "bilal"
+
+    expect head.record(first, amal, [1]).status() == 200
+    for student in [bilal, amal] { _ = student.add_claim(first) }
+    wait(6s)
+    expect head.get(first).text_at("worker.name") == "amal"
+  })
+}
+
+test "a claimant who has lost a skill can still see the project, and withdraw" {
+  main.with_server(() => {
+    head = log_in("head")
+    (amal, project) = (head.enroll("amal"), head.post_project(shop))
+    _ = (amal.add_claim(project), head.set_skills(amal, "[]"))
+    expect amal.get(project).json_at("claimed_by_you") == "true"
+    expect amal.withdraw_claim(project).int_at("claims") == 0
+    expect amal.get(project).status() == 404
+  })
+}
+
+test "a project takes no claims after 200 handovers, and can still be accepted" {
+  set_time_limit(2m)
+  main.with_server(() => {
+    head = log_in("head")
+    (amal, project) = (head.enroll("amal"), head.post_project(shop))
+    for _ in 0..200 { head.oversee_turn(project, amal, [1]) }
+    expect amal.add_claim(project).text_at("error") == "too_many_handovers"
+    expect head.accept(project, [1]).status() == 200
+  })
+}
+
 test "a claimant who no longer qualifies is passed over" {
   main.with_server(() => {
     head = log_in("head")

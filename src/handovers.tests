@@ -1,3 +1,4 @@
+import json
 import tasks
 import server/scenarios { wait }
 import ./main
@@ -122,5 +123,26 @@ test "the latest handover can be corrected until the next turn begins" {
     _ = head.accept(project, [1, 2])
     expect head.correct(project, 2, []).text_at("error") == "ended"
     expect bilal.get("/me").int_at("earned") == 400
+  })
+}
+
+test "a handover names the mentor who recorded it, or else who last corrected it" {
+  main.with_server(() => {
+    head = log_in("head")
+    (amal, maha, project) = (head.enroll("amal"), head.enroll("maha"), head.post_project(shop))
+    _ = head.set_role(maha, "mentor")
+    amal.begin_turn(project)
+    _ = amal.post("{project}/hand-in", `{"note":"On main"}`)
+    body = json.object().put("student", amal.id).put("passing", [1, 2]).put("note", "Ran them")
+    _ = maha.post("{project}/handovers", body.finish())
+    recorded = amal.get("{project}/handovers")
+    expect recorded.text_at("handovers.0.mentor.name") == "maha"
+    expect recorded.text_at("handovers.0.mentor_note") == "Ran them"
+
+    _ = head.client.put("{project}/handovers/1", `{"passing":[1],"note":"Cart fails"}`)
+    corrected = amal.get("{project}/handovers")
+    expect corrected.text_at("handovers.0.mentor.name") == "head"
+    expect corrected.text_at("handovers.0.mentor_note") == "Cart fails"
+    expect corrected.text_at("handovers.0.student_note") == "On main"
   })
 }
