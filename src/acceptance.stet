@@ -7,7 +7,6 @@ import ./access
 import ./credit { CheckNumber, Note, Review }
 import ./project { Project }
 import ./state { database, State }
-import ./project { Project }
 import ./statement { Statement }
 import ./steps
 
