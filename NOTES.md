@@ -8,16 +8,35 @@
    that an honest repair earns nothing, though it's shown beside the student's share.
 2. **Should a student who leaves a check broken pay for it?** Here they don't. The whole fee is
    divided over the checks that pass, so the broken check's earner loses it, and every other share
-   grows, including the breaker's. As a safeguard, the mentor has to waive each such check by number
-   before the project can be accepted.
+   grows, including the breaker's. Someone who gains a check of weight 1 and leaves one of weight 9
+   broken gets the whole fee. As a safeguard, the mentor has to waive each such check by number
+   before the project can be accepted. The alternative is to pay a waived check's earner anyway.
 3. **Is the fee the same when some checks fail at acceptance?** Here it is. It's fixed when the
    project is posted.
 4. **Over what period is someone a "lower earner"?** Here it's all that they've earned from accepted
-   projects. Work in hand only breaks ties, so one low earner can be given several projects at once.
+   projects. Work in hand only breaks ties, so a newcomer who claims every project is given all of
+   them, ahead of someone who has earned 1. The alternative is a limit on projects in hand.
 5. **May giving out work show who has earned less?** Here it may, as rule 7 says, since serving lower
    earners first can't be done otherwise. Claimants aren't named, but students who tell each other
    what they've claimed and earned can put bounds on a classmate's earnings. And someone who hears
    that a classmate did a whole project alone can see its fee, if they qualify for it.
+6. **What should happen when a complete project fails a check at acceptance?** Here it can't be sent
+   back for repair, since it takes no claims. The mentor can waive the check, or correct the last
+   handover to say that it failed. If that handover gained the check, the correction takes it from
+   its student, and the repairer is paid for it. That forfeits credit for a check that passes at
+   acceptance. The alternative is a route that reopens the project and leaves its handovers alone.
+7. **Should work on a canceled project count for anything?** Here it doesn't, and one mentor can
+   cancel even a complete project with no waiver. Terms can't be edited, so mending a wrong fee
+   means canceling and posting again, and those who have left then lose their credit. The
+   alternative is to let a new project take over a canceled one's handovers.
+8. **How far are mentors and admins trusted?** Here, almost fully. A mentor who is made a student
+   again can claim a project that they judged, and be paid for checks that they left out of someone's
+   handover. Any mentor could do the same with a second account. An admin can never be removed, even
+   by a new one from `ADMIN_NAME`. The alternatives are a second mentor's approval, and an owner's
+   role above admin.
+9. **Should a handover have to give its number?** Here it only names the student. If it's sent again
+   without its idempotency key, or by a second mentor, after that student has begun another turn, it
+   ends that turn too. Requiring the number would stop that, and change what every client sends.
 
 ## Rules that must always hold
 
@@ -31,9 +50,9 @@
    accepted, nobody can change it or divide its fee again.
 6. Only a mentor records results, and never on a project that they worked on.
 7. Other students can't see my earnings, apart from my share of a project that we both worked on.
-   Giving out work may show who has earned less, and never an amount. If I claimed and qualify, I
+   Giving out work may show who has earned less, and not by how much. If I claimed and qualify, I
    learn whether I was first in line. If I've worked on the project, I also see who was given it, and
-   so that they've earned no more than any qualified claimant.
+   so that they've earned no more than any qualified claimant, which is nothing if I've earned nothing.
 
 ## Other rules
 
@@ -45,18 +64,22 @@
   claim. Earnings, skills and roles are taken as they are when the claim window ends.
 - When a window ends, the other claims lapse, and their students claim again after the handover. If
   no claimant still qualifies, or the last one withdraws, the next claim opens a new window.
+- A window runs on while the service is down. A correction that passes every check drops the claims
+  that are waiting, and undoing it doesn't bring them back.
 - A turn has no time limit, and losing a skill or becoming a mentor doesn't end it. It ends when a
   mentor records it.
 - A student may come back to a project, and has one share for all of their turns.
 - Mentors can't claim work, and a claimant who has become one is passed over. Any mentor can act on
   any project that they didn't work on.
 - A check can only pass at acceptance if it has passed at some handover.
-- A correction keeps what was first recorded, as `corrected_from`.
+- A correction keeps the checks that were first recorded, as `corrected_from`. It replaces the
+  handover's mentor, time and mentor's note with its own, and needs no waiver to take a check away.
 - A student sees the projects that they qualify for, have claimed or have worked on. Only mentors
   and those who worked on a project see its worker, handovers and shares.
-- A project's terms can't be edited: cancel it and post it again. A canceled project pays nobody.
 - Accounts are never deleted, and a forgotten password can't be reset. Mentors still see what such
-  an account is owed. An admin can't change the role of an admin.
+  an account is owed.
+- A member's name has up to 64 bytes, which is about 32 Arabic letters. Two names may look alike, so a
+  mentor should get a student's id from them before recording their skills.
 - Sizes: a fee is up to 10^12 and a weight up to 10^6. A project has 1 to 200 checks and 1 to 20
   skills, and takes no claims after 200 handovers. A member has up to 100 skills. A title or a
   check's name has up to 200 bytes, a description 10,000 and a note 2,000. A skill has up to 60, with

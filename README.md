@@ -95,7 +95,7 @@ panic. The rules are those in NOTES.md.
 - An acceptance is refused unless the mentor's request passes or waives every earned check. A
   cancellation needs no waiver, and pays nobody.
 - A project takes a valid claim, handover or acceptance, and the last two record the checks that the
-  mentor sent. That the right callers get that far is only tested.
+  mentor sent. That the right callers get that far, and that the step is saved, are only tested.
 - A statement lists each worker once, with their stored `amount` and `weight`. `paid_for` and `lost`
   have just the checks that they passed first, which were and weren't accepted, and `broke` and
   `repaired` just those of their turns. The `explanation` is only tested.
@@ -104,11 +104,12 @@ panic. The rules are those in NOTES.md.
 - The function that picks a worker breaks a tie by fewer projects in hand, and then by the earlier
   claim. Counting those projects, and that the job goes by that tie-break, are only tested.
 - *Rule 7.* If a student didn't work on a project, then who did, who else has claimed it and what it
-  paid anyone make no difference to their replies or refusals. That covers `GET /me`, a project, its
-  handovers and shares, a claim, a withdrawal, a hand-in, and each row of `GET /projects`. Who is
-  given work depends on the order of the claimants' earnings, and not on the amounts. These proofs,
-  in src/privacy.stet, are of the functions that make those replies. They trust each handler to pass
-  the real caller and add nothing, and say nothing of timing.
+  paid anyone make no difference to their replies or refusals. Its fee, its handovers' results and
+  the number of claims may. That covers `GET /me`, a project, its handovers and shares, a claim, a
+  withdrawal, a hand-in, and each row of `GET /projects`. Who is given work depends on the order of
+  the claimants' earnings, and not on the amounts. These proofs, in src/privacy.stet, are of the
+  functions that make those replies. They trust each handler to pass the real caller and add nothing,
+  and say nothing of timing.
 
 **Only tested:**
 
@@ -117,6 +118,8 @@ panic. The rules are those in NOTES.md.
   and another student has to be sent the same bytes by every route.
 - That a window's end is acted on, that a valid withdrawal, hand-in, correction or cancellation is
   carried out, the other fields of replies, and the order of the lists in them.
+- That only a qualified student can claim, only the worker can hand in, only an admin sets roles, and
+  a handover names the mentor who recorded it.
 - Surviving crashes, retries and simultaneous requests.
 
 The tests include a plain model of turns and pay, simulated faults, and the largest project on the
