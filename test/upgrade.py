@@ -1,0 +1,100 @@
+#!/usr/bin/env python3
+"""Opens data that the first release wrote, which is in first_release/, with the built server.
+
+Given `--write`, and that release in PROGRAM, this makes the data, and saves the replies that it gave.
+"""
+import json
+import os
+import pathlib
+import shutil
+import subprocess
+import sys
+import time
+import urllib.error
+import urllib.request
+
+SAVED = pathlib.Path(__file__).resolve().parent / "first_release"
+PASSWORD = "a long password"
+
+
+def start():
+    env = dict(os.environ, ADMIN_NAME="head", ADMIN_PASSWORD=PASSWORD, DATA="data")
+    server = subprocess.Popen([os.environ["PROGRAM"]], env=env, stdout=subprocess.PIPE)
+    assert server.stdout.readline(), "the server didn't start"
+    return server
+
+
+def call(who, method, path, body=None, status=200):
+    headers = {"content-type": "application/json"}
+    if who:
+        headers["authorization"] = "Bearer " + who["token"]
+    data = None if body is None else json.dumps(body).encode()
+    request = urllib.request.Request(os.environ["URL"].rstrip("/") + path, data, headers, method=method)
+    try:
+        reply = urllib.request.urlopen(request, timeout=60)
+    except urllib.error.HTTPError as refusal:
+        reply = refusal
+    answer = json.load(reply)
+    assert reply.status == status, (method, path, answer)
+    return answer
+
+
+def enter(path, name):
+    return call(None, "POST", path, {"name": name, "password": PASSWORD})
+
+
+def wait_for_window(head, project):
+    deadline = time.monotonic() + 60
+    while call(head, "GET", project)["claims"]:
+        assert time.monotonic() < deadline, "the claim window didn't end"
+        time.sleep(0.2)
+
+
+def write():
+    head = enter("/login", "head")
+    amal, bilal, mona = [enter("/join", name) for name in ["amal", "bilal", "mona"]]
+    for member in [amal, bilal, mona]:
+        call(head, "PUT", f"/members/{member['id']}/skills", {"skills": ["web"]})
+    call(head, "PUT", f"/members/{mona['id']}/role", {"role": "mentor"})
+
+    # In each project Amal passes check 1, and Bilal breaks it and passes the others. Mona records both.
+    projects = {}
+    for title in ["accepted", "open", "claimed"]:
+        checks = [{"name": "a check", "weight": weight} for weight in [8, 1, 1]]
+        terms = {"title": title, "fee": 1000, "skills": ["web"], "checks": checks, "claim_window_seconds": 2}
+        project = projects[title] = "/projects/" + call(head, "POST", "/projects", terms, 201)["id"]
+        for student, passing in [(amal, [1]), (bilal, [2, 3])]:
+            call(student, "PUT", project + "/claim")
+            wait_for_window(head, project)
+            call(mona, "POST", project + "/handovers", {"student": student["id"], "passing": passing})
+
+    call(head, "POST", projects["accepted"] + "/acceptance", {"passing": [2, 3], "waived": [1]})
+    call(head, "PUT", f"/members/{mona['id']}/role", {"role": "student"})
+    replies = {"projects": projects, "statement": call(head, "GET", projects["accepted"] + "/shares")}
+    (SAVED / "replies.json").write_text(json.dumps(replies, indent=2) + "\n")
+    call(mona, "PUT", projects["claimed"] + "/claim")  # The server stops before this window ends.
+
+
+def check():
+    saved = json.loads((SAVED / "replies.json").read_text())
+    projects = saved["projects"]
+    head, amal, bilal = [enter("/login", name) for name in ["head", "amal", "bilal"]]
+
+    statement = call(amal, "GET", projects["accepted"] + "/shares")
+    assert statement == saved["statement"], statement
+    assert [(share["amount"], share["lost"]) for share in statement["shares"]] == [(0, [1]), (1000, [])]
+    assert [call(student, "GET", "/me")["earned"] for student in [amal, bilal]] == [0, 1000]
+
+
+is_writing = sys.argv[1:] == ["--write"]
+if not is_writing:
+    shutil.copytree(SAVED / "data", "data")
+server = start()
+try:
+    write() if is_writing else check()
+finally:
+    server.terminate()
+    server.wait()
+if is_writing:
+    # state.room only holds space on the disk.
+    shutil.copytree("data", SAVED / "data", ignore=shutil.ignore_patterns("state.room"))
