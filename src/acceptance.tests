@@ -1,7 +1,7 @@
 import tasks
 import server/scenarios { wait }
 import ./main
-import ./testing { log_in, shop }
+import ./testing { log_in, refusal, shop, weighted }
 
 with scenarios
 
@@ -84,6 +84,45 @@ test "an earned check can only be left out by waiving it" {
     shares = amal.get("{project}/shares")
     expect shares.int_at("shares.0.amount") == 0 and shares.json_at("shares.0.lost") == "[1]"
     expect shares.int_at("shares.1.amount") == 1000
+  })
+}
+
+test "a waived check pays the student who first passed it, as it would if it were repaired" {
+  main.with_server(() => {
+    head = log_in("head")
+    (amal, bilal, dana) = (head.enroll("amal"), head.enroll("bilal"), head.enroll("dana"))
+    terms = weighted([8, 1, 1])
+    (broken, repaired) = (head.post_project(terms), head.post_project(terms))
+    for project in [broken, repaired] {
+      head.oversee_turn(project, amal, [1])
+      head.oversee_turn(project, bilal, [2, 3])
+    }
+
+    expect head.accept(broken, [2, 3], waived: [1]).status() == 200
+    expect head.amounts(broken) == [800, 200]
+    shares = amal.get("{broken}/shares")
+    expect shares.json_at("shares.0.paid_for") == "[1]" and shares.json_at("shares.0.lost") == "[]"
+    expect shares.text_at("shares.0.explanation").contains("waived")
+    expect shares.json_at("shares.1.broke") == "[1]"
+    expect shares.json_at("passing") == "[2,3]" and shares.int_at("passing_weight") == 10
+
+    head.oversee_turn(repaired, dana, [1, 2, 3])
+    expect head.accept(repaired, [1, 2, 3]).status() == 200
+    expect head.amounts(repaired) == [800, 200, 0]
+  })
+}
+
+test "a waived check counts in rounding, unless it never passed, and can't be all that's accepted" {
+  main.with_server(() => {
+    head = log_in("head")
+    project = head.post_project(weighted([1, 1, 1, 5], fee: 100))
+    head.oversee_turn(project, head.enroll("amal"), [1])
+    head.oversee_turn(project, head.enroll("bilal"), [2])
+    head.oversee_turn(project, head.enroll("dana"), [2, 3])
+    expect refusal(head.accept(project, [2, 3])) == "409 not_waived"
+    expect refusal(head.accept(project, [], waived: [1, 2, 3])) == "409 nothing_passes"
+    expect head.accept(project, [2, 3], waived: [1, 4]).status() == 200
+    expect head.amounts(project) == [34, 33, 33]
   })
 }
 

@@ -11,6 +11,13 @@ pub const shop = """
     \{"name":"Catalog","weight":3},\{"name":"Cart","weight":2},\{"name":"Payment","weight":1}]}
   """
 
+// The shop's terms, with checks of other weights.
+pub fn weighted(weights: [Int], fee: Int = 1000) -> Text {
+  checks = weights.map(weight => "\{\"name\":\"a check\",\"weight\":{weight}}").join(",")
+  "\{\"title\":\"Shop\",\"fee\":{fee},\"skills\":[\"web\"],\"claim_window_seconds\":5,"
+    + "\"checks\":[{checks}]}"
+}
+
 pub data Person { id: Text, client: TestClient }
 
 fn enter(path: Str, name: Str) -> Person {
@@ -89,3 +96,12 @@ pub fn Person.accept(
 pub fn Person.correct(self, project: Str, number: Int, take passing: List<Int>) -> Reply {
   @client.put("{project}/handovers/{number}", json.object().put("passing", passing).finish())
 }
+
+// The amounts in an accepted project's statement, in the order that their students began.
+pub fn Person.amounts(self, project: Str) -> List<Int> {
+  statement = @get("{project}/shares")
+  List.filled_by(statement.int_at("shares.size"), i => statement.int_at("shares.{i}.amount"))
+}
+
+// A reply's status and error code, such as "409 final".
+pub fn refusal(reply: Reply) -> Text { "{reply.status()} {reply.text_at("error")}" }
