@@ -39,10 +39,12 @@ pub fn adds_up(now: Project) -> Bool {
   acceptance.shares.sum(share => share.amount) == now.terms.fee
 }
 
-// This ties what's stored to the claims in shares.stet.
+// This ties what's stored to the claims in shares.stet. The shares follow from who first passed
+// each check, whatever passes at acceptance.
 pub fn pays_the_earners(now: Project) -> Bool {
   :accepted(acceptance) = now.stage else return true
-  paid = shares.credits(now.terms.checks, now.history, acceptance.passing)
+  every_check = List.filled_by(now.terms.checks.size, index => index + 1)
+  paid = shares.credits(now.terms.checks, now.history, every_check)
   not paid.is_empty() and acceptance.shares == shares.divide(now.terms.fee, paid)
 }
 

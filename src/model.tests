@@ -15,16 +15,10 @@ pub type Rounds = List<Round> where it.size <= 10
 
 const weights = [3, 2, 1]
 
-// `owners` and `results` are those of the current project.
-data Model {
-  earned: [Int; 3] = [0; 3],
-  fee: Int,
-  owners: List<Student?> = [none, none, none],
-  results: [Bool; 3] = [false; 3],
-}
+// `fee` and `owners` are those of the current project.
+data Model { earned: [Int; 3] = [0; 3], fee: Int, owners: List<Student?> = [none, none, none] }
 
 fn Model.record(edit self, student: Student, results: [Bool; 3]) {
-  @results = results
   for check in 0..3 {
     if results[check] and @owners[check] is none { @owners[check] = student }
   }
@@ -32,15 +26,14 @@ fn Model.record(edit self, student: Student, results: [Bool; 3]) {
 
 // Each unit goes to whoever is furthest below their exact part, or on a tie, has the first check.
 fn Model.pay(edit self) {
-  payees = [0, 1, 2].map(check => if @results[check] { @owners[check] } else { none })
-  whole = [0, 1, 2].sum(check => if @results[check] { weights[check] } else { 0 })
+  whole = [0, 1, 2].sum(check => if @owners[check] is none { 0 } else { weights[check] })
   var owed = [0; 3]
-  for check, payee in payees {
-    if payee is some(student) { owed[Int(student)] += @fee * weights[check] }
+  for check, owner in @owners {
+    if owner is some(student) { owed[Int(student)] += @fee * weights[check] }
   }
 
   for _ in 0..@fee {
-    student = payees.filter_map(payee => payee).min_by(each => -owed[Int(each)]) else return
+    student = @owners.filter_map(owner => owner).min_by(each => -owed[Int(each)]) else return
     owed[Int(student)] -= whole
     @earned[Int(student)] += 1
   }
@@ -81,10 +74,7 @@ pub fn compare(rounds: [Round], first_fee: Int) {
       if status != 200 { continue }
 
       model.pay()
-      statement = head.get("{project}/shares")
-      amounts =
-        List.filled_by(statement.int_at("shares.size"), i => statement.int_at("shares.{i}.amount"))
-      expect amounts.sum() == model.fee
+      expect head.amounts(project).sum() == model.fee
 
       fee: Int = if round.then is :accept(next_fee) { next_fee } else { first_fee }
       model = Model { earned: model.earned, fee }

@@ -112,6 +112,12 @@ test "shares add up, follow the checks, and are set by an impartial mentor" {
   }).contains("judges")
 }
 
+test "a check that fails at acceptance can't be left out of the shares" {
+  shares: List<Share> = [Share { student: "bilal", weight: 1, amount: 100 }]
+  unpaid = Acceptance { passing: [2], shares, review }
+  expect broken_in_shop(:open, shop => shop.stage = :accepted(unpaid)).contains("earned")
+}
+
 // Replaces each student's name by their id, which isn't known until they've joined.
 fn with_ids(stage: Stage, ids: Map<Text, Text>) -> Stage {
   match stage {
