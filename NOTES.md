@@ -6,11 +6,6 @@
    student who made it pass. Paying the repairer out of that check would take credit from a student
    who left, and would let two friends earn by one breaking and the other repairing. The cost is
    that an honest repair earns nothing, though it's shown beside the student's share.
-2. **Should a student who leaves a check broken pay for it?** Here they don't. The whole fee is
-   divided over the checks that pass, so the broken check's earner loses it, and every other share
-   grows, including the breaker's. Someone who gains a check of weight 1 and leaves one of weight 9
-   broken gets the whole fee. As a safeguard, the mentor has to waive each such check by number
-   before the project can be accepted. The alternative is to pay a waived check's earner anyway.
 3. **Is the fee the same when some checks fail at acceptance?** Here it is. It's fixed when the
    project is posted.
 4. **Over what period is someone a "lower earner"?** Here it's all that they've earned from accepted
@@ -41,9 +36,9 @@
 ## Rules that must always hold
 
 1. The shares are whole amounts that add up exactly to the fee.
-2. If I made a check pass first, and it passes at acceptance, I'm paid its part of the fee, whether
-   or not I left.
-3. Nobody earns extra by breaking a check and then repairing it.
+2. If I made a check pass first, I'm paid its part of the fee when the project is accepted, whether
+   or not I left, and whoever broke it.
+3. Nobody earns extra by breaking a check, whether or not it's repaired.
 4. I'm only given work that I claimed and qualify for, and never ahead of a qualified claimant who
    has earned less.
 5. Once the next student has begun, nobody can rewrite what I handed over. Once a project is
@@ -71,7 +66,12 @@
 - A student may come back to a project, and has one share for all of their turns.
 - Mentors can't claim work, and a claimant who has become one is passed over. Any mentor can act on
   any project that they didn't work on.
-- A check can only pass at acceptance if it has passed at some handover.
+- A check can only pass at acceptance if it has passed at some handover, and at least one has to pass.
+  A waived check pays as a passing one does, also in rounding, unless it has never passed.
+- A statement's `passing` leaves out waived checks. Its `passing_weight` is the weight that the fee
+  was divided over, so it includes those that paid.
+- A project that was accepted when a waived check paid nobody keeps its shares and its statement,
+  which has that check in `lost`.
 - A correction keeps the checks that were first recorded, as `corrected_from`. It replaces the
   handover's mentor, time and mentor's note with its own, and needs no waiver to take a check away.
 - A student sees the projects that they qualify for, have claimed or have worked on. Only mentors

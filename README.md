@@ -3,8 +3,8 @@
 An HTTP service for a school's freelance job pool. A mentor posts a project with a fee and weighted
 checks. Qualified students claim it, and when the claim window ends the lowest earner gets it. At
 each handover a mentor records which checks pass, and the project is open to claims again. At
-acceptance the fee is divided by weight, and **each passing check pays the first student who made it
-pass**. NOTES.md has the open questions and the finer rules.
+acceptance the fee is divided by weight, and **each check pays the first student who made it pass**,
+even if it was broken later and waived. NOTES.md has the open questions and the finer rules.
 
 ## Running it
 
@@ -73,13 +73,12 @@ panic. The rules are those in NOTES.md.
 **Proved for every route and job,** and also checked on each change before it's saved:
 
 - *Rule 1.* An accepted project's stored shares are whole amounts that add up exactly to its fee.
-- *Rule 2.* Each check that passes at acceptance counts once, for the student at whose handover it
+- *Rule 2.* Each check that has ever passed counts once, for the student at whose handover it
   first passed, whatever happened later. Each of those students has one share, which is their
   weight's exact part of the fee, rounded. The odd units go to the largest remainders, and on a tie
   to the student with the lowest-numbered paid check.
-- *Rule 3.* With the same checks accepted, the shares are the same however checks were broken and
-  repaired along the way. That includes any number of extra turns, by the breaker or anyone else,
-  that only break and repair. A check that's *left* broken is another matter (NOTES.md, question 2).
+- *Rule 3.* The shares are the same however checks were broken, repaired or left broken. That
+  includes any number of extra turns, by the breaker or anyone else, that only break and repair.
 - *Rule 4.* Work only goes to a claimant who is a student and has every skill, after the window, and
   never ahead of such a claimant who has earned less. Earnings are the sum of a student's shares in
   all the stored projects. Nobody claims for someone else, moves a window's end, or drops
@@ -92,13 +91,13 @@ panic. The rules are those in NOTES.md.
 
 **Proved of today's routes:**
 
-- An acceptance is refused unless the mentor's request passes or waives every earned check. A
-  cancellation needs no waiver, and pays nobody.
+- An acceptance is refused unless the mentor's request passes or waives every earned check, and
+  passes at least one. A cancellation needs no waiver, and pays nobody.
 - A project takes a valid claim, handover or acceptance, and the last two record the checks that the
   mentor sent. That the right callers get that far, and that the step is saved, are only tested.
-- A statement lists each worker once, with their stored `amount` and `weight`. `paid_for` and `lost`
-  have just the checks that they passed first, which were and weren't accepted, and `broke` and
-  `repaired` just those of their turns. The `explanation` is only tested.
+- A statement lists each worker once, with their stored `amount` and `weight`. `paid_for` has just
+  the checks that they passed first and that are stored as passing or waived, and `lost` the rest.
+  `broke` and `repaired` have just those of their turns. The `explanation` is only tested.
 - A history has every handover, with just the checks that it `gained`, left `broken` and `repaired`.
 - `earned` in `GET /me` is the sum of the caller's stored shares.
 - The function that picks a worker breaks a tie by fewer projects in hand, and then by the earlier
@@ -121,6 +120,7 @@ panic. The rules are those in NOTES.md.
 - That only a qualified student can claim, only the worker can hand in, only an admin sets roles, and
   a handover names the mentor who recorded it.
 - Surviving crashes, retries and simultaneous requests.
+- That the first release's data opens, with its shares and statements as they were.
 
 The tests include a plain model of turns and pay, simulated faults, and the largest project on the
 built server. slow/most_handovers.sh takes that project through all 200 handovers.

@@ -42,9 +42,9 @@ test "a statement lists each worker once, in the order that they began, with the
     shares = amal.get("{project}/shares")
     expect shares.int_at("shares.size") == 2 and shares.text_at("shares.0.student.name") == "bilal"
     expect shares.text_at("shares.0.explanation")
-      == "Was the first to pass checks 1, 3. "
-        + "That's 4 of the 4 in weight that was accepted. That part of the fee of 1000 is 1000. "
-        + "Also gained check 2, which failed at acceptance and so paid nobody. "
+      == "Was the first to pass checks 1, 2, 3. "
+        + "That's 6 of the 6 in weight that was accepted. That part of the fee of 1000 is 1000. "
+        + "That includes check 2, which the mentor waived at acceptance. "
         + "Repaired check 3. A repair adds nothing, since a check stays with whoever passed it first."
     expect shares.text_at("shares.1.explanation")
       == "Wasn't the first to pass any accepted check, so the share is 0. Broke checks 2, 3."
@@ -68,7 +68,7 @@ test "an extra turn to repair a break changes nobody's pay, whoever takes it" {
   })
 }
 
-test "an earned check can only be left out by waiving it" {
+test "an earned check that fails has to be waived" {
   main.with_server(() => {
     head = log_in("head")
     (amal, bilal, project) = (head.enroll("amal"), head.enroll("bilal"), head.post_project(shop))
@@ -82,8 +82,8 @@ test "an earned check can only be left out by waiving it" {
     expect head.accept(project, [2], waived: [1]).status() == 200
 
     shares = amal.get("{project}/shares")
-    expect shares.int_at("shares.0.amount") == 0 and shares.json_at("shares.0.lost") == "[1]"
-    expect shares.int_at("shares.1.amount") == 1000
+    expect shares.int_at("shares.0.amount") == 600 and shares.json_at("shares.0.lost") == "[]"
+    expect shares.int_at("shares.1.amount") == 400
   })
 }
 

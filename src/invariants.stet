@@ -40,12 +40,14 @@ pub fn adds_up(now: Project) -> Bool {
 }
 
 // This ties what's stored to the claims in shares.stet. The shares follow from who first passed
-// each check, whatever passes at acceptance.
+// each check, whatever passes at acceptance. Each is stored as passing or waived, or a statement
+// would call it lost.
 pub fn pays_the_earners(now: Project) -> Bool {
   :accepted(acceptance) = now.stage else return true
-  every_check = List.filled_by(now.terms.checks.size, index => index + 1)
-  paid = shares.credits(now.terms.checks, now.history, every_check)
-  not paid.is_empty() and acceptance.shares == shares.divide(now.terms.fee, paid)
+  paid = shares.credits(now.terms.checks, now.history)
+  not paid.is_empty()
+    and acceptance.shares == shares.divide(now.terms.fee, paid)
+    and paid.all(each => acceptance.passing.has(each.check) or acceptance.waived.has(each.check))
 }
 
 pub fn is_judged_impartially(was: Project, now: Project, by: Str, is_mentor: Bool) -> Bool {

@@ -22,8 +22,8 @@ import ./projects
 import ./shares
 import ./state { database }
 
-// `State.rules` can't see a waiver, since it isn't stored. So a fee is only divided by the step
-// that demands one, and only the route that's given one takes that step.
+// `State.rules` can't tell whether a stored waiver is the mentor's own. So a fee is only divided by
+// the step that demands one, and only the route that's given one takes that step.
 claim never uses shares.divide except [Project.accept, invariants.pays_the_earners]
 claim never uses Project.accept except [acceptance.accept]
 

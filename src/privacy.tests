@@ -63,20 +63,30 @@ test "nobody can tell what Amal earned on a project that they can't see, even a 
   })
 }
 
+// The first two students earn a check each, and then the third claims the project.
+fn two_turns(head: Person, project: Str, first: Person, second: Person, third: Person) {
+  head.oversee_turn(project, first, [1])
+  head.oversee_turn(project, second, [1, 2])
+  _ = third.add_claim(project)
+}
+
 test "a student who can see a project, but didn't work on it, can't tell how its fee was divided" {
   set_time_limit(5m)
   two_worlds.run(main.with_server, worlds => {
     head = log_in("head")
     (amal, bilal, dana) = (head.enroll("amal"), head.enroll("bilal"), enroll_outsider(head, "dana"))
     project = head.post_project(shop)
-    head.oversee_turn(project, amal, [1])
-    head.oversee_turn(project, bilal, [1, 2])
-    _ = dana.add_claim(project)
     _ = worlds.secretly_either(
       owner: amal.client,
       outsiders: [dana.client],
-      () => head.accept(project, [1, 2]),
-      () => head.accept(project, [2], waived: [1]),
+      () => {
+        two_turns(head, project, amal, bilal, dana)
+        head.accept(project, [1, 2])
+      },
+      () => {
+        two_turns(head, project, bilal, amal, dana)
+        head.accept(project, [2], waived: [1])
+      },
     )
 
     worlds.also_get(pages)

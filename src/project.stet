@@ -13,7 +13,18 @@ const max_handovers = 200
 pub data Claims { students: List<Text>, close_at: Moment }
 
 // The shares are stored, so that a later change to the rules can't alter what someone was owed.
-pub data Acceptance { passing: List<CheckNumber>, shares: List<Share>, review: Review }
+pub data Acceptance {
+  passing: List<CheckNumber>,
+  shares: List<Share>,
+  review: Review,
+  // It's empty in a project that was accepted when a waived check paid nobody.
+  waived: List<CheckNumber> = [],
+}
+
+// Whether the check's earner, if it has one, was paid for it.
+pub fn Acceptance.pays_for(self, check: CheckNumber) -> Bool {
+  @passing.has(check) or @waived.has(check)
+}
 
 pub fn Acceptance.whole_weight(self) -> Int { @shares.sum(share => share.weight) }
 
@@ -180,14 +191,17 @@ pub fn Project.correct_handover(edit self, number: Int, found: [CheckNumber], ta
   latest.review = review
 }
 
-// Divides the fee over the checks that were `found` passing. This can't be undone, so an earned
-// check that's left out has to be named in `waived`, and a slip of the mentor's can't cost anyone.
+// Divides the fee over the checks that were earned. This can't be undone, so one that wasn't
+// `found` passing has to be named in `waived`.
 pub fn Project.accept(edit self, found: [CheckNumber], waived: [CheckNumber], take review: Review) {
   claim if succeeds {
-    @stage is :accepted(acceptance) and same_checks(acceptance.passing, found)
+    @stage is :accepted(acceptance)
+      and same_checks(acceptance.passing, found)
+      and same_checks(acceptance.waived, waived)
   }
 
-  // An earned check only goes unpaid if it's waived, and every check that's accepted pays someone.
+  // An earned check only fails if it's waived. At least one passes, and each that does pays
+  // someone.
   claim if succeeds {
     every check in 1..=@terms.checks.size {
       if has_ever_passed(@history, check) { found.has(check) or waived.has(check) }
@@ -195,7 +209,7 @@ pub fn Project.accept(edit self, found: [CheckNumber], waived: [CheckNumber], ta
   }
 
   claim if succeeds {
-    every check in found { has_ever_passed(@history, check) }
+    not found.is_empty() and every check in found { has_ever_passed(@history, check) }
   }
 
   // A mentor who says of each earned check that it passes, or else waives it, isn't refused.
@@ -229,12 +243,14 @@ pub fn Project.accept(edit self, found: [CheckNumber], waived: [CheckNumber], ta
     }
   }
 
-  paid = shares.credits(@terms.checks, @history, passing)
-  if paid.is_empty() {
-    fail error.conflict("no check passes, so there's nobody to pay", code: "nothing_passes")
+  if passing.is_empty() {
+    fail error.conflict("no check passes, so there's nothing to accept", code: "nothing_passes")
   }
 
-  @stage = :accepted(Acceptance { passing, shares: shares.divide(@terms.fee, paid), review })
+  paid = shares.credits(@terms.checks, @history)
+  prove @is_earned(passing[0]) and not paid.is_empty()
+  divided = shares.divide(@terms.fee, paid)
+  @stage = :accepted(Acceptance { passing, waived: failing, shares: divided, review })
 }
 
 // For a client who withdraws. There's no fee, so nobody is paid.

@@ -8,26 +8,27 @@ pub data Share { student: Text, weight: Int, amount: Int }
 // A check that's paid for, and whom it pays.
 pub data Credit { check: CheckNumber, student: Text, weight: Weight }
 
-// Returns a credit for each check that has an earner and is `passing` at acceptance, in order.
-pub fn credits(checks: [Check], history: [Handover], passing: [CheckNumber]) -> List<Credit> {
-  claim result == credits_up_to(checks.size, checks, history, passing)
+// Returns a credit for each check that has an earner, in order. It isn't told what passes at
+// acceptance, or leaving a check broken would make the other shares grow.
+pub fn credits(checks: [Check], history: [Handover]) -> List<Credit> {
+  claim result == credits_up_to(checks.size, checks, history)
 
   // No earned check goes unpaid, nothing else is paid for, and no check is paid for twice.
-  claim every check in passing {
-    if 1 <= check <= checks.size and credit.earner(history, check) is some(student) {
+  claim every check in 1..=checks.size {
+    if credit.earner(history, check) is some(student) {
       result.has(Credit { check, student, weight: checks[check - 1].weight })
     }
   }
 
   claim every each in result {
-    passing.has(each.check) and credit.earner(history, each.check) == some(each.student)
+    1 <= each.check <= checks.size and credit.earner(history, each.check) == some(each.student)
   }
 
   claim every i in 1..result.size { result[i - 1].check < result[i].check }
 
   var paid = List<Credit>()
   for index, check in checks {
-    if passing.has(index + 1) and credit.earner(history, index + 1) is some(student) {
+    if credit.earner(history, index + 1) is some(student) {
       paid.push(Credit { check: index + 1, student, weight: check.weight })
     }
   }
@@ -35,15 +36,10 @@ pub fn credits(checks: [Check], history: [Handover], passing: [CheckNumber]) -> 
   paid
 }
 
-spec fn credits_up_to(
-  last: Int,
-  checks: [Check],
-  history: [Handover],
-  passing: [CheckNumber],
-) -> [Credit] {
+spec fn credits_up_to(last: Int, checks: [Check], history: [Handover]) -> [Credit] {
   if not (1 <= last <= checks.size) { return [] }
-  earlier = credits_up_to(last - 1, checks, history, passing)
-  if passing.has(last) and credit.earner(history, last) is some(student) {
+  earlier = credits_up_to(last - 1, checks, history)
+  if credit.earner(history, last) is some(student) {
     earlier + [Credit { check: last, student, weight: checks[last - 1].weight }]
   } else {
     earlier
@@ -144,17 +140,12 @@ spec fn are_totals(students: [Text], weights: [Int], paid: [Credit]) -> Bool {
     and every i, student in students { weights[i] == weight_of(student, paid) and weights[i] > 0 }
 }
 
-// However checks were broken and repaired along the way, the same ones pay the same students.
+// However checks were broken, repaired or left broken, the same ones pay the same students.
 // `divide` is given nothing else, so the shares are the same too.
-pub proof fn breaks_earn_nothing(
-  checks: [Check],
-  a: [Handover],
-  b: [Handover],
-  passing: [CheckNumber],
-) {
+pub proof fn breaks_earn_nothing(checks: [Check], a: [Handover], b: [Handover]) {
   require credit.differ_only_in_breaks(a, b)
 
-  claim credits(checks, a, passing) == credits(checks, b, passing)
+  claim credits(checks, a) == credits(checks, b)
 
   prove every check: CheckNumber { credit.earner(a, check) == credit.earner(b, check) } by {
     credit.breaks_move_no_check(a, b, check)
@@ -167,11 +158,10 @@ pub proof fn extra_turns_earn_nothing(
   direct: [Handover],
   detour: [Handover],
   places: [Int],
-  passing: [CheckNumber],
 ) {
   require credit.is_detour(direct, detour, places)
 
-  claim credits(checks, direct, passing) == credits(checks, detour, passing)
+  claim credits(checks, direct) == credits(checks, detour)
 
   prove every check: CheckNumber {
     credit.earner(direct, check) == credit.earner(detour, check)
@@ -187,7 +177,6 @@ pub proof fn a_turn_to_repair_earns_nothing(
   direct: [Handover],
   detour: [Handover],
   turn: Size,
-  passing: [CheckNumber],
 ) {
   require turn < direct.size, detour.size == direct.size + 1
   require every earlier in 0..turn { detour[earlier] == direct[earlier] }
@@ -200,8 +189,8 @@ pub proof fn a_turn_to_repair_earns_nothing(
   require detour[turn + 1].passing == direct[turn].passing
   require every later in turn + 1..direct.size { detour[later + 1] == direct[later] }
 
-  claim credits(checks, direct, passing) == credits(checks, detour, passing)
+  claim credits(checks, direct) == credits(checks, detour)
 
   places = range_list(0, direct.size).map(each => if each <= turn { each } else { each + 1 })
-  extra_turns_earn_nothing(checks, direct, detour, places, passing)
+  extra_turns_earn_nothing(checks, direct, detour, places)
 }

@@ -114,8 +114,17 @@ test "shares add up, follow the checks, and are set by an impartial mentor" {
 
 test "a check that fails at acceptance can't be left out of the shares" {
   shares: List<Share> = [Share { student: "bilal", weight: 1, amount: 100 }]
-  unpaid = Acceptance { passing: [2], shares, review }
+  unpaid = Acceptance { passing: [2], waived: [1], shares, review }
   expect broken_in_shop(:open, shop => shop.stage = :accepted(unpaid)).contains("earned")
+}
+
+test "a check that's paid for is stored as passing or waived" {
+  :accepted(even) = accepted(50, 50) else panic("that's an acceptance")
+  for waived in [1, 2] {
+    acceptance = Acceptance { ..even, passing: [2], waived: [waived] }
+    broken = broken_in_shop(:open, shop => shop.stage = :accepted(acceptance))
+    expect broken.contains("earned") == (waived == 2)
+  }
 }
 
 // Replaces each student's name by their id, which isn't known until they've joined.

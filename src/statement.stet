@@ -17,8 +17,8 @@ pub data Statement is Json {
   shares: List<Explained>,
 }
 
-// `paid_for` and `lost` are the checks that the student gained, which passed at acceptance and
-// which didn't.
+// `paid_for` and `lost` divide up the checks that the student gained. One is only lost in a project
+// that was accepted when a waived check paid nobody.
 pub data Explained is Json {
   student: Person,
   amount: Int,
@@ -73,8 +73,9 @@ spec fn Explained.describes(self, project: Project, acceptance: Acceptance) -> B
       == acceptance.shares.filter(share => share.student == student).sum(share => share.weight)
     and every check: CheckNumber {
       is_theirs = credit.earner(history, check) == some(student)
-      @paid_for.has(check) == (is_theirs and acceptance.passing.has(check))
-        and @lost.has(check) == (is_theirs and not acceptance.passing.has(check))
+      is_paid = acceptance.passing.has(check) or acceptance.waived.has(check)
+      @paid_for.has(check) == (is_theirs and is_paid)
+        and @lost.has(check) == (is_theirs and not is_paid)
         and @broke.has(check) == has_broken(student, history, check)
         and @repaired.has(check) == has_repaired(student, history, check)
     }
@@ -156,14 +157,14 @@ fn explain(student: Person, did: Changes, project: Project, acceptance: Acceptan
 
   claim result.student == student and result.describes(project, acceptance)
 
-  paid_for = in_order(did.gained.filter(check => acceptance.passing.has(check)))
-  lost = in_order(did.gained.filter(check => not acceptance.passing.has(check)))
+  paid_for = in_order(did.gained.filter(check => acceptance.pays_for(check)))
+  lost = in_order(did.gained.filter(check => not acceptance.pays_for(check)))
   prove every check: CheckNumber {
-    paid_for.has(check) == (did.gained.has(check) and acceptance.passing.has(check))
+    paid_for.has(check) == (did.gained.has(check) and acceptance.pays_for(check))
   }
 
   prove every check: CheckNumber {
-    lost.has(check) == (did.gained.has(check) and not acceptance.passing.has(check))
+    lost.has(check) == (did.gained.has(check) and not acceptance.pays_for(check))
   }
 
   var explained = Explained {
@@ -176,7 +177,7 @@ fn explain(student: Person, did: Changes, project: Project, acceptance: Acceptan
     repaired: in_order(did.repaired),
   }
 
-  explained.explanation = in_words(explained, project.terms.fee, acceptance.whole_weight())
+  explained.explanation = in_words(explained, project.terms.fee, acceptance)
   explained
 }
 
@@ -189,7 +190,8 @@ fn in_order(checks: [CheckNumber]) -> List<CheckNumber> {
   sorted
 }
 
-fn in_words(share: Explained, fee: Fee, passing_weight: Int) -> Text {
+fn in_words(share: Explained, fee: Fee, acceptance: Acceptance) -> Text {
+  passing_weight = acceptance.whole_weight()
   var sentences = List<Text>()
   if share.paid_for.is_empty() {
     sentences.push("Wasn't the first to pass any accepted check, so the share is 0.")
@@ -199,6 +201,11 @@ fn in_words(share: Explained, fee: Fee, passing_weight: Int) -> Text {
     sentences.push(
       "That part of the fee of {fee} is {share.amount}{rounding(share, fee, passing_weight)}."
     )
+  }
+
+  waived = share.paid_for.filter(check => acceptance.waived.has(check))
+  if not waived.is_empty() {
+    sentences.push("That includes {listed(waived)}, which the mentor waived at acceptance.")
   }
 
   if not share.lost.is_empty() {

@@ -85,6 +85,10 @@ def check():
     assert [(share["amount"], share["lost"]) for share in statement["shares"]] == [(0, [1]), (1000, [])]
     assert [call(student, "GET", "/me")["earned"] for student in [amal, bilal]] == [0, 1000]
 
+    # The same work is paid by today's rule if it's accepted now.
+    call(head, "POST", projects["open"] + "/acceptance", {"passing": [2, 3], "waived": [1]})
+    assert [call(student, "GET", "/me")["earned"] for student in [amal, bilal]] == [800, 1200]
+
 
 is_writing = sys.argv[1:] == ["--write"]
 if not is_writing:
