@@ -1,8 +1,8 @@
 import json
 import tasks
-import server/scenarios { wait }
+import server/scenarios { kill, start, wait }
 import ./main
-import ./testing { log_in, shop }
+import ./testing { log_in, refusal, shop, weighted }
 
 with scenarios
 
@@ -144,5 +144,98 @@ test "a handover names the mentor who recorded it, or else who last corrected it
     expect corrected.text_at("handovers.0.mentor.name") == "head"
     expect corrected.text_at("handovers.0.mentor_note") == "Cart fails"
     expect corrected.text_at("handovers.0.student_note") == "On main"
+  })
+}
+
+test "finished work that's sent back still pays the student who finished it" {
+  main.with_server(() => {
+    head = log_in("head")
+    (amal, project) = (head.enroll("amal"), head.post_project(weighted([1, 1])))
+    head.oversee_turn(project, amal, [1, 2])
+    finished = amal.get("{project}/handovers").json_at("handovers")
+    reopened = head.post("{project}/reopening", `{"failing":[2,2],"note":"Fails for the client"}`)
+    expect reopened.status() == 200 and reopened.text_at("status") == "open"
+    shown = amal.get(project)
+    expect shown.json_at("checks.0.passing") == "true"
+    expect shown.json_at("checks.1.passing") == "false"
+    expect shown.json_at("checks.1.earned") == "true"
+    expect refusal(head.correct(project, 1, [1])) == "409 final"
+    expect amal.get("{project}/handovers").json_at("handovers") == finished
+
+    head.oversee_turn(project, head.enroll("bilal"), [1])
+    head.oversee_turn(project, head.enroll("dana"), [1, 2])
+    history = amal.get("{project}/handovers")
+    expect history.json_at("handovers.1.broken") == "[]"
+    expect history.json_at("handovers.2.repaired") == "[2]"
+    expect history.json_at("handovers.2.gained") == "[]"
+    expect history.int_at("reopenings.size") == 1 and history.int_at("reopenings.0.after") == 1
+    expect history.json_at("reopenings.0.failing") == "[2]"
+    expect history.text_at("reopenings.0.mentor.name") == "head"
+    expect history.text_at("reopenings.0.mentor_note") == "Fails for the client"
+    expect history.is_time_near("reopenings.0.at", -12s)
+
+    expect head.accept(project, [1, 2]).status() == 200
+    expect head.amounts(project) == [1000, 0, 0]
+    expect refusal(head.reopen(project, [1])) == "409 not_complete"
+  })
+}
+
+test "a reopening takes a complete project, some of its checks and an impartial mentor" {
+  main.with_server(() => {
+    head = log_in("head")
+    (amal, project) = (head.enroll("amal"), head.post_project(weighted([1, 1])))
+    expect refusal(head.reopen(project, [1])) == "409 not_complete"
+    amal.begin_turn(project)
+    expect refusal(head.reopen(project, [1])) == "409 not_complete"
+    expect head.record(project, amal, [1, 2]).status() == 200
+    expect refusal(head.reopen(project, [])) == "400 nothing_fails"
+    for bad in [3, 0] {
+      expect refusal(head.reopen(project, [bad])) == "400 unknown_check"
+    }
+
+    expect amal.reopen(project, [1]).status() == 403
+    _ = head.set_role(amal, "mentor")
+    expect refusal(amal.reopen(project, [1])) == "403 own_work"
+    expect head.reopen(project, [1]).status() == 200
+    expect refusal(head.reopen(project, [1])) == "409 not_complete"
+
+    kill()
+    start([])
+    shown = head.get(project)
+    expect shown.text_at("status") == "open" and shown.json_at("checks.0.passing") == "false"
+    expect head.accept(project, [1, 2]).status() == 200
+  })
+}
+
+test "a project can be reopened each time that it's complete, and then canceled" {
+  main.with_server(() => {
+    head = log_in("head")
+    (amal, project) = (head.enroll("amal"), head.post_project(weighted([1, 1])))
+    for check in [1, 2] {
+      head.oversee_turn(project, amal, [1, 2])
+      expect head.reopen(project, [check]).status() == 200
+    }
+
+    history = amal.get("{project}/handovers")
+    expect history.json_at("handovers.1.repaired") == "[1]"
+    expect [0, 1].map(i => history.int_at("reopenings.{i}.after")) == [1, 2]
+    expect head.post("{project}/cancellation", `{}`).text_at("status") == "canceled"
+    expect refusal(head.reopen(project, [1])) == "409 not_complete"
+  })
+}
+
+test "of two reopenings and a correction that arrive together, only one is done" {
+  main.with_server(() => {
+    head = log_in("head")
+    project = head.post_project(weighted([1, 1]))
+    head.oversee_turn(project, head.enroll("amal"), [1, 2])
+    statuses = simulate(only: [], () => {
+      tasks.map_index(3, i => {
+        reply = if i == 0 { head.correct(project, 1, [1]) } else { head.reopen(project, [i]) }
+        reply.status()
+      })
+    })
+
+    expect statuses.sorted() == [200, 409, 409]
   })
 }
