@@ -1,5 +1,6 @@
 // Runs generated rounds of work on the real server, beside a plain model that calls none of its
 // code. The model tracks an owner for each check as it goes, and hands out a fee unit by unit.
+import json
 import random
 import server/scenarios { kill, start, wait }
 import ./testing { Person, log_in, shop }
@@ -10,15 +11,30 @@ pub type SmallFee = Int where 1 <= it <= 30
 // Students claim in this order, one of them takes a turn, and it ends with these results.
 pub data Round { claimants: [Student; 2], results: [Bool; 3], then: Sequel }
 
-pub type Sequel = go_on | correct([Bool; 3]) | accept(next_fee: SmallFee) | crash
+// With `send_back`, the turn passes every check, and it's the client who then finds the results.
+pub type Sequel = go_on | correct([Bool; 3]) | send_back | accept(next_fee: SmallFee) | crash
 pub type Rounds = List<Round> where it.size <= 10
 
 const weights = [3, 2, 1]
 
-// `fee` and `owners` are those of the current project.
-data Model { earned: [Int; 3] = [0; 3], fee: Int, owners: List<Student?> = [none, none, none] }
+// All but `earned` are about the current project.
+data Model {
+  earned: [Int; 3] = [0; 3],
+  fee: Int,
+  owners: List<Student?> = [none, none, none],
+  passing: [Bool; 3] = [false; 3],
+}
+
+fn Model.broken_by(self, results: [Bool; 3]) -> List<Int> {
+  failures(results).filter(number => @passing[number - 1])
+}
+
+fn Model.repaired_by(self, results: [Bool; 3]) -> List<Int> {
+  numbers(results).filter(number => not @passing[number - 1] and @owners[number - 1] is not none)
+}
 
 fn Model.record(edit self, student: Student, results: [Bool; 3]) {
+  @passing = results
   for check in 0..3 {
     if results[check] and @owners[check] is none { @owners[check] = student }
   }
@@ -41,6 +57,8 @@ fn Model.pay(edit self) {
 
 fn numbers(results: [Bool; 3]) -> List<Int> { [1, 2, 3].filter(number => results[number - 1]) }
 
+fn failures(results: [Bool; 3]) -> List<Int> { [1, 2, 3].filter(number => not results[number - 1]) }
+
 fn post(head: Person, fee: Int) -> Text { head.post_project(shop.replace("1000", "{fee}")) }
 
 pub fn compare(rounds: [Round], first_fee: Int) {
@@ -52,24 +70,34 @@ pub fn compare(rounds: [Round], first_fee: Int) {
     wait(6s)
     (first, second) = (round.claimants[0], round.claimants[1])
     worker = if model.earned[Int(second)] < model.earned[Int(first)] { second } else { first }
-    expect head.record(project, students[Int(worker)], numbers(round.results)).status() == 200
+    var results = if round.then is :send_back { [true; 3] } else { round.results }
+    expect head.record(project, students[Int(worker)], numbers(results)).status() == 200
     turns += 1
-
-    var results = round.results
     if round.then is :correct(corrected) {
       results = corrected
       expect head.correct(project, turns, numbers(results)).status() == 200
     }
 
+    history = head.get("{project}/handovers")
+    expect history.json_at("handovers.{turns - 1}.broken") == json.encode(model.broken_by(results))
+    expect history.json_at("handovers.{turns - 1}.repaired")
+      == json.encode(model.repaired_by(results))
     model.record(worker, results)
+
+    if round.then is :send_back and round.results.has(false) {
+      results = round.results
+      expect head.reopen(project, failures(results)).status() == 200
+      expect head.correct(project, turns, numbers(results)).status() == 409
+      model.passing = results
+    }
+
     if round.then is :crash {
       kill()
       start([])
     }
 
     if round.then is :accept(_) or not results.has(false) {
-      failing = [1, 2, 3].filter(number => not results[number - 1])
-      status = head.accept(project, numbers(results), waived: failing).status()
+      status = head.accept(project, numbers(results), waived: failures(results)).status()
       expect status == if results.has(true) { 200 } else { 409 }
       if status != 200 { continue }
 
@@ -92,10 +120,11 @@ pub fn compare(rounds: [Round], first_fee: Int) {
 pub fn many_rounds(count: Size) -> List<Round> {
   var rng = random.new(7), rounds = List<Round>()
   for _ in 0..count {
-    then: Sequel = match rng.below(8) {
+    then: Sequel = match rng.below(10) {
       0 => :correct(any_results(edit rng))
       1 | 2 => :accept(1 + rng.below(30))
       3 => :crash
+      4 | 5 => :send_back
       else => :go_on
     }
 
