@@ -15,11 +15,6 @@
    earners first can't be done otherwise. Claimants aren't named, but students who tell each other
    what they've claimed and earned can put bounds on a classmate's earnings. And someone who hears
    that a classmate did a whole project alone can see its fee, if they qualify for it.
-6. **What should happen when a complete project fails a check at acceptance?** Here it can't be sent
-   back for repair, since it takes no claims. The mentor can waive the check, or correct the last
-   handover to say that it failed. If that handover gained the check, the correction takes it from
-   its student, and the repairer is paid for it. That forfeits credit for a check that passes at
-   acceptance. The alternative is a route that reopens the project and leaves its handovers alone.
 7. **Should work on a canceled project count for anything?** Here it doesn't, and one mentor can
    cancel even a complete project with no waiver. Terms can't be edited, so mending a wrong fee
    means canceling and posting again, and those who have left then lose their credit. The
@@ -37,12 +32,12 @@
 
 1. The shares are whole amounts that add up exactly to the fee.
 2. If I made a check pass first, I'm paid its part of the fee when the project is accepted, whether
-   or not I left, and whoever broke it.
+   or not I left, whoever broke it and however often it was sent back.
 3. Nobody earns extra by breaking a check, whether or not it's repaired.
 4. I'm only given work that I claimed and qualify for, and never ahead of a qualified claimant who
    has earned less.
-5. Once the next student has begun, nobody can rewrite what I handed over. Once a project is
-   accepted, nobody can change it or divide its fee again.
+5. Once the next student has begun, or the project is reopened, nobody can rewrite what I handed
+   over. Once a project is accepted, nobody can change it or divide its fee again.
 6. Only a mentor records results, and never on a project that they worked on.
 7. Other students can't see my earnings, apart from my share of a project that we both worked on.
    Giving out work may show who has earned less, and not by how much. If I claimed and qualify, I
@@ -74,6 +69,11 @@
   which has that check in `lost`.
 - A correction keeps the checks that were first recorded, as `corrected_from`. It replaces the
   handover's mentor, time and mentor's note with its own, and needs no waiver to take a check away.
+- A reopening is for a check that passed at the handover and fails now, and a correction is for a
+  mentor's mistake. A reopened check counts as broken by nobody, and as repaired by the next turn
+  that passes it. A reopening can't be edited or undone, and doesn't lift the quota of handovers.
+- A reopening of a project that isn't complete gets 409 `not_complete`, whichever checks it lists.
+  Otherwise an empty list gets 400 `nothing_fails`.
 - A student sees the projects that they qualify for, have claimed or have worked on. Only mentors
   and those who worked on a project see its worker, handovers and shares.
 - Accounts are never deleted, and a forgotten password can't be reset. Mentors still see what such

@@ -58,8 +58,9 @@ Lists take `limit`, and `from`, which is the previous page's `next`.
 | `PUT`, `DELETE /projects/:id/claim` | students | Claims the project, or withdraws the claim |
 | `POST /projects/:id/hand-in` | its worker | `note?`. Asks for a mentor to run the checks |
 | `POST /projects/:id/handovers` | mentors | `student`, `passing`, `note?`. Ends the turn, with or without a hand-in |
-| `PUT /projects/:id/handovers/:number` | mentors | `passing`, `note?`. Corrects the latest, until the next turn begins |
-| `GET /projects/:id/handovers` | mentors, its workers | What each turn gained, broke and repaired |
+| `PUT /projects/:id/handovers/:number` | mentors | `passing`, `note?`. Corrects the latest, until the next turn begins or the project is reopened |
+| `POST /projects/:id/reopening` | mentors | `failing`, `note?`. Makes a complete project open. Those checks stay earned, and no longer pass |
+| `GET /projects/:id/handovers` | mentors, its workers | What each turn gained, broke and repaired. `reopenings` has each one's `mentor`, `at`, `mentor_note`, `failing`, and `after`, the handover that it followed |
 | `POST /projects/:id/acceptance` | mentors | `passing`, `waived?`, `note?`. `waived` has to name each earned check that now fails |
 | `POST /projects/:id/cancellation` | mentors | `note?` |
 | `GET /projects/:id/shares` | mentors, its workers | Each share, with its checks and an explanation |
@@ -85,26 +86,29 @@ panic. The rules are those in NOTES.md.
   a qualified student's claim before the work is given out, the project ends or every check passes.
   Only mentors post projects and record skills.
 - *Rule 5.* A turn only ends with a handover in its student's name. A handover is never removed, and
-  keeps its student and their note. It can't be edited once the next turn has begun, or by accepting
-  or canceling. A project's terms never change, and nothing about it does once it has ended.
-- *Rule 6.* Only a mentor who hasn't worked on a project records, corrects, accepts or cancels it.
+  keeps its student and their note. It can't be edited once the next turn has begun or the project
+  has been reopened, or by reopening, accepting or canceling. A project's terms never change, and nothing about it does once it has ended.
+- *Rule 6.* Only a mentor who hasn't worked on a project records, corrects, reopens, accepts or
+  cancels it.
 
 **Proved of today's routes:**
 
 - An acceptance is refused unless the mentor's request passes or waives every earned check, and
   passes at least one. A cancellation needs no waiver, and pays nobody.
-- A project takes a valid claim, handover or acceptance, and the last two record the checks that the
-  mentor sent. That the right callers get that far, and that the step is saved, are only tested.
+- A project takes a valid claim, handover, reopening or acceptance, and the last three record the
+  checks that the mentor sent. That the right callers get that far, and that the step is saved, are only tested.
 - A statement lists each worker once, with their stored `amount` and `weight`. `paid_for` has just
   the checks that they passed first and that are stored as passing or waived, and `lost` the rest.
   `broke` and `repaired` have just those of their turns. The `explanation` is only tested.
 - A history has every handover, with just the checks that it `gained`, left `broken` and `repaired`.
+  A check that a reopening listed counts as failing when the next turn began. The history's list of
+  `reopenings` is only tested.
 - `earned` in `GET /me` is the sum of the caller's stored shares.
 - The function that picks a worker breaks a tie by fewer projects in hand, and then by the earlier
   claim. Counting those projects, and that the job goes by that tie-break, are only tested.
 - *Rule 7.* If a student didn't work on a project, then who did, who else has claimed it and what it
-  paid anyone make no difference to their replies or refusals. Its fee, its handovers' results and
-  the number of claims may. That covers `GET /me`, a project, its handovers and shares, a claim, a
+  paid anyone make no difference to their replies or refusals. Its fee, the results of its
+  handovers and reopenings, and the number of claims may. That covers `GET /me`, a project, its handovers and shares, a claim, a
   withdrawal, a hand-in, and each row of `GET /projects`. Who is given work depends on the order of
   the claimants' earnings, and not on the amounts. These proofs, in src/privacy.stet, are of the
   functions that make those replies. They trust each handler to pass the real caller and add nothing,

@@ -11,6 +11,9 @@ pub type Note = Text where it.size <= 2_000
 // Who ran the checks, and when.
 pub data Review { mentor: Text, at: Moment, note: Note = "" }
 
+// The checks that were found failing after a handover had completed the project.
+pub data Reopening { failing: List<CheckNumber>, review: Review }
+
 // What a mentor found at the end of one student's turn.
 pub data Handover {
   student: Text,
@@ -18,6 +21,20 @@ pub data Handover {
   passing: List<CheckNumber>,
   review: Review,
   corrected_from: List<CheckNumber>? = none,  // What was first recorded as passing.
+  // There's at most one, since it takes another handover to complete the project again.
+  reopening: Reopening? = none,
+}
+
+// Returns the checks that the next turn starts with. Credit goes by `passing`, and not by this.
+pub fn Handover.still_passing(self) -> List<CheckNumber> {
+  claim every check: CheckNumber { result.has(check) == @still_passes(check) }
+
+  reopening = @reopening else return @passing
+  @passing.filter(check => not reopening.failing.has(check))
+}
+
+pub spec fn Handover.still_passes(self, check: CheckNumber) -> Bool {
+  @passing.has(check) and not (@reopening is some(reopening) and reopening.failing.has(check))
 }
 
 // Returns none if the check has never passed.
@@ -106,7 +123,7 @@ pub proof fn detours_move_no_check(
 }
 
 // What one turn did. A check is gained when it passes for the first time, and repaired when it
-// passes again after being broken.
+// passes again after being broken, or listed in a reopening.
 pub data Changes {
   gained: List<CheckNumber> = [],
   broken: List<CheckNumber> = [],
@@ -117,13 +134,17 @@ spec fn passes_at(history: [Handover], turn: Int, check: CheckNumber) -> Bool {
   0 <= turn < history.size and history[turn].passing.has(check)
 }
 
+spec fn passes_at_start(history: [Handover], turn: Int, check: CheckNumber) -> Bool {
+  0 < turn <= history.size and history[turn - 1].still_passes(check)
+}
+
 pub spec fn is_break(history: [Handover], turn: Int, check: CheckNumber) -> Bool {
-  passes_at(history, turn - 1, check) and not passes_at(history, turn, check)
+  passes_at_start(history, turn, check) and not passes_at(history, turn, check)
 }
 
 pub spec fn is_repair(history: [Handover], turn: Int, check: CheckNumber) -> Bool {
   passes_at(history, turn, check)
-    and not passes_at(history, turn - 1, check)
+    and not passes_at_start(history, turn, check)
     and passed_before(history, turn, check)
 }
 
@@ -144,7 +165,10 @@ pub fn changes(history: [Handover]) -> List<Changes> {
   var all = List<Changes>(), ever_passed = Set<CheckNumber>(), before = List<CheckNumber>()
   for turn, handover in history {
     invariant all.size == turn and every earlier, did in all { did.describes(history, earlier) }
-    invariant every check: CheckNumber { before.has(check) == passes_at(history, turn - 1, check) }
+    invariant every check: CheckNumber {
+      before.has(check) == passes_at_start(history, turn, check)
+    }
+
     invariant every check: CheckNumber {
       ever_passed.has(check) == passed_before(history, turn, check)
     }
@@ -157,7 +181,7 @@ pub fn changes(history: [Handover]) -> List<Changes> {
     })
 
     ever_passed.extend(fresh)
-    before = handover.passing
+    before = handover.still_passing()
   }
 
   all

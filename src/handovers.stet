@@ -1,4 +1,4 @@
-// The routes that end a student's turn, and show what each turn did.
+// The routes that end a student's turn or send finished work back, and show what each turn did.
 import json { Json }
 import server/http { Request, Response, SignedIn, Staff }
 import server/members { Members }
@@ -15,6 +15,7 @@ pub fn add_routes(edit router: http.Router<Text>) {
   router.write("POST /projects/:id/hand-in", hand_in)
   router.write("POST /projects/:id/handovers", record)
   router.write("PUT /projects/:id/handovers/:number", correct)
+  router.write("POST /projects/:id/reopening", reopen)
   router.read("GET /projects/:id/handovers", list)
 }
 
@@ -66,6 +67,19 @@ fn correct(
   })
 }
 
+data NewReopening is Json { failing: List<CheckNumber>, note: Note = "" }
+
+fn reopen(mentor: Staff<Text>, request: Request, id: Str, body: NewReopening) -> Response {
+  claim before Project.reopen(_, found, _) { found == body.failing }
+
+  database.write(request, mentor, (state, tx) => {
+    steps.apply(edit state, tx, id, (viewer, project) => {
+      viewer.require_impartial_mentor(project)
+      project.reopen(body.failing, Review { mentor: viewer.id, at: tx.now, note: body.note })
+    })
+  })
+}
+
 pub data HandoverView is Json {
   number: Int,
   student: Person,
@@ -80,10 +94,25 @@ pub data HandoverView is Json {
   repaired: List<CheckNumber>,
 }
 
+// `after` is the number of the handover that it followed.
+pub data ReopeningView is Json {
+  after: Int,
+  failing: List<CheckNumber>,
+  mentor: Person,
+  mentor_note: Text,
+  at: Moment,
+}
+
 pub data Canceled is Json { mentor: Person, mentor_note: Text, at: Moment }
 
 // `hand_in_note` is the note of a turn that's waiting for a mentor.
-pub data History { handovers: List<HandoverView>, hand_in_note: Text?, canceled: Canceled? }
+pub data History {
+  handovers: List<HandoverView>,
+  reopenings: List<ReopeningView>,
+  hand_in_note: Text?,
+  canceled: Canceled?,
+}
+
 pub History is Json { writes_null = true }
 
 fn list(caller: SignedIn<Text>, request: Request, id: Str) -> History {
@@ -131,7 +160,24 @@ fn history_of(everyone: Members, project: Project) -> History {
     none
   }
 
-  History { handovers, hand_in_note: project.hand_in_note(), canceled }
+  reopenings = reopenings_in(everyone, project.history)
+  History { handovers, reopenings, hand_in_note: project.hand_in_note(), canceled }
+}
+
+fn reopenings_in(everyone: Members, history: [Handover]) -> List<ReopeningView> {
+  var reopenings = List<ReopeningView>()
+  for turn, handover in history {
+    reopening = handover.reopening else continue
+    reopenings.push(ReopeningView {
+      after: turn + 1,
+      failing: reopening.failing,
+      mentor: views.person(everyone, reopening.review.mentor),
+      mentor_note: reopening.review.note,
+      at: reopening.review.at,
+    })
+  }
+
+  reopenings
 }
 
 spec fn HandoverView.describes(self, history: [Handover], turn: Int) -> Bool {

@@ -1,6 +1,7 @@
 // What `State.rules` demands of every change to a project, whichever route or job makes it. `was`
 // is the project before the change, and `now` is the project after it.
 import server/members { Members }
+import ./credit { Handover }
 import ./project { Project }
 import ./shares
 import ./state { State }
@@ -13,15 +14,24 @@ pub fn keeps_terms_and_ending(was: Project, now: Project) -> Bool {
 
 // A handover is never removed, and keeps its student and their note. Only the latest can be edited,
 // and only while nobody has begun the next turn. Ending the project can't edit it, or an acceptance
-// could take away an earned check that wasn't waived.
+// could take away an earned check that wasn't waived. Nor can it be edited after a reopening.
 pub fn keeps_history(was: Project, now: Project) -> Bool {
   now.history.size >= was.history.size and every turn, handover in was.history {
     now.history[turn] == handover
       or (turn == was.history.size - 1
         and was.worker() is none
         and not has_ended(now)
-        and now.history[turn].student == handover.student
-        and now.history[turn].student_note == handover.student_note)
+        and handover.reopening is none
+        and is_corrected_or_reopened(handover, now.history[turn]))
+  }
+}
+
+// It can't be both at once, or sending work back could take a check from its earner.
+fn is_corrected_or_reopened(was: Handover, now: Handover) -> Bool {
+  if now.reopening is none {
+    now.student == was.student and now.student_note == was.student_note
+  } else {
+    now == Handover { ..was, reopening: now.reopening }
   }
 }
 
@@ -99,6 +109,7 @@ pub fn keeps_others_claims(
 pub fn is_only_complete_when_done(now: Project) -> Bool {
   now.stage is not :complete
     or (now.history.last() is some(latest)
+      and latest.reopening is none
       and every check in 1..=now.terms.checks.size { latest.passing.has(check) })
 }
 

@@ -56,8 +56,9 @@ fn keyed_writes(head: Person, amal: Person) -> List<Text> {
   wait(6s)
   replies.push(amal.with_key("hand in").post("{done}/hand-in", `{}`))
   replies.push(head.with_key("record").record(done, amal, [1]))
-  replies.push(head.with_key("correct").correct(done, 1, [1, 2]))
-  replies.push(head.with_key("accept").accept(done, [1, 2]))
+  replies.push(head.with_key("correct").correct(done, 1, [1, 2, 3]))
+  replies.push(head.with_key("reopen").reopen(done, [3]))
+  replies.push(head.with_key("accept").accept(done, [1, 2], waived: [3]))
   expect replies.all(reply => reply.status() is 200 | 201)
   replies.map(reply => reply.body)
 }
@@ -94,7 +95,8 @@ fn set_up_customer(name: Str) -> Customer {
   _ = (student.withdraw_claim(waiting), student.add_claim(waiting))
   wait(6s)
   _ = student.post("{current}/hand-in", "\{\"note\":\"From {name}\"}")
-  _ = (head.record(done, student, [1]), head.correct(done, 1, [1, 2]), head.accept(done, [1, 2]))
+  _ = (head.record(done, student, [1]), head.correct(done, 1, [1, 2, 3]))
+  _ = (head.reopen(done, [3]), head.accept(done, [1, 2], waived: [3]))
   _ = head.post("{dropped}/cancellation", "\{}")
   Customer {
     people: [student.client],
@@ -103,6 +105,7 @@ fn set_up_customer(name: Str) -> Customer {
       "/members/*",
       "POST /projects",
       "POST PUT /projects/:id/handovers/*",
+      "/projects/:id/reopening",
       "/projects/:id/acceptance",
       "/projects/:id/cancellation",
     ],

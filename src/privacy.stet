@@ -33,7 +33,10 @@ spec fn look_alike(student: Str, a: Project, b: Project) -> Bool {
     and is_outsider(student, b)
     and a.terms == b.terms
     and a.history.size == b.history.size
-    and (every turn, handover in a.history { handover.passing == b.history[turn].passing })
+    and (every turn, handover in a.history {
+      handover.passing == b.history[turn].passing
+        and handover.reopening?.failing == b.history[turn].reopening?.failing
+    })
     and match a.stage {
       :open => b.stage is :open
       :claimed(these) => b.stage is :claimed(those)

@@ -2,7 +2,7 @@
 // step that comes at the wrong stage. Who may take the step is left to access.stet.
 import error
 import json { Json }
-import ./credit { CheckNumber, Handover, Note, Review, has_ever_passed }
+import ./credit { CheckNumber, Handover, Note, Reopening, Review, has_ever_passed }
 import ./shares { Share }
 import ./terms { Terms }
 
@@ -95,9 +95,9 @@ pub fn Project.amount_for(self, student: Str) -> Int {
   @shares().sum(share => if share.student == student { share.amount } else { 0 })
 }
 
-// Whether the check passed at the latest handover.
+// Whether the check passed at the latest handover, and hasn't been found failing since.
 pub fn Project.passes(self, check: CheckNumber) -> Bool {
-  @history.last() is some(latest) and latest.passing.has(check)
+  @history.last() is some(latest) and latest.still_passing().has(check)
 }
 
 pub fn Project.is_earned(self, check: CheckNumber) -> Bool {
@@ -171,7 +171,7 @@ pub fn Project.record_handover(edit self, student: Str, found: [CheckNumber], ta
 }
 
 // Mends a mentor's mistake. Only the latest handover can be corrected, and only until the next turn
-// begins, since that student's pay depends on what was already earned.
+// begins, since that student's pay depends on what was already earned. A reopening ends that too.
 pub fn Project.correct_handover(edit self, number: Int, found: [CheckNumber], take review: Review) {
   claim if succeeds {
     @history.last() is some(latest) and same_checks(latest.passing, found)
@@ -182,6 +182,10 @@ pub fn Project.correct_handover(edit self, number: Int, found: [CheckNumber], ta
     fail error.conflict("the next turn has begun, so this handover is final", code: "final")
   }
 
+  if @history[number - 1].reopening is not none {
+    fail error.conflict("the project was reopened, so this handover is final", code: "final")
+  }
+
   @require_between_turns()
   passing = @known_checks(found)
   @set_stage_after(passing)
@@ -189,6 +193,32 @@ pub fn Project.correct_handover(edit self, number: Int, found: [CheckNumber], ta
   if latest.corrected_from is none { latest.corrected_from = latest.passing }
   latest.passing = passing
   latest.review = review
+}
+
+// Sends finished work back for repair. The checks that were `found` failing stay with their
+// earners.
+pub fn Project.reopen(edit self, found: [CheckNumber], take review: Review) {
+  claim succeeds
+    == (old @stage is :complete and not found.is_empty() and (old self).has_checks(found))
+  claim if succeeds {
+    @stage is :open
+      and @history.last()?.reopening is some(reopening)
+      and same_checks(reopening.failing, found)
+  }
+
+  if @stage is not :complete {
+    fail error.conflict("only a complete project can be reopened", code: "not_complete")
+  }
+
+  if found.is_empty() {
+    fail error.bad_request("name a check that fails", code: "nothing_fails")
+  }
+
+  failing = @known_checks(found)
+  edit latest = @history[@history.size - 1]
+  if latest.reopening is not none { panic("only a new handover completes a reopened project") }
+  latest.reopening = Reopening { failing, review }
+  @stage = :open
 }
 
 // Divides the fee over the checks that were earned. This can't be undone, so one that wasn't

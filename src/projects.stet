@@ -49,7 +49,7 @@ pub fn check_views(project: Project) -> List<CheckView> {
       and result[index].name == check.name
       and result[index].weight == check.weight
       and result[index].passing
-        == (project.history.last() is some(latest) and latest.passing.has(index + 1))
+        == (project.history.last() is some(latest) and latest.still_passes(index + 1))
       and result[index].earned == credit.has_ever_passed(project.history, index + 1)
   }
 

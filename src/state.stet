@@ -124,8 +124,10 @@ pub State is saved_state.Stored {
     proved require kept_fixed
 
     history = all_edits(before, after, invariants.keeps_history)
-    kept_history =
-      tx.keeps_rule("a handover is final once the next turn begins or the project ends", history)
+    kept_history = tx.keeps_rule(
+      "a handover is final after a new turn, a reopening or the project's end",
+      history,
+    )
     proved require kept_history
 
     credited = all_edits(before, after, invariants.credits_the_worker)

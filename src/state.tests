@@ -1,7 +1,7 @@
 // These tests break each rule in `State.rules` on purpose. The routes never do, so nothing else
 // would notice if a rule were weakened or removed.
 import server/members
-import ./credit { Review }
+import ./credit { Reopening, Review }
 import ./project { Acceptance, Claims, Stage }
 import ./shares { Share }
 import ./terms { Check, Terms }
@@ -53,7 +53,7 @@ test "only a mentor records skills or posts a project, which starts with no hist
   expect broken_by("maha", :mentor, :open, state => state.projects.put("new", fresh)) == ""
 }
 
-test "a project isn't removed, repriced or reopened" {
+test "a project isn't removed or repriced, nor reopened once it has ended" {
   expect broken_by("maha", :mentor, :open, state => state.projects.remove("shop")).contains("terms")
   expect broken_in_shop(:open, shop => shop.terms.fee = 1).contains("terms")
   for ended in [accepted(50, 50), :canceled(review)] {
@@ -69,6 +69,31 @@ test "only the latest handover's results can change, and only between turns" {
   expect broken_in_shop(:open, shop => _ = shop.history.pop()).contains("final")
   expect broken_in_shop(:in_progress("dana"), shop => shop.history[1].passing = [1])
     .contains("final")
+}
+
+fn reopen(edit project: Project) {
+  project.stage = :open
+  project.history[1].reopening = Reopening { failing: [2], review }
+}
+
+test "a reopening changes no handover, and makes the latest final" {
+  expect broken_in_shop(:complete, shop => reopen(edit shop)) == ""
+  expect broken_in_shop(:complete, shop => reopen(edit shop), "amal").contains("judges")
+  expect broken_in_shop(:complete, shop => {
+    reopen(edit shop)
+    shop.history[1].passing = [1]
+  }).contains("final")
+
+  expect broken_in_shop(:complete, shop => {
+    reopen(edit shop)
+    shop.stage = :complete
+  }).contains("complete")
+
+  var reopened = shop(:complete)
+  reopen(edit reopened)
+  var corrected = copy reopened
+  corrected.history[1].passing = [1]
+  for edited in [corrected, shop(:open)] { expect not invariants.keeps_history(reopened, edited) }
 }
 
 test "an acceptance can't take a check out of the latest handover" {
