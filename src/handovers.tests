@@ -60,6 +60,24 @@ test "a handover that's retried two days later doesn't end the student's next tu
   })
 }
 
+test "a handover that arrives again without its key doesn't end the student's next turn" {
+  main.with_server(() => {
+    head = log_in("head")
+    (amal, project) = (head.enroll("amal"), head.post_project(weighted([1, 1])))
+    amal.begin_turn(project)
+    expect head.record(project, amal, [1]).status() == 200
+    amal.begin_turn(project)
+    late = head.record(project, amal, [1])
+    expect late.status() == 409 and late.text_at("error") == "number_needed"
+    for number in [1, 3] {
+      expect refusal(head.record(project, amal, [1], number)) == "409 wrong_number"
+    }
+
+    expect head.get(project).text_at("status") == "in_progress"
+    expect head.record(project, amal, [1, 2], number: 2).text_at("status") == "complete"
+  })
+}
+
 test "nobody judges a project that they worked on, even once they're a mentor" {
   main.with_server(() => {
     head = log_in("head")

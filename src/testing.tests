@@ -1,5 +1,5 @@
 // A school for scenario tests, with an admin called head.
-import json
+import json { Json }
 import server/scenarios { Reply, TestClient, anonymous, as_user, wait }
 import ./credit { Handover, Review }
 
@@ -67,9 +67,16 @@ pub fn Person.begin_turn(self, project: Str) {
   wait(6s)
 }
 
-pub fn Person.record(self, project: Str, student: Person, take passing: List<Int>) -> Reply {
-  body = json.object().put("student", student.id).put("passing", passing).finish()
-  @post("{project}/handovers", body)
+data NewHandover is Json { student: Text, passing: List<Int>, number: Int? }
+
+pub fn Person.record(
+  self,
+  project: Str,
+  student: Person,
+  take passing: List<Int>,
+  number: Int? = none,
+) -> Reply {
+  @post("{project}/handovers", json.encode(NewHandover { student: student.id, passing, number }))
 }
 
 // Has the student take a whole turn, which ends with these checks passing.
