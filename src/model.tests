@@ -61,18 +61,32 @@ fn failures(results: [Bool; 3]) -> List<Int> { [1, 2, 3].filter(number => not re
 
 fn post(head: Person, fee: Int) -> Text { head.post_project(shop.replace("1000", "{fee}")) }
 
+// A handover, as the mentor sent it.
+data Sent { worker: Student, results: [Bool; 3], number: Int? }
+
+fn Sent.send(self, head: Person, students: [Person], project: Str) -> Int {
+  head.record(project, students[Int(@worker)], numbers(@results), @number).status()
+}
+
 pub fn compare(rounds: [Round], first_fee: Int) {
   head = log_in("head")
   students = Student.all.map(student => head.enroll(student.name))
-  var model = Model { fee: first_fee }, project = post(head, first_fee), turns = 0
+  var model = Model { fee: first_fee }, project = post(head, first_fee), sent = List<Sent>()
   for round in rounds {
     for student in round.claimants { _ = students[Int(student)].add_claim(project) }
     wait(6s)
     (first, second) = (round.claimants[0], round.claimants[1])
     worker = if model.earned[Int(second)] < model.earned[Int(first)] { second } else { first }
+
+    // No earlier handover ends this turn, if it arrives again.
+    for late in sent { expect late.send(head, students, project) == 409 }
+
+    turns = sent.size + 1
     var results = if round.then is :send_back { [true; 3] } else { round.results }
-    expect head.record(project, students[Int(worker)], numbers(results)).status() == 200
-    turns += 1
+    is_back = sent.any(earlier => earlier.worker == worker)
+    handover = Sent { worker, results, number: if is_back { turns } else { none } }
+    expect handover.send(head, students, project) == 200
+    sent.push(handover)
     if round.then is :correct(corrected) {
       results = corrected
       expect head.correct(project, turns, numbers(results)).status() == 200
@@ -107,7 +121,7 @@ pub fn compare(rounds: [Round], first_fee: Int) {
       fee: Int = if round.then is :accept(next_fee) { next_fee } else { first_fee }
       model = Model { earned: model.earned, fee }
       project = post(head, fee)
-      turns = 0
+      sent.clear()
     }
 
     for i, student in students {
