@@ -24,9 +24,6 @@
    handover. Any mentor could do the same with a second account. An admin can never be removed, even
    by a new one from `ADMIN_NAME`. The alternatives are a second mentor's approval, and an owner's
    role above admin.
-9. **Should a handover have to give its number?** Here it only names the student. If it's sent again
-   without its idempotency key, or by a second mentor, after that student has begun another turn, it
-   ends that turn too. Requiring the number would stop that, and change what every client sends.
 
 ## Rules that must always hold
 
@@ -43,6 +40,7 @@
    Giving out work may show who has earned less, and not by how much. If I claimed and qualify, I
    learn whether I was first in line. If I've worked on the project, I also see who was given it, and
    so that they've earned no more than any qualified claimant, which is nothing if I've earned nothing.
+8. A handover that arrives again doesn't end my next turn.
 
 ## Other rules
 
@@ -58,6 +56,7 @@
   that are waiting, and undoing it doesn't bring them back.
 - A turn has no time limit, and losing a skill or becoming a mentor doesn't end it. It ends when a
   mentor records it.
+- A handover's `number` is tested last, after who sent it, whose turn it is and its checks.
 - A student may come back to a project, and has one share for all of their turns.
 - Mentors can't claim work, and a claimant who has become one is passed over. Any mentor can act on
   any project that they didn't work on.

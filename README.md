@@ -57,7 +57,7 @@ Lists take `limit`, and `from`, which is the previous page's `next`.
 | `GET /projects`, `GET /projects/:id` | members | The list takes `status`: open, in_progress, handed_in, complete, accepted or canceled |
 | `PUT`, `DELETE /projects/:id/claim` | students | Claims the project, or withdraws the claim |
 | `POST /projects/:id/hand-in` | its worker | `note?`. Asks for a mentor to run the checks |
-| `POST /projects/:id/handovers` | mentors | `student`, `passing`, `note?`. Ends the turn, with or without a hand-in |
+| `POST /projects/:id/handovers` | mentors | `student`, `passing`, `number?`, `note?`. Ends the turn, with or without a hand-in. `number` is the one that it will have in the history, from 1, and may only be left out on the student's first turn |
 | `PUT /projects/:id/handovers/:number` | mentors | `passing`, `note?`. Corrects the latest, until the next turn begins or the project is reopened |
 | `POST /projects/:id/reopening` | mentors | `failing`, `note?`. Makes a complete project open. Those checks stay earned, and no longer pass |
 | `GET /projects/:id/handovers` | mentors, its workers | What each turn gained, broke and repaired. `reopenings` has each one's `mentor`, `at`, `mentor_note`, `failing`, and `after`, the handover that it followed |
@@ -97,6 +97,8 @@ panic. The rules are those in NOTES.md.
   passes at least one. A cancellation needs no waiver, and pays nobody.
 - A project takes a valid claim, handover, reopening or acceptance, and the last three record the
   checks that the mentor sent. That the right callers get that far, and that the step is saved, are only tested.
+- *Rule 8.* Once a handover is recorded, one with the same student and number is refused, whatever
+  turns follow. That includes one with no number.
 - A statement lists each worker once, with their stored `amount` and `weight`. `paid_for` has just
   the checks that they passed first and that are stored as passing or waived, and `lost` the rest.
   `broke` and `repaired` have just those of their turns. The `explanation` is only tested.

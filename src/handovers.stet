@@ -29,20 +29,25 @@ pub fn hand_in_to(edit state: State, tx: Tx, id: Str, note: Note) -> Response {
   steps.apply(edit state, tx, id, (viewer, project) => project.hand_in(viewer.id, note))
 }
 
-// The mentor names the student, so that a late or repeated request can't credit another one. Only
-// an idempotency key keeps it from ending the same student's next turn.
-data NewHandover is Json { student: Text, passing: List<CheckNumber>, note: Note = "" }
+// The mentor names the student and the number, so that a late or repeated request can't end another
+// turn.
+data NewHandover is Json {
+  student: Text,
+  number: Int?,
+  passing: List<CheckNumber>,
+  note: Note = "",
+}
 
 fn record(mentor: Staff<Text>, request: Request, id: Str, body: NewHandover) -> Response {
-  claim before Project.record_handover(_, student, found, _) {
-    student == body.student and found == body.passing
+  claim before Project.record_handover(_, student, number, found, _) {
+    student == body.student and number == body.number and found == body.passing
   }
 
   database.write(request, mentor, (state, tx) => {
     steps.apply(edit state, tx, id, (viewer, project) => {
       viewer.require_impartial_mentor(project)
       review = Review { mentor: viewer.id, at: tx.now, note: body.note }
-      project.record_handover(body.student, body.passing, review)
+      project.record_handover(body.student, body.number, body.passing, review)
     })
   })
 }

@@ -51,7 +51,8 @@ test "a handover that's retried two days later doesn't end the student's next tu
   main.with_server(() => {
     head = log_in("head")
     (amal, project, recording) = (head.enroll("amal"), head.post_project(shop), head.with_key("k"))
-    recording.oversee_turn(project, amal, [1])
+    amal.begin_turn(project)
+    expect recording.record(project, amal, [1]).status() == 200
     amal.begin_turn(project)
     wait(48h)
     expect recording.record(project, amal, [1]).status() == 200
@@ -67,14 +68,39 @@ test "a handover that arrives again without its key doesn't end the student's ne
     amal.begin_turn(project)
     expect head.record(project, amal, [1]).status() == 200
     amal.begin_turn(project)
-    late = head.record(project, amal, [1])
-    expect late.status() == 409 and late.text_at("error") == "number_needed"
+    expect refusal(head.record(project, amal, [1])) == "409 number_needed"
     for number in [1, 3] {
       expect refusal(head.record(project, amal, [1], number)) == "409 wrong_number"
     }
 
     expect head.get(project).text_at("status") == "in_progress"
     expect head.record(project, amal, [1, 2], number: 2).text_at("status") == "complete"
+  })
+}
+
+test "a number is tested on a first turn too, and only after the other refusals" {
+  main.with_server(() => {
+    head = log_in("head")
+    (amal, bilal, project) = (head.enroll("amal"), head.enroll("bilal"), head.post_project(shop))
+    amal.begin_turn(project)
+    for number in [0, 2, -1, Int.max_value()] {
+      expect refusal(head.record(project, amal, [1], number)) == "409 wrong_number"
+    }
+
+    expect head.record(project, amal, [1], number: 1).status() == 200
+    expect refusal(head.record(project, amal, [1])) == "409 not_their_turn"
+    amal.begin_turn(project)
+    for number in [none, some(1)] {
+      expect refusal(head.record(project, bilal, [1], number)) == "409 not_their_turn"
+      expect refusal(head.record(project, amal, [4], number)) == "400 unknown_check"
+    }
+
+    // A retry under its key gets the first reply, though its number is no longer the next.
+    for _ in 0..2 {
+      expect head.with_key("k").record(project, amal, [1], number: 2).status() == 200
+    }
+
+    expect head.get("{project}/handovers").int_at("handovers.size") == 2
   })
 }
 

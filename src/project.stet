@@ -157,14 +157,30 @@ pub fn Project.hand_in(edit self, student: Str, take note: Note) {
 }
 
 // Ends the student's turn. They needn't have handed in, since they may be out of reach.
-pub fn Project.record_handover(edit self, student: Str, found: [CheckNumber], take review: Review) {
-  claim succeeds == ((old self).worker() == some(student) and (old self).has_checks(found))
+pub fn Project.record_handover(
+  edit self,
+  student: Str,
+  number: Int?,
+  found: [CheckNumber],
+  take review: Review,
+) {
+  claim succeeds
+    == ((old self).worker() == some(student)
+      and (old self).has_checks(found)
+      and is_next(old @history, student, number))
+
+  // The same handover is never taken again, whatever turns follow.
+  claim if succeeds {
+    every later: [Handover] { not is_next(@history + later, student, number) }
+  }
+
   claim if succeeds {
     @history.last() is some(latest) and same_checks(latest.passing, found)
   }
 
   @require_turn_of(student)
   passing = @known_checks(found)
+  @require_next_number(student, number)
   student_note: Note = @hand_in_note() else ""
   @set_stage_after(passing)
   @history.push(Handover { student, student_note, passing, review })
@@ -314,6 +330,17 @@ fn Project.require_turn_of(self, student: Str) {
   }
 }
 
+// Without a number, a handover can only mean the student's first turn.
+fn Project.require_next_number(self, student: Str, number: Int?) {
+  if number is some(given) and given != @history.size + 1 {
+    fail error.conflict("that isn't the next handover's number", code: "wrong_number")
+  }
+
+  if number is none and @history.any(handover => handover.student == student) {
+    fail error.conflict("a student's later handovers need a number", code: "number_needed")
+  }
+}
+
 // Returns the numbers in order, and each only once. Fails if one isn't a check of this project.
 fn Project.known_checks(self, numbers: [CheckNumber]) -> List<CheckNumber> {
   claim succeeds == @has_checks(numbers)
@@ -334,6 +361,14 @@ spec fn same_checks(a: [CheckNumber], b: [CheckNumber]) -> Bool {
 
 spec fn Project.has_checks(self, numbers: [CheckNumber]) -> Bool {
   every number in numbers { 1 <= number <= @terms.checks.size }
+}
+
+spec fn is_next(history: [Handover], student: Str, number: Int?) -> Bool {
+  if number is some(given) {
+    given == history.size + 1
+  } else {
+    every handover in history { handover.student != student }
+  }
 }
 
 spec fn Project.is_between_turns(self) -> Bool { @stage is :open | :claimed(_) | :complete }

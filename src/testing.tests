@@ -82,7 +82,8 @@ pub fn Person.record(
 // Has the student take a whole turn, which ends with these checks passing.
 pub fn Person.oversee_turn(self, project: Str, student: Person, take passing: List<Int>) {
   student.begin_turn(project)
-  expect @record(project, student, passing).status() == 200
+  number = @get("{project}/handovers").int_at("handovers.size") + 1
+  expect @record(project, student, passing, number).status() == 200
 }
 
 // A handover for tests that need no server.
