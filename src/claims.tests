@@ -1,7 +1,7 @@
 import tasks
 import server/scenarios { move_clock, power_loss, start, wait }
 import ./main
-import ./testing { Person, log_in, shop, sign_up }
+import ./testing { Person, log_in, refusal, shop, sign_up }
 
 with scenarios
 
@@ -176,6 +176,45 @@ test "what's earned while the window is open counts" {
     for student in [amal, bilal] { _ = student.add_claim(project) }
     earn(head, amal, 1)
     wait(20s)
+    expect head.get(project).text_at("worker.name") == "bilal"
+  })
+}
+
+test "nobody who recorded, corrected or reopened a project can claim it, whoever corrects them" {
+  main.with_server(() => {
+    head = log_in("head")
+    (amal, project, other) = (head.enroll("amal"), head.post_project(shop), head.post_project(shop))
+    judges = ["mona", "maha", "nour", "rana"].map(name => head.enroll(name))
+    for judge in judges { _ = head.set_role(judge, "mentor") }
+    judges[0].oversee_turn(project, amal, [])
+    expect judges[1].correct(project, 1, [1]).status() == 200
+    expect judges[2].correct(project, 1, [1, 2, 3]).status() == 200
+    expect judges[3].reopen(project, [3]).status() == 200
+    head.oversee_turn(project, amal, [1, 2])
+
+    for judge in judges {
+      _ = head.set_role(judge, "student")
+      expect judge.add_claim(project).status() == 403
+      expect judge.add_claim(other).status() == 200
+    }
+
+    expect refusal(judges[0].add_claim(project)) == "403 not_qualified"
+    expect amal.add_claim(project).int_at("claims") == 1
+  })
+}
+
+test "a claimant who judges the project within the window is passed over" {
+  main.with_server(() => {
+    head = log_in("head")
+    (amal, bilal, omar) = (head.enroll("amal"), head.enroll("bilal"), head.enroll("omar"))
+    earn(head, bilal, 200)
+    project = head.post_project(shop)
+    head.oversee_turn(project, amal, [1, 2])
+    for student in [omar, bilal] { _ = student.add_claim(project) }
+    _ = head.set_role(omar, "mentor")
+    expect omar.correct(project, 1, [1]).int_at("claims") == 2
+    _ = head.set_role(omar, "student")
+    wait(6s)
     expect head.get(project).text_at("worker.name") == "bilal"
   })
 }

@@ -57,16 +57,16 @@ def write():
         call(head, "PUT", f"/members/{member['id']}/skills", {"skills": ["web"]})
     call(head, "PUT", f"/members/{mona['id']}/role", {"role": "mentor"})
 
-    # In each project Amal passes check 1, and Bilal breaks it and passes the others. Mona records both.
+    # In each project Amal passes check 1, and Bilal breaks it and passes the others. Mona records his turn.
     projects = {}
     for title in ["accepted", "open", "claimed"]:
         checks = [{"name": "a check", "weight": weight} for weight in [8, 1, 1]]
         terms = {"title": title, "fee": 1000, "skills": ["web"], "checks": checks, "claim_window_seconds": 2}
         project = projects[title] = "/projects/" + call(head, "POST", "/projects", terms, 201)["id"]
-        for student, passing in [(amal, [1]), (bilal, [2, 3])]:
+        for mentor, student, passing in [(head, amal, [1]), (mona, bilal, [2, 3])]:
             call(student, "PUT", project + "/claim")
             wait_for_window(head, project)
-            call(mona, "POST", project + "/handovers", {"student": student["id"], "passing": passing})
+            call(mentor, "POST", project + "/handovers", {"student": student["id"], "passing": passing})
 
     call(head, "POST", projects["accepted"] + "/acceptance", {"passing": [2, 3], "waived": [1]})
     call(head, "PUT", f"/members/{mona['id']}/role", {"role": "student"})
@@ -78,12 +78,18 @@ def write():
 def check():
     saved = json.loads((SAVED / "replies.json").read_text())
     projects = saved["projects"]
-    head, amal, bilal = [enter("/login", name) for name in ["head", "amal", "bilal"]]
+    head, amal, bilal, mona = [enter("/login", name) for name in ["head", "amal", "bilal", "mona"]]
 
     statement = call(amal, "GET", projects["accepted"] + "/shares")
     assert statement == saved["statement"], statement
     assert [(share["amount"], share["lost"]) for share in statement["shares"]] == [(0, [1]), (1000, [])]
     assert [call(student, "GET", "/me")["earned"] for student in [amal, bilal]] == [0, 1000]
+
+    # Mona's waiting claim is passed over, and she's still a judge once her record is corrected.
+    wait_for_window(head, projects["claimed"])
+    assert call(head, "GET", projects["claimed"])["status"] == "open"
+    call(head, "PUT", projects["open"] + "/handovers/2", {"passing": [2, 3]})
+    assert call(mona, "PUT", projects["open"] + "/claim", status=403)["error"] == "not_qualified"
 
     # The same work is paid by today's rule if it's accepted now.
     call(head, "POST", projects["open"] + "/acceptance", {"passing": [2, 3], "waived": [1]})

@@ -1,8 +1,8 @@
 {
   "projects": {
-    "accepted": "/projects/06648fa7a6c790eb881f334ba2e065b0",
-    "open": "/projects/06648fa7e48c109dc743eaf67aea2b48",
-    "claimed": "/projects/06648fa82235385d6027d1f215804390"
+    "accepted": "/projects/06648fc1dfe628ffbea6739045acf3d5",
+    "open": "/projects/06648fc21d9338bc602550d009fcf49f",
+    "claimed": "/projects/06648fc25b4c00ae9ceec1d76310207b"
   },
   "statement": {
     "fee": 1000,
@@ -12,15 +12,15 @@
     ],
     "passing_weight": 2,
     "accepted_by": {
-      "id": "m06648fa7a5ecd012637a544233127921",
+      "id": "m06648fc1def010069c88126f2f526893",
       "name": "head"
     },
-    "accepted_at": "2027-01-08T14:20:28.217Z",
+    "accepted_at": "2027-01-08T14:27:48.172Z",
     "mentor_note": "",
     "shares": [
       {
         "student": {
-          "id": "m06648fa7a63c9e9bd15dc03ce5d0cfbd",
+          "id": "m06648fc1df4010b59b43344afb58647d",
           "name": "amal"
         },
         "amount": 0,
@@ -35,7 +35,7 @@
       },
       {
         "student": {
-          "id": "m06648fa7a667a83af521a61ca01d393e",
+          "id": "m06648fc1df76ed92480e42a262c8b982",
           "name": "bilal"
         },
         "amount": 1000,

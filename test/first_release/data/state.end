@@ -1,2 +1,2 @@
 
-3075562923 13507 38 2 3861
+2484343025 13509 38 2 3860
