@@ -25,6 +25,15 @@ pub data Handover {
   reopening: Reopening? = none,
 }
 
+// Returns everyone who recorded or corrected this, or reopened the project after it.
+pub fn Handover.judges(self) -> List<Text> {
+  claim result.has(@review.mentor)
+
+  var judges: List<Text> = [@review.mentor]
+  if @reopening is some(reopening) { judges.push(reopening.review.mentor) }
+  judges
+}
+
 // Returns the checks that the next turn starts with. Credit goes by `passing`, and not by this.
 pub fn Handover.still_passing(self) -> List<CheckNumber> {
   claim every check: CheckNumber { result.has(check) == @still_passes(check) }

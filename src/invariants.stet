@@ -68,6 +68,20 @@ pub fn is_judged_impartially(was: Project, now: Project, by: Str, is_mentor: Boo
       and was.history.all(handover => handover.student != by))
 }
 
+// Whoever changes a project's history is one of its judges from then on.
+pub fn remembers_its_judges(was: Project, now: Project, by: Str) -> Bool {
+  now.history == was.history
+    or (now.was_judged_by(by) and every turn, handover in was.history {
+      now.history.get(turn) is some(kept)
+        and handover.judges().all(judge => kept.judges().has(judge))
+    })
+}
+
+pub fn gives_no_turn_to_a_judge(was: Project, now: Project) -> Bool {
+  chosen = now.worker() else return true
+  was.worker() == some(chosen) or not now.was_judged_by(chosen)
+}
+
 pub fn is_given_out_fairly(
   state: State,
   everyone: Members,

@@ -78,6 +78,10 @@ pub fn Project.was_worked_on_by(self, member: Str) -> Bool {
   @worker() == some(member) or @history.any(handover => handover.student == member)
 }
 
+pub fn Project.was_judged_by(self, member: Str) -> Bool {
+  @history.any(handover => handover.judges().has(member))
+}
+
 // There are none until the project is accepted.
 pub fn Project.shares(self) -> [Share] {
   if @stage is :accepted(acceptance) { acceptance.shares } else { [] }

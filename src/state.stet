@@ -150,6 +150,15 @@ pub State is saved_state.Stored {
       tx.keeps_rule("only a mentor who didn't work on it judges a project", impartial)
     proved require kept_impartial
 
+    judges =
+      all_edits(before, after, (was, now) => invariants.remembers_its_judges(was, now, tx.user_id))
+    kept_judges = tx.keeps_rule("a project remembers everyone who judged it", judges)
+    proved require kept_judges
+
+    no_judge = all_edits(before, after, invariants.gives_no_turn_to_a_judge)
+    kept_no_judge = tx.keeps_rule("nobody is given a project that they judged", no_judge)
+    proved require kept_no_judge
+
     own_claim =
       all_edits(before, after, (was, now) => invariants.adds_only_own_claim(was, now, tx.user_id))
     kept_own_claim = tx.keeps_rule("nobody claims work for someone else", own_claim)
