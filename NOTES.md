@@ -19,11 +19,9 @@
    cancel even a complete project with no waiver. Terms can't be edited, so mending a wrong fee
    means canceling and posting again, and those who have left then lose their credit. The
    alternative is to let a new project take over a canceled one's handovers.
-8. **How far are mentors and admins trusted?** Here, almost fully. A mentor who is made a student
-   again can claim a project that they judged, and be paid for checks that they left out of someone's
-   handover. Any mentor could do the same with a second account. An admin can never be removed, even
-   by a new one from `ADMIN_NAME`. The alternatives are a second mentor's approval, and an owner's
-   role above admin.
+8. **How far are mentors and admins trusted?** Here, almost fully. A mentor could claim a project
+   that they judged from a second account. An admin can never be removed, even by a new one from
+   `ADMIN_NAME`. The alternatives are a second mentor's approval, and an owner's role above admin.
 
 ## Rules that must always hold
 
@@ -35,7 +33,7 @@
    has earned less.
 5. Once the next student has begun, or the project is reopened, nobody can rewrite what I handed
    over. Once a project is accepted, nobody can change it or divide its fee again.
-6. Only a mentor records results, and never on a project that they worked on.
+6. Only a mentor records results. Nobody both judges a project and works on it, in either order.
 7. Other students can't see my earnings, apart from my share of a project that we both worked on.
    Giving out work may show who has earned less, and not by how much. If I claimed and qualify, I
    learn whether I was first in line. If I've worked on the project, I also see who was given it, and
@@ -60,6 +58,10 @@
 - A student may come back to a project, and has one share for all of their turns.
 - Mentors can't claim work, and a claimant who has become one is passed over. Any mentor can act on
   any project that they didn't work on.
+- Anyone who has recorded or corrected a project's handover, or reopened it, never qualifies for it,
+  even if their record was corrected. Posting a project isn't judging it.
+- A handover from before that rule only knows the mentor who was stored with it. A judge who had
+  already been given a turn keeps it, and what it earns.
 - A check can only pass at acceptance if it has passed at some handover, and at least one has to pass.
   A waived check pays as a passing one does, also in rounding, unless it has never passed.
 - A statement's `passing` leaves out waived checks. Its `passing_weight` is the weight that the fee
@@ -73,8 +75,8 @@
   that passes it. A reopening can't be edited or undone, and doesn't lift the quota of handovers.
 - A reopening of a project that isn't complete gets 409 `not_complete`, whichever checks it lists.
   Otherwise an empty list gets 400 `nothing_fails`.
-- A student sees the projects that they qualify for, have claimed or have worked on. Only mentors
-  and those who worked on a project see its worker, handovers and shares.
+- A student sees the projects that they have the skills for, have claimed or have worked on. Only
+  mentors and those who worked on a project see its worker, handovers and shares.
 - Accounts are never deleted, and a forgotten password can't be reset. Mentors still see what such
   an account is owed.
 - A member's name has up to 64 bytes, which is about 32 Arabic letters. Two names may look alike, so a

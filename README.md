@@ -80,7 +80,7 @@ panic. The rules are those in NOTES.md.
   to the student with the lowest-numbered paid check.
 - *Rule 3.* The shares are the same however checks were broken, repaired or left broken. That
   includes any number of extra turns, by the breaker or anyone else, that only break and repair.
-- *Rule 4.* Work only goes to a claimant who is a student and has every skill, after the window, and
+- *Rule 4.* Work only goes to a claimant who is a student, has every skill and hasn't judged the project, after the window, and
   never ahead of such a claimant who has earned less. Earnings are the sum of a student's shares in
   all the stored projects. Nobody claims for someone else, moves a window's end, or drops
   a qualified student's claim before the work is given out, the project ends or every check passes.
@@ -89,7 +89,8 @@ panic. The rules are those in NOTES.md.
   keeps its student and their note. It can't be edited once the next turn has begun or the project
   has been reopened, or by reopening, accepting or canceling. A project's terms never change, and nothing about it does once it has ended.
 - *Rule 6.* Only a mentor who hasn't worked on a project records, corrects, reopens, accepts or
-  cancels it.
+  cancels it. Whoever records, corrects or reopens it is stored as one of its judges for good, and
+  nobody else is. No stored judge is given a turn.
 
 **Proved of today's routes:**
 
@@ -110,7 +111,7 @@ panic. The rules are those in NOTES.md.
   claim. Counting those projects, and that the job goes by that tie-break, are only tested.
 - *Rule 7.* If a student didn't work on a project, then who did, who else has claimed it and what it
   paid anyone make no difference to their replies or refusals. Its fee, the results of its
-  handovers and reopenings, and the number of claims may. That covers `GET /me`, a project, its handovers and shares, a claim, a
+  handovers and reopenings, the number of claims and whether they judged it themselves may. That covers `GET /me`, a project, its handovers and shares, a claim, a
   withdrawal, a hand-in, and each row of `GET /projects`. Who is given work depends on the order of
   the claimants' earnings, and not on the amounts. These proofs, in src/privacy.stet, are of the
   functions that make those replies. They trust each handler to pass the real caller and add nothing,

@@ -66,6 +66,11 @@ pub fn Viewer.require_qualified_student(self, project: Project) {
   if @is_mentor or not project.terms.is_met_by(@skills) {
     fail error.forbidden("this takes a student who has the project's skills", code: "not_qualified")
   }
+
+  // A former mentor could be paid for the checks that they left out of someone's handover.
+  if project.was_judged_by(@id) {
+    fail error.forbidden("you can't work on a project that you judged", code: "not_qualified")
+  }
 }
 
 // A former student may become a mentor, and mustn't then judge a project that could pay them.

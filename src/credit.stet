@@ -21,17 +21,25 @@ pub data Handover {
   passing: List<CheckNumber>,
   review: Review,
   corrected_from: List<CheckNumber>? = none,  // What was first recorded as passing.
+  replaced_mentors: List<Text> = [],          // Those whose reviews were corrected.
   // There's at most one, since it takes another handover to complete the project again.
   reopening: Reopening? = none,
 }
 
 // Returns everyone who recorded or corrected this, or reopened the project after it.
 pub fn Handover.judges(self) -> List<Text> {
-  claim result.has(@review.mentor)
+  claim every member: Text { result.has(member) == @has_judge(member) }
 
-  var judges: List<Text> = [@review.mentor]
+  var judges = copy @replaced_mentors
+  judges.push(@review.mentor)
   if @reopening is some(reopening) { judges.push(reopening.review.mentor) }
   judges
+}
+
+pub spec fn Handover.has_judge(self, member: Str) -> Bool {
+  @review.mentor == member
+    or @replaced_mentors.has(member)
+    or (@reopening is some(reopening) and reopening.review.mentor == member)
 }
 
 // Returns the checks that the next turn starts with. Credit goes by `passing`, and not by this.

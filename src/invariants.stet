@@ -68,13 +68,22 @@ pub fn is_judged_impartially(was: Project, now: Project, by: Str, is_mentor: Boo
       and was.history.all(handover => handover.student != by))
 }
 
-// Whoever changes a project's history is one of its judges from then on.
+// Whoever changes a project's history is one of its judges from then on. Nobody else is made one,
+// since that would keep them from its work.
 pub fn remembers_its_judges(was: Project, now: Project, by: Str) -> Bool {
   now.history == was.history
-    or (now.was_judged_by(by) and every turn, handover in was.history {
-      now.history.get(turn) is some(kept)
-        and handover.judges().all(judge => kept.judges().has(judge))
+    or (now.was_judged_by(by)
+      and judges_are_among(was.history, now.history, besides: none)
+      and judges_are_among(now.history, was.history, besides: by))
+}
+
+// Whether each judge of a handover in `these` is one of the same handover in `those`.
+fn judges_are_among(these: [Handover], those: [Handover], besides: Str?) -> Bool {
+  every turn, handover in these {
+    handover.judges().all(judge => {
+      besides == some(judge) or (those.get(turn) is some(other) and other.judges().has(judge))
     })
+  }
 }
 
 pub fn gives_no_turn_to_a_judge(was: Project, now: Project) -> Bool {

@@ -27,10 +27,11 @@ spec fn is_outsider(student: Str, project: Project) -> Bool {
 }
 
 // All that an outsider may know of a project is the same in both. Its workers, its other claimants,
-// its notes, the checks that were accepted and every share may differ.
+// its other judges, its notes, the checks that were accepted and every share may differ.
 spec fn look_alike(student: Str, a: Project, b: Project) -> Bool {
   is_outsider(student, a)
     and is_outsider(student, b)
+    and a.has_judge(student) == b.has_judge(student)
     and a.terms == b.terms
     and a.history.size == b.history.size
     and (every turn, handover in a.history {

@@ -79,7 +79,13 @@ pub fn Project.was_worked_on_by(self, member: Str) -> Bool {
 }
 
 pub fn Project.was_judged_by(self, member: Str) -> Bool {
+  claim result == @has_judge(member)
+
   @history.any(handover => handover.judges().has(member))
+}
+
+pub spec fn Project.has_judge(self, member: Str) -> Bool {
+  any handover in @history { handover.has_judge(member) }
 }
 
 // There are none until the project is accepted.
@@ -211,6 +217,7 @@ pub fn Project.correct_handover(edit self, number: Int, found: [CheckNumber], ta
   @set_stage_after(passing)
   edit latest = @history[number - 1]
   if latest.corrected_from is none { latest.corrected_from = latest.passing }
+  _ = latest.replaced_mentors.push_unique(latest.review.mentor)
   latest.passing = passing
   latest.review = review
 }

@@ -37,16 +37,20 @@ pub State is store.Tables
 
 pub fn State.skills_of(self, member: Str) -> Skills { @skills.get(member) else [] }
 
-// Work is only for students, so a claimant who has since been made a mentor doesn't qualify.
+// Work is only for students, so a claimant who has since been made a mentor doesn't qualify. Nor
+// does one who has judged the project, even if they're a student again.
 pub fn State.qualifies(self, everyone: Members, id: Str, project: Project) -> Bool {
   claim result
-    == (everyone.get(id)?.role == some(Role.student.rank) and every needed in project.terms.skills {
-      @skills.row(id) is some(recorded) and any skill in recorded { skill == needed }
-    })
+    == (everyone.get(id)?.role == some(Role.student.rank)
+      and not project.has_judge(id)
+      and every needed in project.terms.skills {
+        @skills.row(id) is some(recorded) and any skill in recorded { skill == needed }
+      })
 
   everyone.get(id) is some(member)
     and member.role == Role.student.rank
     and project.terms.is_met_by(@skills_of(id))
+    and not project.was_judged_by(id)
 }
 
 // What every accepted project owes the student. Unlike `earned_by`, it uses no index.
@@ -152,7 +156,7 @@ pub State is saved_state.Stored {
 
     judges =
       all_edits(before, after, (was, now) => invariants.remembers_its_judges(was, now, tx.user_id))
-    kept_judges = tx.keeps_rule("a project remembers everyone who judged it", judges)
+    kept_judges = tx.keeps_rule("a project remembers just who has judged it", judges)
     proved require kept_judges
 
     no_judge = all_edits(before, after, invariants.gives_no_turn_to_a_judge)

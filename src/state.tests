@@ -96,6 +96,26 @@ test "a reopening changes no handover, and makes the latest final" {
   for edited in [corrected, shop(:open)] { expect not invariants.keeps_history(reopened, edited) }
 }
 
+// Nour corrects the latest handover, which Maha recorded, and stores these as its earlier mentors.
+fn broken_by_correction(mentor: Str, replaced: List<Text>) -> Text {
+  broken_in_shop(:open, shop => {
+    shop.history[1].review.mentor = mentor
+    shop.history[1].replaced_mentors = replaced
+  }, "nour")
+}
+
+test "a change to the history adds its own mentor to the judges, and adds or drops nobody else" {
+  expect broken_by_correction("nour", ["maha"]) == ""
+  expect broken_by_correction("nour", []).contains("remembers")
+  expect broken_by_correction("maha", ["maha"]).contains("remembers")
+  expect broken_by_correction("nour", ["maha", "dana"]).contains("remembers")
+}
+
+test "a judge isn't given a turn" {
+  broken = broken_in_shop(claimed(["maha"], 0s), shop => shop.stage = :in_progress("maha"))
+  expect broken.contains("they judged")
+}
+
 test "an acceptance can't take a check out of the latest handover" {
   shares: List<Share> = [Share { student: "amal", weight: 1, amount: 100 }]
   broken = broken_in_shop(:open, shop => {
