@@ -1,5 +1,5 @@
 #!/usr/bin/env python3
-"""Takes the largest project through the built server, and kills the server before reading its pay.
+"""Takes the largest projects through the built server, and kills the server before reading their pay.
 
 Each turn waits out a claim window of a second, so this takes three unless it's given a number.
 """
@@ -43,14 +43,13 @@ def text(size):
     return "\x01" * size  # JSON takes six bytes for each of these.
 
 
-def take_turn(head, student, project, passing):
-    call(student, "PUT", project + "/claim")
+def end_turn(head, student, project, number, passing):
     deadline = time.monotonic() + 60
     while call(student, "GET", project)["status"] == "open":
         assert time.monotonic() < deadline, "the work wasn't given out"
         time.sleep(0.2)
     call(student, "POST", project + "/hand-in", {"note": text(2000)})
-    handover = {"student": student["id"], "passing": passing, "note": text(2000)}
+    handover = {"student": student["id"], "number": number, "passing": passing, "note": text(2000)}
     call(head, "POST", project + "/handovers", handover)
 
 
@@ -58,22 +57,32 @@ server = start()
 try:
     head = call(None, "POST", "/login", {"name": "head", "password": PASSWORD})
     skills = [f"{n:03}" + text(57) for n in range(100)]
-    project = "/projects/" + call(head, "POST", "/projects", {
+    terms = {
         "title": text(200),
         "description": text(10_000),
         "fee": FEE,
         "skills": skills[-20:],
         "checks": [{"name": text(200), "weight": 10**6}] * CHECKS,
         "claim_window_seconds": 1,
-    })["id"]
+    }
+    project, sent_back = ["/projects/" + call(head, "POST", "/projects", terms)["id"] for _ in range(2)]
+    every_check = list(range(1, CHECKS + 1))
 
-    # Each student gains one check, breaks the one before it, and repairs the one before that.
     students = []
     for turn in range(1, TURNS + 1):
         student = call(None, "POST", "/join", {"name": f"student{turn}", "password": PASSWORD})
         call(head, "PUT", f"/members/{student['id']}/skills", {"skills": skills})
-        take_turn(head, student, project, [n for n in range(1, turn + 1) if n != turn - 1])
         students.append(student)
+        for each in [project, sent_back]:
+            call(student, "PUT", each + "/claim")
+
+        # Each student gains one check, breaks the one before it, and repairs the one before that.
+        end_turn(head, student, project, turn, [n for n in range(1, turn + 1) if n != turn - 1])
+
+        # Each also finishes the other project, which is corrected and sent back.
+        end_turn(head, student, sent_back, turn, every_check)
+        call(head, "PUT", f"{sent_back}/handovers/{turn}", {"passing": every_check, "note": text(2000)})
+        call(head, "POST", sent_back + "/reopening", {"failing": every_check, "note": text(2000)})
 
     if TURNS == MAX_HANDOVERS:
         try:
@@ -83,12 +92,16 @@ try:
             assert json.load(refusal)["error"] == "too_many_handovers"
 
     call(head, "POST", project + "/acceptance", {"passing": list(range(1, TURNS + 1))})
+    call(head, "POST", sent_back + "/acceptance", {"passing": [1], "waived": every_check[1:]})
     server.kill()
     server.wait()
     server = start()
 
     expected = [FEE // TURNS + (turn < FEE % TURNS) for turn in range(TURNS)]
     assert [share["amount"] for share in call(head, "GET", project + "/shares")["shares"]] == expected
+    assert call(head, "GET", sent_back + "/shares")["shares"][0]["paid_for"] == every_check
+    assert len(call(head, "GET", sent_back + "/handovers")["reopenings"]) == TURNS
+    expected[0] += FEE
     assert [call(student, "GET", "/me")["earned"] for student in students] == expected
     assert len(call(head, "GET", project + "/handovers")["handovers"]) == TURNS
     assert call(head, "GET", "/members?limit=200")["members"][1]["earned"] == expected[0]
