@@ -2,26 +2,9 @@
 
 ## Open questions for the owner
 
-1. **Should repairing someone else's break be paid?** Here it isn't. A check belongs to the first
-   student who made it pass. Paying the repairer out of that check would take credit from a student
-   who left, and would let two friends earn by one breaking and the other repairing. The cost is
-   that an honest repair earns nothing, though it's shown beside the student's share.
-3. **Is the fee the same when some checks fail at acceptance?** Here it is. It's fixed when the
-   project is posted.
-4. **Over what period is someone a "lower earner"?** Here it's all that they've earned from accepted
-   projects. Work in hand only breaks ties, so a newcomer who claims every project is given all of
-   them, ahead of someone who has earned 1. The alternative is a limit on projects in hand.
-5. **May giving out work show who has earned less?** Here it may, as rule 7 says, since serving lower
-   earners first can't be done otherwise. Claimants aren't named, but students who tell each other
-   what they've claimed and earned can put bounds on a classmate's earnings. And someone who hears
-   that a classmate did a whole project alone can see its fee, if they qualify for it.
-7. **Should work on a canceled project count for anything?** Here it doesn't, and one mentor can
-   cancel even a complete project with no waiver. Terms can't be edited, so mending a wrong fee
-   means canceling and posting again, and those who have left then lose their credit. The
-   alternative is to let a new project take over a canceled one's handovers.
-8. **How far are mentors and admins trusted?** Here, almost fully. A mentor could claim a project
-   that they judged from a second account. An admin can never be removed, even by a new one from
-   `ADMIN_NAME`. The alternatives are a second mentor's approval, and an owner's role above admin.
+1. **What about a judge who was given the project before rule 6 forbade it?** Here they finish their
+   turn and keep what it earns, since only claims are refused or passed over. A turn can't end without
+   a handover, so a mentor who wants them to earn nothing has to record that they gained nothing.
 
 ## Rules that must always hold
 
@@ -43,9 +26,13 @@
 ## Other rules
 
 - All fees are in one currency, in its smallest unit. The service says what's owed, and pays nobody.
+- A repair earns no part of a check's weight, though it's shown beside the student's share.
+- The fee is fixed when the project is posted, and doesn't fall when checks fail.
+- A canceled project pays nobody, even if it was complete. Posting it again carries over no credit.
 - Each share is rounded down, and the units left over go to the largest remainders. A tie goes to
   the student with the lowest-numbered paid check. A tiny share can round to 0.
 - No check passes when a project is posted, so a mentor should leave out any that already do.
+- "Lower earner" goes by all accepted earnings. There's no limit on projects in hand.
 - Between equal earners, the one with fewer projects in hand is served first, and then the earlier
   claim. Earnings, skills and roles are taken as they are when the claim window ends.
 - When a window ends, the other claims lapse, and their students claim again after the handover. If
@@ -60,16 +47,18 @@
   any project that they didn't work on.
 - Anyone who has recorded or corrected a project's handover, or reopened it, never qualifies for it,
   even if their record was corrected. Posting a project isn't judging it.
-- A handover from before that rule only knows the mentor who was stored with it. A judge who had
-  already been given a turn keeps it, and what it earns.
+  For a handover from before that rule, it goes by the mentor who was stored with it.
+- Beyond rule 6, mentors and admins are trusted. Nothing looks for a second account, or asks for a
+  second mentor's approval, and an admin can never be removed.
 - A check can only pass at acceptance if it has passed at some handover, and at least one has to pass.
   A waived check pays as a passing one does, also in rounding, unless it has never passed.
 - A statement's `passing` leaves out waived checks. Its `passing_weight` is the weight that the fee
   was divided over, so it includes those that paid.
 - A project that was accepted when a waived check paid nobody keeps its shares and its statement,
   which has that check in `lost`.
-- A correction keeps the checks that were first recorded, as `corrected_from`. It replaces the
-  handover's mentor, time and mentor's note with its own, and needs no waiver to take a check away.
+- A correction keeps the checks that were first recorded, as `corrected_from`. The history shows its
+  mentor, time and note in place of the handover's. It needs no waiver to take a check away, even
+  from a complete project, and the student then counts as not having passed it at that handover.
 - A reopening is for a check that passed at the handover and fails now, and a correction is for a
   mentor's mistake. A reopened check counts as broken by nobody, and as repaired by the next turn
   that passes it. A reopening can't be edited or undone, and doesn't lift the quota of handovers.

@@ -1,10 +1,11 @@
 # Fair Pay for Unfinished Work
 
 An HTTP service for a school's freelance job pool. A mentor posts a project with a fee and weighted
-checks. Qualified students claim it, and when the claim window ends the lowest earner gets it. At
-each handover a mentor records which checks pass, and the project is open to claims again. At
-acceptance the fee is divided by weight, and **each check pays the first student who made it pass**,
-even if it was broken later and waived. NOTES.md has the open questions and the finer rules.
+checks. Qualified students claim it, and when the claim window ends the lowest earner gets it. At each
+handover a mentor records which checks pass, and the project is open to claims again. A finished
+project can be reopened for repair. At acceptance the fee is divided by weight, and **each check pays
+the first student who made it pass**, even if it was broken later and waived. NOTES.md has the open
+questions and the finer rules.
 
 ## Running it
 
@@ -74,20 +75,22 @@ panic. The rules are those in NOTES.md.
 **Proved for every route and job,** and also checked on each change before it's saved:
 
 - *Rule 1.* An accepted project's stored shares are whole amounts that add up exactly to its fee.
-- *Rule 2.* Each check that has ever passed counts once, for the student at whose handover it
-  first passed, whatever happened later. Each of those students has one share, which is their
-  weight's exact part of the fee, rounded. The odd units go to the largest remainders, and on a tie
-  to the student with the lowest-numbered paid check.
+- *Rule 2.* At acceptance, each check that has ever passed counts once, for the student at whose
+  handover it first passed, whatever happened later. That goes by the handovers as they were last
+  corrected. Each of those students has one share, which is their weight's exact part of the fee,
+  rounded. The odd units go to the largest remainders, and on a tie to the student with the
+  lowest-numbered paid check.
 - *Rule 3.* The shares are the same however checks were broken, repaired or left broken. That
   includes any number of extra turns, by the breaker or anyone else, that only break and repair.
-- *Rule 4.* Work only goes to a claimant who is a student, has every skill and hasn't judged the project, after the window, and
-  never ahead of such a claimant who has earned less. Earnings are the sum of a student's shares in
-  all the stored projects. Nobody claims for someone else, moves a window's end, or drops
-  a qualified student's claim before the work is given out, the project ends or every check passes.
-  Only mentors post projects and record skills.
+- *Rule 4.* Work only goes to a claimant who is a student, has every skill and hasn't judged the
+  project, after the window, and never ahead of such a claimant who has earned less. Earnings are the
+  sum of a student's shares in all the stored projects. Nobody claims for someone else, moves a
+  window's end, or drops a qualified student's claim before the work is given out, the project ends or
+  every check passes. Only mentors post projects and record skills.
 - *Rule 5.* A turn only ends with a handover in its student's name. A handover is never removed, and
-  keeps its student and their note. It can't be edited once the next turn has begun or the project
-  has been reopened, or by reopening, accepting or canceling. A project's terms never change, and nothing about it does once it has ended.
+  keeps its student and their note. It can't be edited once the next turn has begun or the project has
+  been reopened, or by reopening, accepting or canceling. A project's terms never change, and nothing
+  about it does once it has ended.
 - *Rule 6.* Only a mentor who hasn't worked on a project records, corrects, reopens, accepts or
   cancels it. Whoever records, corrects or reopens it is stored as one of its judges for good, and
   nobody else is. No stored judge is given a turn.
@@ -97,7 +100,8 @@ panic. The rules are those in NOTES.md.
 - An acceptance is refused unless the mentor's request passes or waives every earned check, and
   passes at least one. A cancellation needs no waiver, and pays nobody.
 - A project takes a valid claim, handover, reopening or acceptance, and the last three record the
-  checks that the mentor sent. That the right callers get that far, and that the step is saved, are only tested.
+  checks that the mentor sent. That the right callers get that far, and that the step is saved, are
+  only tested.
 - *Rule 8.* Once a handover is recorded, one with the same student and number is refused, whatever
   turns follow. That includes one with no number.
 - A statement lists each worker once, with their stored `amount` and `weight`. `paid_for` has just
@@ -110,12 +114,12 @@ panic. The rules are those in NOTES.md.
 - The function that picks a worker breaks a tie by fewer projects in hand, and then by the earlier
   claim. Counting those projects, and that the job goes by that tie-break, are only tested.
 - *Rule 7.* If a student didn't work on a project, then who did, who else has claimed it and what it
-  paid anyone make no difference to their replies or refusals. Its fee, the results of its
-  handovers and reopenings, the number of claims and whether they judged it themselves may. That covers `GET /me`, a project, its handovers and shares, a claim, a
-  withdrawal, a hand-in, and each row of `GET /projects`. Who is given work depends on the order of
-  the claimants' earnings, and not on the amounts. These proofs, in src/privacy.stet, are of the
-  functions that make those replies. They trust each handler to pass the real caller and add nothing,
-  and say nothing of timing.
+  paid anyone make no difference to their replies or refusals. Its fee, the results of its handovers
+  and reopenings, the number of claims and whether they judged it themselves may. That covers `GET
+  /me`, a project, its handovers and shares, a claim, a withdrawal, a hand-in, and each row of `GET
+  /projects`. Who is given work depends on the order of the claimants' earnings, and not on the
+  amounts. These proofs, in src/privacy.stet, are of the functions that make those replies. They trust
+  each handler to pass the real caller and add nothing, and say nothing of timing.
 
 **Only tested:**
 
@@ -125,9 +129,9 @@ panic. The rules are those in NOTES.md.
 - That a window's end is acted on, that a valid withdrawal, hand-in, correction or cancellation is
   carried out, the other fields of replies, and the order of the lists in them.
 - That only a qualified student can claim, only the worker can hand in, only an admin sets roles, and
-  a handover names the mentor who recorded it.
+  a history shows the right mentor. That a judge's claim gets 403 is tested too.
 - Surviving crashes, retries and simultaneous requests.
 - That the first release's data opens, with its shares and statements as they were.
 
-The tests include a plain model of turns and pay, simulated faults, and the largest project on the
-built server. slow/most_handovers.sh takes that project through all 200 handovers.
+The tests include a plain model of turns and pay, simulated faults, and the largest projects on the
+built server. slow/most_handovers.sh takes those through all 200 handovers.
