@@ -1,7 +1,8 @@
 #!/usr/bin/env python3
-"""Opens data that the first release wrote, which is in first_release/, with the built server.
+"""Opens data that earlier releases wrote, which is in a folder for each, with the built server.
 
-Given `--write`, and that release in PROGRAM, this makes the data, and saves the replies that it gave.
+Given `--write` and a folder's name, and that release in PROGRAM, this makes the data, and saves the
+replies that it gave.
 """
 import json
 import os
@@ -13,7 +14,7 @@ import time
 import urllib.error
 import urllib.request
 
-SAVED = pathlib.Path(__file__).resolve().parent / "first_release"
+HERE = pathlib.Path(__file__).resolve().parent
 PASSWORD = "a long password"
 
 
@@ -50,7 +51,7 @@ def wait_for_window(head, project):
         time.sleep(0.2)
 
 
-def write():
+def write_first(folder):
     head = enter("/login", "head")
     amal, bilal, mona = [enter("/join", name) for name in ["amal", "bilal", "mona"]]
     for member in [amal, bilal, mona]:
@@ -71,12 +72,12 @@ def write():
     call(head, "POST", projects["accepted"] + "/acceptance", {"passing": [2, 3], "waived": [1]})
     call(head, "PUT", f"/members/{mona['id']}/role", {"role": "student"})
     replies = {"projects": projects, "statement": call(head, "GET", projects["accepted"] + "/shares")}
-    (SAVED / "replies.json").write_text(json.dumps(replies, indent=2) + "\n")
+    (folder / "replies.json").write_text(json.dumps(replies, indent=2) + "\n")
     call(mona, "PUT", projects["claimed"] + "/claim")  # The server stops before this window ends.
 
 
-def check():
-    saved = json.loads((SAVED / "replies.json").read_text())
+def check_first(folder):
+    saved = json.loads((folder / "replies.json").read_text())
     projects = saved["projects"]
     head, amal, bilal, mona = [enter("/login", name) for name in ["head", "amal", "bilal", "mona"]]
 
@@ -96,15 +97,56 @@ def check():
     assert [call(student, "GET", "/me")["earned"] for student in [amal, bilal]] == [800, 1200]
 
 
-is_writing = sys.argv[1:] == ["--write"]
-if not is_writing:
-    shutil.copytree(SAVED / "data", "data")
-server = start()
-try:
-    write() if is_writing else check()
-finally:
-    server.terminate()
-    server.wait()
-if is_writing:
+def write_second(folder):
+    head = enter("/login", "head")
+    students = [enter("/join", name) for name in ["amal", "bilal", "dana"]]
+    checks = [{"name": "a check", "weight": weight} for weight in [8, 1, 1]]
+    terms = {"title": "repaired", "fee": 1000, "skills": ["web"], "checks": checks, "claim_window_seconds": 1}
+    project = "/projects/" + call(head, "POST", "/projects", terms, 201)["id"]
+
+    # Bilal breaks Amal's check, and Dana repairs it.
+    for student, passing in zip(students, [[1], [2, 3], [1, 2, 3]]):
+        call(head, "PUT", f"/members/{student['id']}/skills", {"skills": ["web"]})
+        call(student, "PUT", project + "/claim")
+        wait_for_window(head, project)
+        call(head, "POST", project + "/handovers", {"student": student["id"], "passing": passing})
+
+    call(head, "POST", project + "/acceptance", {"passing": [1, 2, 3]})
+    replies = {
+        "project": project,
+        "statement": call(head, "GET", project + "/shares"),
+        "history": call(head, "GET", project + "/handovers"),
+    }
+    (folder / "replies.json").write_text(json.dumps(replies, indent=2) + "\n")
+
+
+def check_second(folder):
+    saved = json.loads((folder / "replies.json").read_text())
+    amal, bilal, dana = [enter("/login", name) for name in ["amal", "bilal", "dana"]]
+
+    statement = call(dana, "GET", saved["project"] + "/shares")
+    assert statement == saved["statement"], statement
+    history = call(dana, "GET", saved["project"] + "/handovers")
+    assert history == saved["history"], history
+    assert [call(student, "GET", "/me")["earned"] for student in [amal, bilal, dana]] == [800, 200, 0]
+
+
+def serve(job, folder):
+    server = start()
+    try:
+        job(folder)
+    finally:
+        server.terminate()
+        server.wait()
+
+
+if sys.argv[1:2] == ["--write"]:
+    name = sys.argv[2]
+    serve({"first_release": write_first, "second_release": write_second}[name], HERE / name)
     # state.room only holds space on the disk.
-    shutil.copytree("data", SAVED / "data", ignore=shutil.ignore_patterns("state.room"))
+    shutil.copytree("data", HERE / name / "data", ignore=shutil.ignore_patterns("state.room"))
+else:
+    for name, check in [("first_release", check_first), ("second_release", check_second)]:
+        shutil.copytree(HERE / name / "data", "data")
+        serve(check, HERE / name)
+        shutil.rmtree("data")

@@ -1,0 +1,2 @@
+
+2013106990 10918 24 2 4015

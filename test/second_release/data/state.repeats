@@ -1,0 +1,1 @@
+åÄsÉ&Wÿ$Õ:ÞNbFÉß. ÛðµIžñ¾æ¸ØÆ
