@@ -19,6 +19,7 @@ import ./people
 import ./privacy
 import ./project { Project }
 import ./projects
+import ./reward
 import ./shares
 import ./state { database }
 
