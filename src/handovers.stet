@@ -108,12 +108,31 @@ pub data ReopeningView is Json {
   at: Moment,
 }
 
+pub type RewardStatus = open | won | closed
+pub RewardStatus is Json
+
+// `after` is the number of the handover that the offer followed.
+pub data RewardView {
+  number: Int,
+  check: CheckNumber,
+  amount: Int,
+  mentor: Person,
+  mentor_note: Text,
+  at: Moment,
+  after: Int,
+  status: RewardStatus,
+  winner: Person?,
+}
+
+pub RewardView is Json { writes_null = true }
+
 pub data Canceled is Json { mentor: Person, mentor_note: Text, at: Moment }
 
 // `hand_in_note` is the note of a turn that's waiting for a mentor.
 pub data History {
   handovers: List<HandoverView>,
   reopenings: List<ReopeningView>,
+  rewards: List<RewardView>,
   hand_in_note: Text?,
   canceled: Canceled?,
 }
@@ -166,7 +185,8 @@ fn history_of(everyone: Members, project: Project) -> History {
   }
 
   reopenings = reopenings_in(everyone, project.history)
-  History { handovers, reopenings, hand_in_note: project.hand_in_note(), canceled }
+  rewards = rewards_in(everyone, project)
+  History { handovers, reopenings, rewards, hand_in_note: project.hand_in_note(), canceled }
 }
 
 fn reopenings_in(everyone: Members, history: [Handover]) -> List<ReopeningView> {
@@ -183,6 +203,35 @@ fn reopenings_in(everyone: Members, history: [Handover]) -> List<ReopeningView> 
   }
 
   reopenings
+}
+
+fn rewards_in(everyone: Members, project: Project) -> List<RewardView> {
+  wins = project.wins()
+  var rewards = List<RewardView>()
+  for index, reward in project.rewards {
+    winner = wins.first_where(win => win.number == index + 1)?.student
+    status: RewardStatus = if winner is not none {
+      :won
+    } else if project.has_on_offer(reward) {
+      :open
+    } else {
+      :closed
+    }
+
+    rewards.push(RewardView {
+      number: index + 1,
+      check: reward.check,
+      amount: reward.amount,
+      mentor: views.person(everyone, reward.review.mentor),
+      mentor_note: reward.review.note,
+      at: reward.review.at,
+      after: reward.after,
+      status,
+      winner: winner.map(student => views.person(everyone, student)),
+    })
+  }
+
+  rewards
 }
 
 spec fn HandoverView.describes(self, history: [Handover], turn: Int) -> Bool {

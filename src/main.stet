@@ -19,7 +19,7 @@ import ./people
 import ./privacy
 import ./project { Project }
 import ./projects
-import ./reward
+import ./rewards
 import ./shares
 import ./state { database }
 
@@ -43,6 +43,7 @@ fn add_routes(edit router: http.Router<Text>) {
   projects.add_routes(edit router)
   claims.add_routes(edit router)
   handovers.add_routes(edit router)
+  rewards.add_routes(edit router)
   acceptance.add_routes(edit router)
   router.health("/healthz", () => true)
 }

@@ -3,11 +3,15 @@
 import error
 import json { Json }
 import ./credit { CheckNumber, Handover, Note, Reopening, Review, has_ever_passed }
+import ./reward { Amount, Reward, Win }
 import ./shares { Share }
 import ./terms { Terms }
 
 // A quota on what's stored. It stops new turns, so that one which has begun can always be recorded.
 const max_handovers = 200
+
+// This counts every offer, whatever became of it.
+const max_rewards = 200
 
 // `students` is in the order that they claimed.
 pub data Claims { students: List<Text>, close_at: Moment }
@@ -45,7 +49,12 @@ pub type Stage =
 pub type Status = open | in_progress | handed_in | complete | accepted | canceled
 pub Status is Json
 
-pub data Project { terms: Terms, stage: Stage = :open, history: List<Handover> = [] }
+pub data Project {
+  terms: Terms,
+  stage: Stage = :open,
+  history: List<Handover> = [],
+  rewards: List<Reward> = [],
+}
 
 pub fn Project.status(self) -> Status {
   match @stage {
@@ -82,10 +91,12 @@ pub fn Project.was_judged_by(self, member: Str) -> Bool {
   claim result == @has_judge(member)
 
   @history.any(handover => handover.judges().has(member))
+    or @rewards.any(each => each.was_judged_by(member))
 }
 
 pub spec fn Project.has_judge(self, member: Str) -> Bool {
-  any handover in @history { handover.has_judge(member) }
+  (any handover in @history { handover.has_judge(member) })
+    or any each in @rewards { each.has_judge(member) }
 }
 
 // There are none until the project is accepted.
@@ -112,6 +123,21 @@ pub fn Project.passes(self, check: CheckNumber) -> Bool {
 
 pub fn Project.is_earned(self, check: CheckNumber) -> Bool {
   credit.earner(@history, check) is not none
+}
+
+// Whether a later turn could win this, which is one of the project's rewards.
+pub fn Project.has_on_offer(self, offered: Reward) -> Bool {
+  @stage is not :accepted(_) | :canceled(_) and offered.is_open(@history)
+}
+
+// Returns the amount of the check's open reward, if it has one.
+pub fn Project.reward_on(self, check: CheckNumber) -> Amount? {
+  @rewards.first_where(each => each.check == check and @has_on_offer(each))?.amount
+}
+
+// A cancellation closes every reward, even one that had been won.
+pub fn Project.wins(self) -> List<Win> {
+  if @stage is :canceled(_) { [] } else { reward.wins(@rewards, @history) }
 }
 
 pub fn Project.claimants(self) -> List<Text> {
@@ -246,6 +272,26 @@ pub fn Project.reopen(edit self, found: [CheckNumber], take review: Review) {
   if latest.reopening is not none { panic("only a new handover completes a reopened project") }
   latest.reopening = Reopening { failing, review }
   @stage = :open
+}
+
+// Offers a reward for repairing the check, which the school pays on top of the fee.
+pub fn Project.offer_reward(edit self, check: CheckNumber, amount: Amount, take review: Review) {
+  @require_between_turns()
+  _ = @known_checks([check])
+  if not @is_earned(check) or @passes(check) {
+    fail error.conflict("a reward is for an earned check that isn't passing", code: "not_broken")
+  }
+
+  if @reward_on(check) is not none {
+    fail error.conflict("that check already has an open reward", code: "already_offered")
+  }
+
+  if @rewards.size >= max_rewards {
+    fail error.conflict("this project has had too many rewards", code: "too_many_rewards")
+  }
+
+  follows_reopening = @history.last()?.reopening is not none
+  @rewards.push(Reward { check, amount, review, after: @history.size, follows_reopening })
 }
 
 // Divides the fee over the checks that were earned. This can't be undone, so one that wasn't

@@ -31,7 +31,7 @@ pub data ProjectView is Json {
   checks: List<CheckView>,
 }
 
-fn view(everyone: Members, viewer: Viewer, id: Str, project: Project) -> ProjectView {
+pub fn view(everyone: Members, viewer: Viewer, id: Str, project: Project) -> ProjectView {
   terms = project.terms
   ProjectView {
     summary: Flat(views.summary(everyone, viewer, id, project)),

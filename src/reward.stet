@@ -22,6 +22,18 @@ pub data Reward {
 // `number` is the reward's place in its project's list, counting from 1.
 pub data Win { number: Int, check: CheckNumber, amount: Amount, student: Text }
 
+// Whether the member offered or withdrew it.
+pub fn Reward.was_judged_by(self, member: Str) -> Bool {
+  claim result == @has_judge(member)
+
+  @review.mentor == member
+    or (@withdrawal is some(withdrawal) and withdrawal.review.mentor == member)
+}
+
+pub spec fn Reward.has_judge(self, member: Str) -> Bool {
+  @review.mentor == member or @withdrawal?.review.mentor == some(member)
+}
+
 // Whether a correction shows that the check was passing at the offer. A reopening that came after
 // the offer doesn't change that.
 fn Reward.was_needless(self, history: [Handover]) -> Bool {

@@ -117,3 +117,17 @@ pub fn refusal(reply: Reply) -> Text { "{reply.status()} {reply.text_at("error")
 pub fn Person.reopen(self, project: Str, take failing: List<Int>) -> Reply {
   @post("{project}/reopening", json.object().put("failing", failing).finish())
 }
+
+pub fn Person.offer(self, project: Str, check: Int, amount: Int) -> Reply {
+  @post("{project}/rewards", json.object().put("check", check).put("amount", amount).finish())
+}
+
+// Each reward's status in the history, with any winner, such as "closed" or "won by dana".
+pub fn Person.outcomes(self, project: Str) -> List<Text> {
+  history = @get("{project}/handovers")
+  List.filled_by(history.int_at("rewards.size"), i => {
+    status = history.text_at("rewards.{i}.status")
+    if history.json_at("rewards.{i}.winner") == "null" { return status }
+    "{status} by {history.text_at("rewards.{i}.winner.name")}"
+  })
+}

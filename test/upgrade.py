@@ -127,7 +127,7 @@ def check_second(folder):
     statement = call(dana, "GET", saved["project"] + "/shares")
     assert statement == saved["statement"], statement
     history = call(dana, "GET", saved["project"] + "/handovers")
-    assert history == saved["history"], history
+    assert history == dict(saved["history"], rewards=[]), history
     assert [call(student, "GET", "/me")["earned"] for student in [amal, bilal, dana]] == [800, 200, 0]
 
 

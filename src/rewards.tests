@@ -1,0 +1,137 @@
+import tasks
+import server/scenarios { Reply, wait }
+import ./main
+import ./testing { Person, log_in, refusal, weighted }
+
+with scenarios
+
+data Scene { head: Person, amal: Person, bilal: Person, dana: Person, project: Text }
+
+fn new_scene(weights: [Int]) -> Scene {
+  head = log_in("head")
+  (amal, bilal, dana) = (head.enroll("amal"), head.enroll("bilal"), head.enroll("dana"))
+  Scene { head, amal, bilal, dana, project: head.post_project(weighted(weights)) }
+}
+
+// Amal passes check 1, and Bilal breaks it and passes the others.
+fn broken_scene() -> Scene {
+  scene = new_scene([8, 1, 1])
+  scene.turn(scene.amal, [1])
+  scene.turn(scene.bilal, [2, 3])
+  scene
+}
+
+// A mentor then offers 150 on check 1.
+fn offered_scene() -> Scene {
+  scene = broken_scene()
+  expect scene.offer(1, 150).status() == 200
+  scene
+}
+
+fn Scene.turn(self, student: Person, take passing: List<Int>) {
+  @head.oversee_turn(@project, student, passing)
+}
+
+fn Scene.offer(self, check: Int, amount: Int) -> Reply { @head.offer(@project, check, amount) }
+
+fn Scene.outcomes(self) -> List<Text> { @head.outcomes(@project) }
+
+test "an offer is answered with the project, and kept in its history with its winner" {
+  main.with_server(() => {
+    scene = broken_scene()
+    offered = scene.head.post("{scene.project}/rewards", `{"check":1,"amount":150,"note":"Soon"}`)
+    expect offered.status() == 200 and offered.body == scene.head.get(scene.project).body
+    expect scene.outcomes() == ["open"]
+
+    scene.turn(scene.dana, [1, 2, 3])
+    history = scene.bilal.get("{scene.project}/handovers")
+    expect ["number", "check", "amount", "after"].map(field => history.int_at("rewards.0.{field}"))
+      == [1, 1, 150, 2]
+    expect history.text_at("rewards.0.mentor.name") == "head"
+    expect history.text_at("rewards.0.mentor_note") == "Soon"
+    expect history.is_time_near("rewards.0.at", -6s)
+    expect scene.outcomes() == ["won by dana"]
+  })
+}
+
+test "an offer takes a mentor, an amount and a broken check that has no open reward" {
+  main.with_server(() => {
+    scene = new_scene([1, 1, 1])
+    expect refusal(scene.offer(1, 50)) == "409 not_broken"
+    scene.turn(scene.amal, [1, 2])
+    scene.turn(scene.bilal, [2])
+    for check in [2, 3] { expect refusal(scene.offer(check, 50)) == "409 not_broken" }
+    for check in [0, 4] {
+      expect refusal(scene.offer(check, 50)) == "400 unknown_check"
+    }
+
+    for amount in [0, 1_000_000_000_001] { expect scene.offer(1, amount).status() == 400 }
+    expect scene.amal.offer(scene.project, 1, 50).status() == 403
+    expect scene.offer(1, 50).status() == 200
+    expect refusal(scene.offer(1, 50)) == "409 already_offered"
+
+    scene.dana.begin_turn(scene.project)
+    for check in [1, 4] {
+      expect refusal(scene.offer(check, 50)) == "409 turn_under_way"
+    }
+
+    expect scene.head.record(scene.project, scene.dana, [2]).status() == 200
+    expect scene.head.accept(scene.project, [2], waived: [1]).status() == 200
+    for check in [1, 4] { expect refusal(scene.offer(check, 50)) == "409 ended" }
+    expect scene.outcomes() == ["closed"]
+  })
+}
+
+test "of two offers on a check that arrive together, one is taken" {
+  main.with_server(() => {
+    scene = broken_scene()
+    statuses = simulate(only: [], () => tasks.map_index(2, _ => scene.offer(1, 50).status()))
+    expect statuses.sorted() == [200, 409] and scene.outcomes() == ["open"]
+  })
+}
+
+test "a reward closes unpaid if its check is repaired by someone who breaks another" {
+  main.with_server(() => {
+    scene = offered_scene()
+    scene.turn(scene.dana, [1])
+    expect scene.outcomes() == ["closed"]
+  })
+}
+
+test "a turn that changes nothing leaves the reward for the student's next" {
+  main.with_server(() => {
+    scene = offered_scene()
+    scene.turn(scene.dana, [2, 3])
+    scene.turn(scene.dana, [1, 2, 3])
+    expect scene.outcomes() == ["won by dana"]
+  })
+}
+
+test "a reward that a correction closed isn't brought back by a reopening" {
+  main.with_server(() => {
+    scene = offered_scene()
+    expect scene.head.correct(scene.project, 2, [1, 2, 3]).status() == 200
+    expect scene.head.reopen(scene.project, [1]).status() == 200
+    expect scene.outcomes() == ["closed"]
+    expect scene.offer(1, 60).status() == 200
+    scene.turn(scene.dana, [1, 2, 3])
+    expect scene.outcomes() == ["closed", "won by dana"]
+  })
+}
+
+test "offering a reward is judging, which nobody does as well as working" {
+  main.with_server(() => {
+    Scene { head, amal, project, .. } = broken_scene()
+    mona = head.enroll("mona")
+    expect mona.add_claim(project).status() == 200
+    for member in [mona, amal] { _ = head.set_role(member, "mentor") }
+    expect refusal(amal.offer(project, 1, 50)) == "403 own_work"
+    expect mona.offer(project, 1, 50).status() == 200
+    _ = head.set_role(mona, "student")
+    expect refusal(mona.add_claim(project)) == "403 not_qualified"
+
+    // The claim that she made before is passed over.
+    wait(6s)
+    expect head.get(project).text_at("status") == "open" and head.get(project).int_at("claims") == 0
+  })
+}
