@@ -59,6 +59,7 @@ fn keyed_writes(head: Person, amal: Person) -> List<Text> {
   replies.push(head.with_key("correct").correct(done, 1, [1, 2, 3]))
   replies.push(head.with_key("reopen").reopen(done, [3]))
   replies.push(head.with_key("offer").offer(done, 3, 50))
+  replies.push(head.with_key("withdraw reward").withdraw_reward(done, 1))
   replies.push(head.with_key("accept").accept(done, [1, 2], waived: [3]))
   expect replies.all(reply => reply.status() is 200 | 201)
   replies.map(reply => reply.body)
@@ -97,7 +98,7 @@ fn set_up_customer(name: Str) -> Customer {
   wait(6s)
   _ = student.post("{current}/hand-in", "\{\"note\":\"From {name}\"}")
   _ = (head.record(done, student, [1]), head.correct(done, 1, [1, 2, 3]))
-  _ = (head.reopen(done, [3]), head.offer(done, 3, 50))
+  _ = (head.reopen(done, [3]), head.offer(done, 3, 50), head.withdraw_reward(done, 1))
   _ = head.accept(done, [1, 2], waived: [3])
   _ = head.post("{dropped}/cancellation", "\{}")
   Customer {

@@ -3,7 +3,7 @@
 import error
 import json { Json }
 import ./credit { CheckNumber, Handover, Note, Reopening, Review, has_ever_passed }
-import ./reward { Amount, Reward, Win }
+import ./reward { Amount, Reward, Win, Withdrawal }
 import ./shares { Share }
 import ./terms { Terms }
 
@@ -292,6 +292,22 @@ pub fn Project.offer_reward(edit self, check: CheckNumber, amount: Amount, take 
 
   follows_reopening = @history.last()?.reopening is not none
   @rewards.push(Reward { check, amount, review, after: @history.size, follows_reopening })
+}
+
+// Closes a reward for later turns. That's refused while anyone has a claim, which they may have
+// made for its sake.
+pub fn Project.withdraw_reward(edit self, number: Int, take review: Review) {
+  if not (1 <= number <= @rewards.size) { fail error.not_found() }
+  @require_between_turns()
+  if not @has_on_offer(@rewards[number - 1]) {
+    fail error.conflict("that reward isn't open", code: "not_on_offer")
+  }
+
+  if not @claimants().is_empty() {
+    fail error.conflict("a student has a claim on this project", code: "claims_waiting")
+  }
+
+  @rewards[number - 1].withdrawal = Withdrawal { after: @history.size, review }
 }
 
 // Divides the fee over the checks that were earned. This can't be undone, so one that wasn't

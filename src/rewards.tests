@@ -1,5 +1,5 @@
 import tasks
-import server/scenarios { Reply, wait }
+import server/scenarios { Reply, kill, start, wait }
 import ./main
 import ./testing { Person, log_in, refusal, weighted }
 
@@ -33,6 +33,8 @@ fn Scene.turn(self, student: Person, take passing: List<Int>) {
 }
 
 fn Scene.offer(self, check: Int, amount: Int) -> Reply { @head.offer(@project, check, amount) }
+
+fn Scene.withdraw(self, number: Int) -> Reply { @head.withdraw_reward(@project, number) }
 
 fn Scene.outcomes(self) -> List<Text> { @head.outcomes(@project) }
 
@@ -133,5 +135,85 @@ test "offering a reward is judging, which nobody does as well as working" {
     // The claim that she made before is passed over.
     wait(6s)
     expect head.get(project).text_at("status") == "open" and head.get(project).int_at("claims") == 0
+  })
+}
+
+test "withdrawing a reward is judging too" {
+  main.with_server(() => {
+    Scene { head, amal, project, .. } = offered_scene()
+    nour = head.enroll("nour")
+    expect amal.withdraw_reward(project, 1).status() == 403
+    for member in [nour, amal] { _ = head.set_role(member, "mentor") }
+    expect refusal(amal.withdraw_reward(project, 1)) == "403 own_work"
+    expect nour.withdraw_reward(project, 1).status() == 200
+    _ = head.set_role(nour, "student")
+    expect refusal(nour.add_claim(project)) == "403 not_qualified"
+  })
+}
+
+// Amal passes checks 1 and 2, Bilal breaks check 1, and a mentor offers 50 on it.
+fn fifty_scene() -> Scene {
+  scene = new_scene([1, 1, 1])
+  scene.turn(scene.amal, [1, 2])
+  scene.turn(scene.bilal, [2])
+  expect scene.offer(1, 50).status() == 200
+  scene
+}
+
+test "a reward is withdrawn while it's open, between turns, and with no claim waiting" {
+  main.with_server(() => {
+    scene = fifty_scene()
+    expect scene.dana.add_claim(scene.project).status() == 200
+    expect refusal(scene.withdraw(1)) == "409 claims_waiting"
+    wait(6s)
+    expect refusal(scene.withdraw(1)) == "409 turn_under_way" and scene.withdraw(9).status() == 404
+    expect scene.head.record(scene.project, scene.dana, [2]).status() == 200
+
+    withdrawn = scene.withdraw(1)
+    expect withdrawn.status() == 200 and withdrawn.body == scene.head.get(scene.project).body
+    expect refusal(scene.withdraw(1)) == "409 not_on_offer"
+    for unknown in [0, 2, 9] { expect scene.withdraw(unknown).status() == 404 }
+
+    // An offer doesn't wait for claims to end.
+    expect scene.dana.add_claim(scene.project).status() == 200
+    expect scene.offer(1, 80).int_at("claims") == 1
+    history = scene.head.get("{scene.project}/handovers")
+    expect history.int_at("rewards.1.number") == 2 and history.int_at("rewards.1.after") == 3
+    expect refusal(scene.withdraw(1)) == "409 not_on_offer"
+
+    expect scene.head.post("{scene.project}/cancellation", `{}`).status() == 200
+    for number in [1, 2] { expect refusal(scene.withdraw(number)) == "409 ended" }
+  })
+}
+
+test "a correction gives or takes a win, even of a reward that was withdrawn after that handover" {
+  main.with_server(() => {
+    scene = fifty_scene()
+    scene.turn(scene.dana, [2])
+    expect scene.withdraw(1).status() == 200 and scene.offer(1, 80).status() == 200
+    expect scene.head.correct(scene.project, 3, [1, 2]).status() == 200
+    expect scene.outcomes() == ["won by dana", "closed"]
+    for number in [1, 2] { expect refusal(scene.withdraw(number)) == "409 not_on_offer" }
+    expect scene.head.correct(scene.project, 3, [2]).status() == 200
+    expect scene.outcomes() == ["closed", "open"]
+
+    kill()
+    start([])
+    expect scene.outcomes() == ["closed", "open"]
+  })
+}
+
+test "a project takes 200 offers, counting those that were withdrawn" {
+  set_time_limit(2m)
+  main.with_server(() => {
+    scene = offered_scene()
+    for number in 1..200 {
+      expect scene.withdraw(number).status() == 200 and scene.offer(1, 150).status() == 200
+    }
+
+    expect refusal(scene.offer(1, 150)) == "409 already_offered"
+    expect scene.withdraw(200).status() == 200
+    expect refusal(scene.offer(2, 150)) == "409 not_broken"
+    expect refusal(scene.offer(1, 150)) == "409 too_many_rewards"
   })
 }

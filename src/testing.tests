@@ -122,6 +122,10 @@ pub fn Person.offer(self, project: Str, check: Int, amount: Int) -> Reply {
   @post("{project}/rewards", json.object().put("check", check).put("amount", amount).finish())
 }
 
+pub fn Person.withdraw_reward(self, project: Str, number: Int) -> Reply {
+  @client.delete("{project}/rewards/{number}")
+}
+
 // Each reward's status in the history, with any winner, such as "closed" or "won by dana".
 pub fn Person.outcomes(self, project: Str) -> List<Text> {
   history = @get("{project}/handovers")
