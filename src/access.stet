@@ -4,6 +4,7 @@ import json { Json }
 import server/http { SignedIn, Staff }
 import server/saved_state { Tx }
 import ./project { Project }
+import ./reward { Amount }
 import ./state { Skills, State }
 
 // The rank is the member's role in server/members, where a higher role includes the lower ones.
@@ -44,6 +45,15 @@ pub fn Viewer.is_insider(self, project: Project) -> Bool {
 
 pub fn Viewer.may_see(self, project: Project) -> Bool {
   @is_insider(project) or project.terms.is_met_by(@skills) or project.claimants().has(@id)
+}
+
+// Returns each check's open reward, unless the viewer is a student who's already barred from it.
+pub fn Viewer.offers_in(self, project: Project) -> List<Amount?> {
+  offers = List.filled_by(project.terms.checks.size, index => project.reward_on(index + 1))
+
+  // Only someone who has had a turn can be barred.
+  if @is_mentor or not project.was_worked_on_by(@id) { return offers }
+  reward.without_barred(offers, @id, project.history)
 }
 
 // A project that the viewer may not see gets 404, as if it didn't exist.

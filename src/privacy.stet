@@ -96,7 +96,7 @@ pub fn showing_a_project_tells_nothing(
   proof {
     if is_hidden and state.projects.row(secret_id) is some(secret) {
       // A project's reply is its terms, its checks and its summary.
-      same_checks(caller.id, secret, other)
+      same_checks(access.viewer_for(state, caller), secret, other)
       same_summary(everyone, access.viewer_for(state, caller), secret_id, secret, other)
     }
   }
@@ -271,10 +271,11 @@ pub proof fn giving_out_tells_no_amount(a: State, b: State, everyone: Members, p
   }
 }
 
-proof fn same_checks(student: Str, a: Project, b: Project) {
-  require look_alike(student, a, b)
+proof fn same_checks(viewer: Viewer, a: Project, b: Project) {
+  require not viewer.is_insider(a), look_alike(viewer.id, a, b)
 
-  claim if projects.check_views(a) returns these and projects.check_views(b) returns those {
+  claim if projects.check_views(viewer, a) returns these
+      and projects.check_views(viewer, b) returns those {
     identical(these, those)
   }
 }

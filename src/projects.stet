@@ -8,6 +8,7 @@ import ./access { Viewer }
 import ./credit
 import ./paging { Wanted }
 import ./project { Project, Status }
+import ./reward { Amount }
 import ./state { database, State }
 import ./terms { Terms, Weight }
 import ./views { Summary }
@@ -20,8 +21,18 @@ pub fn add_routes(edit router: http.Router<Text>) {
   router.with(http.Options { max_body: 400_000 }, group => group.write("POST /projects", post))
 }
 
-// `earned` tells a student, before they claim, that making this check pass would pay them nothing.
-pub data CheckView is Json { number: Int, name: Text, weight: Weight, passing: Bool, earned: Bool }
+// `earned` tells a student, before they claim, that making this check pass would pay them no part
+// of the fee.
+pub data CheckView {
+  number: Int,
+  name: Text,
+  weight: Weight,
+  passing: Bool,
+  earned: Bool,
+  reward: Amount?,
+}
+
+pub CheckView is Json { writes_null = true }
 
 pub data ProjectView is Json {
   summary: Flat<Summary>,
@@ -38,11 +49,11 @@ pub fn view(everyone: Members, viewer: Viewer, id: Str, project: Project) -> Pro
     description: terms.description,
     skills: terms.skills.map(skill => skill),
     claim_window_seconds: terms.claim_window_seconds,
-    checks: check_views(project),
+    checks: check_views(viewer, project),
   }
 }
 
-pub fn check_views(project: Project) -> List<CheckView> {
+pub fn check_views(viewer: Viewer, project: Project) -> List<CheckView> {
   claim result.size == project.terms.checks.size
   claim every index, check in project.terms.checks {
     result[index].number == index + 1
@@ -53,11 +64,19 @@ pub fn check_views(project: Project) -> List<CheckView> {
       and result[index].earned == credit.has_ever_passed(project.history, index + 1)
   }
 
+  offers = viewer.offers_in(project)
   var checks = List<CheckView>()
   for index, check in project.terms.checks {
     number = index + 1
     (passing, earned) = (project.passes(number), project.is_earned(number))
-    checks.push(CheckView { number, name: check.name, weight: check.weight, passing, earned })
+    checks.push(CheckView {
+      number,
+      name: check.name,
+      weight: check.weight,
+      passing,
+      earned,
+      reward: offers[index],
+    })
   }
 
   checks

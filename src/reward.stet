@@ -72,6 +72,21 @@ pub fn wins(rewards: [Reward], history: [Handover]) -> List<Win> {
   won
 }
 
+// `offers` has each check's open reward, if it has one. This hides those that the student couldn't
+// win in the next turn.
+pub fn without_barred(
+  take offers: List<Amount?>,
+  student: Str,
+  history: [Handover],
+) -> List<Amount?> {
+  if offers.all(offer => offer is none) { return offers }
+  changes = credit.changes(history)
+  List.filled_by(offers.size, index => {
+    amount = try offers[index]
+    if is_barred(student, index + 1, history.size, history, changes) { none } else { amount }
+  })
+}
+
 // Whether the student can't win a reward on the check in that turn, which may be the next one.
 // `changes` is passed in because it's slow to work out for every reward.
 fn is_barred(

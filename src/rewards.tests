@@ -38,6 +38,13 @@ fn Scene.withdraw(self, number: Int) -> Reply { @head.withdraw_reward(@project, 
 
 fn Scene.outcomes(self) -> List<Text> { @head.outcomes(@project) }
 
+// The check's `reward` as the member sees it. No other check has one, so it's their `on_offer` too.
+fn Scene.shown_to(self, member: Person, check: Int = 1) -> Text {
+  reward = member.get(@project).json_at("checks.{check - 1}.reward")
+  expect member.get("/projects").int_at("projects.0.on_offer") == (reward.to_int() else 0)
+  reward
+}
+
 test "an offer is answered with the project, and kept in its history with its winner" {
   main.with_server(() => {
     scene = broken_scene()
@@ -215,5 +222,41 @@ test "a project takes 200 offers, counting those that were withdrawn" {
     expect scene.withdraw(200).status() == 200
     expect refusal(scene.offer(2, 150)) == "409 not_broken"
     expect refusal(scene.offer(1, 150)) == "409 too_many_rewards"
+  })
+}
+
+test "an open reward is shown to everyone but a student who's barred from it" {
+  main.with_server(() => {
+    scene = offered_scene()
+    expect [scene.head, scene.amal, scene.bilal, scene.dana].map(member => scene.shown_to(member))
+      == ["150", "150", "null", "150"]
+
+    // Dana breaks check 3, and so can't win by repairing check 1 later.
+    scene.turn(scene.dana, [2])
+    expect scene.outcomes() == ["open"] and scene.shown_to(scene.dana) == "null"
+    _ = scene.head.set_role(scene.bilal, "mentor")
+    expect scene.shown_to(scene.bilal) == "150"
+    scene.turn(scene.dana, [1, 2])
+    expect scene.outcomes() == ["closed"] and scene.shown_to(scene.amal) == "null"
+  })
+}
+
+test "on_offer adds up the rewards that the caller is shown, until the project ends" {
+  main.with_server(() => {
+    scene = new_scene([1, 1, 1])
+    scene.turn(scene.amal, [1, 2, 3])
+    expect scene.head.reopen(scene.project, [3]).status() == 200
+    scene.turn(scene.bilal, [])
+    expect [1, 2, 3].map(check => scene.offer(check, 10.pow(check)).int_at("on_offer"))
+      == [10, 110, 1110]
+    members = [scene.amal, scene.bilal, scene.dana]
+    expect members.map(member => member.get("/projects").int_at("projects.0.on_offer"))
+      == [110, 0, 1110]
+    expect [0, 1, 2].map(i => scene.amal.get(scene.project).json_at("checks.{i}.reward"))
+      == ["10", "100", "null"]
+
+    expect scene.withdraw(2).int_at("on_offer") == 1010
+    expect scene.head.post("{scene.project}/cancellation", `{}`).status() == 200
+    expect scene.shown_to(scene.dana) == "null"
   })
 }

@@ -18,6 +18,7 @@ pub data Summary {
   id: Text,
   title: Text,
   fee: Fee,
+  on_offer: Int,  // The sum of the rewards that the caller is shown.
   status: Status,
   worker: Person?,
   claims: Int,
@@ -34,6 +35,7 @@ pub fn summary(everyone: Members, viewer: Viewer, id: Str, project: Project) -> 
     id,
     title: project.terms.title,
     fee: project.terms.fee,
+    on_offer: viewer.offers_in(project).sum(offer => offer else 0),
     status: project.status(),
     worker: worker.map(student => person(everyone, student)),
     claims: claimants.size,
