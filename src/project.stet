@@ -16,13 +16,15 @@ const max_rewards = 200
 // `students` is in the order that they claimed.
 pub data Claims { students: List<Text>, close_at: Moment }
 
-// The shares are stored, so that a later change to the rules can't alter what someone was owed.
+// The shares and wins are stored, so that a later change to the rules can't alter what someone was
+// owed.
 pub data Acceptance {
   passing: List<CheckNumber>,
   shares: List<Share>,
   review: Review,
   // It's empty in a project that was accepted when a waived check paid nobody.
   waived: List<CheckNumber> = [],
+  wins: List<Win> = [],
 }
 
 // Whether the check's earner, if it has one, was paid for it.
@@ -104,16 +106,42 @@ pub fn Project.shares(self) -> [Share] {
   if @stage is :accepted(acceptance) { acceptance.shares } else { [] }
 }
 
-// What the project owes the student, for claims. It shares no code with `amount_for`.
+// Nor is any reward paid until then.
+pub fn Project.paid_wins(self) -> [Win] {
+  if @stage is :accepted(acceptance) { acceptance.wins } else { [] }
+}
+
+// What the project owes the student, for claims. It shares no code with `pay_for`.
 pub spec fn Project.owes(self, student: Str) -> Int {
+  @owes_of_fee(student) + @owes_in_rewards(student)
+}
+
+pub spec fn Project.owes_of_fee(self, student: Str) -> Int {
   :accepted(acceptance) = @stage else return 0
   acceptance.shares.filter(share => share.student == student).sum(share => share.amount)
 }
 
-pub fn Project.amount_for(self, student: Str) -> Int {
+pub spec fn Project.owes_in_rewards(self, student: Str) -> Int {
+  :accepted(acceptance) = @stage else return 0
+  acceptance.wins.filter(win => win.student == student).sum(win => win.amount)
+}
+
+pub fn Project.pay_for(self, student: Str) -> Int {
   claim result == @owes(student)
 
+  @amount_for(student) + @reward_for(student)
+}
+
+pub fn Project.amount_for(self, student: Str) -> Int {
+  claim result == @owes_of_fee(student)
+
   @shares().sum(share => if share.student == student { share.amount } else { 0 })
+}
+
+pub fn Project.reward_for(self, student: Str) -> Int {
+  claim result == @owes_in_rewards(student)
+
+  @paid_wins().sum(win => if win.student == student { Int(win.amount) } else { 0 })
 }
 
 // Whether the check passed at the latest handover, and hasn't been found failing since.
@@ -137,7 +165,11 @@ pub fn Project.reward_on(self, check: CheckNumber) -> Amount? {
 
 // A cancellation closes every reward, even one that had been won.
 pub fn Project.wins(self) -> List<Win> {
-  if @stage is :canceled(_) { [] } else { reward.wins(@rewards, @history) }
+  match @stage {
+    :accepted(acceptance) => acceptance.wins
+    :canceled(_) => []
+    else => reward.wins(@rewards, @history)
+  }
 }
 
 pub fn Project.claimants(self) -> List<Text> {
@@ -310,8 +342,8 @@ pub fn Project.withdraw_reward(edit self, number: Int, take review: Review) {
   @rewards[number - 1].withdrawal = Withdrawal { after: @history.size, review }
 }
 
-// Divides the fee over the checks that were earned. This can't be undone, so one that wasn't
-// `found` passing has to be named in `waived`.
+// Divides the fee over the checks that were earned, and pays the rewards that were won. This can't
+// be undone, so an earned check that wasn't `found` passing has to be named in `waived`.
 pub fn Project.accept(edit self, found: [CheckNumber], waived: [CheckNumber], take review: Review) {
   claim if succeeds {
     @stage is :accepted(acceptance)
@@ -369,7 +401,8 @@ pub fn Project.accept(edit self, found: [CheckNumber], waived: [CheckNumber], ta
   paid = shares.credits(@terms.checks, @history)
   prove @is_earned(passing[0]) and not paid.is_empty()
   divided = shares.divide(@terms.fee, paid)
-  @stage = :accepted(Acceptance { passing, waived: failing, shares: divided, review })
+  wins = reward.wins(@rewards, @history)
+  @stage = :accepted(Acceptance { passing, waived: failing, shares: divided, wins, review })
 }
 
 // For a client who withdraws. There's no fee, so nobody is paid.

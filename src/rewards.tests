@@ -38,6 +38,22 @@ fn Scene.withdraw(self, number: Int) -> Reply { @head.withdraw_reward(@project, 
 
 fn Scene.outcomes(self) -> List<Text> { @head.outcomes(@project) }
 
+// Each share's `amount` and `reward`, in the order that their students began.
+fn Scene.pay(self) -> List<(Int, Int)> {
+  statement = @head.get("{@project}/shares")
+  List.filled_by(statement.int_at("shares.size"), i => {
+    (statement.int_at("shares.{i}.amount"), statement.int_at("shares.{i}.reward"))
+  })
+}
+
+fn Scene.explanation(self, share: Int) -> Text {
+  @head.get("{@project}/shares").text_at("shares.{share}.explanation")
+}
+
+fn Scene.earnings(self) -> List<Int> {
+  [@amal, @bilal, @dana].map(student => student.get("/me").int_at("earned"))
+}
+
 // The check's `reward` as the member sees it. No other check has one, so it's their `on_offer` too.
 fn Scene.shown_to(self, member: Person, check: Int = 1) -> Text {
   reward = member.get(@project).json_at("checks.{check - 1}.reward")
@@ -258,5 +274,101 @@ test "on_offer adds up the rewards that the caller is shown, until the project e
     expect scene.withdraw(2).int_at("on_offer") == 1010
     expect scene.head.post("{scene.project}/cancellation", `{}`).status() == 200
     expect scene.shown_to(scene.dana) == "null"
+  })
+}
+
+test "a reward is paid at acceptance, on top of the fee, and then counts in who's served first" {
+  main.with_server(() => {
+    scene = offered_scene()
+    Scene { head, dana, project, .. } = scene
+    scene.turn(dana, [1, 2, 3])
+    expect scene.outcomes() == ["won by dana"] and scene.earnings() == [0, 0, 0]
+    expect head.accept(project, [1, 2, 3]).status() == 200
+    expect scene.pay() == [(800, 0), (200, 0), (0, 150)] and scene.earnings() == [800, 200, 150]
+    expect scene.outcomes() == ["won by dana"]
+    expect scene.explanation(2)
+      == "Wasn't the first to pass any accepted check, so the share is 0. Repaired check 1. "
+        + "Won a reward of 150 for check 1. The school pays rewards on top of the fee."
+
+    (omar, small) = (head.enroll("omar"), head.post_project(weighted([1], fee: 100)))
+    head.oversee_turn(small, omar, [1])
+    expect head.accept(small, [1]).status() == 200
+    next = head.post_project(weighted([1]))
+    for student in [dana, omar] { expect student.add_claim(next).status() == 200 }
+    wait(6s)
+    expect head.get(next).text_at("worker.name") == "omar"
+  })
+}
+
+test "whoever broke a check is paid nothing for repairing it" {
+  main.with_server(() => {
+    scene = offered_scene()
+    scene.turn(scene.bilal, [1, 2, 3])
+    expect scene.outcomes() == ["closed"]
+    expect scene.head.accept(scene.project, [1, 2, 3]).status() == 200
+    expect scene.pay() == [(800, 0), (200, 0)] and scene.earnings() == [800, 200, 0]
+    expect scene.explanation(1).ends_with(
+      "Repaired check 1. A repair adds nothing, since a check stays with whoever passed it first."
+    )
+  })
+}
+
+test "a check's earner may win the reward for repairing it, and is paid each once" {
+  main.with_server(() => {
+    scene = offered_scene()
+    scene.turn(scene.amal, [1, 2, 3])
+    expect scene.outcomes() == ["won by amal"]
+    expect scene.head.accept(scene.project, [1, 2, 3]).status() == 200
+    expect scene.pay() == [(800, 150), (200, 0)] and scene.earnings() == [950, 200, 0]
+  })
+}
+
+test "a winner's explanation has each reward, and no word of a repair that added nothing" {
+  main.with_server(() => {
+    scene = new_scene([1, 1, 1])
+    scene.turn(scene.amal, [1, 2, 3])
+    expect scene.head.reopen(scene.project, [1, 2, 3]).status() == 200
+    expect scene.offer(3, 30).status() == 200 and scene.offer(1, 10).status() == 200
+    scene.turn(scene.bilal, [1, 2, 3])
+    expect scene.head.accept(scene.project, [1, 2, 3]).status() == 200
+    expect scene.pay() == [(1000, 0), (0, 40)]
+    expect scene.explanation(1).ends_with(
+      "Repaired checks 1, 2, 3. Won a reward of 30 for check 3. Won a reward of 10 for check 1. "
+        + "The school pays rewards on top of the fee."
+    )
+  })
+}
+
+// Check 2 is sent back twice. Bilal wins its first reward, and its second is open.
+fn twice_reopened_scene() -> Scene {
+  scene = new_scene([1, 1])
+  scene.turn(scene.amal, [1, 2])
+  expect scene.head.reopen(scene.project, [2]).status() == 200
+  expect scene.offer(2, 100).status() == 200
+  expect scene.shown_to(scene.amal, check: 2) == "null"
+  scene.turn(scene.bilal, [1, 2])
+  expect scene.head.reopen(scene.project, [2]).status() == 200
+  expect scene.offer(2, 60).status() == 200
+  expect [scene.amal, scene.bilal, scene.dana].map(student => scene.shown_to(student, check: 2))
+    == ["null", "null", "60"]
+  expect scene.outcomes() == ["won by bilal", "open"]
+  scene
+}
+
+test "acceptance pays a won reward though its check is waived, and closes an open one" {
+  main.with_server(() => {
+    scene = twice_reopened_scene()
+    expect scene.head.accept(scene.project, [1], waived: [2]).status() == 200
+    expect scene.pay() == [(1000, 0), (0, 100)] and scene.earnings() == [1000, 100, 0]
+    expect scene.outcomes() == ["won by bilal", "closed"]
+    expect scene.shown_to(scene.dana, check: 2) == "null"
+  })
+}
+
+test "a cancellation closes every reward, won or not, and pays nobody" {
+  main.with_server(() => {
+    scene = twice_reopened_scene()
+    expect scene.head.post("{scene.project}/cancellation", `{}`).status() == 200
+    expect scene.outcomes() == ["closed", "closed"] and scene.earnings() == [0, 0, 0]
   })
 }

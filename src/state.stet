@@ -19,12 +19,15 @@ pub ProjectIndexes is store.Indexes<Text, Project> {
   fn add_keys(edit self, _id: Text, project: Project) {
     claim every student: Text {
       @paid.has(student)
-        == ((old @paid).has(student) or project.shares().any(share => share.student == student))
+        == ((old @paid).has(student)
+          or project.shares().any(share => share.student == student)
+          or project.paid_wins().any(win => win.student == student))
     }
 
     @claims_close.add(project.claims_close_at())
     if project.worker() is some(student) { @worker.add(student) }
     for share in project.shares() { @paid.add(share.student) }
+    for win in project.paid_wins() { @paid.add(win.student) }
   }
 }
 
@@ -58,7 +61,8 @@ pub spec fn State.total_owed(self, student: Str) -> Int {
   @projects.entries().sum(entry => entry.1.owes(student))
 }
 
-// This is added up from the shares each time, so that there's no second total to get out of step.
+// This is added up from the shares and wins each time, so that there's no second total to get out
+// of step.
 pub fn State.earned_by(self, student: Str) -> Int {
   claim result == @total_owed(student)
 
@@ -68,7 +72,7 @@ pub fn State.earned_by(self, student: Str) -> Int {
     invariant earned == ids[..done].sum(each => @owed_on(each, student))
 
     // `read` borrows the row, where a walk's `value` would copy its whole history.
-    earned += @projects.read(id, project => project.amount_for(student))
+    earned += @projects.read(id, project => project.pay_for(student))
       else panic("an indexed row is there")
   }
 

@@ -4,6 +4,7 @@ import json { Json }
 import server/members { Members }
 import ./credit { CheckNumber, Changes, Handover }
 import ./project { Acceptance, Project }
+import ./reward { Win }
 import ./terms { Fee }
 import ./views { Person }
 
@@ -22,6 +23,7 @@ pub data Statement is Json {
 pub data Explained is Json {
   student: Person,
   amount: Int,
+  reward: Int,  // The total of their rewards, which isn't part of `amount`.
   weight: Int,
   paid_for: List<CheckNumber>,
   lost: List<CheckNumber>,
@@ -68,7 +70,8 @@ pub fn of(everyone: Members, project: Project) -> Statement {
 spec fn Explained.describes(self, project: Project, acceptance: Acceptance) -> Bool {
   student = @student.id
   history = project.history
-  @amount == project.owes(student)
+  @amount == project.owes_of_fee(student)
+    and @reward == project.owes_in_rewards(student)
     and @weight
       == acceptance.shares.filter(share => share.student == student).sum(share => share.weight)
     and every check: CheckNumber {
@@ -170,6 +173,7 @@ fn explain(student: Person, did: Changes, project: Project, acceptance: Acceptan
   var explained = Explained {
     student,
     amount: project.amount_for(student.id),
+    reward: project.reward_for(student.id),
     weight: acceptance.weight_for(student.id),
     paid_for,
     lost,
@@ -216,12 +220,20 @@ fn in_words(share: Explained, fee: Fee, acceptance: Acceptance) -> Text {
 
   if not share.broke.is_empty() { sentences.push("Broke {listed(share.broke)}.") }
   if not share.repaired.is_empty() {
-    sentences.push(
-      "Repaired {listed(share.repaired)}. A repair adds nothing, since a check stays with whoever passed it first."
-    )
+    sentences.push("Repaired {listed(share.repaired)}.")
+    sentences.push(what_repairs_add(acceptance.wins.filter(win => win.student == share.student.id)))
   }
 
   sentences.join(" ")
+}
+
+fn what_repairs_add(wins: [Win]) -> Text {
+  if wins.is_empty() {
+    return "A repair adds nothing, since a check stays with whoever passed it first."
+  }
+
+  won = wins.map(win => "Won a reward of {win.amount} for check {win.check}.").join(" ")
+  "{won} The school pays rewards on top of the fee."
 }
 
 fn rounding(share: Explained, fee: Fee, passing_weight: Int) -> Str {

@@ -51,6 +51,10 @@ def wait_for_window(head, project):
         time.sleep(0.2)
 
 
+def with_no_rewards(statement):
+    return dict(statement, shares=[dict(share, reward=0) for share in statement["shares"]])
+
+
 def write_first(folder):
     head = enter("/login", "head")
     amal, bilal, mona = [enter("/join", name) for name in ["amal", "bilal", "mona"]]
@@ -82,7 +86,7 @@ def check_first(folder):
     head, amal, bilal, mona = [enter("/login", name) for name in ["head", "amal", "bilal", "mona"]]
 
     statement = call(amal, "GET", projects["accepted"] + "/shares")
-    assert statement == saved["statement"], statement
+    assert statement == with_no_rewards(saved["statement"]), statement
     assert [(share["amount"], share["lost"]) for share in statement["shares"]] == [(0, [1]), (1000, [])]
     assert [call(student, "GET", "/me")["earned"] for student in [amal, bilal]] == [0, 1000]
 
@@ -125,7 +129,7 @@ def check_second(folder):
     amal, bilal, dana = [enter("/login", name) for name in ["amal", "bilal", "dana"]]
 
     statement = call(dana, "GET", saved["project"] + "/shares")
-    assert statement == saved["statement"], statement
+    assert statement == with_no_rewards(saved["statement"]), statement
     history = call(dana, "GET", saved["project"] + "/handovers")
     assert history == dict(saved["history"], rewards=[]), history
     assert [call(student, "GET", "/me")["earned"] for student in [amal, bilal, dana]] == [800, 200, 0]
