@@ -1,15 +1,26 @@
 // Runs generated rounds of work on the real server, beside a plain model that calls none of its
 // code. The model tracks an owner for each check as it goes, and hands out a fee unit by unit.
+// ledger.tests has its rewards.
 import json
 import random
 import server/scenarios { kill, start, wait }
+import ./ledger { Ledger }
 import ./testing { Person, log_in, shop }
 
 pub type Student = amal | bilal | dana
 pub type SmallFee = Int where 1 <= it <= 30
 
 // Students claim in this order, one of them takes a turn, and it ends with these results.
-pub data Round { claimants: [Student; 2], results: [Bool; 3], then: Sequel }
+// A mentor sees to each check's reward `before` the sequel and `after` it.
+pub data Round {
+  claimants: [Student; 2],
+  results: [Bool; 3],
+  then: Sequel,
+  before: [Funding; 3],
+  after: [Funding; 3],
+}
+
+pub type Funding = leave | offer(SmallFee) | withdraw
 
 // With `send_back`, the turn passes every check, and it's the client who then finds the results.
 pub type Sequel = go_on | correct([Bool; 3]) | send_back | accept(next_fee: SmallFee) | crash
@@ -23,6 +34,7 @@ data Model {
   fee: Int,
   owners: List<Student?> = [none, none, none],
   passing: [Bool; 3] = [false; 3],
+  ledger: Ledger = Ledger {},
 }
 
 fn Model.broken_by(self, results: [Bool; 3]) -> List<Int> {
@@ -42,6 +54,7 @@ fn Model.record(edit self, student: Student, results: [Bool; 3]) {
 
 // Each unit goes to whoever is furthest below their exact part, or on a tie, has the first check.
 fn Model.pay(edit self) {
+  for student in Student.all { @earned[Int(student)] += @ledger.play().won_by(student.name) }
   whole = [0, 1, 2].sum(check => if @owners[check] is none { 0 } else { weights[check] })
   var owed = [0; 3]
   for check, owner in @owners {
@@ -52,6 +65,37 @@ fn Model.pay(edit self) {
     student = @owners.filter_map(owner => owner).min_by(each => -owed[Int(each)]) else return
     owed[Int(student)] -= whole
     @earned[Int(student)] += 1
+  }
+}
+
+fn Model.fund(edit self, head: Person, project: Str, funding: [Funding; 3]) {
+  for check, wanted in funding {
+    now = @ledger.play()
+    match wanted {
+      :leave => {}
+      :offer(amount) => {
+        status = head.offer(project, check + 1, amount).status()
+        expect status == if now.takes_offer(check) { 200 } else { 409 }
+        if status == 200 { @ledger.events.push(:offer(check, amount)) }
+      }
+      :withdraw => {
+        index = now.prizes.find_last_where(prize => prize.check == check) else continue
+        status = head.withdraw_reward(project, index + 1).status()
+        expect status == if now.prizes[index].is_open { 200 } else { 409 }
+        if status == 200 { @ledger.events.push(:withdrawal(index)) }
+      }
+    }
+  }
+}
+
+fn Model.compare_rewards(self, head: Person, students: [Person], project: Str) {
+  now = @ledger.play()
+  expect head.outcomes(project) == now.outcomes()
+  for student in Student.all {
+    shown = students[Int(student)].get(project)
+    for check in 0..3 {
+      expect shown.json_at("checks.{check}.reward").to_int() == now.shown_to(student.name, check)
+    }
   }
 }
 
@@ -87,9 +131,12 @@ pub fn compare(rounds: [Round], first_fee: Int) {
     handover = Sent { worker, results, number: if is_back { turns } else { none } }
     expect handover.send(head, students, project) == 200
     sent.push(handover)
+    model.ledger.events.push(:handover(worker.name, results))
+    model.fund(head, project, round.before)
     if round.then is :correct(corrected) {
       results = corrected
       expect head.correct(project, turns, numbers(results)).status() == 200
+      model.ledger.correct(results)
     }
 
     history = head.get("{project}/handovers")
@@ -103,13 +150,16 @@ pub fn compare(rounds: [Round], first_fee: Int) {
       expect head.reopen(project, failures(results)).status() == 200
       expect head.correct(project, turns, numbers(results)).status() == 409
       model.passing = results
+      model.ledger.events.push(:reopening(results))
     }
 
+    model.fund(head, project, round.after)
     if round.then is :crash {
       kill()
       start([])
     }
 
+    model.compare_rewards(head, students, project)
     if round.then is :accept(_) or not results.has(false) {
       status = head.accept(project, numbers(results), waived: failures(results)).status()
       expect status == if results.has(true) { 200 } else { 409 }
@@ -132,7 +182,7 @@ pub fn compare(rounds: [Round], first_fee: Int) {
 
 // Generated lists are short, so these make one long history, the same each time.
 pub fn many_rounds(count: Size) -> List<Round> {
-  var rng = random.new(7), rounds = List<Round>()
+  var rng = random.new(7), funder = random.new(8), rounds = List<Round>()
   for _ in 0..count {
     then: Sequel = match rng.below(10) {
       0 => :correct(any_results(edit rng))
@@ -143,7 +193,8 @@ pub fn many_rounds(count: Size) -> List<Round> {
     }
 
     claimants = [Student.all[rng.below(3)], Student.all[rng.below(3)]]
-    rounds.push(Round { claimants, results: any_results(edit rng), then })
+    (before, after) = (any_funding(edit funder), any_funding(edit funder))
+    rounds.push(Round { claimants, results: any_results(edit rng), then, before, after })
   }
 
   rounds
@@ -151,4 +202,14 @@ pub fn many_rounds(count: Size) -> List<Round> {
 
 fn any_results(edit rng: random.Rng) -> [Bool; 3] {
   [rng.below(2) == 0, rng.below(2) == 0, rng.below(2) == 0]
+}
+
+fn any_funding(edit rng: random.Rng) -> [Funding; 3] {
+  var funding = [Funding.leave; 3]
+  for edit each in funding {
+    roll = rng.below(6)
+    if roll == 0 { each = :withdraw } else if roll < 4 { each = :offer(1 + rng.below(30)) }
+  }
+
+  funding
 }
