@@ -43,6 +43,29 @@ test "whatever fails, an acknowledged step is kept, and a retry pays nobody twic
   })
 }
 
+test "whatever fails, an acknowledged offer is kept, and a retry doesn't offer it twice" {
+  set_time_limit(5m)
+  with_server(() => {
+    head = log_in("head")
+    (amal, dana, project) = (head.enroll("amal"), head.enroll("dana"), head.post_project(shop))
+    head.oversee_turn(project, amal, [1, 2, 3])
+    expect head.reopen(project, [1]).status() == 200 and head.offer(project, 1, 50).status() == 200
+    (withdrawing, offering) = (head.with_key("withdraw"), head.with_key("offer"))
+    (withdrawn, offered) =
+      simulate(() => (withdrawing.withdraw_reward(project, 1), offering.offer(project, 1, 80)))
+
+    if withdrawn.end is :status(200) { expect head.outcomes(project)[0] == "closed" }
+    if offered.end is :status(200) { expect head.outcomes(project) == ["closed", "open"] }
+
+    expect withdrawing.withdraw_reward(project, 1).status() == 200
+    expect offering.offer(project, 1, 80).status() == 200
+    head.oversee_turn(project, dana, [1, 2, 3])
+    expect head.accept(project, [1, 2, 3]).status() == 200
+    expect head.outcomes(project) == ["closed", "won by dana"]
+    expect dana.get("/me").int_at("earned") == 80
+  })
+}
+
 // Makes each kind of write to a project, under a key of its own, and returns the replies' bodies.
 fn keyed_writes(head: Person, amal: Person) -> List<Text> {
   posts = ["post", "post another"].map(key => head.with_key(key).post("/projects", shop))

@@ -93,6 +93,37 @@ test "a student who can see a project, but didn't work on it, can't tell how its
   })
 }
 
+// Bilal breaks Amal's check, a reward is offered on it, and the third student repairs it.
+fn rewarded_repair(head: Person, project: Str, amal: Person, bilal: Person, third: Person) {
+  head.oversee_turn(project, amal, [1])
+  head.oversee_turn(project, bilal, [2])
+  expect head.offer(project, 1, 150).status() == 200
+  head.oversee_turn(project, third, [1, 2])
+}
+
+test "a student who didn't work on a project can't tell whether anyone won its reward" {
+  set_time_limit(5m)
+  two_worlds.run(main.with_server, worlds => {
+    head = log_in("head")
+    (amal, bilal, dana) = (head.enroll("amal"), head.enroll("bilal"), enroll_outsider(head, "dana"))
+    (unfinished, accepted) = (head.post_project(shop), head.post_project(shop))
+    _ = worlds.secretly_either(
+      owner: amal.client,
+      outsiders: [dana.client],
+      () => {
+        for project in [unfinished, accepted] { rewarded_repair(head, project, amal, bilal, amal) }
+        head.accept(accepted, [1, 2])
+      },
+      () => {
+        for project in [unfinished, accepted] { rewarded_repair(head, project, amal, bilal, bilal) }
+        head.accept(accepted, [1, 2])
+      },
+    )
+
+    worlds.also_get(pages)
+  })
+}
+
 test "a claimant who loses can't tell which of the others has earned least" {
   set_time_limit(5m)
   two_worlds.run(main.with_server, worlds => {

@@ -209,6 +209,22 @@ test "a reward is withdrawn while it's open, between turns, and with no claim wa
   })
 }
 
+test "a claim and a withdrawal that arrive together never leave the claimant misled" {
+  main.with_server(() => {
+    scene = offered_scene()
+    replies = simulate(only: [], () => tasks.map_index(2, i => {
+      if i == 0 { scene.dana.add_claim(scene.project) } else { scene.withdraw(1) }
+    }))
+
+    if replies[1].status() == 200 {
+      expect replies[0].int_at("on_offer") == 0 and scene.outcomes() == ["closed"]
+    } else {
+      expect refusal(replies[1]) == "409 claims_waiting"
+      expect replies[0].int_at("on_offer") == 150 and scene.outcomes() == ["open"]
+    }
+  })
+}
+
 test "a correction gives or takes a win, even of a reward that was withdrawn after that handover" {
   main.with_server(() => {
     scene = fifty_scene()
