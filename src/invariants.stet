@@ -3,6 +3,7 @@
 import server/members { Members }
 import ./credit { Handover }
 import ./project { Project }
+import ./reward { Reward }
 import ./shares
 import ./state { State }
 
@@ -44,6 +45,39 @@ pub fn credits_the_worker(was: Project, now: Project) -> Bool {
   }
 }
 
+// Rewards only change between turns, in a step of their own. One is never removed, and its only
+// edit is to be withdrawn, while it's open and nobody has a claim.
+pub fn keeps_rewards(was: Project, now: Project) -> Bool {
+  now.rewards == was.rewards
+    or (was.worker() is none
+      and now.stage == was.stage
+      and now.history == was.history
+      and now.rewards.size >= was.rewards.size
+      and every index, each in now.rewards {
+        if was.rewards.get(index) is some(earlier) {
+          each == earlier or is_withdrawn(was, earlier, each)
+        } else {
+          is_offered(was, each)
+        }
+      })
+}
+
+// Neither an offer nor a withdrawal is backdated, since that could give or take a win.
+fn is_offered(project: Project, new: Reward) -> Bool {
+  project.is_earned(new.check)
+    and not project.passes(new.check)
+    and new.after == project.history.size
+    and new.follows_reopening == (project.history.last()?.reopening is not none)
+    and new.withdrawal is none
+}
+
+fn is_withdrawn(project: Project, was: Reward, now: Reward) -> Bool {
+  was.is_open(project.history)
+    and project.claimants().is_empty()
+    and now.withdrawal?.after == some(project.history.size)
+    and now == Reward { ..was, withdrawal: now.withdrawal }
+}
+
 pub fn adds_up(now: Project) -> Bool {
   :accepted(acceptance) = now.stage else return true
   acceptance.shares.sum(share => share.amount) == now.terms.fee
@@ -60,8 +94,14 @@ pub fn pays_the_earners(now: Project) -> Bool {
     and paid.all(each => acceptance.passing.has(each.check) or acceptance.waived.has(each.check))
 }
 
+// This ties what's stored to the claims in reward.stet.
+pub fn pays_the_winners(now: Project) -> Bool {
+  :accepted(acceptance) = now.stage else return true
+  acceptance.wins == reward.wins(now.rewards, now.history)
+}
+
 pub fn is_judged_impartially(was: Project, now: Project, by: Str, is_mentor: Bool) -> Bool {
-  is_judged = now.history != was.history or has_ended(now)
+  is_judged = now.history != was.history or now.rewards != was.rewards or has_ended(now)
   not is_judged
     or (is_mentor
       and was.worker() != some(by)
@@ -83,6 +123,17 @@ fn judges_are_among(these: [Handover], those: [Handover], besides: Str?) -> Bool
     handover.judges().all(judge => {
       besides == some(judge) or (those.get(turn) is some(other) and other.judges().has(judge))
     })
+  }
+}
+
+// The same goes for whoever offers or withdraws a reward. `keeps_rewards` allows no other edit.
+pub fn remembers_who_set_rewards(was: Project, now: Project, by: Str) -> Bool {
+  every index, each in now.rewards {
+    if was.rewards.get(index) is some(earlier) {
+      each == earlier or (each.withdrawal is some(withdrawal) and withdrawal.review.mentor == by)
+    } else {
+      each.review.mentor == by
+    }
   }
 }
 

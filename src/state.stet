@@ -121,7 +121,11 @@ pub State is saved_state.Stored {
 
     // The rules below are about edits, so this stops a new project from getting around them.
     fresh = projects.all_changes(before.projects, (_, was, now) => {
-      was is not none or (now is some(new) and new.stage is :open and new.history.is_empty())
+      was is not none
+        or (now is some(new)
+          and new.stage is :open
+          and new.history.is_empty()
+          and new.rewards.is_empty())
     })
 
     kept_fresh = tx.keeps_rule("a project starts open, with no history", fresh)
@@ -142,6 +146,10 @@ pub State is saved_state.Stored {
     kept_credited = tx.keeps_rule("a turn ends with its student's handover", credited)
     proved require kept_credited
 
+    rewards = all_edits(before, after, invariants.keeps_rewards)
+    kept_rewards = tx.keeps_rule("a reward is only offered or withdrawn, between turns", rewards)
+    proved require kept_rewards
+
     adds_up = all_edits(before, after, (_, now) => invariants.adds_up(now))
     kept_adds_up = tx.keeps_rule("the shares add up to the fee", adds_up)
     proved require kept_adds_up
@@ -149,6 +157,10 @@ pub State is saved_state.Stored {
     earned = all_edits(before, after, (_, now) => invariants.pays_the_earners(now))
     kept_earned = tx.keeps_rule("the shares go to those who earned the checks", earned)
     proved require kept_earned
+
+    won = all_edits(before, after, (_, now) => invariants.pays_the_winners(now))
+    kept_won = tx.keeps_rule("the rewards go to those who won them", won)
+    proved require kept_won
 
     impartial = all_edits(before, after, (was, now) => {
       invariants.is_judged_impartially(was, now, tx.user_id, is_mentor)
@@ -158,8 +170,11 @@ pub State is saved_state.Stored {
       tx.keeps_rule("only a mentor who didn't work on it judges a project", impartial)
     proved require kept_impartial
 
-    judges =
-      all_edits(before, after, (was, now) => invariants.remembers_its_judges(was, now, tx.user_id))
+    judges = all_edits(before, after, (was, now) => {
+      invariants.remembers_its_judges(was, now, tx.user_id)
+        and invariants.remembers_who_set_rewards(was, now, tx.user_id)
+    })
+
     kept_judges = tx.keeps_rule("a project remembers just who has judged it", judges)
     proved require kept_judges
 

@@ -1,13 +1,16 @@
 // These tests break each rule in `State.rules` on purpose. The routes never do, so nothing else
 // would notice if a rule were weakened or removed.
 import server/members
-import ./credit { Reopening, Review }
+import ./credit { Handover, Reopening, Review }
 import ./project { Acceptance, Claims, Stage }
+import ./reward { Reward, Win, Withdrawal }
 import ./shares { Share }
 import ./terms { Check, Terms }
 import ./testing { turn }
 
 const review = Review { mentor: "maha", at: Moment.epoch() }
+
+const offered = Reward { check: 1, amount: 150, review, after: 2, follows_reopening: false }
 
 // Amal has earned the first check, and Bilal the second.
 fn shop(take stage: Stage) -> Project {
@@ -51,6 +54,9 @@ test "only a mentor records skills or posts a project, which starts with no hist
   expect broken_by("maha", :mentor, :open, state => state.projects.put("new", shop(:open)))
     .contains("no history")
   expect broken_by("maha", :mentor, :open, state => state.projects.put("new", fresh)) == ""
+  funded = Project { ..fresh, rewards: [offered] }
+  expect broken_by("maha", :mentor, :open, state => state.projects.put("new", funded))
+    .contains("no history")
 }
 
 test "a project isn't removed or repriced, nor reopened once it has ended" {
@@ -116,6 +122,13 @@ test "a judge isn't given a turn" {
   expect broken.contains("they judged")
 }
 
+test "a judge who already has a turn may finish it" {
+  expect broken_in_shop(:in_progress("maha"), shop => {
+    shop.stage = :open
+    shop.history.push(Handover { ..turn("maha", [1]), review: Review { ..review, mentor: "nour" } })
+  }, "nour") == ""
+}
+
 test "an acceptance can't take a check out of the latest handover" {
   shares: List<Share> = [Share { student: "amal", weight: 1, amount: 100 }]
   broken = broken_in_shop(:open, shop => {
@@ -170,6 +183,87 @@ test "a check that's paid for is stored as passing or waived" {
     broken = broken_in_shop(:open, shop => shop.stage = :accepted(acceptance))
     expect broken.contains("earned") == (waived == 2)
   }
+}
+
+// Bilal has broken Amal's check, and Maha has offered 150 on it.
+fn funded_shop(take stage: Stage = :open) -> Project {
+  var project = shop(stage)
+  project.history[1].passing = [2]
+  project.rewards.push(offered)
+  project
+}
+
+// Returns the first rule that a mentor's edit of the project breaks, or "".
+fn broken_in(project: Project, make_edit: fn(edit Project), mentor: Str = "maha") -> Text {
+  var before = State {}
+  before.projects.put("shop", project)
+  var after = copy before, tx = saved_state.fake_tx(mentor, Moment.epoch(), Role.mentor.rank)
+  _ = after.projects.update("shop", make_edit)
+  saved_state.run_rules(before, after, edit tx)
+  tx.broken_rule?.text() else ""
+}
+
+test "a reward is offered between turns, on a broken check, as of now and in its mentor's name" {
+  bare = Project { ..funded_shop(), rewards: [] }
+  expect broken_in(bare, shop => shop.rewards.push(offered)) == ""
+  expect broken_in(bare, shop => shop.rewards.push(offered), "amal").contains("judges")
+  expect broken_in(bare, shop => shop.rewards.push(offered), "nour").contains("remembers")
+  expect broken_in(
+    Project { ..bare, stage: :in_progress("dana") },
+    shop => shop.rewards.push(offered),
+  ).contains("offered")
+  for wrong in [
+    Reward { ..offered, check: 2 },
+    Reward { ..offered, check: 3 },
+    Reward { ..offered, after: 1 },
+    Reward { ..offered, follows_reopening: true },
+  ] {
+    expect broken_in(bare, shop => shop.rewards.push(wrong)).contains("offered")
+  }
+}
+
+fn withdraw(edit project: Project) {
+  project.rewards[0].withdrawal = Withdrawal { after: project.history.size, review }
+}
+
+// Dana has then won the reward.
+fn repaired_shop() -> Project {
+  var project = funded_shop()
+  project.history.push(turn("dana", [1, 2]))
+  project
+}
+
+test "a reward's only edit is to be withdrawn, as of now, while it's open and unclaimed" {
+  expect broken_in(funded_shop(), shop => withdraw(edit shop)) == ""
+  expect broken_in(funded_shop(), shop => withdraw(edit shop), "nour").contains("remembers")
+  expect broken_in(funded_shop(), shop => shop.rewards.clear()).contains("withdrawn")
+  expect broken_in(funded_shop(), shop => shop.rewards[0].amount = 1).contains("withdrawn")
+  expect broken_in(funded_shop(), shop => shop.rewards[0].withdrawal = Withdrawal {
+    after: 1,
+    review,
+  }).contains("withdrawn")
+
+  for project in [
+    funded_shop(claimed(["dana"])),
+    funded_shop(:in_progress("dana")),
+    repaired_shop(),
+  ] {
+    expect broken_in(project, shop => withdraw(edit shop)).contains("withdrawn")
+  }
+}
+
+fn broken_by_paying(take wins: List<Win>) -> Text {
+  :accepted(even) = accepted(50, 50) else panic("that's an acceptance")
+  broken_in(repaired_shop(), shop => shop.stage = :accepted(Acceptance { ..even, wins }))
+}
+
+test "an acceptance pays each won reward to its winner, in full and once" {
+  win = Win { number: 1, check: 1, amount: 150, student: "dana" }
+  expect broken_by_paying([win]) == ""
+  expect broken_by_paying([]).contains("won")
+  expect broken_by_paying([win, win]).contains("won")
+  expect broken_by_paying([Win { ..win, amount: 149 }]).contains("won")
+  expect broken_by_paying([Win { ..win, student: "bilal" }]).contains("won")
 }
 
 // Replaces each student's name by their id, which isn't known until they've joined.
