@@ -12,7 +12,7 @@ import urllib.error
 import urllib.request
 
 TURNS = int(sys.argv[1]) if len(sys.argv) > 1 else 3
-FEE, CHECKS, MAX_HANDOVERS = 10**12, 200, 200
+FEE, REWARD, CHECKS, MAX_HANDOVERS = 10**12, 10**12, 200, 200
 PASSWORD = "a long password"
 slowest = (0, "")
 
@@ -53,6 +53,10 @@ def end_turn(head, student, project, number, passing):
     call(head, "POST", project + "/handovers", handover)
 
 
+def offer(head, project, check):
+    return call(head, "POST", project + "/rewards", {"check": check, "amount": REWARD, "note": text(2000)})
+
+
 server = start()
 try:
     head = call(None, "POST", "/login", {"name": "head", "password": PASSWORD})
@@ -65,24 +69,39 @@ try:
         "checks": [{"name": text(200), "weight": 10**6}] * CHECKS,
         "claim_window_seconds": 1,
     }
-    project, sent_back = ["/projects/" + call(head, "POST", "/projects", terms)["id"] for _ in range(2)]
+    project, sent_back, funded = ["/projects/" + call(head, "POST", "/projects", terms)["id"] for _ in range(3)]
     every_check = list(range(1, CHECKS + 1))
+    failing, passing = every_check[:CHECKS // 2], every_check[CHECKS // 2:]
 
     students = []
     for turn in range(1, TURNS + 1):
         student = call(None, "POST", "/join", {"name": f"student{turn}", "password": PASSWORD})
         call(head, "PUT", f"/members/{student['id']}/skills", {"skills": skills})
         students.append(student)
-        for each in [project, sent_back]:
+        for each in [project, sent_back, funded]:
             call(student, "PUT", each + "/claim")
 
         # Each student gains one check, breaks the one before it, and repairs the one before that.
         end_turn(head, student, project, turn, [n for n in range(1, turn + 1) if n != turn - 1])
 
-        # Each also finishes the other project, which is corrected and sent back.
+        # Each also finishes the second project, which is corrected and sent back with a reward for the next.
         end_turn(head, student, sent_back, turn, every_check)
         call(head, "PUT", f"{sent_back}/handovers/{turn}", {"passing": every_check, "note": text(2000)})
         call(head, "POST", sent_back + "/reopening", {"failing": every_check, "note": text(2000)})
+        offer(head, sent_back, turn)
+
+        # The third takes all 200 offers at once, and half stay open until its last turn. Those are the
+        # slowest to follow.
+        end_turn(head, student, funded, turn, every_check if turn in [1, TURNS] else passing)
+        if turn == 1:
+            call(head, "POST", funded + "/reopening", {"failing": failing})
+            for check in failing:
+                offer(head, funded, check)
+                call(head, "DELETE", f"{funded}/rewards/{2 * check - 1}")
+                offer(head, funded, check)
+        elif turn < TURNS:
+            assert call(student, "GET", "/projects")["projects"][0]["on_offer"] == len(failing) * REWARD
+            assert call(students[0], "GET", funded)["on_offer"] == 0
 
     if TURNS == MAX_HANDOVERS:
         try:
@@ -93,6 +112,7 @@ try:
 
     call(head, "POST", project + "/acceptance", {"passing": list(range(1, TURNS + 1))})
     call(head, "POST", sent_back + "/acceptance", {"passing": [1], "waived": every_check[1:]})
+    call(head, "POST", funded + "/acceptance", {"passing": every_check})
     server.kill()
     server.wait()
     server = start()
@@ -101,7 +121,11 @@ try:
     assert [share["amount"] for share in call(head, "GET", project + "/shares")["shares"]] == expected
     assert call(head, "GET", sent_back + "/shares")["shares"][0]["paid_for"] == every_check
     assert len(call(head, "GET", sent_back + "/handovers")["reopenings"]) == TURNS
-    expected[0] += FEE
+    assert call(head, "GET", funded + "/shares")["shares"][-1]["reward"] == len(failing) * REWARD
+    statuses = [reward["status"] for reward in call(head, "GET", funded + "/handovers")["rewards"]]
+    assert statuses == ["closed", "won"] * len(failing)
+    expected = [expected[0] + 2 * FEE] + [share + REWARD for share in expected[1:]]
+    expected[-1] += len(failing) * REWARD
     assert [call(student, "GET", "/me")["earned"] for student in students] == expected
     assert len(call(head, "GET", project + "/handovers")["handovers"]) == TURNS
     assert call(head, "GET", "/members?limit=200")["members"][1]["earned"] == expected[0]
