@@ -49,11 +49,32 @@ pub fn Viewer.may_see(self, project: Project) -> Bool {
 
 // Returns each check's open reward, unless the viewer is a student who's already barred from it.
 pub fn Viewer.offers_in(self, project: Project) -> List<Amount?> {
+  claim result.size == project.terms.checks.size and every index, offer in result {
+    offer == if @is_barred(project, index + 1) { none } else { project.open_amount(index + 1) }
+  }
+
   offers = List.filled_by(project.terms.checks.size, index => project.reward_on(index + 1))
 
   // Only someone who has had a turn can be barred.
   if @is_mentor or not project.was_worked_on_by(@id) { return offers }
   reward.without_barred(offers, @id, project.history)
+}
+
+pub spec fn Viewer.is_barred(self, project: Project, check: Int) -> Bool {
+  not @is_mentor and reward.has_bar(@id, check, project.history.size, project.history)
+}
+
+pub fn Viewer.total_offered(self, project: Project) -> Int {
+  claim if not project.was_worked_on_by(@id) {
+    result
+      == if project.stage is :accepted(_) | :canceled(_) {
+        0
+      } else {
+        reward.open_total(project.rewards, project.history, project.terms.checks.size)
+      }
+  }
+
+  @offers_in(project).sum(offer => offer else 0)
 }
 
 // A project that the viewer may not see gets 404, as if it didn't exist.

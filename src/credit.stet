@@ -147,7 +147,7 @@ pub data Changes {
   repaired: List<CheckNumber> = [],
 }
 
-spec fn passes_at(history: [Handover], turn: Int, check: CheckNumber) -> Bool {
+pub spec fn passes_at(history: [Handover], turn: Int, check: CheckNumber) -> Bool {
   0 <= turn < history.size and history[turn].passing.has(check)
 }
 

@@ -78,6 +78,28 @@ fn is_withdrawn(project: Project, was: Reward, now: Reward) -> Bool {
     and now == Reward { ..was, withdrawal: now.withdrawal }
 }
 
+// No change that the rules allow alters a reward that was won at a final handover, or its winner.
+// That handover stays final, so the same goes for any number of changes.
+pub proof fn a_final_win_stays(was: Project, now: Project, index: Size, turn: Size) {
+  require keeps_terms_and_ending(was, now), keeps_history(was, now)
+  require credits_the_worker(was, now), keeps_rewards(was, now)
+  require index < was.rewards.size, was.rewards[index].is_won_at(was.history, turn)
+  require is_final(was, turn)
+
+  claim now.rewards.get(index) == some(was.rewards[index])
+  claim is_final(now, turn) and now.history[turn].student == was.history[turn].student
+  claim was.rewards[index].is_won_at(now.history, turn)
+
+  reward.later_turns_move_no_win(was.rewards[index], was.history, now.history, turn)
+}
+
+spec fn is_final(project: Project, turn: Size) -> Bool {
+  turn < project.history.size
+    and (turn + 1 < project.history.size
+      or project.history[turn].reopening is not none
+      or project.stage is :in_progress(_) | :handed_in(_, _) | :accepted(_) | :canceled(_))
+}
+
 pub fn adds_up(now: Project) -> Bool {
   :accepted(acceptance) = now.stage else return true
   acceptance.shares.sum(share => share.amount) == now.terms.fee
@@ -180,8 +202,9 @@ pub fn keeps_others_claims(
 }
 
 // A complete project drops its claims and takes no more, so it mustn't have work left.
-pub fn is_only_complete_when_done(now: Project) -> Bool {
+pub fn is_only_complete_when_done(was: Project, now: Project) -> Bool {
   now.stage is not :complete
+    or (was.stage is :complete and now.history == was.history)
     or (now.history.last() is some(latest)
       and latest.reopening is none
       and every check in 1..=now.terms.checks.size { latest.passing.has(check) })

@@ -14,6 +14,7 @@ import ./people
 import ./project { Project, Status }
 import ./projects
 import ./queue
+import ./reward { Reward }
 import ./state { State }
 import ./views
 
@@ -21,13 +22,14 @@ import ./views
 spec fn is_outsider(student: Str, project: Project) -> Bool {
   (every handover in project.history { handover.student != student }) and match project.stage {
     :in_progress(worker) | :handed_in(worker, _) => worker != student
-    :accepted(acceptance) => every share in acceptance.shares { share.student != student }
+    :accepted(acceptance) => (every share in acceptance.shares { share.student != student })
+      and every win in acceptance.wins { win.student != student }
     :open | :claimed(_) | :complete | :canceled(_) => true
   }
 }
 
 // All that an outsider may know of a project is the same in both. Its workers, its other claimants,
-// its other judges, its notes, the checks that were accepted and every share may differ.
+// its other judges, its notes, the checks that were accepted, every share and every win may differ.
 spec fn look_alike(student: Str, a: Project, b: Project) -> Bool {
   is_outsider(student, a)
     and is_outsider(student, b)
@@ -38,6 +40,7 @@ spec fn look_alike(student: Str, a: Project, b: Project) -> Bool {
       handover.passing == b.history[turn].passing
         and handover.reopening?.failing == b.history[turn].reopening?.failing
     })
+    and have_same_terms(a.rewards, b.rewards)
     and match a.stage {
       :open => b.stage is :open
       :claimed(these) => b.stage is :claimed(those)
@@ -51,6 +54,19 @@ spec fn look_alike(student: Str, a: Project, b: Project) -> Bool {
       :accepted(_) => b.stage is :accepted(_)
       :canceled(_) => b.stage is :canceled(_)
     }
+}
+
+spec fn have_same_terms(these: [Reward], those: [Reward]) -> Bool {
+  opaque
+
+  these.size == those.size and every index, this in these {
+    that = those[index]
+    this.check == that.check
+      and this.amount == that.amount
+      and this.after == that.after
+      and this.follows_reopening == that.follows_reopening
+      and (this.withdrawal is none) == (that.withdrawal is none)
+  }
 }
 
 // Whether a student mustn't notice if the project `secret_id` is swapped for `other`.
@@ -154,6 +170,10 @@ pub fn a_listing_tells_nothing(
   claim result
 
   spec is_hidden = caller.role == Role.student.rank and look_alike(caller.id, secret, other)
+  proof {
+    if is_hidden { same_rewards(caller.id, secret, other) }
+  }
+
   viewer = access.viewer_for(state, caller)
   before = projects.listing(everyone, viewer, wanted, id, secret)
   after = projects.listing(everyone, viewer, wanted, id, other)
@@ -169,6 +189,13 @@ pub fn my_earnings_tell_nothing(
   claim result
 
   spec is_hidden = is_hidden_swap(state, member.id, member.role, secret_id, other)
+  proof {
+    if is_hidden and state.projects.row(secret_id) is some(secret) {
+      owes_an_outsider_nothing(member.id, secret)
+      owes_an_outsider_nothing(member.id, other)
+    }
+  }
+
   before = people.view(state, member)
   state.projects.put(secret_id, other)
   after = people.view(state, member)
@@ -185,6 +212,14 @@ pub fn a_claim_tells_nothing(
   claim result
 
   spec is_hidden = is_hidden_swap(state, tx.user_id, tx.role, secret_id, other)
+  proof {
+    if is_hidden and state.projects.row(secret_id) is some(secret) {
+      prove secret.claimants().has(tx.user_id) == other.claimants().has(tx.user_id)
+      prove not secret.was_worked_on_by(tx.user_id) and not other.was_worked_on_by(tx.user_id)
+      same_rewards(tx.user_id, secret, other)
+    }
+  }
+
   before = trial(state, draft => claims.add_in(edit draft, tx, id))
   state.projects.put(secret_id, other)
   after = trial(state, draft => claims.add_in(edit draft, tx, id))
@@ -210,6 +245,12 @@ pub fn a_withdrawal_tells_nothing(
         == these.students.size - these.students.count(each => each == tx.user_id)
       prove those.students.filter(each => each != tx.user_id).size
         == those.students.size - those.students.count(each => each == tx.user_id)
+    }
+  }
+
+  proof {
+    if is_hidden and state.projects.row(secret_id) is some(secret) {
+      same_rewards(tx.user_id, secret, other)
     }
   }
 
@@ -271,12 +312,45 @@ pub proof fn giving_out_tells_no_amount(a: State, b: State, everyone: Members, p
   }
 }
 
+proof fn owes_an_outsider_nothing(student: Str, project: Project) {
+  require is_outsider(student, project)
+
+  claim project.owes(student) == 0
+}
+
+// Whether a reward is open doesn't depend on who took the turns.
+proof fn same_rewards(student: Str, a: Project, b: Project) {
+  require look_alike(student, a, b)
+
+  claim every check: Int {
+    reward.open_amount(a.rewards, a.history, check)
+      == reward.open_amount(b.rewards, b.history, check)
+  }
+
+  claim reward.open_total(a.rewards, a.history, a.terms.checks.size)
+    == reward.open_total(b.rewards, b.history, b.terms.checks.size)
+
+  prove every index, each in a.rewards {
+    each.is_unsettled(a.history) == b.rewards[index].is_unsettled(b.history)
+  }
+
+  prove every check: Int {
+    reward.open_amount(a.rewards, a.history, check)
+      == reward.open_amount(b.rewards, b.history, check)
+  }
+}
+
 proof fn same_checks(viewer: Viewer, a: Project, b: Project) {
   require not viewer.is_insider(a), look_alike(viewer.id, a, b)
 
   claim if projects.check_views(viewer, a) returns these
       and projects.check_views(viewer, b) returns those {
     identical(these, those)
+  }
+
+  same_rewards(viewer.id, a, b)
+  prove every check: Int {
+    not viewer.is_barred(a, check) and not viewer.is_barred(b, check)
   }
 }
 
@@ -288,4 +362,7 @@ proof fn same_summary(everyone: Members, viewer: Viewer, id: Str, a: Project, b:
       and views.summary(everyone, viewer, id, b) returns that {
     identical(this, that)
   }
+
+  same_rewards(viewer.id, a, b)
+  prove a.claimants().has(viewer.id) == b.claimants().has(viewer.id)
 }

@@ -160,7 +160,17 @@ pub fn Project.has_on_offer(self, offered: Reward) -> Bool {
 
 // Returns the amount of the check's open reward, if it has one.
 pub fn Project.reward_on(self, check: CheckNumber) -> Amount? {
+  claim result == @open_amount(check)
+
   @rewards.first_where(each => each.check == check and @has_on_offer(each))?.amount
+}
+
+pub spec fn Project.open_amount(self, check: CheckNumber) -> Amount? {
+  if @stage is :accepted(_) | :canceled(_) {
+    none
+  } else {
+    reward.open_amount(@rewards, @history, check)
+  }
 }
 
 // A cancellation closes every reward, even one that had been won.
@@ -308,6 +318,20 @@ pub fn Project.reopen(edit self, found: [CheckNumber], take review: Review) {
 
 // Offers a reward for repairing the check, which the school pays on top of the fee.
 pub fn Project.offer_reward(edit self, check: CheckNumber, amount: Amount, take review: Review) {
+  claim succeeds
+    == ((old self).is_between_turns()
+      and (old self).has_checks([check])
+      and has_ever_passed(old @history, check)
+      and not (old @history.last() is some(latest) and latest.still_passes(check))
+      and (old self).open_amount(check) is none
+      and old @rewards.size < max_rewards)
+  claim if succeeds {
+    @rewards.size == old @rewards.size + 1
+      and @rewards.last() is some(offered)
+      and offered.check == check
+      and offered.amount == amount
+  }
+
   @require_between_turns()
   _ = @known_checks([check])
   if not @is_earned(check) or @passes(check) {
@@ -329,6 +353,13 @@ pub fn Project.offer_reward(edit self, check: CheckNumber, amount: Amount, take 
 // Closes a reward for later turns. That's refused while anyone has a claim, which they may have
 // made for its sake.
 pub fn Project.withdraw_reward(edit self, number: Int, take review: Review) {
+  claim succeeds
+    == (1 <= number <= old @rewards.size
+      and (old self).is_between_turns()
+      and (old @rewards)[number - 1].is_unsettled(old @history)
+      and (old self).claimants().is_empty())
+  claim if succeeds { @rewards.get(number - 1)?.withdrawal is not none }
+
   if not (1 <= number <= @rewards.size) { fail error.not_found() }
   @require_between_turns()
   if not @has_on_offer(@rewards[number - 1]) {

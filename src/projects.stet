@@ -64,6 +64,11 @@ pub fn check_views(viewer: Viewer, project: Project) -> List<CheckView> {
       and result[index].earned == credit.has_ever_passed(project.history, index + 1)
   }
 
+  claim every index, shown in result {
+    shown.reward
+      == if viewer.is_barred(project, index + 1) { none } else { project.open_amount(index + 1) }
+  }
+
   offers = viewer.offers_in(project)
   var checks = List<CheckView>()
   for index, check in project.terms.checks {

@@ -194,7 +194,7 @@ pub State is saved_state.Stored {
     kept_others_claims = tx.keeps_rule("nobody drops someone else's claim", others_claims)
     proved require kept_others_claims
 
-    done = all_edits(before, after, (_, now) => invariants.is_only_complete_when_done(now))
+    done = all_edits(before, after, invariants.is_only_complete_when_done)
     kept_done = tx.keeps_rule("a project is only complete if every check passes", done)
     proved require kept_done
 

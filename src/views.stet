@@ -35,7 +35,7 @@ pub fn summary(everyone: Members, viewer: Viewer, id: Str, project: Project) -> 
     id,
     title: project.terms.title,
     fee: project.terms.fee,
-    on_offer: viewer.offers_in(project).sum(offer => offer else 0),
+    on_offer: viewer.total_offered(project),
     status: project.status(),
     worker: worker.map(student => person(everyone, student)),
     claims: claimants.size,
