@@ -90,6 +90,7 @@ pub proof fn a_final_win_stays(was: Project, now: Project, index: Size, turn: Si
   claim is_final(now, turn) and now.history[turn].student == was.history[turn].student
   claim was.rewards[index].is_won_at(now.history, turn)
 
+  // The rules keep every handover up to a final one as it is, and a win depends on no others.
   reward.later_turns_move_no_win(was.rewards[index], was.history, now.history, turn)
 }
 

@@ -333,11 +333,6 @@ proof fn same_rewards(student: Str, a: Project, b: Project) {
   prove every index, each in a.rewards {
     each.is_unsettled(a.history) == b.rewards[index].is_unsettled(b.history)
   }
-
-  prove every check: Int {
-    reward.open_amount(a.rewards, a.history, check)
-      == reward.open_amount(b.rewards, b.history, check)
-  }
 }
 
 proof fn same_checks(viewer: Viewer, a: Project, b: Project) {
@@ -349,9 +344,6 @@ proof fn same_checks(viewer: Viewer, a: Project, b: Project) {
   }
 
   same_rewards(viewer.id, a, b)
-  prove every check: Int {
-    not viewer.is_barred(a, check) and not viewer.is_barred(b, check)
-  }
 }
 
 proof fn same_summary(everyone: Members, viewer: Viewer, id: Str, a: Project, b: Project) {

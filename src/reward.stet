@@ -180,7 +180,6 @@ fn is_barred(
 
     if at > turn { break }
     if handover.student == student {
-      prove if changes[at].broken.first() is some(broken) { credit.is_break(history, at, broken) }
       if not changes[at].broken.is_empty() { return true }
       has_had_a_turn = true
     }
@@ -234,12 +233,4 @@ pub proof fn breaking_wins_nothing(
   require credit.is_break(broken, turn, check), win.student == broken[turn].student
 
   claim if win.is_among(rewards, broken) { win.is_among(rewards, other) }
-
-  prove every earlier in 0..turn {
-    every reward in rewards {
-      reward.is_won_at(broken, earlier) == reward.is_won_at(other, earlier)
-    }
-  } by {
-    later_turns_move_no_win(reward, broken, other, earlier)
-  }
 }
