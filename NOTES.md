@@ -2,7 +2,15 @@
 
 ## Open questions for the owner
 
-None.
+1. **Should a check that's dropped after it was earned still pay?** The ticket on dropping divides the
+   fee by the other checks' weights. Rule 2 pays whoever passed a check first, and under rule 3 a
+   student mustn't gain by breaking a check that's then dropped. The rules win, so it still pays.
+   With weights 3, 1, 4, if Amal passed check 3 before it was dropped and Bilal passes the others,
+   each has 500 of 1000. The ticket would give her nothing. The other way to keep the rules is to
+   refuse such a drop.
+2. **Should a mistake about a dropped check be correctable?** A correction can't name the check, so
+   leaving it out can't be taken to mean that it failed. Its recorded result is kept, right or wrong,
+   and a mentor has to correct that before dropping it.
 
 ## Rules that must always hold
 
@@ -25,6 +33,8 @@ None.
 8. A handover that arrives again doesn't end my next turn.
 9. Once my winning handover is final, acceptance pays me that reward in full, and pays it only once.
 10. Rewards never change anyone's share of the fee.
+11. No check is dropped while I have a claim on the project or a turn under way.
+12. A dropped check stays dropped, and no check's number, name or weight ever changes.
 
 ## Other rules
 
@@ -42,7 +52,7 @@ None.
   claim. Earnings, skills and roles are taken as they are when the claim window ends.
 - When a window ends, the other claims lapse, and their students claim again after the handover. If
   no claimant still qualifies, or the last one withdraws, the next claim opens a new window.
-- A window runs on while the service is down. A correction that passes every check drops the claims
+- A window runs on while the service is down. A correction that completes the project drops the claims
   that are waiting, and undoing it doesn't bring them back.
 - A turn has no time limit, and losing a skill or becoming a mentor doesn't end it. It ends when a
   mentor records it.
@@ -50,16 +60,16 @@ None.
 - A student may come back to a project, and has one share for all of their turns.
 - Mentors can't claim work, and a claimant who has become one is passed over. Any mentor can act on
   any project that they didn't work on.
-- Anyone who has recorded or corrected a project's handover, reopened it, or offered or withdrawn a
-  reward on it, never qualifies for it, even if their record was corrected. Posting a project isn't
-  judging it.
+- Anyone who has recorded or corrected a project's handover, reopened it, dropped one of its checks,
+  or offered or withdrawn a reward on it, never qualifies for it, even if their record was corrected.
+  Posting a project isn't judging it.
   For a handover from before that rule, it goes by the mentor who was stored with it.
 - Beyond rule 6, mentors and admins are trusted. Nothing looks for a second account, or asks for a
   second mentor's approval, and an admin can never be removed.
 - A check can only pass at acceptance if it has passed at some handover, and at least one has to pass.
   A waived check pays as a passing one does, also in rounding, unless it has never passed.
-- A statement's `passing` leaves out waived checks. Its `passing_weight` is the weight that the fee
-  was divided over, so it includes those that paid.
+- A statement's `passing` leaves out waived and dropped checks. Its `passing_weight` is the weight
+  that the fee was divided over, so it includes those that paid.
 - A project that was accepted when a waived check paid nobody keeps its shares and its statement,
   which has that check in `lost`.
 - A correction keeps the checks that were first recorded, as `corrected_from`. The history shows its
@@ -85,6 +95,19 @@ None.
 - Acceptance pays every won reward on top of the fee, even if its check is waived, and closes those
   still open. A cancellation closes them all, won or not.
 - A winner's explanation never says that a repair adds nothing, even of one that had no reward.
+- A check is dropped between turns, while nobody has a claim, unless it's the last one left. That
+  doesn't make a handover final. The refusals are 403, then 404 for an unknown number, and then 409
+  `turn_under_way` or `ended`, `already_dropped`, `last_check` and `claims_waiting`.
+- A project is complete when every check that isn't dropped passes, so a drop may complete it, even
+  after a reopening. It can then be reopened again, and its handover stays final.
+- A body that names a dropped check gets 400 `dropped_check`, unless any of its lists has an unknown
+  one. So an acceptance needs no waiver for it, and still needs another check that passes.
+- A dropped check pays nobody if it had never passed. If it had, it pays as a waived check does, and
+  the explanation says that it was dropped.
+- A handover from before a drop keeps its result for that check, even through a correction, so a break
+  still bars its student. Later turns don't run the check, so they don't break it, and from the first
+  of them it's shown as not `passing`.
+- Dropping a check closes its open reward. One that was already won is still paid.
 - A student sees the projects that they have the skills for, have claimed or have worked on. Only
   mentors and those who worked on a project see its worker, handovers, shares and list of rewards.
 - Accounts are never deleted, and a forgotten password can't be reset. Mentors still see what such
