@@ -135,6 +135,52 @@ def check_second(folder):
     assert [call(student, "GET", "/me")["earned"] for student in [amal, bilal, dana]] == [800, 200, 0]
 
 
+def third_replies(projects):
+    head, *students = [enter("/login", name) for name in ["head", "amal", "bilal"]]
+    return {
+        "projects": projects,
+        "views": [call(head, "GET", project) for project in projects.values()],
+        "histories": [call(head, "GET", project + "/handovers") for project in projects.values()],
+        "statement": call(head, "GET", projects["accepted"] + "/shares"),
+        "earned": [call(student, "GET", "/me")["earned"] for student in students],
+    }
+
+
+def write_third(folder):
+    head = enter("/login", "head")
+    amal, bilal = [enter("/join", name) for name in ["amal", "bilal"]]
+    for student in [amal, bilal]:
+        call(head, "PUT", f"/members/{student['id']}/skills", {"skills": ["web"]})
+
+    def turn(project, student, passing):
+        call(student, "PUT", project + "/claim")
+        wait_for_window(head, project)
+        call(student, "POST", project + "/hand-in", {"note": "Done"})
+        call(head, "POST", project + "/handovers", {"student": student["id"], "passing": passing})
+
+    # In each project Amal's work is corrected and sent back, with a reward. Bilal wins one of them.
+    projects = {}
+    for title in ["open", "accepted"]:
+        checks = [{"name": "a check", "weight": weight} for weight in [3, 1, 4]]
+        terms = {"title": title, "fee": 1000, "skills": ["web"], "checks": checks, "claim_window_seconds": 1}
+        project = projects[title] = "/projects/" + call(head, "POST", "/projects", terms, 201)["id"]
+        turn(project, amal, [1])
+        call(head, "PUT", project + "/handovers/1", {"passing": [1, 2, 3], "note": "Misread"})
+        call(head, "POST", project + "/reopening", {"failing": [3], "note": "Fails for the client"})
+        call(head, "POST", project + "/rewards", {"check": 3, "amount": 50})
+
+    turn(projects["accepted"], bilal, [1, 2, 3])
+    call(head, "POST", projects["accepted"] + "/acceptance", {"passing": [1, 3], "waived": [2]})
+    (folder / "replies.json").write_text(json.dumps(third_replies(projects), indent=2) + "\n")
+
+
+def check_third(folder):
+    saved = json.loads((folder / "replies.json").read_text())
+    replies = third_replies(saved["projects"])
+    assert replies == saved, replies
+    assert replies["earned"] == [1000, 50]
+
+
 def serve(job, folder):
     server = start()
     try:
@@ -144,13 +190,19 @@ def serve(job, folder):
         server.wait()
 
 
+RELEASES = {
+    "first_release": (write_first, check_first),
+    "second_release": (write_second, check_second),
+    "third_release": (write_third, check_third),
+}
+
 if sys.argv[1:2] == ["--write"]:
     name = sys.argv[2]
-    serve({"first_release": write_first, "second_release": write_second}[name], HERE / name)
+    serve(RELEASES[name][0], HERE / name)
     # state.room only holds space on the disk.
     shutil.copytree("data", HERE / name / "data", ignore=shutil.ignore_patterns("state.room"))
 else:
-    for name, check in [("first_release", check_first), ("second_release", check_second)]:
+    for name, (_, check) in RELEASES.items():
         shutil.copytree(HERE / name / "data", "data")
         serve(check, HERE / name)
         shutil.rmtree("data")

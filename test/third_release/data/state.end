@@ -1,0 +1,2 @@
+
+4221113110 15387 35 2 4196

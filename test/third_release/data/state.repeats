@@ -1,0 +1,1 @@
+міo5г?≈L?р•GВс/≤я)’+Ab«јСЄХƒ3ЕшьЪ
