@@ -2,6 +2,7 @@
 //
 // A check belongs to the first student who made it pass. Nothing that happens later moves it, so
 // leaving loses nothing, and a repair gains nothing.
+import server/store
 
 // A check's place in its project's list, counting from 1.
 pub type CheckNumber = Int
@@ -22,9 +23,38 @@ pub data Handover {
   review: Review,
   corrected_from: List<CheckNumber>? = none,  // What was first recorded as passing.
   replaced_mentors: List<Text> = [],          // Those whose reviews were corrected.
-  // There's at most one, since it takes another handover to complete the project again.
+  // There may be several, since dropping the checks that fail completes the project again.
+  reopenings: List<Reopening> = [],
+}
+
+pub Handover is store.Row {
+  version = 2
+
+  fn upgrade(take old: HandoverV1) -> Handover {
+    Handover {
+      student: old.student,
+      student_note: old.student_note,
+      passing: old.passing,
+      review: old.review,
+      corrected_from: old.corrected_from,
+      replaced_mentors: old.replaced_mentors,
+      reopenings: if old.reopening is some(reopening) { [reopening] } else { [] },
+    }
+  }
+}
+
+// A handover as it was stored before checks could be dropped.
+data HandoverV1 {
+  student: Text,
+  student_note: Note = "",
+  passing: List<CheckNumber>,
+  review: Review,
+  corrected_from: List<CheckNumber>? = none,
+  replaced_mentors: List<Text> = [],
   reopening: Reopening? = none,
 }
+
+pub HandoverV1 is store.Row
 
 // Returns everyone who recorded or corrected this, or reopened the project after it.
 pub fn Handover.judges(self) -> List<Text> {
@@ -32,26 +62,37 @@ pub fn Handover.judges(self) -> List<Text> {
 
   var judges = copy @replaced_mentors
   judges.push(@review.mentor)
-  if @reopening is some(reopening) { judges.push(reopening.review.mentor) }
+  for reopening in @reopenings { judges.push(reopening.review.mentor) }
   judges
 }
 
 pub spec fn Handover.has_judge(self, member: Str) -> Bool {
   @review.mentor == member
     or @replaced_mentors.has(member)
-    or (@reopening is some(reopening) and reopening.review.mentor == member)
+    or any reopening in @reopenings { reopening.review.mentor == member }
+}
+
+// Whether a reopening after this handover listed the check.
+pub fn Handover.was_reopened_on(self, check: CheckNumber) -> Bool {
+  claim result == @is_sent_back(check)
+
+  @reopenings.any(reopening => reopening.failing.has(check))
+}
+
+pub spec fn Handover.is_sent_back(self, check: CheckNumber) -> Bool {
+  any reopening in @reopenings { reopening.failing.has(check) }
 }
 
 // Returns the checks that the next turn starts with. Credit goes by `passing`, and not by this.
 pub fn Handover.still_passing(self) -> List<CheckNumber> {
   claim every check: CheckNumber { result.has(check) == @still_passes(check) }
 
-  reopening = @reopening else return @passing
-  @passing.filter(check => not reopening.failing.has(check))
+  if @reopenings.is_empty() { return @passing }
+  @passing.filter(check => not @was_reopened_on(check))
 }
 
 pub spec fn Handover.still_passes(self, check: CheckNumber) -> Bool {
-  @passing.has(check) and not (@reopening is some(reopening) and reopening.failing.has(check))
+  @passing.has(check) and not @is_sent_back(check)
 }
 
 // Returns none if the check has never passed.

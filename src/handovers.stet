@@ -192,14 +192,15 @@ fn history_of(everyone: Members, project: Project) -> History {
 fn reopenings_in(everyone: Members, history: [Handover]) -> List<ReopeningView> {
   var reopenings = List<ReopeningView>()
   for turn, handover in history {
-    reopening = handover.reopening else continue
-    reopenings.push(ReopeningView {
-      after: turn + 1,
-      failing: reopening.failing,
-      mentor: views.person(everyone, reopening.review.mentor),
-      mentor_note: reopening.review.note,
-      at: reopening.review.at,
-    })
+    for reopening in handover.reopenings {
+      reopenings.push(ReopeningView {
+        after: turn + 1,
+        failing: reopening.failing,
+        mentor: views.person(everyone, reopening.review.mentor),
+        mentor_note: reopening.review.note,
+        at: reopening.review.at,
+      })
+    }
   }
 
   reopenings

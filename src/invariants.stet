@@ -15,24 +15,26 @@ pub fn keeps_terms_and_ending(was: Project, now: Project) -> Bool {
 
 // A handover is never removed, and keeps its student and their note. Only the latest can be edited,
 // and only while nobody has begun the next turn. Ending the project can't edit it, or an acceptance
-// could take away an earned check that wasn't waived. Nor can it be edited after a reopening.
+// could take away an earned check that wasn't waived. After a reopening, it only takes more.
 pub fn keeps_history(was: Project, now: Project) -> Bool {
   now.history.size >= was.history.size and every turn, handover in was.history {
     now.history[turn] == handover
       or (turn == was.history.size - 1
         and was.worker() is none
         and not has_ended(now)
-        and handover.reopening is none
         and is_corrected_or_reopened(handover, now.history[turn]))
   }
 }
 
 // It can't be both at once, or sending work back could take a check from its earner.
 fn is_corrected_or_reopened(was: Handover, now: Handover) -> Bool {
-  if now.reopening is none {
-    now.student == was.student and now.student_note == was.student_note
+  if now.reopenings.is_empty() {
+    was.reopenings.is_empty()
+      and now.student == was.student
+      and now.student_note == was.student_note
   } else {
-    now == Handover { ..was, reopening: now.reopening }
+    now == Handover { ..was, reopenings: now.reopenings }
+      and every index, reopening in was.reopenings { now.reopenings.get(index) == some(reopening) }
   }
 }
 
@@ -67,7 +69,7 @@ fn is_offered(project: Project, new: Reward) -> Bool {
   project.is_earned(new.check)
     and not project.passes(new.check)
     and new.after == project.history.size
-    and new.follows_reopening == (project.history.last()?.reopening is not none)
+    and new.follows_reopening == project.is_reopened()
     and new.withdrawal is none
 }
 
@@ -97,7 +99,7 @@ pub proof fn a_final_win_stays(was: Project, now: Project, index: Size, turn: Si
 spec fn is_final(project: Project, turn: Size) -> Bool {
   turn < project.history.size
     and (turn + 1 < project.history.size
-      or project.history[turn].reopening is not none
+      or not project.history[turn].reopenings.is_empty()
       or project.stage is :in_progress(_) | :handed_in(_, _) | :accepted(_) | :canceled(_))
 }
 
@@ -207,7 +209,7 @@ pub fn is_only_complete_when_done(was: Project, now: Project) -> Bool {
   now.stage is not :complete
     or (was.stage is :complete and now.history == was.history)
     or (now.history.last() is some(latest)
-      and latest.reopening is none
+      and latest.reopenings.is_empty()
       and every check in 1..=now.terms.checks.size { latest.passing.has(check) })
 }
 

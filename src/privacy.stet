@@ -37,8 +37,9 @@ spec fn look_alike(student: Str, a: Project, b: Project) -> Bool {
     and a.terms == b.terms
     and a.history.size == b.history.size
     and (every turn, handover in a.history {
-      handover.passing == b.history[turn].passing
-        and handover.reopening?.failing == b.history[turn].reopening?.failing
+      handover.passing == b.history[turn].passing and every check: Int {
+        handover.is_sent_back(check) == b.history[turn].is_sent_back(check)
+      }
     })
     and have_same_terms(a.rewards, b.rewards)
     and match a.stage {

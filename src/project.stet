@@ -149,6 +149,11 @@ pub fn Project.passes(self, check: CheckNumber) -> Bool {
   @history.last() is some(latest) and latest.still_passing().has(check)
 }
 
+// Whether it has been reopened since the latest handover.
+pub fn Project.is_reopened(self) -> Bool {
+  @history.last() is some(latest) and not latest.reopenings.is_empty()
+}
+
 pub fn Project.is_earned(self, check: CheckNumber) -> Bool {
   credit.earner(@history, check) is not none
 }
@@ -276,7 +281,7 @@ pub fn Project.correct_handover(edit self, number: Int, found: [CheckNumber], ta
     fail error.conflict("the next turn has begun, so this handover is final", code: "final")
   }
 
-  if @history[number - 1].reopening is not none {
+  if @is_reopened() {
     fail error.conflict("the project was reopened, so this handover is final", code: "final")
   }
 
@@ -297,7 +302,8 @@ pub fn Project.reopen(edit self, found: [CheckNumber], take review: Review) {
     == (old @stage is :complete and not found.is_empty() and (old self).has_checks(found))
   claim if succeeds {
     @stage is :open
-      and @history.last()?.reopening is some(reopening)
+      and @history.last() is some(latest)
+      and latest.reopenings.last() is some(reopening)
       and same_checks(reopening.failing, found)
   }
 
@@ -310,9 +316,7 @@ pub fn Project.reopen(edit self, found: [CheckNumber], take review: Review) {
   }
 
   failing = @known_checks(found)
-  edit latest = @history[@history.size - 1]
-  if latest.reopening is not none { panic("only a new handover completes a reopened project") }
-  latest.reopening = Reopening { failing, review }
+  @history[@history.size - 1].reopenings.push(Reopening { failing, review })
   @stage = :open
 }
 
@@ -346,7 +350,7 @@ pub fn Project.offer_reward(edit self, check: CheckNumber, amount: Amount, take 
     fail error.conflict("this project has had too many rewards", code: "too_many_rewards")
   }
 
-  follows_reopening = @history.last()?.reopening is not none
+  follows_reopening = @is_reopened()
   @rewards.push(Reward { check, amount, review, after: @history.size, follows_reopening })
 }
 

@@ -174,7 +174,7 @@ fn is_barred(
     invariant every own in 0..at {
       if history[own].student == student and own <= turn {
         not breaks_a_check(history, own)
-          and every later in own..min(at, turn) { not is_sent_back(history[later], check) }
+          and every later in own..min(at, turn) { not history[later].is_sent_back(check) }
       }
     }
 
@@ -184,9 +184,7 @@ fn is_barred(
       has_had_a_turn = true
     }
 
-    if has_had_a_turn and at < turn and handover.reopening is some(reopening) {
-      if reopening.failing.has(check) { return true }
-    }
+    if has_had_a_turn and at < turn and handover.was_reopened_on(check) { return true }
   }
 
   false
@@ -197,12 +195,8 @@ pub spec fn has_bar(student: Str, check: CheckNumber, turn: Int, history: [Hando
     handover.student == student
       and own <= turn
       and (breaks_a_check(history, own)
-        or any later, other in history { own <= later < turn and is_sent_back(other, check) })
+        or any later, other in history { own <= later < turn and other.is_sent_back(check) })
   }
-}
-
-spec fn is_sent_back(handover: Handover, check: CheckNumber) -> Bool {
-  handover.reopening is some(reopening) and reopening.failing.has(check)
 }
 
 spec fn breaks_a_check(history: [Handover], turn: Int) -> Bool {

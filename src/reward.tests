@@ -10,7 +10,7 @@ fn offered(after: Size, follows_reopening: Bool = false) -> Reward {
 
 // A turn that passes checks 1 and 2, and is then sent back.
 fn reopened(student: Str, take failing: List<Int>) -> Handover {
-  Handover { ..turn(student, [1, 2]), reopening: Reopening { failing, review } }
+  Handover { ..turn(student, [1, 2]), reopenings: [Reopening { failing, review }] }
 }
 
 // Returns the winner's name, "open" or "closed".

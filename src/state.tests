@@ -79,7 +79,7 @@ test "only the latest handover's results can change, and only between turns" {
 
 fn reopen(edit project: Project) {
   project.stage = :open
-  project.history[1].reopening = Reopening { failing: [2], review }
+  project.history[1].reopenings.push(Reopening { failing: [2], review })
 }
 
 test "a reopening changes no handover, and makes the latest final" {
@@ -100,6 +100,13 @@ test "a reopening changes no handover, and makes the latest final" {
   var corrected = copy reopened
   corrected.history[1].passing = [1]
   for edited in [corrected, shop(:open)] { expect not invariants.keeps_history(reopened, edited) }
+}
+
+test "a reopening may follow another, and doesn't replace it" {
+  var reopened = shop(:complete)
+  reopen(edit reopened)
+  expect broken_in(reopened, shop => reopen(edit shop)) == ""
+  expect broken_in(reopened, shop => shop.history[1].reopenings[0].failing = [1]).contains("final")
 }
 
 // Nour corrects the latest handover, which Maha recorded, and stores these as its earlier mentors.
