@@ -15,6 +15,13 @@ pub data Review { mentor: Text, at: Moment, note: Note = "" }
 // The checks that were found failing after a handover had completed the project.
 pub data Reopening { failing: List<CheckNumber>, review: Review }
 
+// A check that the client no longer wants.
+pub data Drop { check: CheckNumber, review: Review }
+
+pub spec fn has_drop(drops: [Drop], check: CheckNumber) -> Bool {
+  any drop in drops { drop.check == check }
+}
+
 // What a mentor found at the end of one student's turn.
 pub data Handover {
   student: Text,

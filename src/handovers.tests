@@ -20,7 +20,8 @@ test "the history shows what each turn gained, broke and repaired" {
     head.oversee_turn(project, bilal, [2, 2])
     checks = amal.get(project)
     expect checks.json_at("checks.0")
-      == `{"number":1,"name":"Catalog","weight":3,"passing":false,"earned":true,"reward":null}`
+      == `{"number":1,"name":"Catalog","weight":3,"dropped":false,`
+        + `"passing":false,"earned":true,"reward":null}`
     expect checks.json_at("checks.2.earned") == "false"
 
     head.oversee_turn(project, amal, [3, 1, 2])

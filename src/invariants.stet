@@ -208,9 +208,9 @@ pub fn keeps_others_claims(
 pub fn is_only_complete_when_done(was: Project, now: Project) -> Bool {
   now.stage is not :complete
     or (was.stage is :complete and now.history == was.history)
-    or (now.history.last() is some(latest)
-      and latest.reopenings.is_empty()
-      and every check in 1..=now.terms.checks.size { latest.passing.has(check) })
+    or (now.history.last() is some(latest) and every check in 1..=now.terms.checks.size {
+      now.is_dropped(check) or (latest.passing.has(check) and not latest.was_reopened_on(check))
+    })
 }
 
 // A window lasts as long as the terms say, so that nobody is rushed out of claiming.

@@ -12,6 +12,7 @@ import server/saved_state
 import ./acceptance
 import ./access { Role }
 import ./accounts
+import ./checks
 import ./claims
 import ./handovers
 import ./invariants
@@ -41,6 +42,7 @@ fn add_routes(edit router: http.Router<Text>) {
   accounts.add_routes(edit router)
   people.add_routes(edit router)
   projects.add_routes(edit router)
+  checks.add_routes(edit router)
   claims.add_routes(edit router)
   handovers.add_routes(edit router)
   rewards.add_routes(edit router)

@@ -70,11 +70,12 @@ test "whatever fails, an acknowledged offer is kept, and a retry doesn't offer i
 fn keyed_writes(head: Person, amal: Person) -> List<Text> {
   posts = ["post", "post another"].map(key => head.with_key(key).post("/projects", shop))
   paths = posts.map(posted => "/projects/{posted.text_at("id")}")
-  (done, dropped) = (paths[0], paths[1])
+  (done, canceled) = (paths[0], paths[1])
   var replies = posts
-  replies.push(amal.with_key("claim another").add_claim(dropped))
-  replies.push(amal.with_key("withdraw").withdraw_claim(dropped))
-  replies.push(head.with_key("cancel").post("{dropped}/cancellation", `{}`))
+  replies.push(amal.with_key("claim another").add_claim(canceled))
+  replies.push(amal.with_key("withdraw").withdraw_claim(canceled))
+  replies.push(head.with_key("drop").drop_check(canceled, 3))
+  replies.push(head.with_key("cancel").post("{canceled}/cancellation", `{}`))
   replies.push(amal.with_key("claim").add_claim(done))
   wait(6s)
   replies.push(amal.with_key("hand in").post("{done}/hand-in", `{}`))
@@ -113,7 +114,7 @@ fn set_up_customer(name: Str) -> Customer {
   _ = head.set_skills(student, "[\"{name.lower_ascii()}\"]")
   _ = head.set_role(student, "student")
   terms = shop.replace("web", name.lower_ascii()).replace("Shop", "Shop of {name}")
-  (done, dropped) = (head.post_project(terms), head.post_project(terms))
+  (done, canceled) = (head.post_project(terms), head.post_project(terms))
   (current, waiting) =
     (head.post_project(terms), head.post_project(terms.replace(":5,", ":86400,")))
   for project in [done, current, waiting] { _ = student.add_claim(project) }
@@ -123,7 +124,8 @@ fn set_up_customer(name: Str) -> Customer {
   _ = (head.record(done, student, [1]), head.correct(done, 1, [1, 2, 3]))
   _ = (head.reopen(done, [3]), head.offer(done, 3, 50), head.withdraw_reward(done, 1))
   _ = head.accept(done, [1, 2], waived: [3])
-  _ = head.post("{dropped}/cancellation", "\{}")
+  _ = head.drop_check(canceled, 3)
+  _ = head.post("{canceled}/cancellation", "\{}")
   Customer {
     people: [student.client],
     staff: [head.client],
@@ -131,6 +133,7 @@ fn set_up_customer(name: Str) -> Customer {
       "/members/*",
       "POST /projects",
       "POST PUT /projects/:id/handovers/*",
+      "/projects/:id/checks/*",
       "/projects/:id/reopening",
       "/projects/:id/rewards/*",
       "/projects/:id/acceptance",

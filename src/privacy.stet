@@ -35,6 +35,9 @@ spec fn look_alike(student: Str, a: Project, b: Project) -> Bool {
     and is_outsider(student, b)
     and a.has_judge(student) == b.has_judge(student)
     and a.terms == b.terms
+    and (every check: Int {
+      credit.has_drop(a.drops, check) == credit.has_drop(b.drops, check)
+    })
     and a.history.size == b.history.size
     and (every turn, handover in a.history {
       handover.passing == b.history[turn].passing and every check: Int {

@@ -2,7 +2,7 @@
 // step that comes at the wrong stage. Who may take the step is left to access.stet.
 import error
 import json { Json }
-import ./credit { CheckNumber, Handover, Note, Reopening, Review, has_ever_passed }
+import ./credit { CheckNumber, Drop, Handover, Note, Reopening, Review, has_drop, has_ever_passed }
 import ./reward { Amount, Reward, Win, Withdrawal }
 import ./shares { Share }
 import ./terms { Terms }
@@ -43,7 +43,7 @@ pub type Stage =
   | claimed(Claims)
   | in_progress(student: Text)
   | handed_in(student: Text, note: Note)  // It's waiting for a mentor to run the checks.
-  | complete                              // Every check passes, so there's no work to claim.
+  | complete                              // Every check passes or is dropped, so no work is left.
   | accepted(Acceptance)
   | canceled(Review)
 
@@ -56,6 +56,7 @@ pub data Project {
   stage: Stage = :open,
   history: List<Handover> = [],
   rewards: List<Reward> = [],
+  drops: List<Drop> = [],
 }
 
 pub fn Project.status(self) -> Status {
@@ -94,11 +95,13 @@ pub fn Project.was_judged_by(self, member: Str) -> Bool {
 
   @history.any(handover => handover.judges().has(member))
     or @rewards.any(each => each.was_judged_by(member))
+    or @drops.any(drop => drop.review.mentor == member)
 }
 
 pub spec fn Project.has_judge(self, member: Str) -> Bool {
   (any handover in @history { handover.has_judge(member) })
-    or any each in @rewards { each.has_judge(member) }
+    or (any each in @rewards { each.has_judge(member) })
+    or any drop in @drops { drop.review.mentor == member }
 }
 
 // There are none until the project is accepted.
@@ -156,6 +159,12 @@ pub fn Project.is_reopened(self) -> Bool {
 
 pub fn Project.is_earned(self, check: CheckNumber) -> Bool {
   credit.earner(@history, check) is not none
+}
+
+pub fn Project.is_dropped(self, check: CheckNumber) -> Bool {
+  claim result == has_drop(@drops, check)
+
+  @drops.any(drop => drop.check == check)
 }
 
 // Whether a later turn could win this, which is one of the project's rewards.
@@ -370,11 +379,44 @@ pub fn Project.withdraw_reward(edit self, number: Int, take review: Review) {
     fail error.conflict("that reward isn't open", code: "not_on_offer")
   }
 
-  if not @claimants().is_empty() {
-    fail error.conflict("a student has a claim on this project", code: "claims_waiting")
+  @require_no_claims()
+  @rewards[number - 1].withdrawal = Withdrawal { after: @history.size, review }
+}
+
+// Takes a check out of the work that's wanted. That's refused while anyone has a claim, which they
+// may have made for its sake.
+pub fn Project.drop_check(edit self, check: CheckNumber, take review: Review) {
+  claim succeeds
+    == (1 <= check <= @terms.checks.size
+      and (old self).is_between_turns()
+      and not has_drop(old @drops, check)
+      and (any other in 1..=@terms.checks.size {
+        other != check and not has_drop(old @drops, other)
+      })
+      and (old self).claimants().is_empty())
+  claim if succeeds { @drops == old @drops + [Drop { check, review }] }
+  claim if succeeds {
+    if @is_done() { @stage is :complete } else { @stage == old @stage }
   }
 
-  @rewards[number - 1].withdrawal = Withdrawal { after: @history.size, review }
+  // It changes nothing that a share or a win follows from.
+  claim @terms == old @terms and @history == old @history and @rewards == old @rewards
+
+  if not (1 <= check <= @terms.checks.size) { fail error.not_found() }
+  @require_between_turns()
+  if @is_dropped(check) {
+    fail error.conflict("that check has already been dropped", code: "already_dropped")
+  }
+
+  if every other in 1..=@terms.checks.size { other == check or @is_dropped(other) } {
+    fail error.conflict("every other check has been dropped", code: "last_check")
+  }
+
+  @require_no_claims()
+  @drops.push(Drop { check, review })
+  if @history.last() is some(latest) and @is_completed_by(latest.still_passing()) {
+    @stage = :complete
+  }
 }
 
 // Divides the fee over the checks that were earned, and pays the rewards that were won. This can't
@@ -456,9 +498,19 @@ fn Project.require_between_turns(self) {
   }
 }
 
+fn Project.require_no_claims(self) {
+  if not @claimants().is_empty() {
+    fail error.conflict("a student has a claim on this project", code: "claims_waiting")
+  }
+}
+
+fn Project.is_completed_by(self, passing: [CheckNumber]) -> Bool {
+  every check in 1..=@terms.checks.size { passing.has(check) or @is_dropped(check) }
+}
+
 // Claims that are waiting are kept, unless there's no work left for them.
 fn Project.set_stage_after(edit self, passing: [CheckNumber]) {
-  if every check in 1..=@terms.checks.size { passing.has(check) } {
+  if @is_completed_by(passing) {
     @stage = :complete
   } else if @stage is not :claimed(_) {
     @stage = :open
@@ -513,3 +565,9 @@ spec fn is_next(history: [Handover], student: Str, number: Int?) -> Bool {
 }
 
 spec fn Project.is_between_turns(self) -> Bool { @stage is :open | :claimed(_) | :complete }
+
+spec fn Project.is_done(self) -> Bool {
+  @history.last() is some(latest) and every check in 1..=@terms.checks.size {
+    latest.still_passes(check) or has_drop(@drops, check)
+  }
+}

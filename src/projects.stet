@@ -27,6 +27,7 @@ pub data CheckView {
   number: Int,
   name: Text,
   weight: Weight,
+  dropped: Bool,
   passing: Bool,
   earned: Bool,
   reward: Amount?,
@@ -59,6 +60,7 @@ pub fn check_views(viewer: Viewer, project: Project) -> List<CheckView> {
     result[index].number == index + 1
       and result[index].name == check.name
       and result[index].weight == check.weight
+      and result[index].dropped == credit.has_drop(project.drops, index + 1)
       and result[index].passing
         == (project.history.last() is some(latest) and latest.still_passes(index + 1))
       and result[index].earned == credit.has_ever_passed(project.history, index + 1)
@@ -78,6 +80,7 @@ pub fn check_views(viewer: Viewer, project: Project) -> List<CheckView> {
       number,
       name: check.name,
       weight: check.weight,
+      dropped: project.is_dropped(number),
       passing,
       earned,
       reward: offers[index],

@@ -195,7 +195,8 @@ pub State is saved_state.Stored {
     proved require kept_others_claims
 
     done = all_edits(before, after, invariants.is_only_complete_when_done)
-    kept_done = tx.keeps_rule("a project is only complete if every check passes", done)
+    kept_done =
+      tx.keeps_rule("a project is only complete if every check passes or is dropped", done)
     proved require kept_done
 
     window = all_edits(before, after, (was, now) => invariants.keeps_the_window(was, now, tx.now))

@@ -126,6 +126,10 @@ pub fn Person.withdraw_reward(self, project: Str, number: Int) -> Reply {
   @client.delete("{project}/rewards/{number}")
 }
 
+pub fn Person.drop_check(self, project: Str, number: Int) -> Reply {
+  @client.delete("{project}/checks/{number}")
+}
+
 // Each reward's status in the history, with any winner, such as "closed" or "won by dana".
 pub fn Person.outcomes(self, project: Str) -> List<Text> {
   history = @get("{project}/handovers")

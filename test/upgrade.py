@@ -55,6 +55,10 @@ def with_no_rewards(statement):
     return dict(statement, shares=[dict(share, reward=0) for share in statement["shares"]])
 
 
+def with_no_drops(view):
+    return dict(view, checks=[dict(check, dropped=False) for check in view["checks"]])
+
+
 def write_first(folder):
     head = enter("/login", "head")
     amal, bilal, mona = [enter("/join", name) for name in ["amal", "bilal", "mona"]]
@@ -177,8 +181,14 @@ def write_third(folder):
 def check_third(folder):
     saved = json.loads((folder / "replies.json").read_text())
     replies = third_replies(saved["projects"])
-    assert replies == saved, replies
+    assert replies == dict(saved, views=[with_no_drops(view) for view in saved["views"]]), replies
     assert replies["earned"] == [1000, 50]
+
+    # Dropping the check that was sent back completes the project, and the old reopening is kept.
+    head, project = enter("/login", "head"), saved["projects"]["open"]
+    assert call(head, "DELETE", project + "/checks/3")["status"] == "complete"
+    call(head, "POST", project + "/reopening", {"failing": [2]})
+    assert [each["failing"] for each in call(head, "GET", project + "/handovers")["reopenings"]] == [[3], [2]]
 
 
 def serve(job, folder):

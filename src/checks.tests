@@ -1,0 +1,145 @@
+import json
+import server/scenarios { Reply, kill, start, wait }
+import ./main
+import ./testing { Person, log_in, refusal, weighted }
+
+with scenarios
+
+data Scene { head: Person, amal: Person, bilal: Person, dana: Person, project: Text }
+
+fn new_scene(weights: [Int]) -> Scene {
+  head = log_in("head")
+  (amal, bilal, dana) = (head.enroll("amal"), head.enroll("bilal"), head.enroll("dana"))
+  Scene { head, amal, bilal, dana, project: head.post_project(weighted(weights)) }
+}
+
+fn Scene.turn(self, student: Person, take passing: List<Int>) {
+  @head.oversee_turn(@project, student, passing)
+}
+
+fn Scene.drop(self, check: Int) -> Reply { @head.drop_check(@project, check) }
+
+fn Scene.status(self) -> Text { @head.get(@project).text_at("status") }
+
+// Each check's `dropped`.
+fn Scene.dropped(self) -> List<Bool> {
+  shown = @head.get(@project)
+  List.filled_by(shown.int_at("checks.size"), i => {
+    json.decode<Bool>(shown.json_at("checks.{i}.dropped"))
+  })
+}
+
+test "a dropped check stays on the list, and the others complete the project and divide its fee" {
+  main.with_server(() => {
+    scene = new_scene([3, 1, 4])
+    Scene { head, project, .. } = scene
+    scene.turn(scene.amal, [1])
+    reply = scene.drop(3)
+    expect reply.status() == 200 and reply.body == head.get(project).body
+    expect reply.text_at("status") == "open" and scene.dropped() == [false, false, true]
+    expect reply.int_at("checks.2.number") == 3 and reply.int_at("checks.2.weight") == 4
+    expect reply.text_at("checks.2.name") == "a check"
+
+    scene.turn(scene.bilal, [1, 2])
+    expect scene.status() == "complete" and head.accept(project, [1, 2]).status() == 200
+    expect head.amounts(project) == [750, 250]
+    expect head.get("{project}/shares").int_at("passing_weight") == 4
+  })
+}
+
+test "a drop may complete a project at once, and it can still be reopened" {
+  main.with_server(() => {
+    scene = new_scene([3, 1, 4])
+    scene.turn(scene.amal, [1, 2])
+    expect scene.drop(3).text_at("status") == "complete"
+    expect refusal(scene.dana.add_claim(scene.project)) == "409 not_open"
+    expect scene.head.reopen(scene.project, [2]).text_at("status") == "open"
+    scene.turn(scene.bilal, [1, 2])
+    expect scene.status() == "complete"
+
+    kill()
+    start([])
+    expect scene.status() == "complete" and scene.dropped() == [false, false, true]
+  })
+}
+
+test "dropping the checks that were sent back completes a project, which can be sent back again" {
+  main.with_server(() => {
+    scene = new_scene([1, 1, 1, 1])
+    Scene { head, project, .. } = scene
+    scene.turn(scene.amal, [1, 2, 3, 4])
+    expect head.reopen(project, [3, 4]).status() == 200
+    expect [3, 4].map(check => scene.drop(check).text_at("status")) == ["open", "complete"]
+    expect refusal(head.correct(project, 1, [1])) == "409 final"
+    expect head.reopen(project, [2]).text_at("status") == "open"
+
+    scene.turn(scene.bilal, [1, 2])
+    history = head.get("{project}/handovers")
+    expect [0, 1].map(i => history.json_at("reopenings.{i}.failing")) == ["[3,4]", "[2]"]
+    expect [0, 1].map(i => history.int_at("reopenings.{i}.after")) == [1, 1]
+    expect history.json_at("handovers.1.repaired") == "[2]" and scene.status() == "complete"
+  })
+}
+
+test "a check is only dropped once, and the last one is kept" {
+  main.with_server(() => {
+    scene = new_scene([1, 1, 1])
+    for check in [2, 3] { expect scene.drop(check).text_at("status") == "open" }
+    expect refusal(scene.drop(2)) == "409 already_dropped"
+    expect refusal(scene.drop(1)) == "409 last_check"
+    for unknown in [0, 4] { expect scene.drop(unknown).status() == 404 }
+
+    // Those refusals come before a waiting claim's, and after a turn's.
+    expect scene.dana.add_claim(scene.project).status() == 200
+    expect refusal(scene.drop(2)) == "409 already_dropped"
+    expect refusal(scene.drop(1)) == "409 last_check"
+    wait(6s)
+    for check in [1, 2] { expect refusal(scene.drop(check)) == "409 turn_under_way" }
+    expect scene.drop(4).status() == 404 and scene.dropped() == [false, true, true]
+  })
+}
+
+test "no check is dropped while there's a claim or a turn, or once the project has ended" {
+  main.with_server(() => {
+    scene = new_scene([1, 1])
+    Scene { head, dana, project, .. } = scene
+    expect dana.add_claim(project).status() == 200
+    expect refusal(scene.drop(2)) == "409 claims_waiting"
+    wait(6s)
+    expect refusal(scene.drop(2)) == "409 turn_under_way"
+    expect dana.post("{project}/hand-in", `{}`).status() == 200
+    expect refusal(scene.drop(2)) == "409 turn_under_way"
+    expect head.record(project, dana, [1]).status() == 200
+    expect head.accept(project, [1]).status() == 200
+    expect refusal(scene.drop(2)) == "409 ended"
+
+    canceled = head.post_project(weighted([1, 1]))
+    expect head.post("{canceled}/cancellation", `{}`).status() == 200
+    expect refusal(head.drop_check(canceled, 2)) == "409 ended"
+  })
+}
+
+test "a drop doesn't make a handover final" {
+  main.with_server(() => {
+    scene = new_scene([1, 1, 1])
+    scene.turn(scene.amal, [1, 2])
+    expect scene.drop(3).text_at("status") == "complete"
+    expect scene.head.correct(scene.project, 1, [1]).text_at("status") == "open"
+    expect scene.head.correct(scene.project, 1, [1, 2]).text_at("status") == "complete"
+  })
+}
+
+test "dropping a check is judging, which nobody does as well as working" {
+  main.with_server(() => {
+    scene = new_scene([1, 1, 1])
+    Scene { head, amal, project, .. } = scene
+    scene.turn(amal, [1])
+    expect amal.drop_check(project, 3).status() == 403
+    mona = head.enroll("mona")
+    for member in [amal, mona] { _ = head.set_role(member, "mentor") }
+    expect refusal(amal.drop_check(project, 3)) == "403 own_work"
+    expect mona.drop_check(project, 3).status() == 200
+    _ = head.set_role(mona, "student")
+    expect refusal(mona.add_claim(project)) == "403 not_qualified"
+  })
+}
