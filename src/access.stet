@@ -70,7 +70,9 @@ pub fn Viewer.total_offered(self, project: Project) -> Int {
       == if project.stage is :accepted(_) | :canceled(_) {
         0
       } else {
-        reward.open_total(project.rewards, project.history, project.terms.checks.size)
+        reward.open_total(
+          project.rewards, project.history, project.drops, project.terms.checks.size,
+        )
       }
   }
 

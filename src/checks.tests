@@ -143,3 +143,48 @@ test "dropping a check is judging, which nobody does as well as working" {
     expect refusal(mona.add_claim(project)) == "403 not_qualified"
   })
 }
+
+test "a turn doesn't break a check that was dropped before it, so its student may win a reward" {
+  main.with_server(() => {
+    scene = new_scene([1, 1, 1])
+    Scene { head, project, .. } = scene
+    scene.turn(scene.amal, [1, 2, 3])
+    expect head.reopen(project, [1]).status() == 200 and head.offer(project, 1, 50).status() == 200
+    expect scene.drop(3).json_at("checks.2.passing") == "true"
+    scene.turn(scene.bilal, [1, 2])
+    history = head.get("{project}/handovers")
+    expect ["passing", "broken"].map(field => history.json_at("handovers.1.{field}"))
+      == ["[1,2]", "[]"]
+    expect head.outcomes(project) == ["won by bilal"]
+    expect head.get(project).json_at("checks.2.passing") == "false"
+  })
+}
+
+test "a student who broke a check is still barred once it's dropped" {
+  main.with_server(() => {
+    scene = new_scene([1, 1, 1])
+    Scene { head, bilal, project, .. } = scene
+    scene.turn(scene.amal, [1, 3])
+    scene.turn(bilal, [1])
+    scene.turn(scene.dana, [])
+    expect head.offer(project, 1, 50).status() == 200 and scene.drop(3).int_at("on_offer") == 50
+    expect bilal.get(project).int_at("on_offer") == 0
+    scene.turn(bilal, [1])
+    expect head.outcomes(project) == ["closed"]
+    expect head.get("{project}/handovers").json_at("handovers.1.broken") == "[3]"
+  })
+}
+
+test "dropping a check closes its open reward" {
+  main.with_server(() => {
+    scene = new_scene([1, 1, 1])
+    Scene { head, project, .. } = scene
+    scene.turn(scene.amal, [1, 2, 3])
+    expect head.reopen(project, [2, 3]).status() == 200
+    expect head.offer(project, 2, 20).status() == 200 and head.offer(project, 3, 30).status() == 200
+    reply = scene.drop(3)
+    expect reply.json_at("checks.2.reward") == "null" and reply.int_at("on_offer") == 20
+    expect head.outcomes(project) == ["open", "closed"]
+    expect refusal(head.withdraw_reward(project, 2)) == "409 not_on_offer"
+  })
+}

@@ -32,6 +32,7 @@ pub data Handover {
   replaced_mentors: List<Text> = [],          // Those whose reviews were corrected.
   // There may be several, since dropping the checks that fail completes the project again.
   reopenings: List<Reopening> = [],
+  not_run: List<CheckNumber> = [],  // The checks that were dropped before this turn.
 }
 
 pub Handover is store.Row {
@@ -188,7 +189,7 @@ pub proof fn detours_move_no_check(
 }
 
 // What one turn did. A check is gained when it passes for the first time, and repaired when it
-// passes again after being broken, or listed in a reopening.
+// passes again after being broken, or listed in a reopening. One that wasn't run isn't broken.
 pub data Changes {
   gained: List<CheckNumber> = [],
   broken: List<CheckNumber> = [],
@@ -204,7 +205,9 @@ spec fn passes_at_start(history: [Handover], turn: Int, check: CheckNumber) -> B
 }
 
 pub spec fn is_break(history: [Handover], turn: Int, check: CheckNumber) -> Bool {
-  passes_at_start(history, turn, check) and not passes_at(history, turn, check)
+  passes_at_start(history, turn, check)
+    and not passes_at(history, turn, check)
+    and not (turn < history.size and history[turn].not_run.has(check))
 }
 
 pub spec fn is_repair(history: [Handover], turn: Int, check: CheckNumber) -> Bool {
@@ -241,7 +244,9 @@ pub fn changes(history: [Handover]) -> List<Changes> {
     fresh = handover.passing.filter(check => not before.has(check))
     all.push(Changes {
       gained: fresh.filter(check => not ever_passed.has(check)),
-      broken: before.filter(check => not handover.passing.has(check)),
+      broken: before.filter(
+        check => not handover.passing.has(check) and not handover.not_run.has(check)
+      ),
       repaired: fresh.filter(check => ever_passed.has(check)),
     })
 

@@ -327,12 +327,12 @@ proof fn same_rewards(student: Str, a: Project, b: Project) {
   require look_alike(student, a, b)
 
   claim every check: Int {
-    reward.open_amount(a.rewards, a.history, check)
-      == reward.open_amount(b.rewards, b.history, check)
+    reward.open_amount(a.rewards, a.history, a.drops, check)
+      == reward.open_amount(b.rewards, b.history, b.drops, check)
   }
 
-  claim reward.open_total(a.rewards, a.history, a.terms.checks.size)
-    == reward.open_total(b.rewards, b.history, b.terms.checks.size)
+  claim reward.open_total(a.rewards, a.history, a.drops, a.terms.checks.size)
+    == reward.open_total(b.rewards, b.history, b.drops, b.terms.checks.size)
 
   prove every index, each in a.rewards {
     each.is_unsettled(a.history) == b.rewards[index].is_unsettled(b.history)

@@ -167,9 +167,17 @@ pub fn Project.is_dropped(self, check: CheckNumber) -> Bool {
   @drops.any(drop => drop.check == check)
 }
 
+pub fn Project.dropped(self) -> List<CheckNumber> {
+  claim every check: CheckNumber { result.has(check) == has_drop(@drops, check) }
+
+  @drops.map(drop => drop.check)
+}
+
 // Whether a later turn could win this, which is one of the project's rewards.
 pub fn Project.has_on_offer(self, offered: Reward) -> Bool {
-  @stage is not :accepted(_) | :canceled(_) and offered.is_open(@history)
+  @stage is not :accepted(_) | :canceled(_)
+    and not @is_dropped(offered.check)
+    and offered.is_open(@history)
 }
 
 // Returns the amount of the check's open reward, if it has one.
@@ -183,7 +191,7 @@ pub spec fn Project.open_amount(self, check: CheckNumber) -> Amount? {
   if @stage is :accepted(_) | :canceled(_) {
     none
   } else {
-    reward.open_amount(@rewards, @history, check)
+    reward.open_amount(@rewards, @history, @drops, check)
   }
 }
 
@@ -275,7 +283,7 @@ pub fn Project.record_handover(
   @require_next_number(student, number)
   student_note: Note = @hand_in_note() else ""
   @set_stage_after(passing)
-  @history.push(Handover { student, student_note, passing, review })
+  @history.push(Handover { student, student_note, passing, review, not_run: @dropped() })
 }
 
 // Mends a mentor's mistake. Only the latest handover can be corrected, and only until the next turn
@@ -370,6 +378,7 @@ pub fn Project.withdraw_reward(edit self, number: Int, take review: Review) {
     == (1 <= number <= old @rewards.size
       and (old self).is_between_turns()
       and (old @rewards)[number - 1].is_unsettled(old @history)
+      and not has_drop(@drops, (old @rewards)[number - 1].check)
       and (old self).claimants().is_empty())
   claim if succeeds { @rewards.get(number - 1)?.withdrawal is not none }
 

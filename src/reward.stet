@@ -2,7 +2,7 @@
 //
 // Only what mentors did is stored. Whether a reward is open, won or closed is worked out from the
 // handovers each time, so that it follows their corrections.
-import ./credit { Changes, CheckNumber, Handover, Review }
+import ./credit { Changes, CheckNumber, Drop, Handover, Review }
 
 // In the same unit as a fee.
 pub type Amount = Int where 1 <= it <= 1_000_000_000_000
@@ -59,16 +59,22 @@ pub spec fn Reward.is_unsettled(self, history: [Handover]) -> Bool {
     and every turn in @after..history.size { not credit.passes_at(history, turn, @check) }
 }
 
-pub spec fn open_amount(rewards: [Reward], history: [Handover], check: CheckNumber) -> Amount? {
+pub spec fn open_amount(
+  rewards: [Reward],
+  history: [Handover],
+  drops: [Drop],
+  check: CheckNumber,
+) -> Amount? {
   opaque
 
+  if credit.has_drop(drops, check) { return none }
   rewards.first_where(reward => reward.check == check and reward.is_unsettled(history))?.amount
 }
 
-pub spec fn open_total(rewards: [Reward], history: [Handover], checks: Int) -> Int {
+pub spec fn open_total(rewards: [Reward], history: [Handover], drops: [Drop], checks: Int) -> Int {
   opaque
 
-  range_list(0, checks).sum(index => open_amount(rewards, history, index + 1) else 0)
+  range_list(0, checks).sum(index => open_amount(rewards, history, drops, index + 1) else 0)
 }
 
 pub spec fn Reward.is_won_at(self, history: [Handover], turn: Int) -> Bool {
@@ -88,7 +94,7 @@ fn Reward.settling_turn(self, history: [Handover]) -> Int? {
   none
 }
 
-// Whether a later turn could win it, if the project hasn't ended.
+// Whether a later turn could win it, if the project hasn't ended or dropped its check.
 pub fn Reward.is_open(self, history: [Handover]) -> Bool {
   claim result == @is_unsettled(history)
 
@@ -208,6 +214,7 @@ pub proof fn later_turns_move_no_win(reward: Reward, a: [Handover], b: [Handover
   require 0 <= turn < a.size, turn < b.size
   require every earlier in 0..turn { a[earlier] == b[earlier] }
   require a[turn].student == b[turn].student, a[turn].passing == b[turn].passing
+  require a[turn].not_run == b[turn].not_run
 
   claim reward.is_won_at(a, turn) == reward.is_won_at(b, turn)
 }
