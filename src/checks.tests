@@ -188,3 +188,79 @@ test "dropping a check closes its open reward" {
     expect refusal(head.withdraw_reward(project, 2)) == "409 not_on_offer"
   })
 }
+
+test "a body can't name a dropped check, though an unknown one is refused first" {
+  main.with_server(() => {
+    scene = new_scene([1, 1, 1])
+    Scene { head, amal, project, .. } = scene
+    expect scene.drop(3).status() == 200
+    amal.begin_turn(project)
+    expect refusal(head.record(project, amal, [1, 3])) == "400 dropped_check"
+    expect refusal(head.record(project, amal, [3, 4])) == "400 unknown_check"
+    expect scene.status() == "in_progress" and head.record(project, amal, [1]).status() == 200
+    expect refusal(head.offer(project, 3, 50)) == "400 dropped_check"
+    expect refusal(head.correct(project, 1, [1, 3])) == "400 dropped_check"
+    expect refusal(head.reopen(project, [3])) == "409 not_complete"
+    expect refusal(head.accept(project, [1], waived: [3])) == "400 dropped_check"
+    expect refusal(head.accept(project, [1, 3])) == "400 dropped_check"
+    expect refusal(head.accept(project, [3], waived: [4])) == "400 unknown_check"
+    expect refusal(head.accept(project, [4], waived: [3])) == "400 unknown_check"
+    expect head.accept(project, [1]).status() == 200 and amal.get("/me").int_at("earned") == 1000
+
+    complete = head.post_project(weighted([1, 1]))
+    head.oversee_turn(complete, amal, [1, 2])
+    expect head.drop_check(complete, 2).text_at("status") == "complete"
+    expect refusal(head.reopen(complete, [1, 2])) == "400 dropped_check"
+  })
+}
+
+test "a check that was earned before it was dropped needs no waiver, and still pays its earner" {
+  main.with_server(() => {
+    scene = new_scene([3, 1, 4])
+    Scene { head, project, .. } = scene
+    scene.turn(scene.amal, [3])
+    expect scene.drop(3).status() == 200
+    expect refusal(head.accept(project, [])) == "409 nothing_passes"
+    scene.turn(scene.bilal, [1, 2])
+    expect head.accept(project, [1, 2]).status() == 200 and head.amounts(project) == [500, 500]
+
+    statement = head.get("{project}/shares")
+    expect statement.json_at("passing") == "[1,2]" and statement.int_at("passing_weight") == 8
+    expect statement.json_at("shares.0.paid_for") == "[3]"
+    expect statement.json_at("shares.0.lost") == "[]"
+      and statement.json_at("shares.1.broke") == "[]"
+    expect statement.text_at("shares.0.explanation")
+      == "Was the first to pass check 3. That's 4 of the 8 in weight that was accepted. "
+        + "That part of the fee of 1000 is 500. That includes check 3, which a mentor later dropped."
+  })
+}
+
+test "nobody earns extra by breaking a check that's then dropped" {
+  main.with_server(() => {
+    scene = new_scene([8, 1, 1])
+    scene.turn(scene.amal, [1])
+    scene.turn(scene.bilal, [2, 3])
+    expect scene.drop(1).text_at("status") == "complete"
+    expect scene.head.accept(scene.project, [2, 3]).status() == 200
+    expect scene.head.amounts(scene.project) == [800, 200]
+  })
+}
+
+test "a correction keeps a dropped check's result, and so its pay and the reward that it won" {
+  main.with_server(() => {
+    scene = new_scene([1, 1, 1, 1])
+    Scene { head, dana, project, .. } = scene
+    scene.turn(scene.amal, [1])
+    scene.turn(scene.bilal, [])
+    expect head.offer(project, 1, 50).status() == 200
+    scene.turn(dana, [1, 2, 3])
+    for check in [1, 2] { expect scene.drop(check).status() == 200 }
+    expect head.correct(project, 3, [4]).status() == 200
+    history = head.get("{project}/handovers")
+    expect history.json_at("handovers.2.passing") == "[1,2,4]"
+    expect history.json_at("handovers.2.corrected_from") == "[1,2,3]"
+
+    expect head.accept(project, [4]).status() == 200 and head.amounts(project) == [333, 0, 667]
+    expect head.outcomes(project) == ["won by dana"] and dana.get("/me").int_at("earned") == 717
+  })
+}

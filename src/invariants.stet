@@ -109,14 +109,18 @@ pub fn adds_up(now: Project) -> Bool {
 }
 
 // This ties what's stored to the claims in shares.stet. The shares follow from who first passed
-// each check, whatever passes at acceptance. Each is stored as passing or waived, or a statement
-// would call it lost.
+// each check, whatever passes at acceptance. Each is stored as passing, waived or dropped, or a
+// statement would call it lost.
 pub fn pays_the_earners(now: Project) -> Bool {
   :accepted(acceptance) = now.stage else return true
   paid = shares.credits(now.terms.checks, now.history)
   not paid.is_empty()
     and acceptance.shares == shares.divide(now.terms.fee, paid)
-    and paid.all(each => acceptance.passing.has(each.check) or acceptance.waived.has(each.check))
+    and paid.all(each => {
+      acceptance.passing.has(each.check)
+        or acceptance.waived.has(each.check)
+        or now.is_dropped(each.check)
+    })
 }
 
 // This ties what's stored to the claims in reward.stet.

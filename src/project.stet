@@ -28,8 +28,8 @@ pub data Acceptance {
 }
 
 // Whether the check's earner, if it has one, was paid for it.
-pub fn Acceptance.pays_for(self, check: CheckNumber) -> Bool {
-  @passing.has(check) or @waived.has(check)
+pub fn Acceptance.pays_for(self, check: CheckNumber, project: Project) -> Bool {
+  @passing.has(check) or @waived.has(check) or project.is_dropped(check)
 }
 
 pub fn Acceptance.whole_weight(self) -> Int { @shares.sum(share => share.weight) }
@@ -266,7 +266,7 @@ pub fn Project.record_handover(
 ) {
   claim succeeds
     == ((old self).worker() == some(student)
-      and (old self).has_checks(found)
+      and (old self).wants_checks(found)
       and is_next(old @history, student, number))
 
   // The same handover is never taken again, whatever turns follow.
@@ -279,7 +279,7 @@ pub fn Project.record_handover(
   }
 
   @require_turn_of(student)
-  passing = @known_checks(found)
+  passing = @wanted_checks(found)
   @require_next_number(student, number)
   student_note: Note = @hand_in_note() else ""
   @set_stage_after(passing)
@@ -290,7 +290,14 @@ pub fn Project.record_handover(
 // begins, since that student's pay depends on what was already earned. A reopening ends that too.
 pub fn Project.correct_handover(edit self, number: Int, found: [CheckNumber], take review: Review) {
   claim if succeeds {
-    @history.last() is some(latest) and same_checks(latest.passing, found)
+    @history.last() is some(latest) and every check: CheckNumber {
+      latest.passing.has(check)
+        == if has_drop(@drops, check) {
+          credit.passes_at(old @history, number - 1, check)
+        } else {
+          found.has(check)
+        }
+    }
   }
 
   if not (1 <= number <= @history.size) { fail error.not_found() }
@@ -303,7 +310,11 @@ pub fn Project.correct_handover(edit self, number: Int, found: [CheckNumber], ta
   }
 
   @require_between_turns()
-  passing = @known_checks(found)
+  var passing = @wanted_checks(found)
+
+  // The mentor can't name a dropped check, so leaving one out mustn't take it from the student.
+  passing.extend(@history[number - 1].passing.filter(check => @is_dropped(check)))
+  passing.sort()
   @set_stage_after(passing)
   edit latest = @history[number - 1]
   if latest.corrected_from is none { latest.corrected_from = latest.passing }
@@ -316,7 +327,7 @@ pub fn Project.correct_handover(edit self, number: Int, found: [CheckNumber], ta
 // earners.
 pub fn Project.reopen(edit self, found: [CheckNumber], take review: Review) {
   claim succeeds
-    == (old @stage is :complete and not found.is_empty() and (old self).has_checks(found))
+    == (old @stage is :complete and not found.is_empty() and (old self).wants_checks(found))
   claim if succeeds {
     @stage is :open
       and @history.last() is some(latest)
@@ -332,7 +343,7 @@ pub fn Project.reopen(edit self, found: [CheckNumber], take review: Review) {
     fail error.bad_request("name a check that fails", code: "nothing_fails")
   }
 
-  failing = @known_checks(found)
+  failing = @wanted_checks(found)
   @history[@history.size - 1].reopenings.push(Reopening { failing, review })
   @stage = :open
 }
@@ -341,7 +352,7 @@ pub fn Project.reopen(edit self, found: [CheckNumber], take review: Review) {
 pub fn Project.offer_reward(edit self, check: CheckNumber, amount: Amount, take review: Review) {
   claim succeeds
     == ((old self).is_between_turns()
-      and (old self).has_checks([check])
+      and (old self).wants_checks([check])
       and has_ever_passed(old @history, check)
       and not (old @history.last() is some(latest) and latest.still_passes(check))
       and (old self).open_amount(check) is none
@@ -354,7 +365,7 @@ pub fn Project.offer_reward(edit self, check: CheckNumber, amount: Amount, take 
   }
 
   @require_between_turns()
-  _ = @known_checks([check])
+  _ = @wanted_checks([check])
   if not @is_earned(check) or @passes(check) {
     fail error.conflict("a reward is for an earned check that isn't passing", code: "not_broken")
   }
@@ -429,7 +440,8 @@ pub fn Project.drop_check(edit self, check: CheckNumber, take review: Review) {
 }
 
 // Divides the fee over the checks that were earned, and pays the rewards that were won. This can't
-// be undone, so an earned check that wasn't `found` passing has to be named in `waived`.
+// be undone, so an earned check that wasn't `found` passing has to be named in `waived`, unless it
+// was dropped. It pays its earner either way.
 pub fn Project.accept(edit self, found: [CheckNumber], waived: [CheckNumber], take review: Review) {
   claim if succeeds {
     @stage is :accepted(acceptance)
@@ -437,11 +449,13 @@ pub fn Project.accept(edit self, found: [CheckNumber], waived: [CheckNumber], ta
       and same_checks(acceptance.waived, waived)
   }
 
-  // An earned check only fails if it's waived. At least one passes, and each that does pays
-  // someone.
+  // An earned check only fails if it's waived or dropped. At least one passes, and each that does
+  // pays someone.
   claim if succeeds {
     every check in 1..=@terms.checks.size {
-      if has_ever_passed(@history, check) { found.has(check) or waived.has(check) }
+      if has_ever_passed(@history, check) {
+        found.has(check) or waived.has(check) or has_drop(@drops, check)
+      }
     }
   }
 
@@ -452,25 +466,29 @@ pub fn Project.accept(edit self, found: [CheckNumber], waived: [CheckNumber], ta
   // A mentor who says of each earned check that it passes, or else waives it, isn't refused.
   claim if (old self).is_between_turns()
       and not found.is_empty()
-      and (old self).has_checks(found)
-      and (old self).has_checks(waived)
+      and (old self).wants_checks(found)
+      and (old self).wants_checks(waived)
       and (every check in found {
         has_ever_passed(old @history, check) and not waived.has(check)
       })
       and (every handover in old @history {
-        every check in handover.passing { found.has(check) or waived.has(check) }
+        every check in handover.passing {
+          found.has(check) or waived.has(check) or has_drop(@drops, check)
+        }
       }) {
     succeeds
   }
 
   @require_between_turns()
-  passing = @known_checks(found)
-  failing = @known_checks(waived)
+  @require_known(waived)  // An unknown check in either list is refused before a dropped one.
+  passing = @wanted_checks(found)
+  failing = @wanted_checks(waived)
   if failing.any(check => passing.has(check)) {
     fail error.bad_request("a check can't be both passing and waived", code: "waived_and_passing")
   }
 
   for check in 1..=@terms.checks.size {
+    if @is_dropped(check) { continue }
     if passing.has(check) and not @is_earned(check) {
       fail error.conflict("a passing check has never passed at a handover", code: "not_earned")
     }
@@ -543,26 +561,35 @@ fn Project.require_next_number(self, student: Str, number: Int?) {
   }
 }
 
-// Returns the numbers in order, and each only once. Fails if one isn't a check of this project.
-fn Project.known_checks(self, numbers: [CheckNumber]) -> List<CheckNumber> {
-  claim succeeds == @has_checks(numbers)
-  claim if succeeds { same_checks(result, numbers) }
-
+fn Project.require_known(self, numbers: [CheckNumber]) {
   if numbers.any(number => not (1 <= number <= @terms.checks.size)) {
     fail error.bad_request("this project has no check with that number", code: "unknown_check")
   }
+}
 
-  var known = numbers.sorted()
-  known.dedup()
-  known
+// Returns the numbers in order, and each only once. Fails if one is unknown or has been dropped.
+fn Project.wanted_checks(self, numbers: [CheckNumber]) -> List<CheckNumber> {
+  claim succeeds == @wants_checks(numbers)
+  claim if succeeds { same_checks(result, numbers) }
+
+  @require_known(numbers)
+  var wanted = numbers.sorted()
+  wanted.dedup()
+  if wanted.any(number => @is_dropped(number)) {
+    fail error.bad_request("a check with that number has been dropped", code: "dropped_check")
+  }
+
+  wanted
 }
 
 spec fn same_checks(a: [CheckNumber], b: [CheckNumber]) -> Bool {
   (every check in a { b.has(check) }) and every check in b { a.has(check) }
 }
 
-spec fn Project.has_checks(self, numbers: [CheckNumber]) -> Bool {
-  every number in numbers { 1 <= number <= @terms.checks.size }
+spec fn Project.wants_checks(self, numbers: [CheckNumber]) -> Bool {
+  every number in numbers {
+    1 <= number <= @terms.checks.size and not has_drop(@drops, number)
+  }
 }
 
 spec fn is_next(history: [Handover], student: Str, number: Int?) -> Bool {

@@ -9,7 +9,7 @@ pub data Share { student: Text, weight: Int, amount: Int }
 pub data Credit { check: CheckNumber, student: Text, weight: Weight }
 
 // Returns a credit for each check that has an earner, in order. It isn't told what passes at
-// acceptance, or leaving a check broken would make the other shares grow.
+// acceptance or what was dropped, or leaving a check broken could make the other shares grow.
 pub fn credits(checks: [Check], history: [Handover]) -> List<Credit> {
   claim result == credits_up_to(checks.size, checks, history)
 

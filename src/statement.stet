@@ -76,7 +76,9 @@ spec fn Explained.describes(self, project: Project, acceptance: Acceptance) -> B
       == acceptance.shares.filter(share => share.student == student).sum(share => share.weight)
     and every check: CheckNumber {
       is_theirs = credit.earner(history, check) == some(student)
-      is_paid = acceptance.passing.has(check) or acceptance.waived.has(check)
+      is_paid = acceptance.passing.has(check)
+        or acceptance.waived.has(check)
+        or credit.has_drop(project.drops, check)
       @paid_for.has(check) == (is_theirs and is_paid)
         and @lost.has(check) == (is_theirs and not is_paid)
         and @broke.has(check) == has_broken(student, history, check)
@@ -160,14 +162,14 @@ fn explain(student: Person, did: Changes, project: Project, acceptance: Acceptan
 
   claim result.student == student and result.describes(project, acceptance)
 
-  paid_for = in_order(did.gained.filter(check => acceptance.pays_for(check)))
-  lost = in_order(did.gained.filter(check => not acceptance.pays_for(check)))
+  paid_for = in_order(did.gained.filter(check => acceptance.pays_for(check, project)))
+  lost = in_order(did.gained.filter(check => not acceptance.pays_for(check, project)))
   prove every check: CheckNumber {
-    paid_for.has(check) == (did.gained.has(check) and acceptance.pays_for(check))
+    paid_for.has(check) == (did.gained.has(check) and acceptance.pays_for(check, project))
   }
 
   prove every check: CheckNumber {
-    lost.has(check) == (did.gained.has(check) and not acceptance.pays_for(check))
+    lost.has(check) == (did.gained.has(check) and not acceptance.pays_for(check, project))
   }
 
   var explained = Explained {
@@ -181,7 +183,7 @@ fn explain(student: Person, did: Changes, project: Project, acceptance: Acceptan
     repaired: in_order(did.repaired),
   }
 
-  explained.explanation = in_words(explained, project.terms.fee, acceptance)
+  explained.explanation = in_words(explained, project, acceptance)
   explained
 }
 
@@ -194,8 +196,8 @@ fn in_order(checks: [CheckNumber]) -> List<CheckNumber> {
   sorted
 }
 
-fn in_words(share: Explained, fee: Fee, acceptance: Acceptance) -> Text {
-  passing_weight = acceptance.whole_weight()
+fn in_words(share: Explained, project: Project, acceptance: Acceptance) -> Text {
+  (fee, passing_weight) = (project.terms.fee, acceptance.whole_weight())
   var sentences = List<Text>()
   if share.paid_for.is_empty() {
     sentences.push("Wasn't the first to pass any accepted check, so the share is 0.")
@@ -210,6 +212,11 @@ fn in_words(share: Explained, fee: Fee, acceptance: Acceptance) -> Text {
   waived = share.paid_for.filter(check => acceptance.waived.has(check))
   if not waived.is_empty() {
     sentences.push("That includes {listed(waived)}, which the mentor waived at acceptance.")
+  }
+
+  dropped = share.paid_for.filter(check => project.is_dropped(check))
+  if not dropped.is_empty() {
+    sentences.push("That includes {listed(dropped)}, which a mentor later dropped.")
   }
 
   if not share.lost.is_empty() {
