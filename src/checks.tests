@@ -1,4 +1,5 @@
 import json
+import tasks
 import server/scenarios { Reply, kill, start, wait }
 import ./main
 import ./testing { Person, log_in, refusal, weighted }
@@ -262,5 +263,30 @@ test "a correction keeps a dropped check's result, and so its pay and the reward
 
     expect head.accept(project, [4]).status() == 200 and head.amounts(project) == [333, 0, 667]
     expect head.outcomes(project) == ["won by dana"] and dana.get("/me").int_at("earned") == 717
+  })
+}
+
+test "of two drops that arrive together, one is refused if they'd leave no check" {
+  main.with_server(() => {
+    scene = new_scene([1, 1])
+    statuses = simulate(only: [], () => tasks.map_index(2, i => scene.drop(i + 1).status()))
+    expect statuses.sorted() == [200, 409]
+    expect scene.dropped() == statuses.map(status => status == 200)
+  })
+}
+
+test "of a claim and a drop that would complete the project, only the first to arrive is taken" {
+  main.with_server(() => {
+    scene = new_scene([1, 1])
+    scene.turn(scene.amal, [1])
+    replies = simulate(only: [], () => tasks.map_index(2, i => {
+      if i == 0 { scene.dana.add_claim(scene.project) } else { scene.drop(2) }
+    }))
+
+    if replies[0].status() == 200 {
+      expect refusal(replies[1]) == "409 claims_waiting" and scene.dropped() == [false, false]
+    } else {
+      expect refusal(replies[0]) == "409 not_open" and scene.dropped() == [false, true]
+    }
   })
 }

@@ -1,7 +1,7 @@
 // What `State.rules` demands of every change to a project, whichever route or job makes it. `was`
 // is the project before the change, and `now` is the project after it.
 import server/members { Members }
-import ./credit { Handover }
+import ./credit { CheckNumber, Handover }
 import ./project { Project }
 import ./reward { Reward }
 import ./shares
@@ -80,6 +80,48 @@ fn is_withdrawn(project: Project, was: Reward, now: Reward) -> Bool {
     and now == Reward { ..was, withdrawal: now.withdrawal }
 }
 
+// A drop is never undone or edited. A new one is a step of its own, while nobody has a claim or a
+// turn, and leaves a check to do.
+pub fn keeps_drops(was: Project, now: Project) -> Bool {
+  now.drops == was.drops
+    or (is_idle(was)
+      and is_idle(now)
+      and now.history == was.history
+      and now.rewards == was.rewards
+      and now.drops.size == was.drops.size + 1
+      and (every index, drop in was.drops { now.drops[index] == drop })
+      and any check in 1..=now.terms.checks.size { not now.is_dropped(check) })
+}
+
+fn is_idle(project: Project) -> Bool {
+  project.worker() is none and project.claimants().is_empty() and not has_ended(project)
+}
+
+// Once a check is dropped, no correction changes its results, and no turn runs it. Any other check
+// is run, or a turn could break it unseen.
+pub fn keeps_dropped_results(was: Project, now: Project) -> Bool {
+  every turn, handover in now.history {
+    if was.history.get(turn) is some(earlier) {
+      handover == earlier
+        or (handover.not_run == earlier.not_run and was.drops.all(drop => {
+          handover.passing.has(drop.check) == earlier.passing.has(drop.check)
+        }))
+    } else {
+      handover.not_run == was.dropped() and not handover.passing.any(check => was.is_dropped(check))
+    }
+  }
+}
+
+// No change that the rules allow takes a dropped check from its earner or gives it to anyone, not
+// even the one that drops it. It stays dropped, so the same goes for any number of changes.
+pub proof fn a_drop_moves_no_credit(was: Project, now: Project, check: CheckNumber) {
+  require keeps_history(was, now), keeps_drops(was, now), keeps_dropped_results(was, now)
+  require credit.has_drop(was.drops, check) or now.drops != was.drops
+
+  claim if credit.has_drop(was.drops, check) { credit.has_drop(now.drops, check) }
+  claim credit.earner(now.history, check) == credit.earner(was.history, check)
+}
+
 // No change that the rules allow alters a reward that was won at a final handover, or its winner.
 // That handover stays final, so the same goes for any number of changes.
 pub proof fn a_final_win_stays(was: Project, now: Project, index: Size, turn: Size) {
@@ -130,7 +172,10 @@ pub fn pays_the_winners(now: Project) -> Bool {
 }
 
 pub fn is_judged_impartially(was: Project, now: Project, by: Str, is_mentor: Bool) -> Bool {
-  is_judged = now.history != was.history or now.rewards != was.rewards or has_ended(now)
+  is_judged = now.history != was.history
+    or now.rewards != was.rewards
+    or now.drops != was.drops
+    or has_ended(now)
   not is_judged
     or (is_mentor
       and was.worker() != some(by)
@@ -164,6 +209,11 @@ pub fn remembers_who_set_rewards(was: Project, now: Project, by: Str) -> Bool {
       each.review.mentor == by
     }
   }
+}
+
+// And for whoever drops a check.
+pub fn remembers_who_dropped(was: Project, now: Project, by: Str) -> Bool {
+  every index, drop in now.drops { index < was.drops.size or drop.review.mentor == by }
 }
 
 pub fn gives_no_turn_to_a_judge(was: Project, now: Project) -> Bool {

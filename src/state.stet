@@ -125,7 +125,8 @@ pub State is saved_state.Stored {
         or (now is some(new)
           and new.stage is :open
           and new.history.is_empty()
-          and new.rewards.is_empty())
+          and new.rewards.is_empty()
+          and new.drops.is_empty())
     })
 
     kept_fresh = tx.keeps_rule("a project starts open, with no history", fresh)
@@ -150,6 +151,14 @@ pub State is saved_state.Stored {
     kept_rewards = tx.keeps_rule("a reward is only offered or withdrawn, between turns", rewards)
     proved require kept_rewards
 
+    drops = all_edits(before, after, invariants.keeps_drops)
+    kept_drops = tx.keeps_rule("a check is dropped for good, with no claim or turn waiting", drops)
+    proved require kept_drops
+
+    results = all_edits(before, after, invariants.keeps_dropped_results)
+    kept_results = tx.keeps_rule("a dropped check keeps the results that it had", results)
+    proved require kept_results
+
     adds_up = all_edits(before, after, (_, now) => invariants.adds_up(now))
     kept_adds_up = tx.keeps_rule("the shares add up to the fee", adds_up)
     proved require kept_adds_up
@@ -173,6 +182,7 @@ pub State is saved_state.Stored {
     judges = all_edits(before, after, (was, now) => {
       invariants.remembers_its_judges(was, now, tx.user_id)
         and invariants.remembers_who_set_rewards(was, now, tx.user_id)
+        and invariants.remembers_who_dropped(was, now, tx.user_id)
     })
 
     kept_judges = tx.keeps_rule("a project remembers just who has judged it", judges)

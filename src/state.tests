@@ -1,7 +1,7 @@
 // These tests break each rule in `State.rules` on purpose. The routes never do, so nothing else
 // would notice if a rule were weakened or removed.
 import server/members
-import ./credit { Handover, Reopening, Review }
+import ./credit { Drop, Handover, Reopening, Review }
 import ./project { Acceptance, Claims, Stage }
 import ./reward { Reward, Win, Withdrawal }
 import ./shares { Share }
@@ -56,6 +56,9 @@ test "only a mentor records skills or posts a project, which starts with no hist
   expect broken_by("maha", :mentor, :open, state => state.projects.put("new", fresh)) == ""
   funded = Project { ..fresh, rewards: [offered] }
   expect broken_by("maha", :mentor, :open, state => state.projects.put("new", funded))
+    .contains("no history")
+  trimmed = Project { ..fresh, drops: [Drop { check: 2, review }] }
+  expect broken_by("maha", :mentor, :open, state => state.projects.put("new", trimmed))
     .contains("no history")
 }
 
@@ -271,6 +274,58 @@ test "an acceptance pays each won reward to its winner, in full and once" {
   expect broken_by_paying([win, win]).contains("won")
   expect broken_by_paying([Win { ..win, amount: 149 }]).contains("won")
   expect broken_by_paying([Win { ..win, student: "bilal" }]).contains("won")
+}
+
+fn drop(edit project: Project, check: Int = 2) { project.drops.push(Drop { check, review }) }
+
+// Bilal's check has been dropped.
+fn trimmed_shop(take stage: Stage = :open) -> Project {
+  var project = shop(stage)
+  drop(edit project)
+  project
+}
+
+test "a check is dropped by an impartial mentor in their own name, with no claim or turn waiting" {
+  expect broken_in_shop(:open, shop => drop(edit shop)) == ""
+  expect broken_in_shop(:open, shop => drop(edit shop), "amal").contains("judges")
+  expect broken_in_shop(:open, shop => drop(edit shop), "nour").contains("remembers")
+  for stage in [claimed(["dana"]), :in_progress("dana"), :handed_in("dana", "")] {
+    expect broken_in_shop(stage, shop => drop(edit shop)).contains("dropped for good")
+  }
+
+  expect broken_in_shop(:open, shop => {
+    drop(edit shop)
+    shop.history[1].passing = [1]
+  }).contains("dropped for good")
+}
+
+test "a dropped check stays dropped, and isn't the last" {
+  expect broken_in(trimmed_shop(), shop => shop.drops.clear()).contains("dropped for good")
+  expect broken_in(trimmed_shop(), shop => shop.drops[0].check = 1).contains("dropped for good")
+  expect broken_in(trimmed_shop(), shop => drop(edit shop, 1)).contains("dropped for good")
+}
+
+fn broken_by_turn(take passing: List<Int>, take not_run: List<Int>) -> Text {
+  broken_in(trimmed_shop(:in_progress("dana")), shop => {
+    shop.stage = :open
+    shop.history.push(Handover { ..turn("dana", passing), not_run })
+  })
+}
+
+test "a dropped check keeps its results, and a turn runs just the others" {
+  expect broken_in(trimmed_shop(), shop => shop.history[1].passing = [2]) == ""
+  expect broken_in(trimmed_shop(), shop => shop.history[1].passing = [1]).contains("results")
+  expect broken_in(trimmed_shop(), shop => shop.history[1].not_run = [1]).contains("results")
+  expect broken_by_turn([1], not_run: [2]) == ""
+  expect broken_by_turn([1, 2], not_run: [2]).contains("results")
+  expect broken_by_turn([1], not_run: []).contains("results")
+  expect broken_by_turn([], not_run: [1, 2]).contains("results")
+}
+
+test "a check that was earned and dropped can't be left out of the shares" {
+  shares: List<Share> = [Share { student: "amal", weight: 1, amount: 100 }]
+  unpaid = Acceptance { passing: [1], shares, review }
+  expect broken_in(trimmed_shop(), shop => shop.stage = :accepted(unpaid)).contains("earned")
 }
 
 // Replaces each student's name by their id, which isn't known until they've joined.
