@@ -1,19 +1,23 @@
 // A plain model of one project's rewards, which calls none of the server's code. It keeps what
 // happened in order, and plays all of it again for each question. Checks are counted from 0.
+import arrays
 
 pub type Event =
   | handover(student: Text, results: [Bool; 3])
   | reopening(results: [Bool; 3])
   | offer(check: Int, amount: Int)
   | withdrawal(index: Int)
+  | drop(check: Int)
 
 pub data Ledger { events: List<Event> = [] }
 
-// Replaces the latest handover's results, as if they'd been recorded in the first place.
+// Replaces the latest handover's results, as if they'd been recorded in the first place. Those
+// of dropped checks stay.
 pub fn Ledger.correct(edit self, results: [Bool; 3]) {
+  now = @play()
   for at in reverse 0..@events.size {
-    if @events[at] is :handover(student, _) {
-      @events[at] = :handover(student, results)
+    if @events[at] is :handover(student, first) {
+      @events[at] = :handover(student, now.overlay(first, results))
       return
     }
   }
@@ -25,6 +29,7 @@ pub data Standing {
   prizes: List<Prize> = [],
   passing: [Bool; 3] = [false; 3],
   earned: [Bool; 3] = [false; 3],
+  dropped: [Bool; 3] = [false; 3],
   workers: Set<Text> = Set(),
   barred: Set<(Text, Int)> = Set(),
 }
@@ -35,7 +40,7 @@ pub fn Ledger.play(self) -> Standing {
     match event {
       :handover(student, results) => now.hand_over(student, results)
       :reopening(results) => {
-        now.passing = results
+        now.passing = now.overlay(now.passing, results)
         for student in now.workers.keys() {
           for check in 0..3 {
             if not results[check] { now.barred.add((student, check)) }
@@ -45,13 +50,36 @@ pub fn Ledger.play(self) -> Standing {
       :offer(check, amount) =>
         now.prizes.push(Prize { check, amount, is_open: not now.passing[check] })
       :withdrawal(index) => now.prizes[index].is_open = false
+      :drop(check) => {
+        now.dropped[check] = true
+        for edit prize in now.prizes {
+          if prize.check == check { prize.is_open = false }
+        }
+      }
     }
   }
 
   now
 }
 
-fn Standing.hand_over(edit self, student: Text, results: [Bool; 3]) {
+// Returns the new results, but the old ones of dropped checks.
+pub fn Standing.overlay(self, first: [Bool; 3], new: [Bool; 3]) -> [Bool; 3] {
+  arrays.map([0, 1, 2], check => if @dropped[check] { first[check] } else { new[check] })
+}
+
+// Returns the numbers that a mentor would send, of the checks that had this result.
+pub fn Standing.named(self, results: [Bool; 3], result: Bool = true) -> List<Int> {
+  [1, 2, 3].filter(number => results[number - 1] == result and not @dropped[number - 1])
+}
+
+pub fn Standing.is_complete(self) -> Bool { @named(@passing, false).is_empty() }
+
+pub fn Standing.takes_drop(self, check: Int) -> Bool {
+  not @dropped[check] and @dropped.count(is_dropped => is_dropped) < 2
+}
+
+fn Standing.hand_over(edit self, student: Text, found: [Bool; 3]) {
+  results = @overlay(@passing, found)
   @workers.add(student)
   has_broken = [0, 1, 2].any(check => @passing[check] and not results[check])
   @passing = results
@@ -74,7 +102,7 @@ pub fn Standing.open_on(self, check: Int) -> Int? {
 }
 
 pub fn Standing.takes_offer(self, check: Int) -> Bool {
-  @earned[check] and not @passing[check] and @open_on(check) is none
+  @earned[check] and not @passing[check] and not @dropped[check] and @open_on(check) is none
 }
 
 pub fn Standing.shown_to(self, student: Text, check: Int) -> Int? {

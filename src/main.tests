@@ -12,12 +12,14 @@ pub fn with_server(scene: fn()) { scenarios.run(main, settings: testing.settings
 
 test "the server agrees with a plain model" (rounds: model.Rounds, fee: model.SmallFee) {
   set_time_limit(5m)
-  with_server(() => model.compare(rounds, fee))
+  with_drops = each(false, true)
+  with_server(() => model.compare(rounds, fee, with_drops))
 }
 
 test "the server agrees with the plain model over 150 turns" {
   set_time_limit(2m)
-  with_server(() => model.compare(model.many_rounds(150), 29))
+  with_drops = each(false, true)
+  with_server(() => model.compare(model.many_rounds(150), 29, with_drops))
 }
 
 // This runs many times, each with another crash, power loss, full disk or failed sync.

@@ -11,14 +11,18 @@ pub type Student = amal | bilal | dana
 pub type SmallFee = Int where 1 <= it <= 30
 
 // Students claim in this order, one of them takes a turn, and it ends with these results.
-// A mentor sees to each check's reward `before` the sequel and `after` it.
+// A mentor sees to each check's reward `before` the sequel and `after` it, and may drop a check
+// at each of those times.
 pub data Round {
   claimants: [Student; 2],
   results: [Bool; 3],
   then: Sequel,
   before: [Funding; 3],
   after: [Funding; 3],
+  drops: [CheckIndex?; 2],
 }
+
+pub type CheckIndex = Int where 0 <= it < 3
 
 pub type Funding = leave | offer(SmallFee) | withdraw
 
@@ -37,8 +41,8 @@ data Model {
   ledger: Ledger = Ledger {},
 }
 
-fn Model.broken_by(self, results: [Bool; 3]) -> List<Int> {
-  failures(results).filter(number => @passing[number - 1])
+fn Model.broken_by(self, results: [Bool; 3], not_run: [Bool; 3]) -> List<Int> {
+  failures(results).filter(number => @passing[number - 1] and not not_run[number - 1])
 }
 
 fn Model.repaired_by(self, results: [Bool; 3]) -> List<Int> {
@@ -75,7 +79,8 @@ fn Model.fund(edit self, head: Person, project: Str, funding: [Funding; 3]) {
       :leave => {}
       :offer(amount) => {
         status = head.offer(project, check + 1, amount).status()
-        expect status == if now.takes_offer(check) { 200 } else { 409 }
+        expect status
+          == if now.dropped[check] { 400 } else if now.takes_offer(check) { 200 } else { 409 }
         if status == 200 { @ledger.events.push(:offer(check, amount)) }
       }
       :withdraw => {
@@ -86,6 +91,12 @@ fn Model.fund(edit self, head: Person, project: Str, funding: [Funding; 3]) {
       }
     }
   }
+}
+
+fn Model.drop(edit self, head: Person, project: Str, check: CheckIndex) {
+  status = head.drop_check(project, check + 1).status()
+  expect status == if @ledger.play().takes_drop(check) { 200 } else { 409 }
+  if status == 200 { @ledger.events.push(:drop(check)) }
 }
 
 fn Model.compare_rewards(self, head: Person, students: [Person], project: Str) {
@@ -112,7 +123,7 @@ fn Sent.send(self, head: Person, students: [Person], project: Str) -> Int {
   head.record(project, students[Int(@worker)], numbers(@results), @number).status()
 }
 
-pub fn compare(rounds: [Round], first_fee: Int) {
+pub fn compare(rounds: [Round], first_fee: Int, with_drops: Bool) {
   head = log_in("head")
   students = Student.all.map(student => head.enroll(student.name))
   var model = Model { fee: first_fee }, project = post(head, first_fee), sent = List<Sent>()
@@ -123,46 +134,59 @@ pub fn compare(rounds: [Round], first_fee: Int) {
     worker = if model.earned[Int(second)] < model.earned[Int(first)] { second } else { first }
 
     // No earlier handover ends this turn, if it arrives again.
-    for late in sent { expect late.send(head, students, project) == 409 }
+    at_start = model.ledger.play()
+    for late in sent {
+      names_dropped = numbers(late.results) != at_start.named(late.results)
+      expect late.send(head, students, project)
+        == if late.worker == worker and names_dropped { 400 } else { 409 }
+    }
 
     turns = sent.size + 1
     var results = if round.then is :send_back { [true; 3] } else { round.results }
+    results = at_start.overlay([false; 3], results)
     is_back = sent.any(earlier => earlier.worker == worker)
     handover = Sent { worker, results, number: if is_back { turns } else { none } }
     expect handover.send(head, students, project) == 200
     sent.push(handover)
     model.ledger.events.push(:handover(worker.name, results))
     model.fund(head, project, round.before)
+    if with_drops and round.drops[0] is some(check) { model.drop(head, project, check) }
+    midway = model.ledger.play()
     if round.then is :correct(corrected) {
-      results = corrected
-      expect head.correct(project, turns, numbers(results)).status() == 200
+      results = midway.overlay(results, corrected)
+      expect head.correct(project, turns, midway.named(results)).status() == 200
       model.ledger.correct(results)
     }
 
     history = head.get("{project}/handovers")
-    expect history.json_at("handovers.{turns - 1}.broken") == json.encode(model.broken_by(results))
+    expect history.json_at("handovers.{turns - 1}.broken")
+      == json.encode(model.broken_by(results, at_start.dropped))
     expect history.json_at("handovers.{turns - 1}.repaired")
       == json.encode(model.repaired_by(results))
     model.record(worker, results)
 
-    if round.then is :send_back and round.results.has(false) {
-      results = round.results
-      expect head.reopen(project, failures(results)).status() == 200
-      expect head.correct(project, turns, numbers(results)).status() == 409
+    if round.then is :send_back and not midway.named(round.results, false).is_empty() {
+      results = midway.overlay(results, round.results)
+      expect head.reopen(project, midway.named(results, false)).status() == 200
+      expect head.correct(project, turns, midway.named(results)).status() == 409
       model.passing = results
       model.ledger.events.push(:reopening(results))
     }
 
     model.fund(head, project, round.after)
+    if with_drops and round.drops[1] is some(check) { model.drop(head, project, check) }
     if round.then is :crash {
       kill()
       start([])
     }
 
     model.compare_rewards(head, students, project)
-    if round.then is :accept(_) or not results.has(false) {
-      status = head.accept(project, numbers(results), waived: failures(results)).status()
-      expect status == if results.has(true) { 200 } else { 409 }
+    at_end = model.ledger.play()
+    expect (head.get(project).text_at("status") == "complete") == at_end.is_complete()
+    if round.then is :accept(_) or at_end.is_complete() {
+      passing = at_end.named(results)
+      status = head.accept(project, passing, waived: at_end.named(results, false)).status()
+      expect status == if passing.is_empty() { 409 } else { 200 }
       if status != 200 { continue }
 
       model.pay()
@@ -182,7 +206,7 @@ pub fn compare(rounds: [Round], first_fee: Int) {
 
 // Generated lists are short, so these make one long history, the same each time.
 pub fn many_rounds(count: Size) -> List<Round> {
-  var rng = random.new(7), funder = random.new(8), rounds = List<Round>()
+  var rng = random.new(7), funder = random.new(8), client = random.new(9), rounds = List<Round>()
   for _ in 0..count {
     then: Sequel = match rng.below(10) {
       0 => :correct(any_results(edit rng))
@@ -194,7 +218,8 @@ pub fn many_rounds(count: Size) -> List<Round> {
 
     claimants = [Student.all[rng.below(3)], Student.all[rng.below(3)]]
     (before, after) = (any_funding(edit funder), any_funding(edit funder))
-    rounds.push(Round { claimants, results: any_results(edit rng), then, before, after })
+    drops = [CheckIndex.of(client.below(18)), CheckIndex.of(client.below(18))]
+    rounds.push(Round { claimants, results: any_results(edit rng), then, before, after, drops })
   }
 
   rounds

@@ -6,10 +6,6 @@ import ./terms { Check }
 const review = Review { mentor: "maha", at: Moment.epoch() }
 const students: List<Text> = ["amal", "bilal", "dana", "omar", "rana"]
 
-fn numbers(results: [Bool; 3], wanted: Bool = true) -> List<Int> {
-  [1, 2, 3].filter(number => results[number - 1] == wanted)
-}
-
 // Tries one step at random, and enters it in the ledger if it's taken.
 fn try_a_step(edit project: Project, edit ledger: Ledger, edit rng: random.Rng) {
   results = [rng.below(3) > 0, rng.below(3) > 0, rng.below(3) > 0]
@@ -19,15 +15,15 @@ fn try_a_step(edit project: Project, edit ledger: Ledger, edit rng: random.Rng) 
       student = students[rng.below(students.size)]
       project.add_claim(student, Moment.epoch()) catch _ { return }
       project.close_claims(student)
-      project.record_handover(student, project.history.size + 1, numbers(results), review)
+      project.record_handover(student, project.history.size + 1, now.named(results), review)
       ledger.events.push(:handover(student, results))
     }
     1 => {
-      project.correct_handover(project.history.size, numbers(results), review) catch _ { return }
+      project.correct_handover(project.history.size, now.named(results), review) catch _ { return }
       ledger.correct(results)
     }
     2 => {
-      project.reopen(numbers(results, wanted: false), review) catch _ { return }
+      project.reopen(now.named(results, false), review) catch _ { return }
       ledger.events.push(:reopening(results))
     }
     3 => {
@@ -49,8 +45,20 @@ fn try_a_step(edit project: Project, edit ledger: Ledger, edit rng: random.Rng) 
   }
 }
 
+fn try_a_drop(edit project: Project, edit ledger: Ledger, check: Int) {
+  is_allowed = ledger.play().takes_drop(check)
+  project.drop_check(check + 1, review) catch _ {
+    expect not is_allowed
+    return
+  }
+
+  expect is_allowed
+  ledger.events.push(:drop(check))
+}
+
 test "rewards agree with the plain model, through any corrections, reopenings and withdrawals" {
   set_time_limit(2m)
+  with_drops = each(false, true)
   checks = List.filled(3, Check { name: "a check", weight: 1 })
   var rng = random.new(7), wins = 0
   for _ in 0..1000 {
@@ -58,7 +66,10 @@ test "rewards agree with the plain model, through any corrections, reopenings an
     var ledger = Ledger {}
     for _ in 0..40 {
       try_a_step(edit project, edit ledger, edit rng)
+      if with_drops and rng.below(20) == 0 { try_a_drop(edit project, edit ledger, rng.below(3)) }
       now = ledger.play()
+      expect (project.status() is :complete) == now.is_complete()
+      for check in 0..3 { expect project.is_earned(check + 1) == now.earned[check] }
       expect project.rewards.map(each => project.has_on_offer(each))
         == now.prizes.map(prize => prize.is_open)
       for student in students {

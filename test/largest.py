@@ -69,7 +69,9 @@ try:
         "checks": [{"name": text(200), "weight": 10**6}] * CHECKS,
         "claim_window_seconds": 1,
     }
-    project, sent_back, funded = ["/projects/" + call(head, "POST", "/projects", terms)["id"] for _ in range(3)]
+    trimmed, project, sent_back, funded = [
+        "/projects/" + call(head, "POST", "/projects", terms)["id"] for _ in range(4)
+    ]
     every_check = list(range(1, CHECKS + 1))
     failing, passing = every_check[:CHECKS // 2], every_check[CHECKS // 2:]
 
@@ -78,7 +80,7 @@ try:
         student = call(None, "POST", "/join", {"name": f"student{turn}", "password": PASSWORD})
         call(head, "PUT", f"/members/{student['id']}/skills", {"skills": skills})
         students.append(student)
-        for each in [project, sent_back, funded]:
+        for each in [project, sent_back, funded, trimmed]:
             call(student, "PUT", each + "/claim")
 
         # Each student gains one check, breaks the one before it, and repairs the one before that.
@@ -103,6 +105,21 @@ try:
             assert call(student, "GET", "/projects")["projects"][0]["on_offer"] == len(failing) * REWARD
             assert call(students[0], "GET", funded)["on_offer"] == 0
 
+        # The fourth has every check but one sent back, given a reward and dropped after its first turn.
+        end_turn(head, student, trimmed, turn, every_check if turn == 1 else [])
+        if turn == 1:
+            for check in every_check[1:]:
+                call(head, "POST", trimmed + "/reopening", {"failing": [check], "note": text(2000)})
+                offer(head, trimmed, check)
+                assert call(head, "DELETE", f"{trimmed}/checks/{check}")["status"] == "complete"
+            call(head, "POST", trimmed + "/reopening", {"failing": [1]})
+            offer(head, trimmed, 1)
+        else:
+            call(head, "PUT", f"{trimmed}/handovers/{turn}", {"passing": [1] if turn == TURNS else []})
+
+    # The last check of the second project is dropped when it's at its largest.
+    call(head, "DELETE", f"{sent_back}/checks/{CHECKS}")
+
     if TURNS == MAX_HANDOVERS:
         try:
             call(students[0], "PUT", project + "/claim")
@@ -111,7 +128,8 @@ try:
             assert json.load(refusal)["error"] == "too_many_handovers"
 
     call(head, "POST", project + "/acceptance", {"passing": list(range(1, TURNS + 1))})
-    call(head, "POST", sent_back + "/acceptance", {"passing": [1], "waived": every_check[1:]})
+    call(head, "POST", sent_back + "/acceptance", {"passing": [1], "waived": every_check[1:-1]})
+    call(head, "POST", trimmed + "/acceptance", {"passing": [1]})
     call(head, "POST", funded + "/acceptance", {"passing": every_check})
     server.kill()
     server.wait()
@@ -124,8 +142,10 @@ try:
     assert call(head, "GET", funded + "/shares")["shares"][-1]["reward"] == len(failing) * REWARD
     statuses = [reward["status"] for reward in call(head, "GET", funded + "/handovers")["rewards"]]
     assert statuses == ["closed", "won"] * len(failing)
-    expected = [expected[0] + 2 * FEE] + [share + REWARD for share in expected[1:]]
-    expected[-1] += len(failing) * REWARD
+    assert call(head, "GET", trimmed + "/shares")["shares"][0]["paid_for"] == every_check
+    assert len(call(head, "GET", trimmed + "/handovers")["reopenings"]) == CHECKS
+    expected = [expected[0] + 3 * FEE] + [share + REWARD for share in expected[1:]]
+    expected[-1] += (len(failing) + 1) * REWARD
     assert [call(student, "GET", "/me")["earned"] for student in students] == expected
     assert len(call(head, "GET", project + "/handovers")["handovers"]) == TURNS
     assert call(head, "GET", "/members?limit=200")["members"][1]["earned"] == expected[0]
