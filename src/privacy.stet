@@ -303,17 +303,20 @@ pub proof fn giving_out_tells_no_amount(a: State, b: State, everyone: Members, p
 
   if claims.contenders(a, everyone, project) returns these
       and claims.contenders(b, everyone, project) returns those {
-    filter_same(
-      students,
-      student => a.qualifies(everyone, student, project),
-      student => b.qualifies(everyone, student, project),
-    )
+    same_qualified(a, b, everyone, project, students)
     prove every i, each in these {
       each.student == those[i].student and students.has(each.student)
     }
 
     queue.only_the_order_counts(these, those)
   }
+}
+
+proof fn same_qualified(a: State, b: State, everyone: Members, project: Project, students: [Text]) {
+  require identical(a.skills, b.skills)
+
+  claim students.filter(student => a.qualifies(everyone, student, project))
+    == students.filter(student => b.qualifies(everyone, student, project))
 }
 
 proof fn owes_an_outsider_nothing(student: Str, project: Project) {

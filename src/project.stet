@@ -289,6 +289,7 @@ pub fn Project.record_handover(
 // Mends a mentor's mistake. Only the latest handover can be corrected, and only until the next turn
 // begins, since that student's pay depends on what was already earned. A reopening ends that too.
 pub fn Project.correct_handover(edit self, number: Int, found: [CheckNumber], take review: Review) {
+  claim if succeeds { @wants_checks(found) }
   claim if succeeds {
     @history.last() is some(latest) and every check: CheckNumber {
       latest.passing.has(check)
@@ -310,17 +311,24 @@ pub fn Project.correct_handover(edit self, number: Int, found: [CheckNumber], ta
   }
 
   @require_between_turns()
-  var passing = @wanted_checks(found)
-
-  // The mentor can't name a dropped check, so leaving one out mustn't take it from the student.
-  passing.extend(@history[number - 1].passing.filter(check => @is_dropped(check)))
-  passing.sort()
+  passing = @with_dropped(@wanted_checks(found), @history[number - 1].passing)
   @set_stage_after(passing)
   edit latest = @history[number - 1]
   if latest.corrected_from is none { latest.corrected_from = latest.passing }
   _ = latest.replaced_mentors.push_unique(latest.review.mentor)
   latest.passing = passing
   latest.review = review
+}
+
+// A correction can't name a dropped check, so leaving one out mustn't take it from the student.
+fn Project.with_dropped(self, found: [CheckNumber], recorded: [CheckNumber]) -> List<CheckNumber> {
+  claim every check: CheckNumber {
+    result.has(check) == (found.has(check) or (recorded.has(check) and has_drop(@drops, check)))
+  }
+
+  var passing = recorded.filter(check => @is_dropped(check))
+  passing.extend(found)
+  passing.sorted()
 }
 
 // Sends finished work back for repair. The checks that were `found` failing stay with their
@@ -443,6 +451,7 @@ pub fn Project.drop_check(edit self, check: CheckNumber, take review: Review) {
 // be undone, so an earned check that wasn't `found` passing has to be named in `waived`, unless it
 // was dropped. It pays its earner either way.
 pub fn Project.accept(edit self, found: [CheckNumber], waived: [CheckNumber], take review: Review) {
+  claim if succeeds { @wants_checks(found) and @wants_checks(waived) }
   claim if succeeds {
     @stage is :accepted(acceptance)
       and same_checks(acceptance.passing, found)
