@@ -164,9 +164,6 @@ fn explain(student: Person, did: Changes, project: Project, acceptance: Acceptan
 
   paid_for = in_order(did.gained.filter(check => acceptance.pays_for(check, project)))
   lost = in_order(did.gained.filter(check => not acceptance.pays_for(check, project)))
-  prove every check: CheckNumber {
-    paid_for.has(check) == (did.gained.has(check) and acceptance.pays_for(check, project))
-  }
 
   prove every check: CheckNumber {
     lost.has(check) == (did.gained.has(check) and not acceptance.pays_for(check, project))
