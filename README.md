@@ -12,6 +12,9 @@ at acceptance. A student can't win it if they've broken any check of the project
 that check was sent back. **The service can't tell whether two students act together,** with one
 breaking a check and the other repairing it. The mentor has to weigh that before offering.
 
+If the client gives up a feature, a mentor may drop its check, and the project is complete without it.
+**A check that was already earned still pays its earner,** and its result can't be corrected afterwards.
+
 ## Running it
 
     stet build
@@ -60,7 +63,8 @@ Lists take `limit`, and `from`, which is the previous page's `next`.
 | `PUT /members/:id/role` | admins | `role`: student, mentor or admin |
 | `PUT /members/:id/skills` | mentors | `skills` |
 | `POST /projects` | mentors | `title`, `description?`, `fee`, `skills`, `checks`, `claim_window_seconds?` (a day by default, from the first claim) |
-| `GET /projects`, `GET /projects/:id` | members | The list takes `status`: open, in_progress, handed_in, complete, accepted or canceled. A check's `reward` is its open reward's amount, or null if there's none or you're a student who's barred from it. `on_offer` is their sum |
+| `GET /projects`, `GET /projects/:id` | members | The list takes `status`: open, in_progress, handed_in, complete, accepted or canceled. A check's `reward` is its open reward's amount, or null if there's none or you're a student who's barred from it. `on_offer` is their sum. Each check has `dropped` |
+| `DELETE /projects/:id/checks/:number` | mentors | Drops a check for good, between turns, unless it's the last or anyone has a claim, and replies with the project. A body that names it then gets 400 `dropped_check` |
 | `PUT`, `DELETE /projects/:id/claim` | students | Claims the project, or withdraws the claim |
 | `POST /projects/:id/hand-in` | its worker | `note?`. Asks for a mentor to run the checks |
 | `POST /projects/:id/handovers` | mentors | `student`, `passing`, `number?`, `note?`. Ends the turn, with or without a hand-in. `number` is the one that it will have in the history, from 1, and may only be left out on the student's first turn |
@@ -69,7 +73,7 @@ Lists take `limit`, and `from`, which is the previous page's `next`.
 | `POST /projects/:id/rewards` | mentors | `check`, `amount`, `note?`. Offers a reward on an earned check that isn't passing, and replies with the project |
 | `DELETE /projects/:id/rewards/:number` | mentors | Withdraws an open reward for later turns, unless anyone has a claim, and replies with the project |
 | `GET /projects/:id/handovers` | mentors, its workers | What each turn gained, broke and repaired. `reopenings` has each one's `mentor`, `at`, `mentor_note`, `failing`, and `after`, the handover that it followed. `rewards` has each one's `number`, `check`, `amount`, `mentor`, `at`, `mentor_note`, `after`, `status` (open, won or closed) and `winner` |
-| `POST /projects/:id/acceptance` | mentors | `passing`, `waived?`, `note?`. `waived` has to name each earned check that now fails |
+| `POST /projects/:id/acceptance` | mentors | `passing`, `waived?`, `note?`. `waived` has to name each earned check that now fails, unless it was dropped |
 | `POST /projects/:id/cancellation` | mentors | `note?` |
 | `GET /projects/:id/shares` | mentors, its workers | Each share, with its checks and an explanation. `reward` is the student's total of rewards, apart from `amount` |
 | `GET /healthz` | anyone | Whether the service is up |
@@ -94,40 +98,50 @@ panic. The rules are those in NOTES.md.
   project, after the window, and never ahead of such a claimant who has earned less. Earnings are the
   sum of a student's shares and paid rewards in all the stored projects. Nobody claims for someone
   else, moves a window's end, or drops a qualified student's claim before the work is given out, the
-  project ends or every check passes. Only mentors post projects and record skills.
+  project ends or every check passes or is dropped. Only mentors post projects and record skills.
 - *Rule 5.* A turn only ends with a handover in its student's name. A handover is never removed, and
   keeps its student and their note. It can't be edited once the next turn has begun or the project has
   been reopened, or by reopening, accepting or canceling. A project's terms never change, and nothing
   about it does once it has ended.
 - *Rule 6.* Only a mentor who hasn't worked on a project records, corrects, reopens, accepts or
-  cancels it, or offers or withdraws a reward. Whoever does any of those, other than accepting or
-  canceling, is stored as one of its judges for good, and nobody else is. No stored judge is given a
-  turn.
+  cancels it, drops a check, or offers or withdraws a reward. Whoever does any of those, other than
+  accepting or canceling, is stored as one of its judges for good, and nobody else is. No stored judge
+  is given a turn.
 - *Rule 9.* Acceptance stores each won reward once, in full and for its winner, and no other. Who won
   goes by the rules in NOTES.md, and the handovers as last corrected. Once the winning handover is
   final, no change alters the reward or its winner. A cancellation pays none.
 - *Rule 10.* The shares follow from the fee, the weights and the handovers, and an offer or a withdrawal
   changes none of those.
+- *Rule 11.* No check is dropped while anyone has a claim or a turn, or once the project has ended.
+- *Rule 12.* A dropped check stays dropped, at least one check is left, and no check's number, name or
+  weight changes.
+- Neither a drop nor anything after it changes who earned that check, or its results at earlier
+  handovers. Later turns don't pass or break it.
 - A reward is only offered between turns, on an earned check that isn't passing. It's never removed or
   repriced, and is only withdrawn between turns, while it's open and nobody has a claim.
 
 **Proved of today's routes:**
 
-- An acceptance is refused unless the mentor's request passes or waives every earned check, and
-  passes at least one. A cancellation needs no waiver, and pays nobody.
+- An acceptance is refused unless the mentor's request passes or waives every earned check that isn't
+  dropped, and passes at least one. A cancellation needs no waiver, and pays nobody.
 - A project takes a valid claim, handover, reopening or acceptance, and the last three record the
   checks that the mentor sent. That the right callers get that far, and that the step is saved, are
   only tested.
+- A project takes a drop just if it's valid, and is then complete if every other check passes or is
+  dropped. No handover, correction, reopening, offer or acceptance is taken that names a dropped check.
+  The refusals' codes and order, and that a handover or correction completes a project, are only tested.
 - A project takes a valid offer, with the check and amount that the mentor sent, or a valid withdrawal
   of a reward. It refuses an offer on a check that has an open reward. That a correction never leaves
   a check with two, the quota's size and the order of refusals are only tested.
 - A check's `reward` is the amount of an open reward on it, and is null just if there's none or the
-  caller is a student who's barred from it. `on_offer` and the history's `rewards` are only tested.
+  caller is a student who's barred from it. A dropped check has none. `on_offer` and the history's
+  `rewards` are only tested.
 - *Rule 8.* Once a handover is recorded, one with the same student and number is refused, whatever
   turns follow. That includes one with no number.
 - A statement lists each worker once, with their stored `amount`, `reward` and `weight`. `paid_for`
-  has just the checks that they passed first and that are stored as passing or waived, and `lost` the
-  rest. `broke` and `repaired` have just those of their turns. The `explanation` is only tested.
+  has just the checks that they passed first and that are stored as passing, waived or dropped, and
+  `lost` the rest. `broke` and `repaired` have just those of their turns. The `explanation` is only
+  tested.
 - A history has every handover, with just the checks that it `gained`, left `broken` and `repaired`.
   A check that a reopening listed counts as failing when the next turn began. The history's list of
   `reopenings` is only tested.
@@ -136,8 +150,9 @@ panic. The rules are those in NOTES.md.
   claim. Counting those projects, and that the job goes by that tie-break, are only tested.
 - *Rule 7.* If a student didn't work on a project, then who did, who else has claimed it, what it paid
   anyone and whether anyone won a reward make no difference to their replies or refusals. Its fee, the
-  results of its handovers and reopenings, the rewards that were offered and withdrawn, the number of
-  claims and whether they judged it themselves may. That covers `GET /me`, a project, its handovers and
+  results of its handovers and reopenings, the rewards that were offered and withdrawn, the checks that
+  were dropped, the number of claims and whether they judged it themselves may.
+  That covers `GET /me`, a project, its handovers and
   shares, a claim, its withdrawal, a hand-in, and each row of `GET /projects`. Who is given work depends
   on the order of the claimants' earnings, and not on the amounts. These proofs, in src/privacy.stet,
   are of the functions that make those replies. They trust each handler to pass the real caller and add
@@ -155,5 +170,5 @@ panic. The rules are those in NOTES.md.
 - Surviving crashes, retries and simultaneous requests.
 - That earlier releases' data opens, with its shares, explanations and earnings as they were.
 
-The tests include a plain model of turns, pay and rewards, simulated faults, and the largest projects
+The tests include a plain model of turns, pay, rewards and drops, simulated faults, and the largest projects
 on the built server. slow/most_handovers.sh takes those through all 200 handovers.
