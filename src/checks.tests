@@ -232,7 +232,8 @@ test "a check that was earned before it was dropped needs no waiver, and still p
       and statement.json_at("shares.1.broke") == "[]"
     expect statement.text_at("shares.0.explanation")
       == "Was the first to pass check 3. That's 4 of the 8 in weight that was accepted. "
-        + "That part of the fee of 1000 is 500. That includes check 3, which a mentor later dropped."
+        + "That part of the fee of 1000 is 500. "
+        + "That includes check 3, which a mentor later dropped."
   })
 }
 

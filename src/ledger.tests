@@ -1,6 +1,5 @@
 // A plain model of one project's rewards, which calls none of the server's code. It keeps what
 // happened in order, and plays all of it again for each question. Checks are counted from 0.
-import arrays
 
 pub type Event =
   | handover(student: Text, results: [Bool; 3])
@@ -64,7 +63,12 @@ pub fn Ledger.play(self) -> Standing {
 
 // Returns the new results, but the old ones of dropped checks.
 pub fn Standing.overlay(self, first: [Bool; 3], new: [Bool; 3]) -> [Bool; 3] {
-  arrays.map([0, 1, 2], check => if @dropped[check] { first[check] } else { new[check] })
+  var results = new
+  for check in 0..3 {
+    if @dropped[check] { results[check] = first[check] }
+  }
+
+  results
 }
 
 // Returns the numbers that a mentor would send, of the checks that had this result.
