@@ -80,36 +80,33 @@ Lists take `limit`, and `from`, which is the previous page's `next`.
 
 ## What's proved, and what isn't
 
-The proofs take the library's store, accounts and JSON on trust, and are about calls that don't
-panic. The rules are those in NOTES.md.
+The rules are those in NOTES.md. The proofs take the library's store, accounts and JSON on trust, and
+are about calls that don't panic. They go by what mentors recorded, as last corrected. They cover what
+this release does, so a project that an earlier one accepted keeps the shares that it was given.
 
 **Proved for every route and job,** and also checked on each change before it's saved:
 
 - *Rule 1.* An accepted project's stored shares are whole amounts that add up exactly to its fee.
 - *Rule 2.* At acceptance, each check that has ever passed counts once, for the student at whose
-  handover it first passed, whatever happened later. That goes by the handovers as they were last
-  corrected. Each of those students has one share, which is their weight's exact part of the fee,
-  rounded. The odd units go to the largest remainders, and on a tie to the student with the
-  lowest-numbered paid check.
-- *Rule 3.* The shares are the same however checks were broken, repaired or left broken. That
-  includes any number of extra turns, by the breaker or anyone else, that only break and repair.
+  handover it first passed, whatever happened later. Each of those students has one share, which is
+  their weight's exact part of the fee, rounded. The odd units go to the largest remainders, and on a
+  tie to the student with the lowest-numbered paid check.
+- *Rule 3.* If a project is accepted, its shares are the same however checks were broken, repaired or
+  left broken. That includes any number of extra turns, by anyone, that only break and repair.
   From the turn in which a student breaks a check, they win no reward on that project.
 - *Rule 4.* Work only goes to a claimant who is a student, has every skill and hasn't judged the
   project, after the window, and never ahead of such a claimant who has earned less. Earnings are the
   sum of a student's shares and paid rewards in all the stored projects. Nobody claims for someone
-  else, moves a window's end, or drops a qualified student's claim before the work is given out, the
-  project ends or every check passes or is dropped. Only mentors post projects and record skills.
+  else or moves a window's end. A qualified student's claim stands until they withdraw it, the work is
+  given out, or the project is complete or has ended. Only mentors post projects and record skills.
 - *Rule 5.* A turn only ends with a handover in its student's name. A handover is never removed, and
-  keeps its student and their note. It can't be edited once the next turn has begun or the project has
-  been reopened, or by reopening, accepting or canceling. A project's terms never change, and nothing
-  about it does once it has ended.
+  keeps its student and their note. It's final once the next turn begins, or the project is reopened,
+  accepted or canceled. A project's terms never change, and nothing about it does once it has ended.
 - *Rule 6.* Only a mentor who hasn't worked on a project records, corrects, reopens, accepts or
   cancels it, drops a check, or offers or withdraws a reward. Whoever does any of those, other than
-  accepting or canceling, is stored as one of its judges for good, and nobody else is. No stored judge
-  is given a turn.
-- *Rule 9.* Acceptance stores each won reward once, in full and for its winner, and no other. Who won
-  goes by the rules in NOTES.md, and the handovers as last corrected. Once the winning handover is
-  final, no change alters the reward or its winner. A cancellation pays none.
+  accepting or canceling, is one of its judges for good, and nobody else is. No judge is given a turn.
+- *Rule 9.* Acceptance pays each won reward once, in full and to its winner, and pays no other. Once
+  the winning handover is final, only a cancellation can take the reward away.
 - *Rule 10.* The shares follow from the fee, the weights and the handovers, and an offer or a withdrawal
   changes none of those.
 - *Rule 11.* No check is dropped while anyone has a claim or a turn, or once the project has ended.
@@ -120,51 +117,48 @@ panic. The rules are those in NOTES.md.
 - A reward is only offered between turns, on an earned check that isn't passing. It's never removed or
   repriced, and is only withdrawn between turns, while it's open and nobody has a claim.
 
-**Proved of today's routes:**
+**Proved of the functions behind today's routes.** That a route lets the right callers through, saves
+the step and sends the function's answer is only tested. So are the refusals' codes and order.
 
-- An acceptance is refused unless the mentor's request passes or waives every earned check that isn't
-  dropped, and passes at least one. A cancellation needs no waiver, and pays nobody.
-- A project takes a valid claim, handover, reopening or acceptance, and the last three record the
-  checks that the mentor sent. That the right callers get that far, and that the step is saved, are
-  only tested.
-- A project takes a drop just if it's valid, and is then complete if every other check passes or is
-  dropped. No handover, correction, reopening, offer or acceptance is taken that names a dropped check.
-  The refusals' codes and order, and that a handover or correction completes a project, are only tested.
-- A project takes a valid offer, with the check and amount that the mentor sent, or a valid withdrawal
-  of a reward. It refuses an offer on a check that has an open reward. That a correction never leaves
-  a check with two, the quota's size and the order of refusals are only tested.
-- A check's `reward` is the amount of an open reward on it, and is null just if there's none or the
-  caller is a student who's barred from it. A dropped check has none. `on_offer` and the history's
-  `rewards` are only tested.
+- A valid claim, handover, reopening, offer, withdrawal of a reward, drop or acceptance isn't refused.
+  The checks that are recorded, and a reward's amount, are the ones that the mentor sent.
+- An acceptance is refused unless at least one check passes, and every earned check passes, is waived
+  or was dropped. Nothing else divides a fee, so a cancellation pays nobody.
+- A drop completes the project if every other check passes or is dropped. A handover, correction,
+  reopening, offer or acceptance is refused if it names a dropped check.
+- An offer is refused if its check has an open reward. That a correction never leaves a check with two
+  is only tested.
+- A check's `reward` is the amount of its open reward. It's null only if there's none, or the caller is
+  a student who's barred from it. A dropped check has none. `on_offer` is only tested.
 - *Rule 8.* Once a handover is recorded, one with the same student and number is refused, whatever
   turns follow. That includes one with no number.
-- A statement lists each worker once, with their stored `amount`, `reward` and `weight`. `paid_for`
-  has just the checks that they passed first and that are stored as passing, waived or dropped, and
-  `lost` the rest. `broke` and `repaired` have just those of their turns. The `explanation` is only
-  tested.
-- A history has every handover, with just the checks that it `gained`, left `broken` and `repaired`.
-  A check that a reopening listed counts as failing when the next turn began. The history's list of
-  `reopenings` is only tested.
+- The reply to `GET /projects/:id/shares` lists each worker once, with their stored `amount`, `reward`
+  and `weight`. The checks that they passed first are in `paid_for` if they're stored as passing, waived
+  or dropped, and otherwise in `lost`. `broke` and `repaired` have just what their own turns did.
+  The `explanation` is only tested.
+- A history has every handover, with just the checks that its turn gained, broke and repaired. A check
+  that was already failing, or was sent back by a reopening, isn't listed as `broken` by that turn. The
+  history's `reopenings` and `rewards` are only tested.
 - `earned` in `GET /me` is the sum of the caller's stored shares and paid rewards.
 - The function that picks a worker breaks a tie by fewer projects in hand, and then by the earlier
-  claim. Counting those projects, and that the job goes by that tie-break, are only tested.
-- *Rule 7.* If a student didn't work on a project, then who did, who else has claimed it, what it paid
-  anyone and whether anyone won a reward make no difference to their replies or refusals. Its fee, the
-  results of its handovers and reopenings, the rewards that were offered and withdrawn, the checks that
-  were dropped, the number of claims and whether they judged it themselves may.
-  That covers `GET /me`, a project, its handovers and
-  shares, a claim, its withdrawal, a hand-in, and each row of `GET /projects`. Who is given work depends
-  on the order of the claimants' earnings, and not on the amounts. These proofs, in src/privacy.stet,
-  are of the functions that make those replies. They trust each handler to pass the real caller and add
-  nothing, and say nothing of timing.
+  claim. Counting those projects, keeping the claims in order, and giving out the work by that
+  tie-break are only tested.
+- *Rule 7.* The replies to a student who didn't work on a project are the same whoever did, whoever else
+  has claimed it, whatever it paid anyone and whether or not anyone won a reward. They may show its terms,
+  fee and status, which checks passed, were sent back or were dropped, what rewards were offered or
+  withdrawn, how many have claimed it, and whether that student judged it. This covers `GET /me`, a
+  project, its handovers and shares, a claim, its withdrawal, a hand-in, and each row of `GET /projects`.
+  It doesn't cover how long a reply takes.
+- Who is given work depends on who has earned less, and not on how much less.
 
 **Only tested:**
 
 - Rule 7 for the whole server, including the order and paging of lists, and that students are kept
   from the mentors' routes. The server is run in two worlds that differ in one student's earnings,
   and another student has to be sent the same bytes by every route.
-- That a window's end is acted on, that a valid withdrawal of a claim, hand-in, correction or
-  cancellation is carried out, the other fields of replies, and the order of the lists in them.
+- That work is given out when a window ends, and that a handover or correction completes a project.
+- That a valid hand-in, correction, cancellation or withdrawal of a claim is carried out.
+- The quotas' sizes, the other fields of replies, and the order of the lists in them.
 - That only a qualified student can claim, only the worker can hand in, only an admin sets roles, and
   a history shows the right mentor. That a judge's claim gets 403 is tested too.
 - Surviving crashes, retries and simultaneous requests.
