@@ -191,6 +191,58 @@ def check_third(folder):
     assert [each["failing"] for each in call(head, "GET", project + "/handovers")["reopenings"]] == [[3], [2]]
 
 
+def fourth_replies(projects):
+    head = enter("/login", "head")
+    return {
+        "projects": projects,
+        "views": {title: call(head, "GET", project) for title, project in projects.items()},
+        "histories": {title: call(head, "GET", project + "/handovers") for title, project in projects.items()},
+        "statement": call(head, "GET", projects["accepted"] + "/shares"),
+    }
+
+
+def write_fourth(folder):
+    head = enter("/login", "head")
+    amal, bilal = [enter("/join", name) for name in ["amal", "bilal"]]
+    for student in [amal, bilal]:
+        call(head, "PUT", f"/members/{student['id']}/skills", {"skills": ["web"]})
+
+    projects = {}
+    for title, weights in [("corrected", [8, 1, 1]), ("repaired", [1, 1]), ("accepted", [1, 1, 1])]:
+        checks = [{"name": "a check", "weight": weight} for weight in weights]
+        terms = {"title": title, "fee": 1000, "skills": ["web"], "checks": checks, "claim_window_seconds": 1}
+        projects[title] = "/projects/" + call(head, "POST", "/projects", terms, 201)["id"]
+    corrected, repaired, accepted = projects.values()
+
+    def turn(project, student, passing):
+        call(student, "PUT", project + "/claim")
+        wait_for_window(head, project)
+        call(head, "POST", project + "/handovers", {"student": student["id"], "passing": passing})
+
+    # That release kept a dropped check's result through a correction.
+    turn(corrected, amal, [1, 2])
+    call(head, "DELETE", corrected + "/checks/1")
+    call(head, "PUT", corrected + "/handovers/1", {"passing": [2]})
+
+    turn(repaired, amal, [1, 2])
+    call(head, "POST", repaired + "/reopening", {"failing": [2]})
+    turn(repaired, bilal, [1, 2])
+
+    turn(accepted, amal, [1, 2, 3])
+    call(head, "DELETE", accepted + "/checks/3")
+    call(head, "POST", accepted + "/reopening", {"failing": [1]})
+    call(head, "POST", accepted + "/acceptance", {"passing": [1], "waived": [2]})
+    (folder / "replies.json").write_text(json.dumps(fourth_replies(projects), indent=2) + "\n")
+
+
+def check_fourth(folder):
+    saved = json.loads((folder / "replies.json").read_text())
+    replies = fourth_replies(saved["projects"])
+    assert replies == saved, replies
+    assert replies["histories"]["corrected"]["handovers"][0]["passing"] == [1, 2]
+    assert call(enter("/login", "amal"), "GET", "/me")["earned"] == 1000
+
+
 def serve(job, folder):
     server = start()
     try:
@@ -204,6 +256,7 @@ RELEASES = {
     "first_release": (write_first, check_first),
     "second_release": (write_second, check_second),
     "third_release": (write_third, check_third),
+    "fourth_release": (write_fourth, check_fourth),
 }
 
 if sys.argv[1:2] == ["--write"]:
