@@ -267,6 +267,67 @@ test "a correction keeps a dropped check's result, and so its pay and the reward
   })
 }
 
+test "a pass that was recorded by mistake is corrected after its check is dropped" {
+  main.with_server(() => {
+    scene = new_scene([8, 1, 1])
+    Scene { head, project, .. } = scene
+    scene.turn(scene.amal, [1, 2])
+    expect scene.drop(1).status() == 200 and head.correct(project, 1, [2]).status() == 200
+    history = head.get("{project}/handovers")
+    expect history.json_at("handovers.0.passing") == "[2]"
+    expect history.json_at("handovers.0.corrected_from") == "[1,2]"
+    expect scene.dropped()[0] and head.get(project).json_at("checks.0.earned") == "false"
+
+    scene.turn(scene.bilal, [2, 3])
+    expect head.accept(project, [2, 3]).status() == 200 and head.amounts(project) == [500, 500]
+    expect head.get("{project}/shares").int_at("passing_weight") == 2
+  })
+}
+
+test "a pass that was left out by mistake is corrected after its check is dropped" {
+  main.with_server(() => {
+    scene = new_scene([8, 1, 1])
+    Scene { head, project, .. } = scene
+    scene.turn(scene.amal, [1, 2])
+    expect head.correct(project, 1, [2]).status() == 200 and scene.drop(1).status() == 200
+    expect head.correct(project, 1, [1, 2]).status() == 200
+    scene.turn(scene.bilal, [2, 3])
+    expect head.accept(project, [2, 3]).status() == 200 and head.amounts(project) == [900, 100]
+  })
+}
+
+test "a correction wins a reward that a drop had closed, and the check stays dropped" {
+  main.with_server(() => {
+    scene = new_scene([8, 1, 1])
+    Scene { head, project, .. } = scene
+    scene.turn(scene.amal, [1])
+    scene.turn(scene.bilal, [2, 3])
+    expect head.offer(project, 1, 150).status() == 200
+    scene.turn(scene.dana, [2, 3])
+    expect scene.drop(1).status() == 200 and head.outcomes(project) == ["closed"]
+    expect head.correct(project, 3, [1, 2, 3]).status() == 200
+    expect head.outcomes(project) == ["won by dana"] and scene.dropped() == [true, false, false]
+
+    expect head.accept(project, [2, 3]).status() == 200 and head.amounts(project) == [800, 200, 0]
+    expect head.get("{project}/shares").int_at("shares.2.reward") == 150
+  })
+}
+
+test "a correction covers just the checks that its turn ran, until the handover is final" {
+  main.with_server(() => {
+    scene = new_scene([1, 1, 1])
+    Scene { head, project, .. } = scene
+    scene.turn(scene.amal, [1])
+    expect scene.drop(3).status() == 200
+    scene.turn(scene.bilal, [1])
+    expect refusal(head.correct(project, 2, [1, 3])) == "400 dropped_check"
+    expect refusal(head.correct(project, 2, [3, 4])) == "400 unknown_check"
+    expect refusal(head.correct(project, 1, [1])) == "409 final"
+    expect scene.drop(1).status() == 200 and head.correct(project, 2, []).status() == 200
+    expect head.get("{project}/handovers").json_at("handovers.1.broken") == "[1]"
+  })
+}
+
 test "of two drops that arrive together, one is refused if they'd leave no check" {
   main.with_server(() => {
     scene = new_scene([1, 1])
