@@ -10,13 +10,11 @@ pub type Event =
 
 pub data Ledger { events: List<Event> = [] }
 
-// Replaces the latest handover's results, as if they'd been recorded in the first place. Those
-// of dropped checks stay.
+// Replaces the latest handover's results, as if they'd been recorded in the first place.
 pub fn Ledger.correct(edit self, results: [Bool; 3]) {
-  now = @play()
   for at in reverse 0..@events.size {
-    if @events[at] is :handover(student, first) {
-      @events[at] = :handover(student, now.overlay(first, results))
+    if @events[at] is :handover(student, _) {
+      @events[at] = :handover(student, results)
       return
     }
   }
@@ -29,6 +27,7 @@ pub data Standing {
   passing: [Bool; 3] = [false; 3],
   earned: [Bool; 3] = [false; 3],
   dropped: [Bool; 3] = [false; 3],
+  not_run: [Bool; 3] = [false; 3],  // by the latest turn
   workers: Set<Text> = Set(),
   barred: Set<(Text, Int)> = Set(),
 }
@@ -76,6 +75,11 @@ pub fn Standing.named(self, results: [Bool; 3], result: Bool = true) -> List<Int
   [1, 2, 3].filter(number => results[number - 1] == result and not @dropped[number - 1])
 }
 
+// The same for a correction, which names every check that passed in that turn.
+pub fn Standing.named_in_correction(self, results: [Bool; 3]) -> List<Int> {
+  [1, 2, 3].filter(number => results[number - 1] and not @not_run[number - 1])
+}
+
 pub fn Standing.is_complete(self) -> Bool { @named(@passing, false).is_empty() }
 
 pub fn Standing.takes_drop(self, check: Int) -> Bool {
@@ -84,6 +88,7 @@ pub fn Standing.takes_drop(self, check: Int) -> Bool {
 
 fn Standing.hand_over(edit self, student: Text, found: [Bool; 3]) {
   results = @overlay(@passing, found)
+  @not_run = @dropped
   @workers.add(student)
   has_broken = [0, 1, 2].any(check => @passing[check] and not results[check])
   @passing = results

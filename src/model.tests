@@ -153,8 +153,8 @@ pub fn compare(rounds: [Round], first_fee: Int, with_drops: Bool) {
     if with_drops and round.drops[0] is some(check) { model.drop(head, project, check) }
     midway = model.ledger.play()
     if round.then is :correct(corrected) {
-      results = midway.overlay(results, corrected)
-      expect head.correct(project, turns, midway.named(results)).status() == 200
+      results = at_start.overlay([false; 3], corrected)
+      expect head.correct(project, turns, numbers(results)).status() == 200
       model.ledger.correct(results)
     }
 

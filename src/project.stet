@@ -289,16 +289,17 @@ pub fn Project.record_handover(
 // Mends a mentor's mistake. Only the latest handover can be corrected, and only until the next turn
 // begins, since that student's pay depends on what was already earned. A reopening ends that too.
 pub fn Project.correct_handover(edit self, number: Int, found: [CheckNumber], take review: Review) {
-  claim if succeeds { @wants_checks(found) }
+  claim succeeds
+    == ((old self).is_between_turns()
+      and number == old @history.size
+      and (old @history).last() is some(latest)
+      and latest.reopenings.is_empty()
+      and every check in found {
+        1 <= check <= @terms.checks.size and not latest.not_run.has(check)
+      })
+
   claim if succeeds {
-    @history.last() is some(latest) and every check: CheckNumber {
-      latest.passing.has(check)
-        == if has_drop(@drops, check) {
-          credit.passes_at(old @history, number - 1, check)
-        } else {
-          found.has(check)
-        }
-    }
+    @history.last() is some(latest) and same_checks(latest.passing, found)
   }
 
   if not (1 <= number <= @history.size) { fail error.not_found() }
@@ -445,6 +446,24 @@ pub fn Project.drop_check(edit self, check: CheckNumber, take review: Review) {
   if @history.last() is some(latest) and @is_completed_by(latest.still_passing()) {
     @stage = :complete
   }
+}
+
+// A drop never stands in a correction's way, and the project is the same whichever came first.
+pub fn a_drop_changes_no_correction(
+  project: Project,
+  drop: Drop,
+  number: Int,
+  found: [CheckNumber],
+  review: Review,
+) -> ProofOnly<Bool> fails nothing {
+  claim result
+
+  var early = copy project, late = copy project
+  late.drop_check(drop.check, drop.review) catch _ { return proof_only(true) }
+  early.correct_handover(number, found, review) catch _ { return proof_only(true) }
+  early.drop_check(drop.check, drop.review) catch _ { return proof_only(false) }
+  late.correct_handover(number, found, review) catch _ { return proof_only(false) }
+  proof_only(early == late)
 }
 
 // Divides the fee over the checks that were earned, and pays the rewards that were won. This can't

@@ -19,7 +19,8 @@ fn try_a_step(edit project: Project, edit ledger: Ledger, edit rng: random.Rng) 
       ledger.events.push(:handover(student, results))
     }
     1 => {
-      project.correct_handover(project.history.size, now.named(results), review) catch _ { return }
+      found = now.named_in_correction(results)
+      project.correct_handover(project.history.size, found, review) catch _ { return }
       ledger.correct(results)
     }
     2 => {
