@@ -1,22 +1,10 @@
 # Notes
 
-## Open questions for the owner
-
-1. **Should a check that's dropped after it was earned still pay?** The ticket on dropping divides the
-   fee by the other checks' weights. Rule 2 pays whoever passed a check first, and under rule 3 a
-   student mustn't gain by breaking a check that's then dropped. The rules win, so it still pays.
-   With weights 3, 1, 4, if Amal passed check 3 before it was dropped and Bilal passes the others,
-   each has 500 of 1000. The ticket would give her nothing. The other way to keep the rules is to
-   refuse such a drop.
-2. **Should a mistake about a dropped check be correctable?** A correction can't name the check, so
-   leaving it out can't be taken to mean that it failed. Its recorded result is kept, right or wrong,
-   and a mentor has to correct that before dropping it.
-
 ## Rules that must always hold
 
 1. The shares are whole amounts that add up exactly to the fee.
 2. If I made a check pass first, I'm paid its part of the fee when the project is accepted, whether
-   or not I left, whoever broke it and however often it was sent back.
+   or not I left, whoever broke it, however often it was sent back and even if it was dropped.
 3. Nobody earns extra by breaking a check, whether or not it's repaired, rewards included.
 4. I'm only given work that I claimed and qualify for, and never ahead of a qualified claimant who
    has earned less.
@@ -35,6 +23,8 @@
 10. Rewards never change anyone's share of the fee.
 11. No check is dropped while I have a claim on the project or a turn under way.
 12. A dropped check stays dropped, and no check's number, name or weight ever changes.
+13. Until my handover is final, a mentor can correct its result for every check that my turn ran.
+    After that, nobody can.
 
 ## Other rules
 
@@ -101,13 +91,17 @@
 - A project is complete when every check that isn't dropped passes, so a drop may complete it, even
   after a reopening. It can then be reopened again, and its handover stays final.
 - A body that names a dropped check gets 400 `dropped_check`, unless any of its lists has an unknown
-  one. So an acceptance needs no waiver for it, and still needs another check that passes.
+  one. So an acceptance needs no waiver for it, and still needs another check that passes. Only a
+  correction may name one, if it was dropped after that handover.
 - A dropped check pays nobody if it had never passed. If it had, it pays as a waived check does, and
   the explanation says that it was dropped.
-- A handover from before a drop keeps its result for that check, even through a correction, so a break
-  still bars its student. Later turns don't run the check, so they don't break it, and from the first
-  of them it's shown as not `passing`.
-- Dropping a check closes its open reward. One that was already won is still paid.
+- A drop changes no earlier handover's result, so a break still bars its student. Later turns don't
+  run the check, so they don't break it, and from the first of them it's shown as not `passing`.
+- A correction gives its turn's whole result, so a check that was dropped after that handover failed
+  if it's left out. Credit, history, rewards and bars are as if the correction had come before the
+  drop. A correction that an earlier release stored keeps the result that it was given.
+- Dropping a check closes its open reward, though a correction may still show that it was won. One
+  that was already won is still paid.
 - A student sees the projects that they have the skills for, have claimed or have worked on. Only
   mentors and those who worked on a project see its worker, handovers, shares and list of rewards.
 - Accounts are never deleted, and a forgotten password can't be reset. Mentors still see what such

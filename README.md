@@ -13,7 +13,8 @@ that check was sent back. **The service can't tell whether two students act toge
 breaking a check and the other repairing it. The mentor has to weigh that before offering.
 
 If the client gives up a feature, a mentor may drop its check, and the project is complete without it.
-**A check that was already earned still pays its earner,** and its result can't be corrected afterwards.
+**A check that was already earned still pays its earner.** A correction gives its turn's whole result,
+so it has to name such a check too, or the check counts as having failed.
 
 ## Running it
 
@@ -64,11 +65,11 @@ Lists take `limit`, and `from`, which is the previous page's `next`.
 | `PUT /members/:id/skills` | mentors | `skills` |
 | `POST /projects` | mentors | `title`, `description?`, `fee`, `skills`, `checks`, `claim_window_seconds?` (a day by default, from the first claim) |
 | `GET /projects`, `GET /projects/:id` | members | The list takes `status`: open, in_progress, handed_in, complete, accepted or canceled. A check's `reward` is its open reward's amount, or null if there's none or you're a student who's barred from it. `on_offer` is their sum. Each check has `dropped` |
-| `DELETE /projects/:id/checks/:number` | mentors | Drops a check for good, between turns, unless it's the last or anyone has a claim, and replies with the project. A body that names it then gets 400 `dropped_check` |
+| `DELETE /projects/:id/checks/:number` | mentors | Drops a check for good, between turns, unless it's the last or anyone has a claim, and replies with the project. A body that names it then gets 400 `dropped_check`, unless it corrects a turn that ran the check |
 | `PUT`, `DELETE /projects/:id/claim` | students | Claims the project, or withdraws the claim |
 | `POST /projects/:id/hand-in` | its worker | `note?`. Asks for a mentor to run the checks |
 | `POST /projects/:id/handovers` | mentors | `student`, `passing`, `number?`, `note?`. Ends the turn, with or without a hand-in. `number` is the one that it will have in the history, from 1, and may only be left out on the student's first turn |
-| `PUT /projects/:id/handovers/:number` | mentors | `passing`, `note?`. Corrects the latest, until the next turn begins or the project is reopened |
+| `PUT /projects/:id/handovers/:number` | mentors | `passing`, `note?`. Corrects the latest, until the next turn begins or the project is reopened. `passing` includes checks that were dropped after that handover |
 | `POST /projects/:id/reopening` | mentors | `failing`, `note?`. Makes a complete project open. Those checks stay earned, and no longer pass |
 | `POST /projects/:id/rewards` | mentors | `check`, `amount`, `note?`. Offers a reward on an earned check that isn't passing, and replies with the project |
 | `DELETE /projects/:id/rewards/:number` | mentors | Withdraws an open reward for later turns, unless anyone has a claim, and replies with the project |
@@ -112,8 +113,8 @@ this release does, so a project that an earlier one accepted keeps the shares th
 - *Rule 11.* No check is dropped while anyone has a claim or a turn, or once the project has ended.
 - *Rule 12.* A dropped check stays dropped, at least one check is left, and no check's number, name or
   weight changes.
-- Neither a drop nor anything after it changes who earned that check, or its results at earlier
-  handovers. Later turns don't pass or break it.
+- A drop changes no handover. Once the turns that ran the check are final, nothing changes who earned
+  it. Later turns don't pass or break it, even if they're corrected.
 - A reward is only offered between turns, on an earned check that isn't passing. It's never removed or
   repriced, and is only withdrawn between turns, while it's open and nobody has a claim.
 
@@ -124,8 +125,11 @@ the step and sends the function's answer is only tested. So are the refusals' co
   The checks that are recorded, and a reward's amount, are the ones that the mentor sent.
 - An acceptance is refused unless at least one check passes, and every earned check passes, is waived
   or was dropped. Nothing else divides a fee, so a cancellation pays nobody.
-- A drop completes the project if every other check passes or is dropped. A handover, correction,
-  reopening, offer or acceptance is refused if it names a dropped check.
+- A drop completes the project if every other check passes or is dropped. A handover, reopening, offer
+  or acceptance is refused if it names a dropped check.
+- *Rule 13.* A correction is taken just when the handover isn't final and its turn ran every check
+  that's named. The handover then has just those checks. A correction that follows a drop leaves the
+  project as it would be if the correction had come first.
 - An offer is refused if its check has an open reward. That a correction never leaves a check with two
   is only tested.
 - A check's `reward` is the amount of its open reward. It's null only if there's none, or the caller is
@@ -157,7 +161,7 @@ the step and sends the function's answer is only tested. So are the refusals' co
   from the mentors' routes. The server is run in two worlds that differ in one student's earnings,
   and another student has to be sent the same bytes by every route.
 - That work is given out when a window ends, and that a handover or correction completes a project.
-- That a valid hand-in, correction, cancellation or withdrawal of a claim is carried out.
+- That a valid hand-in, cancellation or withdrawal of a claim is carried out.
 - The quotas' sizes, the other fields of replies, and the order of the lists in them.
 - That only a qualified student can claim, only the worker can hand in, only an admin sets roles, and
   a history shows the right mentor. That a judge's claim gets 403 is tested too.

@@ -248,7 +248,7 @@ test "nobody earns extra by breaking a check that's then dropped" {
   })
 }
 
-test "a correction keeps a dropped check's result, and so its pay and the reward that it won" {
+test "a correction that names dropped checks keeps their pay and the reward that one of them won" {
   main.with_server(() => {
     scene = new_scene([1, 1, 1, 1])
     Scene { head, dana, project, .. } = scene
@@ -257,7 +257,7 @@ test "a correction keeps a dropped check's result, and so its pay and the reward
     expect head.offer(project, 1, 50).status() == 200
     scene.turn(dana, [1, 2, 3])
     for check in [1, 2] { expect scene.drop(check).status() == 200 }
-    expect head.correct(project, 3, [4]).status() == 200
+    expect head.correct(project, 3, [1, 2, 4]).status() == 200
     history = head.get("{project}/handovers")
     expect history.json_at("handovers.2.passing") == "[1,2,4]"
     expect history.json_at("handovers.2.corrected_from") == "[1,2,3]"

@@ -97,29 +97,38 @@ fn is_idle(project: Project) -> Bool {
   project.worker() is none and project.claimants().is_empty() and not has_ended(project)
 }
 
-// Once a check is dropped, no correction changes its results, and no turn runs it. Any other check
-// is run, or a turn could break it unseen.
-pub fn keeps_dropped_results(was: Project, now: Project) -> Bool {
+// A turn doesn't run a check that was dropped before it, and no correction can say that it did. Any
+// other check is run, or a turn could break it unseen.
+pub fn runs_the_wanted_checks(was: Project, now: Project) -> Bool {
   every turn, handover in now.history {
     if was.history.get(turn) is some(earlier) {
-      handover == earlier
-        or (handover.not_run == earlier.not_run and was.drops.all(drop => {
-          handover.passing.has(drop.check) == earlier.passing.has(drop.check)
-        }))
+      handover.not_run == earlier.not_run
+        and (handover.passing == earlier.passing
+          or not handover.passing.any(check => earlier.not_run.has(check)))
     } else {
       handover.not_run == was.dropped() and not handover.passing.any(check => was.is_dropped(check))
     }
   }
 }
 
-// No change that the rules allow takes a dropped check from its earner or gives it to anyone, not
-// even the one that drops it. It stays dropped, so the same goes for any number of changes.
+// A drop takes no check from its earner, and gives none to anyone. Nor does any later change that
+// the rules allow, once the turns that ran the check are final. They stay final, so the same goes
+// for any number of changes.
 pub proof fn a_drop_moves_no_credit(was: Project, now: Project, check: CheckNumber) {
-  require keeps_history(was, now), keeps_drops(was, now), keeps_dropped_results(was, now)
-  require credit.has_drop(was.drops, check) or now.drops != was.drops
+  require keeps_terms_and_ending(was, now), keeps_history(was, now), credits_the_worker(was, now)
+  require keeps_drops(was, now), runs_the_wanted_checks(was, now)
 
   claim if credit.has_drop(was.drops, check) { credit.has_drop(now.drops, check) }
-  claim credit.earner(now.history, check) == credit.earner(was.history, check)
+  claim if has_final_results(was, check) { has_final_results(now, check) }
+  claim if now.drops != was.drops or has_final_results(was, check) {
+    credit.earner(now.history, check) == credit.earner(was.history, check)
+  }
+}
+
+spec fn has_final_results(project: Project, check: CheckNumber) -> Bool {
+  credit.has_drop(project.drops, check) and every turn, handover in project.history {
+    is_final(project, turn) or (handover.not_run.has(check) and not handover.passing.has(check))
+  }
 }
 
 // No change that the rules allow alters a reward that was won at a final handover, or its winner.

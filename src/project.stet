@@ -288,6 +288,7 @@ pub fn Project.record_handover(
 
 // Mends a mentor's mistake. Only the latest handover can be corrected, and only until the next turn
 // begins, since that student's pay depends on what was already earned. A reopening ends that too.
+// `found` is the turn's whole result, including any checks that have been dropped since.
 pub fn Project.correct_handover(edit self, number: Int, found: [CheckNumber], take review: Review) {
   claim succeeds
     == ((old self).is_between_turns()
@@ -312,24 +313,13 @@ pub fn Project.correct_handover(edit self, number: Int, found: [CheckNumber], ta
   }
 
   @require_between_turns()
-  passing = @with_dropped(@wanted_checks(found), @history[number - 1].passing)
+  passing = @checks_without(found, dropped: @history[number - 1].not_run)
   @set_stage_after(passing)
   edit latest = @history[number - 1]
   if latest.corrected_from is none { latest.corrected_from = latest.passing }
   _ = latest.replaced_mentors.push_unique(latest.review.mentor)
   latest.passing = passing
   latest.review = review
-}
-
-// A correction can't name a dropped check, so leaving one out mustn't take it from the student.
-fn Project.with_dropped(self, found: [CheckNumber], recorded: [CheckNumber]) -> List<CheckNumber> {
-  claim every check: CheckNumber {
-    result.has(check) == (found.has(check) or (recorded.has(check) and has_drop(@drops, check)))
-  }
-
-  var passing = recorded.filter(check => @is_dropped(check))
-  passing.extend(found)
-  passing.sorted()
 }
 
 // Sends finished work back for repair. The checks that were `found` failing stay with their
@@ -456,6 +446,8 @@ pub fn a_drop_changes_no_correction(
   found: [CheckNumber],
   review: Review,
 ) -> ProofOnly<Bool> fails nothing {
+  require project.stage is not :claimed(_)  // No check is dropped while anyone has a claim.
+
   claim result
 
   var early = copy project, late = copy project
@@ -463,6 +455,10 @@ pub fn a_drop_changes_no_correction(
   early.correct_handover(number, found, review) catch _ { return proof_only(true) }
   early.drop_check(drop.check, drop.review) catch _ { return proof_only(false) }
   late.correct_handover(number, found, review) catch _ { return proof_only(false) }
+  prove early.drops == late.drops and early.rewards == late.rewards and early.terms == late.terms
+  prove early.history[number - 1].passing == late.history[number - 1].passing
+  prove early.history == late.history
+  prove early.stage == late.stage
   proof_only(early == late)
 }
 
@@ -600,10 +596,19 @@ fn Project.wanted_checks(self, numbers: [CheckNumber]) -> List<CheckNumber> {
   claim succeeds == @wants_checks(numbers)
   claim if succeeds { same_checks(result, numbers) }
 
+  @checks_without(numbers, dropped: @dropped())
+}
+
+// The same, as of a time when just these checks had been `dropped`.
+fn Project.checks_without(
+  self,
+  numbers: [CheckNumber],
+  dropped: [CheckNumber],
+) -> List<CheckNumber> {
   @require_known(numbers)
   var wanted = numbers.sorted()
   wanted.dedup()
-  if wanted.any(number => @is_dropped(number)) {
+  if wanted.any(number => dropped.has(number)) {
     fail error.bad_request("a check with that number has been dropped", code: "dropped_check")
   }
 

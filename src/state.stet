@@ -155,8 +155,8 @@ pub State is saved_state.Stored {
     kept_drops = tx.keeps_rule("a check is dropped for good, with no claim or turn waiting", drops)
     proved require kept_drops
 
-    results = all_edits(before, after, invariants.keeps_dropped_results)
-    kept_results = tx.keeps_rule("a dropped check keeps the results that it had", results)
+    results = all_edits(before, after, invariants.runs_the_wanted_checks)
+    kept_results = tx.keeps_rule("a turn has results for just the checks that were wanted", results)
     proved require kept_results
 
     adds_up = all_edits(before, after, (_, now) => invariants.adds_up(now))

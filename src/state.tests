@@ -312,9 +312,12 @@ fn broken_by_turn(take passing: List<Int>, take not_run: List<Int>) -> Text {
   })
 }
 
-test "a dropped check keeps its results, and a turn runs just the others" {
+test "a turn runs just the checks that weren't dropped before it, and those can be corrected" {
   expect broken_in(trimmed_shop(), shop => shop.history[1].passing = [2]) == ""
-  expect broken_in(trimmed_shop(), shop => shop.history[1].passing = [1]).contains("results")
+  expect broken_in(trimmed_shop(), shop => shop.history[1].passing = [1]) == ""
+  var later = trimmed_shop()
+  later.history.push(Handover { ..turn("dana", [1]), not_run: [2] })
+  expect broken_in(later, shop => shop.history[2].passing = [1, 2]).contains("results")
   expect broken_in(trimmed_shop(), shop => shop.history[1].not_run = [1]).contains("results")
   expect broken_by_turn([1], not_run: [2]) == ""
   expect broken_by_turn([1, 2], not_run: [2]).contains("results")

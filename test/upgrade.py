@@ -242,6 +242,11 @@ def check_fourth(folder):
     assert replies["histories"]["corrected"]["handovers"][0]["passing"] == [1, 2]
     assert call(enter("/login", "amal"), "GET", "/me")["earned"] == 1000
 
+    # The correction that kept the dropped check takes it away if it's sent now.
+    head, corrected = enter("/login", "head"), saved["projects"]["corrected"]
+    call(head, "PUT", corrected + "/handovers/1", {"passing": [2]})
+    assert call(head, "GET", corrected + "/handovers")["handovers"][0]["passing"] == [2]
+
 
 def serve(job, folder):
     server = start()
