@@ -148,6 +148,39 @@ test "acceptance needs a passing check, an earner for each, and no turn under wa
   })
 }
 
+test "a project whose only earned check was dropped is accepted with nothing passing" {
+  main.with_server(() => {
+    head = log_in("head")
+    (amal, terms) = (head.enroll("amal"), weighted([8, 1, 1]))
+    (earned, corrected) = (head.post_project(terms), head.post_project(terms))
+    for project in [earned, corrected] {
+      head.oversee_turn(project, amal, [1])
+      expect head.drop_check(project, 1).status() == 200
+    }
+
+    expect head.accept(earned, []).status() == 200 and amal.get("/me").int_at("earned") == 1000
+    statement = amal.get("{earned}/shares")
+    expect statement.json_at("passing") == "[]" and statement.int_at("passing_weight") == 8
+
+    expect head.correct(corrected, 1, []).status() == 200
+    expect refusal(head.accept(corrected, [])) == "409 nothing_passes"
+    expect refusal(head.accept(corrected, [], waived: [2])) == "409 nothing_passes"
+  })
+}
+
+test "a project whose earned checks were all broken is accepted if each is waived" {
+  main.with_server(() => {
+    head = log_in("head")
+    project = head.post_project(weighted([8, 1, 1]))
+    head.oversee_turn(project, head.enroll("amal"), [1])
+    head.oversee_turn(project, head.enroll("bilal"), [2])
+    head.oversee_turn(project, head.enroll("dana"), [])
+    expect refusal(head.accept(project, [], waived: [1])) == "409 not_waived"
+    expect head.accept(project, [], waived: [1, 2]).status() == 200
+    expect head.amounts(project) == [889, 111, 0]
+  })
+}
+
 test "a fee is divided once, even if two acceptances arrive together" {
   main.with_server(() => {
     head = log_in("head")
