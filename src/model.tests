@@ -186,7 +186,7 @@ pub fn compare(rounds: [Round], first_fee: Int, with_drops: Bool) {
     if round.then is :accept(_) or at_end.is_complete() {
       passing = at_end.named(results)
       status = head.accept(project, passing, waived: at_end.named(results, false)).status()
-      expect status == if passing.is_empty() { 409 } else { 200 }
+      expect status == if model.owners.all(owner => owner is none) { 409 } else { 200 }
       if status != 200 { continue }
 
       model.pay()

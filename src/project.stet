@@ -473,8 +473,8 @@ pub fn Project.accept(edit self, found: [CheckNumber], waived: [CheckNumber], ta
       and same_checks(acceptance.waived, waived)
   }
 
-  // An earned check only fails if it's waived or dropped. At least one passes, and each that does
-  // pays someone.
+  // An earned check only fails if it's waived or dropped. At least one was earned, and each that
+  // passes pays someone.
   claim if succeeds {
     every check in 1..=@terms.checks.size {
       if has_ever_passed(@history, check) {
@@ -484,12 +484,12 @@ pub fn Project.accept(edit self, found: [CheckNumber], waived: [CheckNumber], ta
   }
 
   claim if succeeds {
-    not found.is_empty() and every check in found { has_ever_passed(@history, check) }
+    @has_earned_check() and every check in found { has_ever_passed(@history, check) }
   }
 
   // A mentor who says of each earned check that it passes, or else waives it, isn't refused.
   claim if (old self).is_between_turns()
-      and not found.is_empty()
+      and (old self).has_earned_check()
       and (old self).wants_checks(found)
       and (old self).wants_checks(waived)
       and (every check in found {
@@ -531,6 +531,26 @@ pub fn Project.accept(edit self, found: [CheckNumber], waived: [CheckNumber], ta
   divided = shares.divide(@terms.fee, paid)
   wins = reward.wins(@rewards, @history)
   @stage = :accepted(Acceptance { passing, waived: failing, shares: divided, wins, review })
+}
+
+// Whatever became of a student's check, a mentor can accept the project between turns, without
+// saying that anything passes, and the student then has a share.
+pub fn earned_work_can_be_paid(
+  take project: Project,
+  check: CheckNumber,
+  student: Str,
+  review: Review,
+) -> ProofOnly<Bool> fails nothing {
+  require project.stage is :open | :claimed(_) | :complete
+  require 1 <= check <= project.terms.checks.size
+  require credit.earner(project.history, check) == some(student)
+
+  claim result
+
+  numbers = List.filled_by(project.terms.checks.size, index => index + 1)
+  waived = numbers.filter(number => not project.is_dropped(number))
+  project.accept([], waived, review) catch _ { return proof_only(false) }
+  proof_only(project.shares().any(share => share.student == student))
 }
 
 // For a client who withdraws. There's no fee, so nobody is paid.
@@ -634,6 +654,10 @@ spec fn is_next(history: [Handover], student: Str, number: Int?) -> Bool {
 }
 
 spec fn Project.is_between_turns(self) -> Bool { @stage is :open | :claimed(_) | :complete }
+
+spec fn Project.has_earned_check(self) -> Bool {
+  any check in 1..=@terms.checks.size { has_ever_passed(@history, check) }
+}
 
 spec fn Project.is_done(self) -> Bool {
   @history.last() is some(latest) and every check in 1..=@terms.checks.size {
