@@ -25,6 +25,8 @@
 12. A dropped check stays dropped, and no check's number, name or weight ever changes.
 13. Until my handover is final, a mentor can correct its result for every check that my turn ran.
     After that, nobody can.
+14. If I've earned a check on a project that hasn't ended, a mentor can accept it between turns, and
+    I'm paid my share.
 
 ## Other rules
 
@@ -56,8 +58,9 @@
   For a handover from before that rule, it goes by the mentor who was stored with it.
 - Beyond rule 6, mentors and admins are trusted. Nothing looks for a second account, or asks for a
   second mentor's approval, and an admin can never be removed.
-- A check can only pass at acceptance if it has passed at some handover, and at least one has to pass.
-  A waived check pays as a passing one does, also in rounding, unless it has never passed.
+- A check can only pass at acceptance if it has passed at some handover. None has to pass, but if none
+  has been earned, the acceptance gets 409 `nothing_passes`, after every other refusal. A waived check
+  pays as a passing one does, also in rounding, unless it has never passed.
 - A statement's `passing` leaves out waived and dropped checks. Its `passing_weight` is the weight
   that the fee was divided over, so it includes those that paid.
 - A project that was accepted when a waived check paid nobody keeps its shares and its statement,
@@ -91,8 +94,8 @@
 - A project is complete when every check that isn't dropped passes, so a drop may complete it, even
   after a reopening. It can then be reopened again, and its handover stays final.
 - A body that names a dropped check gets 400 `dropped_check`, unless any of its lists has an unknown
-  one. So an acceptance needs no waiver for it, and still needs another check that passes. Only a
-  correction may name one, if it was dropped after that handover.
+  one. So an acceptance needs no waiver for it. Only a correction may name one, if it was dropped
+  after that handover.
 - A dropped check pays nobody if it had never passed. If it had, it pays as a waived check does, and
   the explanation says that it was dropped.
 - A drop changes no earlier handover's result, so a break still bars its student. Later turns don't

@@ -74,7 +74,7 @@ Lists take `limit`, and `from`, which is the previous page's `next`.
 | `POST /projects/:id/rewards` | mentors | `check`, `amount`, `note?`. Offers a reward on an earned check that isn't passing, and replies with the project |
 | `DELETE /projects/:id/rewards/:number` | mentors | Withdraws an open reward for later turns, unless anyone has a claim, and replies with the project |
 | `GET /projects/:id/handovers` | mentors, its workers | What each turn gained, broke and repaired. `reopenings` has each one's `mentor`, `at`, `mentor_note`, `failing`, and `after`, the handover that it followed. `rewards` has each one's `number`, `check`, `amount`, `mentor`, `at`, `mentor_note`, `after`, `status` (open, won or closed) and `winner` |
-| `POST /projects/:id/acceptance` | mentors | `passing`, `waived?`, `note?`. `waived` has to name each earned check that now fails, unless it was dropped |
+| `POST /projects/:id/acceptance` | mentors | `passing`, `waived?`, `note?`. `waived` has to name each earned check that now fails, unless it was dropped. `passing` may be empty, so long as a check has been earned |
 | `POST /projects/:id/cancellation` | mentors | `note?` |
 | `GET /projects/:id/shares` | mentors, its workers | Each share, with its checks and an explanation. `reward` is the student's total of rewards, apart from `amount` |
 | `GET /healthz` | anyone | Whether the service is up |
@@ -123,8 +123,10 @@ the step and sends the function's answer is only tested. So are the refusals' co
 
 - A valid claim, handover, reopening, offer, withdrawal of a reward, drop or acceptance isn't refused.
   The checks that are recorded, and a reward's amount, are the ones that the mentor sent.
-- An acceptance is refused unless at least one check passes, and every earned check passes, is waived
-  or was dropped. Nothing else divides a fee, so a cancellation pays nobody.
+- An acceptance is refused unless at least one check was earned, and every earned check passes, is
+  waived or was dropped. Nothing else divides a fee, so a cancellation pays nobody.
+- *Rule 14.* Between turns, a project with an earned check can be accepted even if nothing passes, and
+  that check's earner then has a share. A tiny share can still round to 0.
 - A drop completes the project if every other check passes or is dropped. A handover, reopening, offer
   or acceptance is refused if it names a dropped check.
 - *Rule 13.* A correction is taken just when the handover isn't final and its turn ran every check

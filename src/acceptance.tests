@@ -112,7 +112,7 @@ test "a waived check pays the student who first passed it, as it would if it wer
   })
 }
 
-test "a waived check counts in rounding, unless it never passed, and can't be all that's accepted" {
+test "a waived check counts in rounding, unless it never passed" {
   main.with_server(() => {
     head = log_in("head")
     project = head.post_project(weighted([1, 1, 1, 5], fee: 100))
@@ -120,13 +120,12 @@ test "a waived check counts in rounding, unless it never passed, and can't be al
     head.oversee_turn(project, head.enroll("bilal"), [2])
     head.oversee_turn(project, head.enroll("dana"), [2, 3])
     expect refusal(head.accept(project, [2, 3])) == "409 not_waived"
-    expect refusal(head.accept(project, [], waived: [1, 2, 3])) == "409 nothing_passes"
     expect head.accept(project, [2, 3], waived: [1, 4]).status() == 200
     expect head.amounts(project) == [34, 33, 33]
   })
 }
 
-test "acceptance needs a passing check, an earner for each, and no turn under way" {
+test "acceptance needs an earned check, an earner for each that passes, and no turn under way" {
   main.with_server(() => {
     head = log_in("head")
     (amal, bilal, project) = (head.enroll("amal"), head.enroll("bilal"), head.post_project(shop))

@@ -221,7 +221,6 @@ test "a check that was earned before it was dropped needs no waiver, and still p
     Scene { head, project, .. } = scene
     scene.turn(scene.amal, [3])
     expect scene.drop(3).status() == 200
-    expect refusal(head.accept(project, [])) == "409 nothing_passes"
     scene.turn(scene.bilal, [1, 2])
     expect head.accept(project, [1, 2]).status() == 200 and head.amounts(project) == [500, 500]
 

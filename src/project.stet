@@ -495,8 +495,8 @@ pub fn Project.accept(edit self, found: [CheckNumber], waived: [CheckNumber], ta
       and (every check in found {
         has_ever_passed(old @history, check) and not waived.has(check)
       })
-      and (every handover in old @history {
-        every check in handover.passing {
+      and (every check in 1..=@terms.checks.size {
+        if has_ever_passed(old @history, check) {
           found.has(check) or waived.has(check) or has_drop(@drops, check)
         }
       }) {
@@ -522,12 +522,11 @@ pub fn Project.accept(edit self, found: [CheckNumber], waived: [CheckNumber], ta
     }
   }
 
-  if passing.is_empty() {
-    fail error.conflict("no check passes, so there's nothing to accept", code: "nothing_passes")
+  paid = shares.credits(@terms.checks, @history)
+  if paid.is_empty() {
+    fail error.conflict("no check was earned, so there's nothing to accept", code: "nothing_passes")
   }
 
-  paid = shares.credits(@terms.checks, @history)
-  prove @is_earned(passing[0]) and not paid.is_empty()
   divided = shares.divide(@terms.fee, paid)
   wins = reward.wins(@rewards, @history)
   @stage = :accepted(Acceptance { passing, waived: failing, shares: divided, wins, review })
@@ -549,6 +548,9 @@ pub fn earned_work_can_be_paid(
 
   numbers = List.filled_by(project.terms.checks.size, index => index + 1)
   waived = numbers.filter(number => not project.is_dropped(number))
+  prove every number in 1..=numbers.size { numbers[number - 1] == number and numbers.has(number) }
+  prove project.wants_checks(waived)
+  prove every number in 1..=numbers.size { waived.has(number) or has_drop(project.drops, number) }
   project.accept([], waived, review) catch _ { return proof_only(false) }
   proof_only(project.shares().any(share => share.student == student))
 }
