@@ -269,6 +269,31 @@ test "a project can be reopened each time that it's complete, and then canceled"
   })
 }
 
+test "a reopening that arrives again without its key doesn't send finished work back" {
+  main.with_server(() => {
+    head = log_in("head")
+    project = head.post_project(weighted([1, 1]))
+    head.oversee_turn(project, head.enroll("amal"), [1, 2])
+    expect head.reopen(project, [2]).status() == 200
+    head.oversee_turn(project, head.enroll("bilal"), [1, 2])
+
+    kill()
+    start([])
+    again = head.reopen(project, [2])
+    expect again.status() == 409 and again.text_at("error") == "number_needed"
+    for number in [1, 3] {
+      expect refusal(head.reopen(project, [2], number)) == "409 wrong_number"
+    }
+
+    expect head.get(project).text_at("status") == "complete"
+    expect head.correct(project, 2, [1, 2]).status() == 200
+
+    expect head.reopen(project, [2], number: 2).status() == 200
+    history = head.get("{project}/handovers")
+    expect [0, 1].map(i => history.int_at("reopenings.{i}.number")) == [1, 2]
+  })
+}
+
 test "of two reopenings and a correction that arrive together, only one is done" {
   main.with_server(() => {
     head = log_in("head")

@@ -114,8 +114,10 @@ pub fn Person.amounts(self, project: Str) -> List<Int> {
 // A reply's status and error code, such as "409 final".
 pub fn refusal(reply: Reply) -> Text { "{reply.status()} {reply.text_at("error")}" }
 
-pub fn Person.reopen(self, project: Str, take failing: List<Int>) -> Reply {
-  @post("{project}/reopening", json.object().put("failing", failing).finish())
+data NewReopening is Json { failing: List<Int>, number: Int? }
+
+pub fn Person.reopen(self, project: Str, take failing: List<Int>, number: Int? = none) -> Reply {
+  @post("{project}/reopening", json.encode(NewReopening { failing, number }))
 }
 
 pub fn Person.offer(self, project: Str, check: Int, amount: Int) -> Reply {
