@@ -39,6 +39,26 @@ data Model {
   owners: List<Student?> = [none, none, none],
   passing: [Bool; 3] = [false; 3],
   ledger: Ledger = Ledger {},
+  reopenings: List<SentBack> = [],
+}
+
+// A reopening, as the mentor sent it.
+data SentBack { failing: List<Int>, number: Int? }
+
+fn Model.reopen(edit self, head: Person, project: Str, take failing: List<Int>) {
+  number: Int? = if @reopenings.is_empty() { none } else { @reopenings.size + 1 }
+  expect head.reopen(project, failing, number).status() == 200
+  @reopenings.push(SentBack { failing, number })
+}
+
+// No earlier reopening sends the work back, if it arrives again.
+fn Model.repeat_reopenings(self, head: Person, project: Str) {
+  now = @ledger.play()
+  for late in @reopenings {
+    names_dropped = late.failing.any(number => now.dropped[number - 1])
+    expect head.reopen(project, late.failing, late.number).status()
+      == if now.is_complete() and names_dropped { 400 } else { 409 }
+  }
 }
 
 fn Model.broken_by(self, results: [Bool; 3], not_run: [Bool; 3]) -> List<Int> {
@@ -149,6 +169,7 @@ pub fn compare(rounds: [Round], first_fee: Int, with_drops: Bool) {
     expect handover.send(head, students, project) == 200
     sent.push(handover)
     model.ledger.events.push(:handover(worker.name, results))
+    model.repeat_reopenings(head, project)
     model.fund(head, project, round.before)
     if with_drops and round.drops[0] is some(check) { model.drop(head, project, check) }
     midway = model.ledger.play()
@@ -167,7 +188,7 @@ pub fn compare(rounds: [Round], first_fee: Int, with_drops: Bool) {
 
     if round.then is :send_back and not midway.named(round.results, false).is_empty() {
       results = midway.overlay(results, round.results)
-      expect head.reopen(project, midway.named(results, false)).status() == 200
+      model.reopen(head, project, midway.named(results, false))
       expect head.correct(project, turns, midway.named(results)).status() == 409
       model.passing = results
       model.ledger.events.push(:reopening(results))
@@ -180,6 +201,7 @@ pub fn compare(rounds: [Round], first_fee: Int, with_drops: Bool) {
       start([])
     }
 
+    model.repeat_reopenings(head, project)
     model.compare_rewards(head, students, project)
     at_end = model.ledger.play()
     expect (head.get(project).text_at("status") == "complete") == at_end.is_complete()
