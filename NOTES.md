@@ -27,6 +27,7 @@
     After that, nobody can.
 14. If I've earned a check on a project that hasn't ended, a mentor can accept it between turns, and
     I'm paid my share.
+15. A reopening that arrives again doesn't send my finished work back.
 
 ## Other rules
 
@@ -72,7 +73,9 @@
   mentor's mistake. A reopened check counts as broken by nobody, and as repaired by the next turn
   that passes it. A reopening can't be edited or undone, and doesn't lift the quota of handovers.
 - A reopening of a project that isn't complete gets 409 `not_complete`, whichever checks it lists.
-  Otherwise an empty list gets 400 `nothing_fails`.
+  Otherwise an empty list gets 400 `nothing_fails`. Its `number` is tested last, and counts the
+  reopenings that earlier releases stored. A wrong one gets 409 `wrong_number`, and a missing one gets
+  409 `number_needed` after the project's first.
 - A reward is offered between turns, on a check that's earned, isn't passing and has no open reward.
   It's withdrawn between turns too, while it's open and nobody has a claim, and that only closes it
   for later turns. Neither makes a handover final.

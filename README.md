@@ -70,10 +70,10 @@ Lists take `limit`, and `from`, which is the previous page's `next`.
 | `POST /projects/:id/hand-in` | its worker | `note?`. Asks for a mentor to run the checks |
 | `POST /projects/:id/handovers` | mentors | `student`, `passing`, `number?`, `note?`. Ends the turn, with or without a hand-in. `number` is the one that it will have in the history, from 1, and may only be left out on the student's first turn |
 | `PUT /projects/:id/handovers/:number` | mentors | `passing`, `note?`. Corrects the latest, until the next turn begins or the project is reopened. `passing` includes checks that were dropped after that handover |
-| `POST /projects/:id/reopening` | mentors | `failing`, `note?`. Makes a complete project open. Those checks stay earned, and no longer pass |
+| `POST /projects/:id/reopening` | mentors | `failing`, `number?`, `note?`. Makes a complete project open. Those checks stay earned, and no longer pass. `number` is its place among the project's reopenings, from 1, and may only be left out on the first |
 | `POST /projects/:id/rewards` | mentors | `check`, `amount`, `note?`. Offers a reward on an earned check that isn't passing, and replies with the project |
 | `DELETE /projects/:id/rewards/:number` | mentors | Withdraws an open reward for later turns, unless anyone has a claim, and replies with the project |
-| `GET /projects/:id/handovers` | mentors, its workers | What each turn gained, broke and repaired. `reopenings` has each one's `mentor`, `at`, `mentor_note`, `failing`, and `after`, the handover that it followed. `rewards` has each one's `number`, `check`, `amount`, `mentor`, `at`, `mentor_note`, `after`, `status` (open, won or closed) and `winner` |
+| `GET /projects/:id/handovers` | mentors, its workers | What each turn gained, broke and repaired. `reopenings` has each one's `number`, `mentor`, `at`, `mentor_note`, `failing`, and `after`, the handover that it followed. `rewards` has each one's `number`, `check`, `amount`, `mentor`, `at`, `mentor_note`, `after`, `status` (open, won or closed) and `winner` |
 | `POST /projects/:id/acceptance` | mentors | `passing`, `waived?`, `note?`. `waived` has to name each earned check that now fails, unless it was dropped. `passing` may be empty, so long as a check has been earned |
 | `POST /projects/:id/cancellation` | mentors | `note?` |
 | `GET /projects/:id/shares` | mentors, its workers | Each share, with its checks and an explanation. `reward` is the student's total of rewards, apart from `amount` |
@@ -138,6 +138,8 @@ the step and sends the function's answer is only tested. So are the refusals' co
   a student who's barred from it. A dropped check has none. `on_offer` is only tested.
 - *Rule 8.* Once a handover is recorded, one with the same student and number is refused, whatever
   turns follow. That includes one with no number.
+- *Rule 15.* Once a reopening is taken, one with the same number is refused, whatever follows. One with
+  no number counts as number 1.
 - The reply to `GET /projects/:id/shares` lists each worker once, with their stored `amount`, `reward`
   and `weight`. The checks that they passed first are in `paid_for` if they're stored as passing, waived
   or dropped, and otherwise in `lost`. `broke` and `repaired` have just what their own turns did.

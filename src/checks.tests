@@ -72,12 +72,14 @@ test "dropping the checks that were sent back completes a project, which can be 
     expect head.reopen(project, [3, 4]).status() == 200
     expect [3, 4].map(check => scene.drop(check).text_at("status")) == ["open", "complete"]
     expect refusal(head.correct(project, 1, [1])) == "409 final"
-    expect head.reopen(project, [2]).text_at("status") == "open"
+    expect refusal(head.reopen(project, [2])) == "409 number_needed"
+    expect head.reopen(project, [2], number: 2).text_at("status") == "open"
 
     scene.turn(scene.bilal, [1, 2])
     history = head.get("{project}/handovers")
     expect [0, 1].map(i => history.json_at("reopenings.{i}.failing")) == ["[3,4]", "[2]"]
     expect [0, 1].map(i => history.int_at("reopenings.{i}.after")) == [1, 1]
+    expect [0, 1].map(i => history.int_at("reopenings.{i}.number")) == [1, 2]
     expect history.json_at("handovers.1.repaired") == "[2]" and scene.status() == "complete"
   })
 }

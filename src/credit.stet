@@ -91,6 +91,10 @@ pub spec fn Handover.is_sent_back(self, check: CheckNumber) -> Bool {
   any reopening in @reopenings { reopening.failing.has(check) }
 }
 
+pub spec fn reopening_count(history: [Handover]) -> Int {
+  history.sum(handover => handover.reopenings.size)
+}
+
 // Returns the checks that the next turn starts with. Credit goes by `passing`, and not by this.
 pub fn Handover.still_passing(self) -> List<CheckNumber> {
   claim every check: CheckNumber { result.has(check) == @still_passes(check) }

@@ -72,15 +72,19 @@ fn correct(
   })
 }
 
-data NewReopening is Json { failing: List<CheckNumber>, note: Note = "" }
+// The mentor gives the number, so that a late or repeated request can't send repaired work back.
+data NewReopening is Json { number: Int?, failing: List<CheckNumber>, note: Note = "" }
 
 fn reopen(mentor: Staff<Text>, request: Request, id: Str, body: NewReopening) -> Response {
-  claim before Project.reopen(_, found, _) { found == body.failing }
+  claim before Project.reopen(_, number, found, _) {
+    number == body.number and found == body.failing
+  }
 
   database.write(request, mentor, (state, tx) => {
     steps.apply(edit state, tx, id, (viewer, project) => {
       viewer.require_impartial_mentor(project)
-      project.reopen(body.failing, Review { mentor: viewer.id, at: tx.now, note: body.note })
+      review = Review { mentor: viewer.id, at: tx.now, note: body.note }
+      project.reopen(body.number, body.failing, review)
     })
   })
 }
@@ -101,6 +105,7 @@ pub data HandoverView is Json {
 
 // `after` is the number of the handover that it followed.
 pub data ReopeningView is Json {
+  number: Int,
   after: Int,
   failing: List<CheckNumber>,
   mentor: Person,
@@ -194,6 +199,7 @@ fn reopenings_in(everyone: Members, history: [Handover]) -> List<ReopeningView> 
   for turn, handover in history {
     for reopening in handover.reopenings {
       reopenings.push(ReopeningView {
+        number: reopenings.size + 1,
         after: turn + 1,
         failing: reopening.failing,
         mentor: views.person(everyone, reopening.review.mentor),

@@ -258,7 +258,7 @@ test "a project can be reopened each time that it's complete, and then canceled"
     (amal, project) = (head.enroll("amal"), head.post_project(weighted([1, 1])))
     for check in [1, 2] {
       head.oversee_turn(project, amal, [1, 2])
-      expect head.reopen(project, [check]).status() == 200
+      expect head.reopen(project, [check], number: check).status() == 200
     }
 
     history = amal.get("{project}/handovers")
@@ -291,6 +291,32 @@ test "a reopening that arrives again without its key doesn't send finished work 
     expect head.reopen(project, [2], number: 2).status() == 200
     history = head.get("{project}/handovers")
     expect [0, 1].map(i => history.int_at("reopenings.{i}.number")) == [1, 2]
+  })
+}
+
+test "a reopening's number is tested on the first one too, and only after the other refusals" {
+  main.with_server(() => {
+    head = log_in("head")
+    (amal, project) = (head.enroll("amal"), head.post_project(weighted([1, 1, 1])))
+    head.oversee_turn(project, amal, [1, 2])
+    expect head.drop_check(project, 3).status() == 200
+    for number in [0, 2, -1, Int.max_value()] {
+      expect refusal(head.reopen(project, [2], number)) == "409 wrong_number"
+    }
+
+    expect head.with_key("k").reopen(project, [2], number: 1).status() == 200
+    expect refusal(head.reopen(project, [2])) == "409 not_complete"
+    head.oversee_turn(project, amal, [1, 2])
+    for number in [none, some(1)] {
+      expect amal.reopen(project, [2], number).status() == 403
+      expect refusal(head.reopen(project, [], number)) == "400 nothing_fails"
+      expect refusal(head.reopen(project, [4], number)) == "400 unknown_check"
+      expect refusal(head.reopen(project, [3], number)) == "400 dropped_check"
+    }
+
+    // A retry under its key gets the first reply, though its number is no longer the next.
+    expect head.with_key("k").reopen(project, [2], number: 1).text_at("status") == "open"
+    expect head.get(project).text_at("status") == "complete"
   })
 }
 

@@ -38,6 +38,24 @@ fn is_corrected_or_reopened(was: Handover, now: Handover) -> Bool {
   }
 }
 
+// No change that the rules allow frees a reopening's number, so none can be used twice.
+pub proof fn a_reopening_stays_counted(was: Project, now: Project) {
+  require keeps_history(was, now)
+
+  claim credit.reopening_count(now.history) >= credit.reopening_count(was.history)
+
+  if was.history.last() is some(latest) {
+    last = was.history.size - 1
+    prove now.history[..last] == was.history[..last]
+    prove if latest.reopenings.last() is some(newest) {
+      now.history[last].reopenings.get(latest.reopenings.size - 1) == some(newest)
+    }
+
+    prove now.history[last].reopenings.size >= latest.reopenings.size
+    prove credit.reopening_count(now.history[..last + 1]) >= credit.reopening_count(was.history)
+  }
+}
+
 // A turn only ends with a handover in its student's name, and there's no other way to get one.
 pub fn credits_the_worker(was: Project, now: Project) -> Bool {
   if was.worker() is some(student) and now.worker() != some(student) {

@@ -324,9 +324,15 @@ pub fn Project.correct_handover(edit self, number: Int, found: [CheckNumber], ta
 
 // Sends finished work back for repair. The checks that were `found` failing stay with their
 // earners.
-pub fn Project.reopen(edit self, found: [CheckNumber], take review: Review) {
+pub fn Project.reopen(edit self, number: Int?, found: [CheckNumber], take review: Review) {
   claim succeeds
-    == (old @stage is :complete and not found.is_empty() and (old self).wants_checks(found))
+    == (old @stage is :complete
+      and not found.is_empty()
+      and (old self).wants_checks(found)
+      and (number else 1) == credit.reopening_count(old @history) + 1)
+
+  // That count never falls, so the same reopening is never taken again.
+  claim if succeeds { credit.reopening_count(@history) == (number else 1) }
   claim if succeeds {
     @stage is :open
       and @history.last() is some(latest)
@@ -343,6 +349,7 @@ pub fn Project.reopen(edit self, found: [CheckNumber], take review: Review) {
   }
 
   failing = @wanted_checks(found)
+  @require_next_reopening(number)
   @history[@history.size - 1].reopenings.push(Reopening { failing, review })
   @stage = :open
 }
@@ -604,6 +611,18 @@ fn Project.require_next_number(self, student: Str, number: Int?) {
 
   if number is none and @history.any(handover => handover.student == student) {
     fail error.conflict("a student's later handovers need a number", code: "number_needed")
+  }
+}
+
+// Without a number, a reopening can only mean the project's first.
+fn Project.require_next_reopening(self, number: Int?) {
+  so_far = @history.sum(handover => handover.reopenings.size)
+  if number is some(given) and given != so_far + 1 {
+    fail error.conflict("that isn't the next reopening's number", code: "wrong_number")
+  }
+
+  if number is none and so_far > 0 {
+    fail error.conflict("a project's later reopenings need a number", code: "number_needed")
   }
 }
 

@@ -24,7 +24,8 @@ fn try_a_step(edit project: Project, edit ledger: Ledger, edit rng: random.Rng) 
       ledger.correct(results)
     }
     2 => {
-      project.reopen(now.named(results, false), review) catch _ { return }
+      number = 1 + ledger.events.count(event => event is :reopening(_))
+      project.reopen(number, now.named(results, false), review) catch _ { return }
       ledger.events.push(:reopening(results))
     }
     3 => {

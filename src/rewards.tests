@@ -363,7 +363,7 @@ fn twice_reopened_scene() -> Scene {
   expect scene.offer(2, 100).status() == 200
   expect scene.shown_to(scene.amal, check: 2) == "null"
   scene.turn(scene.bilal, [1, 2])
-  expect scene.head.reopen(scene.project, [2]).status() == 200
+  expect scene.head.reopen(scene.project, [2], number: 2).status() == 200
   expect scene.offer(2, 60).status() == 200
   expect [scene.amal, scene.bilal, scene.dana].map(student => scene.shown_to(student, check: 2))
     == ["null", "null", "60"]

@@ -89,7 +89,7 @@ try:
         # Each also finishes the second project, which is corrected and sent back with a reward for the next.
         end_turn(head, student, sent_back, turn, every_check)
         call(head, "PUT", f"{sent_back}/handovers/{turn}", {"passing": every_check, "note": text(2000)})
-        call(head, "POST", sent_back + "/reopening", {"failing": every_check, "note": text(2000)})
+        call(head, "POST", sent_back + "/reopening", {"number": turn, "failing": every_check, "note": text(2000)})
         offer(head, sent_back, turn)
 
         # The third takes all 200 offers at once, and half stay open until its last turn. Those are the
@@ -109,10 +109,10 @@ try:
         end_turn(head, student, trimmed, turn, every_check if turn == 1 else [])
         if turn == 1:
             for check in every_check[1:]:
-                call(head, "POST", trimmed + "/reopening", {"failing": [check], "note": text(2000)})
+                call(head, "POST", trimmed + "/reopening", {"number": check - 1, "failing": [check], "note": text(2000)})
                 offer(head, trimmed, check)
                 assert call(head, "DELETE", f"{trimmed}/checks/{check}")["status"] == "complete"
-            call(head, "POST", trimmed + "/reopening", {"failing": [1]})
+            call(head, "POST", trimmed + "/reopening", {"number": CHECKS, "failing": [1]})
             offer(head, trimmed, 1)
         else:
             call(head, "PUT", f"{trimmed}/handovers/{turn}", {"passing": [1] if turn == TURNS else []})

@@ -59,6 +59,10 @@ def with_no_drops(view):
     return dict(view, checks=[dict(check, dropped=False) for check in view["checks"]])
 
 
+def with_numbers(history):
+    return dict(history, reopenings=[dict(each, number=at) for at, each in enumerate(history["reopenings"], 1)])
+
+
 def write_first(folder):
     head = enter("/login", "head")
     amal, bilal, mona = [enter("/join", name) for name in ["amal", "bilal", "mona"]]
@@ -181,13 +185,15 @@ def write_third(folder):
 def check_third(folder):
     saved = json.loads((folder / "replies.json").read_text())
     replies = third_replies(saved["projects"])
-    assert replies == dict(saved, views=[with_no_drops(view) for view in saved["views"]]), replies
+    views = [with_no_drops(view) for view in saved["views"]]
+    histories = [with_numbers(history) for history in saved["histories"]]
+    assert replies == dict(saved, views=views, histories=histories), replies
     assert replies["earned"] == [1000, 50]
 
     # Dropping the check that was sent back completes the project, and the old reopening is kept.
     head, project = enter("/login", "head"), saved["projects"]["open"]
     assert call(head, "DELETE", project + "/checks/3")["status"] == "complete"
-    call(head, "POST", project + "/reopening", {"failing": [2]})
+    call(head, "POST", project + "/reopening", {"number": 2, "failing": [2]})
     assert [each["failing"] for each in call(head, "GET", project + "/handovers")["reopenings"]] == [[3], [2]]
 
 
@@ -238,7 +244,8 @@ def write_fourth(folder):
 def check_fourth(folder):
     saved = json.loads((folder / "replies.json").read_text())
     replies = fourth_replies(saved["projects"])
-    assert replies == saved, replies
+    histories = {title: with_numbers(history) for title, history in saved["histories"].items()}
+    assert replies == dict(saved, histories=histories), replies
     assert replies["histories"]["corrected"]["handovers"][0]["passing"] == [1, 2]
     assert call(enter("/login", "amal"), "GET", "/me")["earned"] == 1000
 
@@ -246,6 +253,12 @@ def check_fourth(folder):
     head, corrected = enter("/login", "head"), saved["projects"]["corrected"]
     call(head, "PUT", corrected + "/handovers/1", {"passing": [2]})
     assert call(head, "GET", corrected + "/handovers")["handovers"][0]["passing"] == [2]
+
+    # The reopening that was stored with no number counts as the first.
+    repaired = saved["projects"]["repaired"]
+    for number, error in [({}, "number_needed"), ({"number": 1}, "wrong_number"), ({"number": 3}, "wrong_number")]:
+        assert call(head, "POST", repaired + "/reopening", {"failing": [2], **number}, 409)["error"] == error
+    assert call(head, "POST", repaired + "/reopening", {"failing": [2], "number": 2})["status"] == "open"
 
 
 def serve(job, folder):
