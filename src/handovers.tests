@@ -36,6 +36,26 @@ test "the history shows what each turn gained, broke and repaired" {
   })
 }
 
+test "a hand-in with no note keeps that turn's earlier note, and any other note replaces it" {
+  main.with_server(() => {
+    head = log_in("head")
+    (amal, project) = (head.enroll("amal"), head.post_project(shop))
+    turns: List<(List<Text>, Text)> = [
+      ([`{"note":"branch x"}`, `{}`, `{"note":""}`], "branch x"),
+      ([`{}`], ""),
+      ([`{"note":"branch y"}`, `{"note":"branch z"}`], "branch z"),
+    ]
+
+    for turn, (bodies, note) in turns {
+      amal.begin_turn(project)
+      for body in bodies { expect amal.post("{project}/hand-in", body).status() == 200 }
+      expect head.get("{project}/handovers").text_at("hand_in_note") == note
+      expect head.record(project, amal, [1], number: turn + 1).status() == 200
+      expect head.get("{project}/handovers").text_at("handovers.{turn}.student_note") == note
+    }
+  })
+}
+
 test "a handover has to name the current worker, and real checks" {
   main.with_server(() => {
     head = log_in("head")
