@@ -65,6 +65,17 @@ pub fn credits_the_worker(was: Project, now: Project) -> Bool {
   }
 }
 
+// A student's note may be all that says where their work is. Only another note of theirs replaces
+// it, and it goes into that turn's handover and no further.
+pub fn keeps_the_note(was: Project, now: Project, by: Str) -> Bool {
+  (earlier, later) = (was.hand_in_note() else "", now.hand_in_note() else "")
+  if now.history.get(was.history.size) is some(new) {
+    new.student_note == earlier and later.is_empty()
+  } else {
+    later == earlier or (not later.is_empty() and was.worker() == some(by))
+  }
+}
+
 // Rewards only change between turns, in a step of their own. One is never removed, and its only
 // edit is to be withdrawn, while it's open and nobody has a claim.
 pub fn keeps_rewards(was: Project, now: Project) -> Bool {

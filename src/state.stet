@@ -147,6 +147,10 @@ pub State is saved_state.Stored {
     kept_credited = tx.keeps_rule("a turn ends with its student's handover", credited)
     proved require kept_credited
 
+    notes = all_edits(before, after, (was, now) => invariants.keeps_the_note(was, now, tx.user_id))
+    kept_notes = tx.keeps_rule("a student's note is kept until they send another", notes)
+    proved require kept_notes
+
     rewards = all_edits(before, after, invariants.keeps_rewards)
     kept_rewards = tx.keeps_rule("a reward is only offered or withdrawn, between turns", rewards)
     proved require kept_rewards

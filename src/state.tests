@@ -162,6 +162,27 @@ test "a turn ends with a handover for its own student" {
   }
 }
 
+test "only its student's next note replaces a turn's note, which goes into that turn's handover" {
+  waiting: Stage = :handed_in("dana", "branch x")
+  expect broken_in_shop(waiting, shop => shop.stage = :handed_in("dana", "branch y"), "dana") == ""
+  expect broken_in_shop(waiting, shop => shop.stage = :handed_in("dana", "branch y"))
+    .contains("note")
+  for erased in [Stage.handed_in("dana", ""), :in_progress("dana")] {
+    expect broken_in_shop(waiting, shop => shop.stage = erased, "dana").contains("note")
+  }
+
+  for student_note in ["branch x", ""] {
+    broken = broken_in_shop(waiting, shop => {
+      shop.stage = :open
+      shop.history.push(Handover { ..turn("dana", []), student_note })
+    })
+
+    expect broken.contains("note") == student_note.is_empty()
+  }
+
+  expect broken_in_shop(claimed(["dana"], 0s), shop => shop.stage = waiting).contains("note")
+}
+
 test "a project is only complete if every check passed at its latest handover" {
   expect broken_in_shop(:open, shop => shop.stage = :complete) == ""
   for check in [1, 2] {
