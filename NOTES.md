@@ -49,6 +49,8 @@
   that are waiting, and undoing it doesn't bring them back.
 - A turn has no time limit, and losing a skill or becoming a mentor doesn't end it. It ends when a
   mentor records it.
+- Each turn starts with no note. A hand-in with no note, or an empty one, keeps that turn's earlier
+  note. Any other replaces it, even one of just spaces.
 - A handover's `number` is tested last, after who sent it, whose turn it is and its checks.
 - A student may come back to a project, and has one share for all of their turns.
 - Mentors can't claim work, and a claimant who has become one is passed over. Any mentor can act on

@@ -53,6 +53,8 @@ call $mentor GET $project/shares
 Bodies are JSON, and `?` marks an optional field. Checks are numbered from 1. An error has an `error`
 code and a `message`. A write to a project is safe to retry under the same `Idempotency-Key` header
 for 30 days, which is also how long a token lasts. Send a new key with each new write.
+**A hand-in that arrives in the student's next turn can't be told from a new one,** unless it's a retry
+under its key. It marks that turn as `handed_in`, and any note that it has becomes that turn's.
 Lists take `limit`, and `from`, which is the previous page's `next`.
 
 | Route | Who | Body, or what it does |
@@ -67,7 +69,7 @@ Lists take `limit`, and `from`, which is the previous page's `next`.
 | `GET /projects`, `GET /projects/:id` | members | The list takes `status`: open, in_progress, handed_in, complete, accepted or canceled. A check's `reward` is its open reward's amount, or null if there's none or you're a student who's barred from it. `on_offer` is their sum. Each check has `dropped` |
 | `DELETE /projects/:id/checks/:number` | mentors | Drops a check for good, between turns, unless it's the last or anyone has a claim, and replies with the project. A body that names it then gets 400 `dropped_check`, unless it corrects a turn that ran the check |
 | `PUT`, `DELETE /projects/:id/claim` | students | Claims the project, or withdraws the claim |
-| `POST /projects/:id/hand-in` | its worker | `note?`. Asks for a mentor to run the checks |
+| `POST /projects/:id/hand-in` | its worker | `note?`. Asks for a mentor to run the checks. With no note, or an empty one, it keeps that turn's earlier note |
 | `POST /projects/:id/handovers` | mentors | `student`, `passing`, `number?`, `note?`. Ends the turn, with or without a hand-in. `number` is the one that it will have in the history, from 1, and may only be left out on the student's first turn |
 | `PUT /projects/:id/handovers/:number` | mentors | `passing`, `note?`. Corrects the latest, until the next turn begins or the project is reopened. `passing` includes checks that were dropped after that handover |
 | `POST /projects/:id/reopening` | mentors | `failing`, `number?`, `note?`. Makes a complete project open. Those checks stay earned, and no longer pass. `number` is its place among the project's reopenings, from 1, and may only be left out on the first |
@@ -103,6 +105,8 @@ this release does, so a project that an earlier one accepted keeps the shares th
 - *Rule 5.* A turn only ends with a handover in its student's name. A handover is never removed, and
   keeps its student and their note. It's final once the next turn begins, or the project is reopened,
   accepted or canceled. A project's terms never change, and nothing about it does once it has ended.
+- A turn starts with no note, and its handover has the note that it ended with. Only its student can
+  replace that note, and never with an empty one.
 - *Rule 6.* Only a mentor who hasn't worked on a project records, corrects, reopens, accepts or
   cancels it, drops a check, or offers or withdraws a reward. Whoever does any of those, other than
   accepting or canceling, is one of its judges for good, and nobody else is. No judge is given a turn.
@@ -165,7 +169,8 @@ the step and sends the function's answer is only tested. So are the refusals' co
   from the mentors' routes. The server is run in two worlds that differ in one student's earnings,
   and another student has to be sent the same bytes by every route.
 - That work is given out when a window ends, and that a handover or correction completes a project.
-- That a valid hand-in, cancellation or withdrawal of a claim is carried out.
+- That a valid hand-in, cancellation or withdrawal of a claim is carried out, and that a hand-in
+  stores the note that was sent.
 - The quotas' sizes, the other fields of replies, and the order of the lists in them.
 - That only a qualified student can claim, only the worker can hand in, only an admin sets roles, and
   a history shows the right mentor. That a judge's claim gets 403 is tested too.

@@ -250,9 +250,10 @@ pub fn Project.close_claims(edit self, chosen: Text?) {
   @stage = if chosen is some(student) { :in_progress(student) } else { :open }
 }
 
-// Asks for a mentor to run the checks. A repeat replaces the note.
+// Asks for a mentor to run the checks. A repeat replaces the note, unless it has none.
 pub fn Project.hand_in(edit self, student: Str, take note: Note) {
   @require_turn_of(student)
+  if note.is_empty() and @stage is :handed_in(_, _) { return }
   @stage = :handed_in(student, note)
 }
 
