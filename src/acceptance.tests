@@ -180,6 +180,24 @@ test "a project whose earned checks were all broken is accepted if each is waive
   })
 }
 
+test "an accepted project shows just the checks that were accepted as passing" {
+  main.with_server(() => {
+    head = log_in("head")
+    (amal, project) = (head.enroll("amal"), head.post_project(weighted([1, 1, 1])))
+    head.oversee_turn(project, amal, [1, 2, 3])
+    expect head.drop_check(project, 3).status() == 200 and head.reopen(project, [1]).status() == 200
+    expect head.accept(project, [1], waived: [2]).status() == 200
+    for viewer in [head, amal, head.enroll("omar")] {
+      shown = viewer.get(project)
+      expect [0, 1, 2].map(i => shown.json_at("checks.{i}.passing")) == ["true", "false", "false"]
+      expect [0, 1, 2].all(i => shown.json_at("checks.{i}.earned") == "true")
+    }
+
+    expect head.amounts(project) == [1000]
+    expect head.get("{project}/handovers").json_at("handovers.0.passing") == "[1,2,3]"
+  })
+}
+
 test "a fee is divided once, even if two acceptances arrive together" {
   main.with_server(() => {
     head = log_in("head")
