@@ -213,6 +213,9 @@ pub fn compare(rounds: [Round], first_fee: Int, with_drops: Bool) {
 
       model.pay()
       expect head.amounts(project).sum() == model.fee
+      shown = head.get(project)
+      shown_passing = [1, 2, 3].filter(n => shown.json_at("checks.{n - 1}.passing") == "true")
+      expect json.encode(shown_passing) == head.get("{project}/shares").json_at("passing")
 
       fee: Int = if round.then is :accept(next_fee) { next_fee } else { first_fee }
       model = Model { earned: model.earned, fee }

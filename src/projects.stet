@@ -61,9 +61,17 @@ pub fn check_views(viewer: Viewer, project: Project) -> List<CheckView> {
       and result[index].name == check.name
       and result[index].weight == check.weight
       and result[index].dropped == credit.has_drop(project.drops, index + 1)
-      and result[index].passing
-        == (project.history.last() is some(latest) and latest.still_passes(index + 1))
       and result[index].earned == credit.has_ever_passed(project.history, index + 1)
+  }
+
+  // An accepted project agrees with its statement, which shows the acceptance's own list.
+  claim every index, shown in result {
+    shown.passing
+      == if project.stage is :accepted(acceptance) {
+        acceptance.passing.has(index + 1)
+      } else {
+        project.history.last() is some(latest) and latest.still_passes(index + 1)
+      }
   }
 
   claim every index, shown in result {
