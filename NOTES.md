@@ -66,6 +66,8 @@
   pays as a passing one does, also in rounding, unless it has never passed.
 - A statement's `passing` leaves out waived and dropped checks. Its `passing_weight` is the weight
   that the fee was divided over, so it includes those that paid.
+- On an accepted project, a check is `passing` just when its statement's `passing` lists it, whichever
+  release accepted it. Anyone who can see the project sees that.
 - A project that was accepted when a waived check paid nobody keeps its shares and its statement,
   which has that check in `lost`.
 - A correction keeps the checks that were first recorded, as `corrected_from`. The history shows its
@@ -104,7 +106,8 @@
 - A dropped check pays nobody if it had never passed. If it had, it pays as a waived check does, and
   the explanation says that it was dropped.
 - A drop changes no earlier handover's result, so a break still bars its student. Later turns don't
-  run the check, so they don't break it, and from the first of them it's shown as not `passing`.
+  run the check, so they don't break it. From the first of them, or from acceptance, it's shown as not
+  `passing`.
 - A correction gives its turn's whole result, so a check that was dropped after that handover failed
   if it's left out. Credit, history, rewards and bars are as if the correction had come before the
   drop. A correction that an earlier release stored keeps the result that it was given.

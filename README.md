@@ -140,6 +140,7 @@ the step and sends the function's answer is only tested. So are the refusals' co
   is only tested.
 - A check's `reward` is the amount of its open reward. It's null only if there's none, or the caller is
   a student who's barred from it. A dropped check has none. `on_offer` is only tested.
+- On an accepted project, a check is `passing` just when the statement's `passing` lists it.
 - *Rule 8.* Once a handover is recorded, one with the same student and number is refused, whatever
   turns follow. That includes one with no number.
 - *Rule 15.* Once a reopening is taken, one with the same number is refused, whatever follows. One with
@@ -157,10 +158,10 @@ the step and sends the function's answer is only tested. So are the refusals' co
   tie-break are only tested.
 - *Rule 7.* The replies to a student who didn't work on a project are the same whoever did, whoever else
   has claimed it, whatever it paid anyone and whether or not anyone won a reward. They may show its terms,
-  fee and status, which checks passed, were sent back or were dropped, what rewards were offered or
-  withdrawn, how many have claimed it, and whether that student judged it. This covers `GET /me`, a
-  project, its handovers and shares, a claim, its withdrawal, a hand-in, and each row of `GET /projects`.
-  It doesn't cover how long a reply takes.
+  fee and status, which checks passed at a handover or at acceptance, were sent back or were dropped,
+  what rewards were offered or withdrawn, how many have claimed it, and whether that student judged it.
+  This covers `GET /me`, a project, its handovers and shares, a claim, its withdrawal, a hand-in, and
+  each row of `GET /projects`. It doesn't cover how long a reply takes.
 - Who is given work depends on who has earned less, and not on how much less.
 
 **Only tested:**

@@ -29,7 +29,7 @@ spec fn is_outsider(student: Str, project: Project) -> Bool {
 }
 
 // All that an outsider may know of a project is the same in both. Its workers, its other claimants,
-// its other judges, its notes, the checks that were accepted, every share and every win may differ.
+// its other judges, its notes, the checks that were waived, every share and every win may differ.
 spec fn look_alike(student: Str, a: Project, b: Project) -> Bool {
   is_outsider(student, a)
     and is_outsider(student, b)
@@ -55,7 +55,7 @@ spec fn look_alike(student: Str, a: Project, b: Project) -> Bool {
       :in_progress(_) => b.stage is :in_progress(_)
       :handed_in(_, _) => b.stage is :handed_in(_, _)
       :complete => b.stage is :complete
-      :accepted(_) => b.stage is :accepted(_)
+      :accepted(this) => b.stage is :accepted(that) and this.passing == that.passing
       :canceled(_) => b.stage is :canceled(_)
     }
 }

@@ -81,7 +81,7 @@ test "a student who can see a project, but didn't work on it, can't tell how its
       outsiders: [dana.client],
       () => {
         two_turns(head, project, amal, bilal, dana)
-        head.accept(project, [1, 2])
+        head.accept(project, [2], waived: [1, 3])
       },
       () => {
         two_turns(head, project, bilal, amal, dana)

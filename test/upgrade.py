@@ -59,6 +59,10 @@ def with_no_drops(view):
     return dict(view, checks=[dict(check, dropped=False) for check in view["checks"]])
 
 
+def with_passing(view, statement):
+    return dict(view, checks=[dict(check, passing=check["number"] in statement["passing"]) for check in view["checks"]])
+
+
 def with_numbers(history):
     return dict(history, reopenings=[dict(each, number=at) for at, each in enumerate(history["reopenings"], 1)])
 
@@ -185,7 +189,8 @@ def write_third(folder):
 def check_third(folder):
     saved = json.loads((folder / "replies.json").read_text())
     replies = third_replies(saved["projects"])
-    views = [with_no_drops(view) for view in saved["views"]]
+    still_open, accepted = [with_no_drops(view) for view in saved["views"]]
+    views = [still_open, with_passing(accepted, saved["statement"])]
     histories = [with_numbers(history) for history in saved["histories"]]
     assert replies == dict(saved, views=views, histories=histories), replies
     assert replies["earned"] == [1000, 50]
@@ -245,7 +250,9 @@ def check_fourth(folder):
     saved = json.loads((folder / "replies.json").read_text())
     replies = fourth_replies(saved["projects"])
     histories = {title: with_numbers(history) for title, history in saved["histories"].items()}
-    assert replies == dict(saved, histories=histories), replies
+    views = dict(saved["views"], accepted=with_passing(saved["views"]["accepted"], saved["statement"]))
+    assert replies == dict(saved, views=views, histories=histories), replies
+    assert [check["passing"] for check in replies["views"]["accepted"]["checks"]] == [True, False, False]
     assert replies["histories"]["corrected"]["handovers"][0]["passing"] == [1, 2]
     assert call(enter("/login", "amal"), "GET", "/me")["earned"] == 1000
 
