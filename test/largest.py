@@ -49,6 +49,7 @@ def end_turn(head, student, project, number, passing):
         assert time.monotonic() < deadline, "the work wasn't given out"
         time.sleep(0.2)
     call(student, "POST", project + "/hand-in", {"note": text(2000)})
+    call(student, "POST", project + "/hand-in", {})
     handover = {"student": student["id"], "number": number, "passing": passing, "note": text(2000)}
     call(head, "POST", project + "/handovers", handover)
 
@@ -69,8 +70,8 @@ try:
         "checks": [{"name": text(200), "weight": 10**6}] * CHECKS,
         "claim_window_seconds": 1,
     }
-    trimmed, project, sent_back, funded = [
-        "/projects/" + call(head, "POST", "/projects", terms)["id"] for _ in range(4)
+    corrected, trimmed, project, sent_back, funded = [
+        "/projects/" + call(head, "POST", "/projects", terms)["id"] for _ in range(5)
     ]
     every_check = list(range(1, CHECKS + 1))
     failing, passing = every_check[:CHECKS // 2], every_check[CHECKS // 2:]
@@ -80,7 +81,7 @@ try:
         student = call(None, "POST", "/join", {"name": f"student{turn}", "password": PASSWORD})
         call(head, "PUT", f"/members/{student['id']}/skills", {"skills": skills})
         students.append(student)
-        for each in [project, sent_back, funded, trimmed]:
+        for each in [project, sent_back, funded, trimmed, corrected]:
             call(student, "PUT", each + "/claim")
 
         # Each student gains one check, breaks the one before it, and repairs the one before that.
@@ -117,6 +118,13 @@ try:
         else:
             call(head, "PUT", f"{trimmed}/handovers/{turn}", {"passing": [1] if turn == TURNS else []})
 
+        end_turn(head, student, corrected, turn, [])
+
+    # The fifth has every check but one dropped, and then its last turn is found to have passed them all.
+    for check in every_check[1:]:
+        call(head, "DELETE", f"{corrected}/checks/{check}")
+    call(head, "PUT", f"{corrected}/handovers/{TURNS}", {"passing": every_check, "note": text(2000)})
+
     # The last check of the second project is dropped when it's at its largest.
     call(head, "DELETE", f"{sent_back}/checks/{CHECKS}")
 
@@ -131,6 +139,7 @@ try:
     call(head, "POST", sent_back + "/acceptance", {"passing": [1], "waived": every_check[1:-1]})
     call(head, "POST", trimmed + "/acceptance", {"passing": [1]})
     call(head, "POST", funded + "/acceptance", {"passing": every_check})
+    call(head, "POST", corrected + "/acceptance", {"passing": [], "waived": [1]})
     server.kill()
     server.wait()
     server = start()
@@ -144,8 +153,11 @@ try:
     assert statuses == ["closed", "won"] * len(failing)
     assert call(head, "GET", trimmed + "/shares")["shares"][0]["paid_for"] == every_check
     assert len(call(head, "GET", trimmed + "/handovers")["reopenings"]) == CHECKS
+    assert call(head, "GET", corrected + "/shares")["shares"][-1]["paid_for"] == every_check
+    assert call(head, "GET", corrected + "/handovers")["handovers"][-1]["student_note"] == text(2000)
+    assert not any(check["passing"] for check in call(head, "GET", corrected)["checks"])
     expected = [expected[0] + 3 * FEE] + [share + REWARD for share in expected[1:]]
-    expected[-1] += (len(failing) + 1) * REWARD
+    expected[-1] += (len(failing) + 1) * REWARD + FEE
     assert [call(student, "GET", "/me")["earned"] for student in students] == expected
     assert len(call(head, "GET", project + "/handovers")["handovers"]) == TURNS
     assert call(head, "GET", "/members?limit=200")["members"][1]["earned"] == expected[0]
