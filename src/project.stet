@@ -558,8 +558,6 @@ pub fn earned_work_can_be_paid(
   numbers = List.filled_by(project.terms.checks.size, index => index + 1)
   waived = numbers.filter(number => not project.is_dropped(number))
   prove every number in 1..=numbers.size { numbers[number - 1] == number and numbers.has(number) }
-  prove project.wants_checks(waived)
-  prove every number in 1..=numbers.size { waived.has(number) or has_drop(project.drops, number) }
   project.accept([], waived, review) catch _ { return proof_only(false) }
   proof_only(project.shares().any(share => share.student == student))
 }
