@@ -14,7 +14,7 @@ breaking a check and the other repairing it. The mentor has to weigh that before
 
 If the client gives up a feature, a mentor may drop its check, and the project is complete without it.
 **A check that was already earned still pays its earner.** A correction gives its turn's whole result,
-so it has to name such a check too, or the check counts as having failed.
+so a check that was dropped after that handover counts as having failed unless the correction names it.
 
 ## Running it
 

@@ -147,7 +147,8 @@ pub fn Project.reward_for(self, student: Str) -> Int {
   @paid_wins().sum(win => if win.student == student { Int(win.amount) } else { 0 })
 }
 
-// Whether the check passed when it was last run: at a handover, a reopening or the acceptance.
+// Whether the check passed at acceptance. Until then, it's whether it passed at the latest
+// handover, and hasn't been found failing since.
 pub fn Project.passes(self, check: CheckNumber) -> Bool {
   if @stage is :accepted(acceptance) { return acceptance.passing.has(check) }
   @history.last() is some(latest) and latest.still_passing().has(check)
