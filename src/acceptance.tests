@@ -1,7 +1,7 @@
 import tasks
 import server/scenarios { wait }
 import ./main
-import ./testing { log_in, refusal, shop, weighted }
+import ./testing { log_in, refusal, shop }
 
 with scenarios
 
@@ -9,7 +9,7 @@ test "the fee is divided among three students, and each share is explained" {
   main.with_server(() => {
     head = log_in("head")
     (amal, bilal, dana) = (head.enroll("amal"), head.enroll("bilal"), head.enroll("dana"))
-    project = head.post_project(shop)
+    project = head.post_project(shop())
     head.oversee_turn(project, amal, [1])
     head.oversee_turn(project, bilal, [2])
     head.oversee_turn(project, dana, [1, 2, 3])
@@ -31,7 +31,7 @@ test "the fee is divided among three students, and each share is explained" {
 test "a statement lists each worker once, in the order that they began, with their checks in order" {
   main.with_server(() => {
     head = log_in("head")
-    (amal, bilal, project) = (head.enroll("amal"), head.enroll("bilal"), head.post_project(shop))
+    (amal, bilal, project) = (head.enroll("amal"), head.enroll("bilal"), head.post_project(shop()))
     head.oversee_turn(project, bilal, [3])
     head.oversee_turn(project, amal, [])
     head.oversee_turn(project, bilal, [2, 3])
@@ -57,7 +57,7 @@ test "an extra turn to repair a break changes nobody's pay, whoever takes it" {
     students = ["amal", "bilal", "dana"].map(name => head.enroll(name))
     (amal, bilal) = (students[0], students[1])
     for done, repairer in students {
-      project = head.post_project(shop.replace("1000", "1001"))
+      project = head.post_project(shop(fee: 1001))
       head.oversee_turn(project, amal, [1])
       head.oversee_turn(project, bilal, [2])
       head.oversee_turn(project, repairer, [1, 2])
@@ -71,7 +71,7 @@ test "an extra turn to repair a break changes nobody's pay, whoever takes it" {
 test "an earned check that fails has to be waived" {
   main.with_server(() => {
     head = log_in("head")
-    (amal, bilal, project) = (head.enroll("amal"), head.enroll("bilal"), head.post_project(shop))
+    (amal, bilal, project) = (head.enroll("amal"), head.enroll("bilal"), head.post_project(shop()))
     head.oversee_turn(project, amal, [1])
     head.oversee_turn(project, bilal, [2])
     for one in [1, 2] {
@@ -91,7 +91,7 @@ test "a waived check pays the student who first passed it, as it would if it wer
   main.with_server(() => {
     head = log_in("head")
     (amal, bilal, dana) = (head.enroll("amal"), head.enroll("bilal"), head.enroll("dana"))
-    terms = weighted([8, 1, 1])
+    terms = shop([8, 1, 1])
     (broken, repaired) = (head.post_project(terms), head.post_project(terms))
     for project in [broken, repaired] {
       head.oversee_turn(project, amal, [1])
@@ -115,7 +115,7 @@ test "a waived check pays the student who first passed it, as it would if it wer
 test "a waived check counts in rounding, unless it never passed" {
   main.with_server(() => {
     head = log_in("head")
-    project = head.post_project(weighted([1, 1, 1, 5], fee: 100))
+    project = head.post_project(shop([1, 1, 1, 5], fee: 100))
     head.oversee_turn(project, head.enroll("amal"), [1])
     head.oversee_turn(project, head.enroll("bilal"), [2])
     head.oversee_turn(project, head.enroll("dana"), [2, 3])
@@ -128,7 +128,7 @@ test "a waived check counts in rounding, unless it never passed" {
 test "acceptance needs an earned check, an earner for each that passes, and no turn under way" {
   main.with_server(() => {
     head = log_in("head")
-    (amal, bilal, project) = (head.enroll("amal"), head.enroll("bilal"), head.post_project(shop))
+    (amal, bilal, project) = (head.enroll("amal"), head.enroll("bilal"), head.post_project(shop()))
     expect head.accept(project, []).text_at("error") == "nothing_passes"
     head.oversee_turn(project, amal, [1])
     expect head.accept(project, [1, 2]).text_at("error") == "not_earned"
@@ -150,7 +150,7 @@ test "acceptance needs an earned check, an earner for each that passes, and no t
 test "a project whose only earned check was dropped is accepted with nothing passing" {
   main.with_server(() => {
     head = log_in("head")
-    (amal, terms) = (head.enroll("amal"), weighted([8, 1, 1]))
+    (amal, terms) = (head.enroll("amal"), shop([8, 1, 1]))
     (earned, corrected) = (head.post_project(terms), head.post_project(terms))
     for project in [earned, corrected] {
       head.oversee_turn(project, amal, [1])
@@ -170,7 +170,7 @@ test "a project whose only earned check was dropped is accepted with nothing pas
 test "a project whose earned checks were all broken is accepted if each is waived" {
   main.with_server(() => {
     head = log_in("head")
-    project = head.post_project(weighted([8, 1, 1]))
+    project = head.post_project(shop([8, 1, 1]))
     head.oversee_turn(project, head.enroll("amal"), [1])
     head.oversee_turn(project, head.enroll("bilal"), [2])
     head.oversee_turn(project, head.enroll("dana"), [])
@@ -183,7 +183,7 @@ test "a project whose earned checks were all broken is accepted if each is waive
 test "an accepted project shows just the checks that were accepted as passing" {
   main.with_server(() => {
     head = log_in("head")
-    (amal, project) = (head.enroll("amal"), head.post_project(weighted([1, 1, 1])))
+    (amal, project) = (head.enroll("amal"), head.post_project(shop([1, 1, 1])))
     head.oversee_turn(project, amal, [1, 2, 3])
     expect head.drop_check(project, 3).status() == 200 and head.reopen(project, [1]).status() == 200
     expect head.accept(project, [1], waived: [2]).status() == 200
@@ -201,7 +201,7 @@ test "an accepted project shows just the checks that were accepted as passing" {
 test "a fee is divided once, even if two acceptances arrive together" {
   main.with_server(() => {
     head = log_in("head")
-    project = head.post_project(shop)
+    project = head.post_project(shop())
     head.oversee_turn(project, head.enroll("amal"), [1])
     statuses = simulate(only: [], () => tasks.map_index(2, _ => head.accept(project, [1]).status()))
     expect statuses.sorted() == [200, 409]
@@ -211,7 +211,8 @@ test "a fee is divided once, even if two acceptances arrive together" {
 test "a canceled project pays nobody, and an accepted one can't be canceled" {
   main.with_server(() => {
     head = log_in("head")
-    (amal, dropped, done) = (head.enroll("amal"), head.post_project(shop), head.post_project(shop))
+    (amal, dropped, done) =
+      (head.enroll("amal"), head.post_project(shop()), head.post_project(shop()))
     amal.begin_turn(dropped)
     expect head.post("{dropped}/cancellation", `{}`).text_at("error") == "turn_under_way"
     _ = head.record(dropped, amal, [1])

@@ -2,7 +2,7 @@ import json
 import tasks
 import server/scenarios { Reply, kill, start, wait }
 import ./main
-import ./testing { Person, log_in, refusal, weighted }
+import ./testing { Person, log_in, refusal, shop }
 
 with scenarios
 
@@ -11,7 +11,7 @@ data Scene { head: Person, amal: Person, bilal: Person, dana: Person, project: T
 fn new_scene(weights: [Int]) -> Scene {
   head = log_in("head")
   (amal, bilal, dana) = (head.enroll("amal"), head.enroll("bilal"), head.enroll("dana"))
-  Scene { head, amal, bilal, dana, project: head.post_project(weighted(weights)) }
+  Scene { head, amal, bilal, dana, project: head.post_project(shop(weights)) }
 }
 
 fn Scene.turn(self, student: Person, take passing: List<Int>) {
@@ -39,7 +39,7 @@ test "a dropped check stays on the list, and the others complete the project and
     expect reply.status() == 200 and reply.body == head.get(project).body
     expect reply.text_at("status") == "open" and scene.dropped() == [false, false, true]
     expect reply.int_at("checks.2.number") == 3 and reply.int_at("checks.2.weight") == 4
-    expect reply.text_at("checks.2.name") == "a check"
+    expect reply.text_at("checks.2.name") == "Check 3"
 
     scene.turn(scene.bilal, [1, 2])
     expect scene.status() == "complete" and head.accept(project, [1, 2]).status() == 200
@@ -116,7 +116,7 @@ test "no check is dropped while there's a claim or a turn, or once the project h
     expect head.accept(project, [1]).status() == 200
     expect refusal(scene.drop(2)) == "409 ended"
 
-    canceled = head.post_project(weighted([1, 1]))
+    canceled = head.post_project(shop([1, 1]))
     expect head.post("{canceled}/cancellation", `{}`).status() == 200
     expect refusal(head.drop_check(canceled, 2)) == "409 ended"
   })
@@ -210,7 +210,7 @@ test "a body can't name a dropped check, though an unknown one is refused first"
     expect refusal(head.accept(project, [4], waived: [3])) == "400 unknown_check"
     expect head.accept(project, [1]).status() == 200 and amal.get("/me").int_at("earned") == 1000
 
-    complete = head.post_project(weighted([1, 1]))
+    complete = head.post_project(shop([1, 1]))
     head.oversee_turn(complete, amal, [1, 2])
     expect head.drop_check(complete, 2).text_at("status") == "complete"
     expect refusal(head.reopen(complete, [1, 2])) == "400 dropped_check"

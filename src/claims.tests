@@ -8,7 +8,7 @@ with scenarios
 test "only a student who qualifies can claim" {
   main.with_server(() => {
     head = log_in("head")
-    project = head.post_project(shop)
+    project = head.post_project(shop())
     expect sign_up("stranger").add_claim(project).status() == 404
     expect head.set_skills(head, `["web"]`).status() == 200
     expect head.add_claim(project).status() == 403
@@ -19,7 +19,7 @@ test "only a student who qualifies can claim" {
 test "the first claim opens the window, and it ends when the last is withdrawn" {
   main.with_server(() => {
     head = log_in("head")
-    (amal, bilal, project) = (head.enroll("amal"), head.enroll("bilal"), head.post_project(shop))
+    (amal, bilal, project) = (head.enroll("amal"), head.enroll("bilal"), head.post_project(shop()))
     first = amal.add_claim(project)
     expect first.is_time_near("claims_close_at", 5s)
 
@@ -37,7 +37,7 @@ test "a tie goes to the claimant with less in hand, and then to the earlier clai
     head = log_in("head")
     (amal, bilal) = (head.enroll("amal"), head.enroll("bilal"))
     for expected in ["bilal", "amal", "bilal"] {
-      project = head.post_project(shop)
+      project = head.post_project(shop())
       for student in [bilal, amal] { _ = student.add_claim(project) }
       wait(4s)
       expect head.get(project).text_at("status") == "open"
@@ -53,10 +53,10 @@ test "a tie goes to the claimant with less in hand, and then to the earlier clai
 test "work that's been handed in is still in hand, until a mentor records it" {
   main.with_server(() => {
     head = log_in("head")
-    (amal, bilal, first) = (head.enroll("amal"), head.enroll("bilal"), head.post_project(shop))
+    (amal, bilal, first) = (head.enroll("amal"), head.enroll("bilal"), head.post_project(shop()))
     amal.begin_turn(first)
     expect amal.post("{first}/hand-in", `{}`).status() == 200
-    second = head.post_project(shop)
+    second = head.post_project(shop())
     for student in [amal, bilal] { _ = student.add_claim(second) }
     wait(6s)
     expect head.get(second).text_at("worker.name") == "bilal"
@@ -71,7 +71,7 @@ test "work that's been handed in is still in hand, until a mentor records it" {
 test "a claimant who has lost a skill can still see the project, and withdraw" {
   main.with_server(() => {
     head = log_in("head")
-    (amal, project) = (head.enroll("amal"), head.post_project(shop))
+    (amal, project) = (head.enroll("amal"), head.post_project(shop()))
     _ = (amal.add_claim(project), head.set_skills(amal, "[]"))
     expect amal.get(project).json_at("claimed_by_you") == "true"
     expect amal.withdraw_claim(project).int_at("claims") == 0
@@ -83,7 +83,7 @@ test "a project takes no claims after 200 handovers, and can still be accepted" 
   set_time_limit(2m)
   main.with_server(() => {
     head = log_in("head")
-    (amal, project) = (head.enroll("amal"), head.post_project(shop))
+    (amal, project) = (head.enroll("amal"), head.post_project(shop()))
     for _ in 0..200 { head.oversee_turn(project, amal, [1]) }
     expect amal.add_claim(project).text_at("error") == "too_many_handovers"
     expect head.accept(project, [1]).status() == 200
@@ -94,7 +94,7 @@ test "a claimant who no longer qualifies is passed over" {
   main.with_server(() => {
     head = log_in("head")
     (amal, bilal) = (head.enroll("amal"), head.enroll("bilal"))
-    (both, alone) = (head.post_project(shop), head.post_project(shop))
+    (both, alone) = (head.post_project(shop()), head.post_project(shop()))
     _ = (amal.add_claim(both), bilal.add_claim(both), amal.add_claim(alone))
     _ = head.set_skills(amal, "[]")
     wait(6s)
@@ -107,7 +107,7 @@ test "a claimant who is a mentor when the window ends is passed over" {
   main.with_server(() => {
     head = log_in("head")
     (amal, bilal, dana) = (head.enroll("amal"), head.enroll("bilal"), head.enroll("dana"))
-    (both, alone) = (head.post_project(shop), head.post_project(shop))
+    (both, alone) = (head.post_project(shop()), head.post_project(shop()))
     for student in [amal, dana, bilal] { _ = student.add_claim(both) }
     for student in [amal, dana] { _ = student.add_claim(alone) }
     _ = (head.set_role(amal, "mentor"), head.set_role(dana, "admin"))
@@ -120,7 +120,7 @@ test "a claimant who is a mentor when the window ends is passed over" {
 test "a claimant who is a student again when the window ends keeps their place" {
   main.with_server(() => {
     head = log_in("head")
-    (amal, bilal, project) = (head.enroll("amal"), head.enroll("bilal"), head.post_project(shop))
+    (amal, bilal, project) = (head.enroll("amal"), head.enroll("bilal"), head.post_project(shop()))
     for student in [amal, bilal] { _ = student.add_claim(project) }
     for role in ["mentor", "student"] { expect head.set_role(amal, role).status() == 200 }
     wait(6s)
@@ -132,7 +132,7 @@ test "claims made at once all count, and one of them gets the work after a power
   main.with_server(() => {
     head = log_in("head")
     students = ["amal", "bilal", "dana"].map(name => head.enroll(name))
-    project = head.post_project(shop.replace(`seconds":5`, `seconds":600`))
+    project = head.post_project(shop(window: 10m))
     _ = simulate(only: [], () => tasks.map_index(3, i => students[i].add_claim(project)))
     expect head.get(project).int_at("claims") == 3
 
@@ -147,7 +147,7 @@ test "claims made at once all count, and one of them gets the work after a power
 
 // Has the student do a whole project alone.
 fn earn(head: Person, student: Person, fee: Int) {
-  project = head.post_project(shop.replace("1000", "{fee}"))
+  project = head.post_project(shop(fee: fee))
   head.oversee_turn(project, student, [1, 2, 3])
   expect head.accept(project, [1, 2, 3]).status() == 200
 }
@@ -160,8 +160,8 @@ test "the lowest earner is served first, though they claim last and have work in
     earn(head, bilal, 99)
     expect amal.get("/me").int_at("earned") == 100 and bilal.get("/me").int_at("earned") == 99
 
-    bilal.begin_turn(head.post_project(shop))
-    project = head.post_project(shop)
+    bilal.begin_turn(head.post_project(shop()))
+    project = head.post_project(shop())
     for student in [amal, bilal] { _ = student.add_claim(project) }
     wait(6s)
     expect head.get(project).text_at("worker.name") == "bilal"
@@ -172,7 +172,7 @@ test "what's earned while the window is open counts" {
   main.with_server(() => {
     head = log_in("head")
     (amal, bilal) = (head.enroll("amal"), head.enroll("bilal"))
-    project = head.post_project(shop.replace(`seconds":5`, `seconds":20`))
+    project = head.post_project(shop(window: 20s))
     for student in [amal, bilal] { _ = student.add_claim(project) }
     earn(head, amal, 1)
     wait(20s)
@@ -183,7 +183,8 @@ test "what's earned while the window is open counts" {
 test "nobody who recorded, corrected or reopened a project can claim it, whoever corrects them" {
   main.with_server(() => {
     head = log_in("head")
-    (amal, project, other) = (head.enroll("amal"), head.post_project(shop), head.post_project(shop))
+    (amal, project, other) =
+      (head.enroll("amal"), head.post_project(shop()), head.post_project(shop()))
     judges = ["mona", "maha", "nour", "rana"].map(name => head.enroll(name))
     for judge in judges { _ = head.set_role(judge, "mentor") }
     judges[0].oversee_turn(project, amal, [])
@@ -208,7 +209,7 @@ test "a claimant who judges the project within the window is passed over" {
     head = log_in("head")
     (amal, bilal, omar) = (head.enroll("amal"), head.enroll("bilal"), head.enroll("omar"))
     earn(head, bilal, 200)
-    project = head.post_project(shop)
+    project = head.post_project(shop())
     head.oversee_turn(project, amal, [1, 2])
     for student in [omar, bilal] { _ = student.add_claim(project) }
     _ = head.set_role(omar, "mentor")

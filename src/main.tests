@@ -27,7 +27,7 @@ test "whatever fails, an acknowledged step is kept, and a retry pays nobody twic
   set_time_limit(5m)
   with_server(() => {
     head = log_in("head")
-    (amal, bilal, project) = (head.enroll("amal"), head.enroll("bilal"), head.post_project(shop))
+    (amal, bilal, project) = (head.enroll("amal"), head.enroll("bilal"), head.post_project(shop()))
     head.oversee_turn(project, amal, [1])
     bilal.begin_turn(project)
     (recording, accepting) = (head.with_key("record"), head.with_key("accept"))
@@ -49,7 +49,7 @@ test "whatever fails, an acknowledged offer is kept, and a retry doesn't offer i
   set_time_limit(5m)
   with_server(() => {
     head = log_in("head")
-    (amal, dana, project) = (head.enroll("amal"), head.enroll("dana"), head.post_project(shop))
+    (amal, dana, project) = (head.enroll("amal"), head.enroll("dana"), head.post_project(shop()))
     head.oversee_turn(project, amal, [1, 2, 3])
     expect head.reopen(project, [1]).status() == 200 and head.offer(project, 1, 50).status() == 200
     (withdrawing, offering) = (head.with_key("withdraw"), head.with_key("offer"))
@@ -70,7 +70,7 @@ test "whatever fails, an acknowledged offer is kept, and a retry doesn't offer i
 
 // Makes each kind of write to a project, under a key of its own, and returns the replies' bodies.
 fn keyed_writes(head: Person, amal: Person) -> List<Text> {
-  posts = ["post", "post another"].map(key => head.with_key(key).post("/projects", shop))
+  posts = ["post", "post another"].map(key => head.with_key(key).post("/projects", shop()))
   paths = posts.map(posted => "/projects/{posted.text_at("id")}")
   (done, canceled) = (paths[0], paths[1])
   var replies = posts
@@ -115,10 +115,11 @@ fn set_up_customer(name: Str) -> Customer {
   (head, student, spare) = (log_in("head"), log_in(name), log_in(name))
   _ = head.set_skills(student, "[\"{name.lower_ascii()}\"]")
   _ = head.set_role(student, "student")
-  terms = shop.replace("web", name.lower_ascii()).replace("Shop", "Shop of {name}")
+  (skill, title) = (name.lower_ascii(), "Shop of {name}")
+  terms = shop(skills: [skill], title: title)
   (done, canceled) = (head.post_project(terms), head.post_project(terms))
-  (current, waiting) =
-    (head.post_project(terms), head.post_project(terms.replace(":5,", ":86400,")))
+  current = head.post_project(terms)
+  waiting = head.post_project(shop(window: 24h, skills: [skill], title: title))
   for project in [done, current, waiting] { _ = student.add_claim(project) }
   _ = (student.withdraw_claim(waiting), student.add_claim(waiting))
   wait(6s)

@@ -134,7 +134,7 @@ fn numbers(results: [Bool; 3]) -> List<Int> { [1, 2, 3].filter(number => results
 
 fn failures(results: [Bool; 3]) -> List<Int> { [1, 2, 3].filter(number => not results[number - 1]) }
 
-fn post(head: Person, fee: Int) -> Text { head.post_project(shop.replace("1000", "{fee}")) }
+fn post(head: Person, fee: Int) -> Text { head.post_project(shop(weights, fee)) }
 
 // A handover, as the mentor sent it.
 data Sent { worker: Student, results: [Bool; 3], number: Int? }

@@ -9,11 +9,11 @@ test "an admin appoints and dismisses mentors, and nobody else does" {
     (head, maha, amal) = (log_in("head"), sign_up("maha"), sign_up("amal"))
     expect maha.set_role(maha, "mentor").status() == 403
     expect head.set_role(maha, "mentor").text_at("role") == "mentor"
-    expect maha.post("/projects", shop).status() == 201
+    expect maha.post("/projects", shop()).status() == 201
     expect maha.set_role(amal, "mentor").status() == 403
 
     expect head.set_role(maha, "student").status() == 200
-    expect maha.post("/projects", shop).status() == 403
+    expect maha.post("/projects", shop()).status() == 403
     expect head.set_role(head, "student").status() == 403
   })
 }

@@ -8,8 +8,6 @@ import ./testing { Person, log_in, shop, sign_up }
 
 with scenarios
 
-const slow_shop: Text = shop.replace(":5,", ":86400,")
-
 const pages: List<Text> = [
   "/projects?limit=1", "/projects?status=accepted&limit=1", "/members?limit=1",
 ]
@@ -17,7 +15,7 @@ const pages: List<Text> = [
 // Returns a project whose work the student has done, and that only they and mentors can see.
 fn hidden_work(head: Person, student: Person, fee: Int) -> Text {
   expect head.set_skills(student, `["web","rare"]`).status() == 200
-  project = head.post_project(shop.replace("web", "rare").replace("1000", "{fee}"))
+  project = head.post_project(shop(fee: fee, skills: ["rare"]))
   head.oversee_turn(project, student, [1])
   expect head.set_skills(student, `["web"]`).status() == 200
   project
@@ -31,7 +29,7 @@ fn enroll_outsider(head: Person, name: Str) -> Person {
   expect head.enroll(name).post("/password", body).status() == 200
 
   student = log_in(name)
-  (current, waiting) = (head.post_project(shop), head.post_project(slow_shop))
+  (current, waiting) = (head.post_project(shop()), head.post_project(shop(window: 24h)))
   _ = (student.add_claim(waiting), student.withdraw_claim(waiting), student.add_claim(waiting))
   student.begin_turn(current)
   expect student.post("{current}/hand-in", `{"note":"Done"}`).status() == 200
@@ -44,7 +42,7 @@ test "nobody can tell what Amal earned on a project that they can't see, even a 
     head = log_in("head")
     (amal, bilal, stranger) =
       (head.enroll("amal"), enroll_outsider(head, "bilal"), sign_up("stranger"))
-    together = head.post_project(shop)
+    together = head.post_project(shop())
     head.oversee_turn(together, amal, [1])
     head.oversee_turn(together, bilal, [1, 2])
     expect head.accept(together, [1, 2]).status() == 200
@@ -54,7 +52,7 @@ test "nobody can tell what Amal earned on a project that they can't see, even a 
     _ = worlds.secretly(owner: amal.client, outsiders, () => head.accept(hidden, [1]))
 
     // Amal has earned more than Bilal in both worlds, and he can't tell how much more.
-    (contested, waiting) = (head.post_project(shop), head.post_project(slow_shop))
+    (contested, waiting) = (head.post_project(shop()), head.post_project(shop(window: 24h)))
     for student in [amal, bilal] { _ = student.add_claim(contested) }
     _ = amal.add_claim(waiting)
     wait(6s)
@@ -75,7 +73,7 @@ test "a student who can see a project, but didn't work on it, can't tell how its
   two_worlds.run(main.with_server, worlds => {
     head = log_in("head")
     (amal, bilal, dana) = (head.enroll("amal"), head.enroll("bilal"), enroll_outsider(head, "dana"))
-    project = head.post_project(shop)
+    project = head.post_project(shop())
     _ = worlds.secretly_either(
       owner: amal.client,
       outsiders: [dana.client],
@@ -106,7 +104,7 @@ test "a student who didn't work on a project can't tell whether anyone won its r
   two_worlds.run(main.with_server, worlds => {
     head = log_in("head")
     (amal, bilal, dana) = (head.enroll("amal"), head.enroll("bilal"), enroll_outsider(head, "dana"))
-    (unfinished, accepted) = (head.post_project(shop), head.post_project(shop))
+    (unfinished, accepted) = (head.post_project(shop()), head.post_project(shop()))
     _ = worlds.secretly_either(
       owner: amal.client,
       outsiders: [dana.client],
@@ -137,7 +135,7 @@ test "a claimant who loses can't tell which of the others has earned least" {
     ]))
 
     // The work goes to Bilal in one world, and to Amal in the other.
-    project = head.post_project(shop)
+    project = head.post_project(shop())
     for student in [dana, amal, bilal] { _ = student.add_claim(project) }
     wait(6s)
     winner = if amal.get("/me").int_at("earned") == 0 { "amal" } else { "bilal" }
@@ -150,7 +148,7 @@ test "a claimant who loses is only told who won if they've worked on the project
   main.with_server(() => {
     head = log_in("head")
     (amal, bilal, dana) = (head.enroll("amal"), head.enroll("bilal"), head.enroll("dana"))
-    project = head.post_project(shop)
+    project = head.post_project(shop())
     head.oversee_turn(project, bilal, [1])
     for student in [amal, bilal, dana] { _ = student.add_claim(project) }
     expect not bilal.get(project).contains(amal.id)

@@ -7,41 +7,39 @@ with scenarios
 test "a mentor posts a project once for each idempotency key, even across a crash" {
   main.with_server(() => {
     head = log_in("head").client.with_header("idempotency-key", "k")
-    posted = head.post("/projects", shop)
+    posted = head.post("/projects", shop())
     expect posted.status() == 201
-    expect posted.int_at("checks.2.number") == 3 and posted.text_at("checks.2.name") == "Payment"
+    expect posted.int_at("checks.2.number") == 3 and posted.text_at("checks.2.name") == "Check 3"
 
     kill()
     start([])
-    expect head.post("/projects", shop).text_at("id") == posted.text_at("id")
+    expect head.post("/projects", shop()).text_at("id") == posted.text_at("id")
   })
 }
 
 test "only a mentor posts a project" {
   main.with_server(() => {
-    expect sign_up("amal").post("/projects", shop).status() == 403
-    expect anonymous().post("/projects", shop).status() == 401
+    expect sign_up("amal").post("/projects", shop()).status() == 403
+    expect anonymous().post("/projects", shop()).status() == 401
   })
 }
 
 test "bad terms are refused" {
   main.with_server(() => {
     head = log_in("head")
-    for (good, bad) in [
-      (`"fee":1000`, `"fee":0`),
-      (`"fee":1000`, `"fee":10.5`),
-      (`"fee":1000`, `"fee":1000000000001`),
-      (`"weight":3`, `"weight":0`),
-      (`"Shop"`, `" "`),
-      (`["web"]`, `[]`),
-      (`["web"]`, `["Web"]`),
-      (`seconds":5`, `seconds":0`),
+    for bad in [
+      shop(fee: 0),
+      shop().replace("1000", "10.5"),
+      shop(fee: 1_000_000_000_001),
+      shop([0, 2, 1]),
+      shop([]),
+      shop(title: " "),
+      shop(skills: []),
+      shop(skills: ["Web"]),
+      shop(window: 0s),
     ] {
-      expect head.post("/projects", shop.replace(good, bad)).status() == 400
+      expect head.post("/projects", bad).status() == 400
     }
-
-    no_checks = `{"title":"Shop","fee":1,"skills":["web"],"checks":[]}`
-    expect head.post("/projects", no_checks).status() == 400
   })
 }
 
@@ -49,9 +47,9 @@ test "a student sees the projects whose every skill they have, newest first" {
   main.with_server(() => {
     head = log_in("head")
     (amal, stranger) = (head.enroll("amal"), sign_up("stranger"))
-    easy = head.post_project(shop)
-    hard = head.post_project(shop.replace(`["web"]`, `["web","sql"]`))
-    expect amal.get(easy).text_at("checks.1.name") == "Cart"
+    easy = head.post_project(shop())
+    hard = head.post_project(shop(skills: ["web", "sql"]))
+    expect amal.get(easy).text_at("checks.1.name") == "Check 2"
     expect amal.get(hard).status() == 404 and stranger.get(easy).status() == 404
     expect amal.get("/projects").int_at("projects.size") == 1
     expect stranger.get("/projects").int_at("projects.size") == 0

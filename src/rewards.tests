@@ -1,7 +1,7 @@
 import tasks
 import server/scenarios { Reply, kill, start, wait }
 import ./main
-import ./testing { Person, log_in, refusal, weighted }
+import ./testing { Person, log_in, refusal, shop }
 
 with scenarios
 
@@ -10,7 +10,7 @@ data Scene { head: Person, amal: Person, bilal: Person, dana: Person, project: T
 fn new_scene(weights: [Int]) -> Scene {
   head = log_in("head")
   (amal, bilal, dana) = (head.enroll("amal"), head.enroll("bilal"), head.enroll("dana"))
-  Scene { head, amal, bilal, dana, project: head.post_project(weighted(weights)) }
+  Scene { head, amal, bilal, dana, project: head.post_project(shop(weights)) }
 }
 
 // Amal passes check 1, and Bilal breaks it and passes the others.
@@ -306,10 +306,10 @@ test "a reward is paid at acceptance, on top of the fee, and then counts in who'
       == "Wasn't the first to pass any accepted check, so the share is 0. Repaired check 1. "
         + "Won a reward of 150 for check 1. The school pays rewards on top of the fee."
 
-    (omar, small) = (head.enroll("omar"), head.post_project(weighted([1], fee: 100)))
+    (omar, small) = (head.enroll("omar"), head.post_project(shop([1], fee: 100)))
     head.oversee_turn(small, omar, [1])
     expect head.accept(small, [1]).status() == 200
-    next = head.post_project(weighted([1]))
+    next = head.post_project(shop([1]))
     for student in [dana, omar] { expect student.add_claim(next).status() == 200 }
     wait(6s)
     expect head.get(next).text_at("worker.name") == "omar"

@@ -5,17 +5,27 @@ import ./credit { Handover, Review }
 
 pub const settings: List<Text> = ["ADMIN_NAME=head", "ADMIN_PASSWORD=head password"]
 
-// Three checks, of weights 3, 2 and 1.
-pub const shop = """
-  \{"title":"Shop","fee":1000,"skills":["web"],"claim_window_seconds":5,"checks":[
-    \{"name":"Catalog","weight":3},\{"name":"Cart","weight":2},\{"name":"Payment","weight":1}]}
-  """
+data NewCheck { name: Text, weight: Int }
 
-// The shop's terms, with checks of other weights.
-pub fn weighted(weights: [Int], fee: Int = 1000) -> Text {
-  checks = weights.map(weight => "\{\"name\":\"a check\",\"weight\":{weight}}").join(",")
-  "\{\"title\":\"Shop\",\"fee\":{fee},\"skills\":[\"web\"],\"claim_window_seconds\":5,"
-    + "\"checks\":[{checks}]}"
+// Unlike the server's `Terms`, this can hold values that have to be refused.
+data NewProject is Json {
+  title: Text,
+  fee: Int,
+  skills: List<Text>,
+  claim_window_seconds: Int,
+  checks: List<NewCheck>,
+}
+
+// Returns a project's terms as JSON. Its checks are named "Check 1", "Check 2" and so on.
+pub fn shop(
+  weights: [Int] = [3, 2, 1],
+  fee: Int = 1000,
+  window: Duration = 5s,
+  take skills: List<Text> = ["web"],
+  title: Str = "Shop",
+) -> Text {
+  checks = List.filled_by(weights.size, i => NewCheck { name: "Check {i + 1}", weight: weights[i] })
+  json.encode(NewProject { title, fee, skills, claim_window_seconds: window.seconds(), checks })
 }
 
 pub data Person { id: Text, client: TestClient }
