@@ -1,15 +1,13 @@
 import tasks
 import server/scenarios { wait }
 import ./main
-import ./testing { log_in, refusal, shop }
+import ./testing { Scene, new_scene, refusal, shop }
 
 with scenarios
 
 test "the fee is divided among three students, and each share is explained" {
   main.with_server(() => {
-    head = log_in("head")
-    (amal, bilal, dana) = (head.enroll("amal"), head.enroll("bilal"), head.enroll("dana"))
-    project = head.post_project(shop())
+    Scene { head, amal, bilal, dana, project } = new_scene()
     head.oversee_turn(project, amal, [1])
     head.oversee_turn(project, bilal, [2])
     head.oversee_turn(project, dana, [1, 2, 3])
@@ -30,8 +28,7 @@ test "the fee is divided among three students, and each share is explained" {
 
 test "a statement lists each worker once, in the order that they began, with their checks in order" {
   main.with_server(() => {
-    head = log_in("head")
-    (amal, bilal, project) = (head.enroll("amal"), head.enroll("bilal"), head.post_project(shop()))
+    Scene { head, amal, bilal, project, .. } = new_scene()
     head.oversee_turn(project, bilal, [3])
     head.oversee_turn(project, amal, [])
     head.oversee_turn(project, bilal, [2, 3])
@@ -53,9 +50,8 @@ test "a statement lists each worker once, in the order that they began, with the
 
 test "an extra turn to repair a break changes nobody's pay, whoever takes it" {
   main.with_server(() => {
-    head = log_in("head")
-    students = ["amal", "bilal", "dana"].map(name => head.enroll(name))
-    (amal, bilal) = (students[0], students[1])
+    Scene { head, amal, bilal, dana, .. } = new_scene()
+    students = [amal, bilal, dana]
     for done, repairer in students {
       project = head.post_project(shop(fee: 1001))
       head.oversee_turn(project, amal, [1])
@@ -70,8 +66,7 @@ test "an extra turn to repair a break changes nobody's pay, whoever takes it" {
 
 test "an earned check that fails has to be waived" {
   main.with_server(() => {
-    head = log_in("head")
-    (amal, bilal, project) = (head.enroll("amal"), head.enroll("bilal"), head.post_project(shop()))
+    Scene { head, amal, bilal, project, .. } = new_scene()
     head.oversee_turn(project, amal, [1])
     head.oversee_turn(project, bilal, [2])
     for one in [1, 2] {
@@ -89,10 +84,8 @@ test "an earned check that fails has to be waived" {
 
 test "a waived check pays the student who first passed it, as it would if it were repaired" {
   main.with_server(() => {
-    head = log_in("head")
-    (amal, bilal, dana) = (head.enroll("amal"), head.enroll("bilal"), head.enroll("dana"))
-    terms = shop([8, 1, 1])
-    (broken, repaired) = (head.post_project(terms), head.post_project(terms))
+    Scene { head, amal, bilal, dana, project: broken } = new_scene([8, 1, 1])
+    repaired = head.post_project(shop([8, 1, 1]))
     for project in [broken, repaired] {
       head.oversee_turn(project, amal, [1])
       head.oversee_turn(project, bilal, [2, 3])
@@ -114,11 +107,10 @@ test "a waived check pays the student who first passed it, as it would if it wer
 
 test "a waived check counts in rounding, unless it never passed" {
   main.with_server(() => {
-    head = log_in("head")
-    project = head.post_project(shop([1, 1, 1, 5], fee: 100))
-    head.oversee_turn(project, head.enroll("amal"), [1])
-    head.oversee_turn(project, head.enroll("bilal"), [2])
-    head.oversee_turn(project, head.enroll("dana"), [2, 3])
+    Scene { head, amal, bilal, dana, project } = new_scene([1, 1, 1, 5], fee: 100)
+    head.oversee_turn(project, amal, [1])
+    head.oversee_turn(project, bilal, [2])
+    head.oversee_turn(project, dana, [2, 3])
     expect refusal(head.accept(project, [2, 3])) == "409 not_waived"
     expect head.accept(project, [2, 3], waived: [1, 4]).status() == 200
     expect head.amounts(project) == [34, 33, 33]
@@ -127,8 +119,7 @@ test "a waived check counts in rounding, unless it never passed" {
 
 test "acceptance needs an earned check, an earner for each that passes, and no turn under way" {
   main.with_server(() => {
-    head = log_in("head")
-    (amal, bilal, project) = (head.enroll("amal"), head.enroll("bilal"), head.post_project(shop()))
+    Scene { head, amal, bilal, project, .. } = new_scene()
     expect head.accept(project, []).text_at("error") == "nothing_passes"
     head.oversee_turn(project, amal, [1])
     expect head.accept(project, [1, 2]).text_at("error") == "not_earned"
@@ -149,9 +140,8 @@ test "acceptance needs an earned check, an earner for each that passes, and no t
 
 test "a project whose only earned check was dropped is accepted with nothing passing" {
   main.with_server(() => {
-    head = log_in("head")
-    (amal, terms) = (head.enroll("amal"), shop([8, 1, 1]))
-    (earned, corrected) = (head.post_project(terms), head.post_project(terms))
+    Scene { head, amal, project: earned, .. } = new_scene([8, 1, 1])
+    corrected = head.post_project(shop([8, 1, 1]))
     for project in [earned, corrected] {
       head.oversee_turn(project, amal, [1])
       expect head.drop_check(project, 1).status() == 200
@@ -169,11 +159,10 @@ test "a project whose only earned check was dropped is accepted with nothing pas
 
 test "a project whose earned checks were all broken is accepted if each is waived" {
   main.with_server(() => {
-    head = log_in("head")
-    project = head.post_project(shop([8, 1, 1]))
-    head.oversee_turn(project, head.enroll("amal"), [1])
-    head.oversee_turn(project, head.enroll("bilal"), [2])
-    head.oversee_turn(project, head.enroll("dana"), [])
+    Scene { head, amal, bilal, dana, project } = new_scene([8, 1, 1])
+    head.oversee_turn(project, amal, [1])
+    head.oversee_turn(project, bilal, [2])
+    head.oversee_turn(project, dana, [])
     expect refusal(head.accept(project, [], waived: [1])) == "409 not_waived"
     expect head.accept(project, [], waived: [1, 2]).status() == 200
     expect head.amounts(project) == [889, 111, 0]
@@ -182,8 +171,7 @@ test "a project whose earned checks were all broken is accepted if each is waive
 
 test "an accepted project shows just the checks that were accepted as passing" {
   main.with_server(() => {
-    head = log_in("head")
-    (amal, project) = (head.enroll("amal"), head.post_project(shop([1, 1, 1])))
+    Scene { head, amal, project, .. } = new_scene([1, 1, 1])
     head.oversee_turn(project, amal, [1, 2, 3])
     expect head.drop_check(project, 3).status() == 200 and head.reopen(project, [1]).status() == 200
     expect head.accept(project, [1], waived: [2]).status() == 200
@@ -200,9 +188,8 @@ test "an accepted project shows just the checks that were accepted as passing" {
 
 test "a fee is divided once, even if two acceptances arrive together" {
   main.with_server(() => {
-    head = log_in("head")
-    project = head.post_project(shop())
-    head.oversee_turn(project, head.enroll("amal"), [1])
+    Scene { head, amal, project, .. } = new_scene()
+    head.oversee_turn(project, amal, [1])
     statuses = simulate(only: [], () => tasks.map_index(2, _ => head.accept(project, [1]).status()))
     expect statuses.sorted() == [200, 409]
   })
@@ -210,17 +197,16 @@ test "a fee is divided once, even if two acceptances arrive together" {
 
 test "a canceled project pays nobody, and an accepted one can't be canceled" {
   main.with_server(() => {
-    head = log_in("head")
-    (amal, dropped, done) =
-      (head.enroll("amal"), head.post_project(shop()), head.post_project(shop()))
-    amal.begin_turn(dropped)
-    expect head.post("{dropped}/cancellation", `{}`).text_at("error") == "turn_under_way"
-    _ = head.record(dropped, amal, [1])
-    expect amal.post("{dropped}/cancellation", `{}`).status() == 403
-    expect head.post("{dropped}/cancellation", `{"note":"No client"}`).status() == 200
-    expect amal.get("{dropped}/handovers").text_at("canceled.mentor_note") == "No client"
-    expect amal.add_claim(dropped).text_at("error") == "not_open"
-    expect head.accept(dropped, [1]).text_at("error") == "ended"
+    Scene { head, amal, project: canceled, .. } = new_scene()
+    done = head.post_project(shop())
+    amal.begin_turn(canceled)
+    expect head.post("{canceled}/cancellation", `{}`).text_at("error") == "turn_under_way"
+    _ = head.record(canceled, amal, [1])
+    expect amal.post("{canceled}/cancellation", `{}`).status() == 403
+    expect head.post("{canceled}/cancellation", `{"note":"No client"}`).status() == 200
+    expect amal.get("{canceled}/handovers").text_at("canceled.mentor_note") == "No client"
+    expect amal.add_claim(canceled).text_at("error") == "not_open"
+    expect head.accept(canceled, [1]).text_at("error") == "ended"
     expect amal.get("/me").int_at("earned") == 0
 
     head.oversee_turn(done, amal, [1])

@@ -2,21 +2,9 @@ import json
 import tasks
 import server/scenarios { Reply, kill, start, wait }
 import ./main
-import ./testing { Person, log_in, refusal, shop }
+import ./testing { Scene, new_scene, refusal, shop }
 
 with scenarios
-
-data Scene { head: Person, amal: Person, bilal: Person, dana: Person, project: Text }
-
-fn new_scene(weights: [Int]) -> Scene {
-  head = log_in("head")
-  (amal, bilal, dana) = (head.enroll("amal"), head.enroll("bilal"), head.enroll("dana"))
-  Scene { head, amal, bilal, dana, project: head.post_project(shop(weights)) }
-}
-
-fn Scene.turn(self, student: Person, take passing: List<Int>) {
-  @head.oversee_turn(@project, student, passing)
-}
 
 fn Scene.drop(self, check: Int) -> Reply { @head.drop_check(@project, check) }
 

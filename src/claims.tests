@@ -1,25 +1,23 @@
 import tasks
 import server/scenarios { move_clock, power_loss, start, wait }
 import ./main
-import ./testing { Person, log_in, refusal, shop, sign_up }
+import ./testing { Person, Scene, log_in, new_scene, refusal, shop, sign_up }
 
 with scenarios
 
 test "only a student who qualifies can claim" {
   main.with_server(() => {
-    head = log_in("head")
-    project = head.post_project(shop())
+    Scene { head, amal, project, .. } = new_scene()
     expect sign_up("stranger").add_claim(project).status() == 404
     expect head.set_skills(head, `["web"]`).status() == 200
     expect head.add_claim(project).status() == 403
-    expect head.enroll("amal").add_claim(project).json_at("claimed_by_you") == "true"
+    expect amal.add_claim(project).json_at("claimed_by_you") == "true"
   })
 }
 
 test "the first claim opens the window, and it ends when the last is withdrawn" {
   main.with_server(() => {
-    head = log_in("head")
-    (amal, bilal, project) = (head.enroll("amal"), head.enroll("bilal"), head.post_project(shop()))
+    Scene { head, amal, bilal, project, .. } = new_scene()
     first = amal.add_claim(project)
     expect first.is_time_near("claims_close_at", 5s)
 
@@ -70,8 +68,7 @@ test "work that's been handed in is still in hand, until a mentor records it" {
 
 test "a claimant who has lost a skill can still see the project, and withdraw" {
   main.with_server(() => {
-    head = log_in("head")
-    (amal, project) = (head.enroll("amal"), head.post_project(shop()))
+    Scene { head, amal, project, .. } = new_scene()
     _ = (amal.add_claim(project), head.set_skills(amal, "[]"))
     expect amal.get(project).json_at("claimed_by_you") == "true"
     expect amal.withdraw_claim(project).int_at("claims") == 0
@@ -82,8 +79,7 @@ test "a claimant who has lost a skill can still see the project, and withdraw" {
 test "a project takes no claims after 200 handovers, and can still be accepted" {
   set_time_limit(2m)
   main.with_server(() => {
-    head = log_in("head")
-    (amal, project) = (head.enroll("amal"), head.post_project(shop()))
+    Scene { head, amal, project, .. } = new_scene()
     for _ in 0..200 { head.oversee_turn(project, amal, [1]) }
     expect amal.add_claim(project).text_at("error") == "too_many_handovers"
     expect head.accept(project, [1]).status() == 200
@@ -119,8 +115,7 @@ test "a claimant who is a mentor when the window ends is passed over" {
 
 test "a claimant who is a student again when the window ends keeps their place" {
   main.with_server(() => {
-    head = log_in("head")
-    (amal, bilal, project) = (head.enroll("amal"), head.enroll("bilal"), head.post_project(shop()))
+    Scene { head, amal, bilal, project, .. } = new_scene()
     for student in [amal, bilal] { _ = student.add_claim(project) }
     for role in ["mentor", "student"] { expect head.set_role(amal, role).status() == 200 }
     wait(6s)
@@ -182,9 +177,8 @@ test "what's earned while the window is open counts" {
 
 test "nobody who recorded, corrected or reopened a project can claim it, whoever corrects them" {
   main.with_server(() => {
-    head = log_in("head")
-    (amal, project, other) =
-      (head.enroll("amal"), head.post_project(shop()), head.post_project(shop()))
+    Scene { head, amal, project, .. } = new_scene()
+    other = head.post_project(shop())
     judges = ["mona", "maha", "nour", "rana"].map(name => head.enroll(name))
     for judge in judges { _ = head.set_role(judge, "mentor") }
     judges[0].oversee_turn(project, amal, [])

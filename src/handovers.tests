@@ -2,14 +2,13 @@ import json
 import tasks
 import server/scenarios { kill, start, wait }
 import ./main
-import ./testing { log_in, refusal, shop }
+import ./testing { Scene, new_scene, refusal, shop }
 
 with scenarios
 
 test "the history shows what each turn gained, broke and repaired" {
   main.with_server(() => {
-    head = log_in("head")
-    (amal, bilal, project) = (head.enroll("amal"), head.enroll("bilal"), head.post_project(shop()))
+    Scene { head, amal, bilal, project, .. } = new_scene()
     amal.begin_turn(project)
     expect bilal.post("{project}/hand-in", `{}`).text_at("error") == "not_their_turn"
     expect amal.post("{project}/hand-in", `{"note":"On main"}`).text_at("status") == "handed_in"
@@ -38,8 +37,7 @@ test "the history shows what each turn gained, broke and repaired" {
 
 test "a hand-in with no note keeps that turn's earlier note, and any other note replaces it" {
   main.with_server(() => {
-    head = log_in("head")
-    (amal, project) = (head.enroll("amal"), head.post_project(shop()))
+    Scene { head, amal, project, .. } = new_scene()
     turns: List<(List<Text>, Text)> = [
       ([`{"note":"branch x"}`, `{}`, `{"note":""}`], "branch x"),
       ([`{}`], ""),
@@ -58,8 +56,7 @@ test "a hand-in with no note keeps that turn's earlier note, and any other note 
 
 test "a handover has to name the current worker, and real checks" {
   main.with_server(() => {
-    head = log_in("head")
-    (amal, bilal, project) = (head.enroll("amal"), head.enroll("bilal"), head.post_project(shop()))
+    Scene { head, amal, bilal, project, .. } = new_scene()
     expect head.record(project, amal, [1]).text_at("error") == "not_their_turn"
     amal.begin_turn(project)
     expect head.record(project, bilal, [1]).text_at("error") == "not_their_turn"
@@ -70,9 +67,8 @@ test "a handover has to name the current worker, and real checks" {
 
 test "a handover that's retried two days later doesn't end the student's next turn" {
   main.with_server(() => {
-    head = log_in("head")
-    (amal, project, recording) =
-      (head.enroll("amal"), head.post_project(shop()), head.with_key("k"))
+    Scene { head, amal, project, .. } = new_scene()
+    recording = head.with_key("k")
     amal.begin_turn(project)
     expect recording.record(project, amal, [1]).status() == 200
     amal.begin_turn(project)
@@ -85,8 +81,7 @@ test "a handover that's retried two days later doesn't end the student's next tu
 
 test "a handover that arrives again without its key doesn't end the student's next turn" {
   main.with_server(() => {
-    head = log_in("head")
-    (amal, project) = (head.enroll("amal"), head.post_project(shop([1, 1])))
+    Scene { head, amal, project, .. } = new_scene([1, 1])
     amal.begin_turn(project)
     expect head.record(project, amal, [1]).status() == 200
     amal.begin_turn(project)
@@ -102,8 +97,7 @@ test "a handover that arrives again without its key doesn't end the student's ne
 
 test "a number is tested on a first turn too, and only after the other refusals" {
   main.with_server(() => {
-    head = log_in("head")
-    (amal, bilal, project) = (head.enroll("amal"), head.enroll("bilal"), head.post_project(shop()))
+    Scene { head, amal, bilal, project, .. } = new_scene()
     amal.begin_turn(project)
     for number in [0, 2, -1, Int.max_value()] {
       expect refusal(head.record(project, amal, [1], number)) == "409 wrong_number"
@@ -128,8 +122,7 @@ test "a number is tested on a first turn too, and only after the other refusals"
 
 test "nobody judges a project that they worked on, even once they're a mentor" {
   main.with_server(() => {
-    head = log_in("head")
-    (amal, bilal, project) = (head.enroll("amal"), head.enroll("bilal"), head.post_project(shop()))
+    Scene { head, amal, bilal, project, .. } = new_scene()
     amal.begin_turn(project)
     expect amal.record(project, amal, [1]).status() == 403
     _ = head.set_role(amal, "mentor")
@@ -142,8 +135,7 @@ test "nobody judges a project that they worked on, even once they're a mentor" {
 
 test "only those who worked on a project see its history, and they keep that right" {
   main.with_server(() => {
-    head = log_in("head")
-    (amal, bilal, project) = (head.enroll("amal"), head.enroll("bilal"), head.post_project(shop()))
+    Scene { head, amal, bilal, project, .. } = new_scene()
     head.oversee_turn(project, amal, [1])
     _ = head.set_skills(amal, "[]")
     expect amal.get("{project}/handovers").status() == 200
@@ -154,8 +146,8 @@ test "only those who worked on a project see its history, and they keep that rig
 
 test "when two mentors record the same turn at once, only one of them does" {
   main.with_server(() => {
-    head = log_in("head")
-    (amal, maha, project) = (head.enroll("amal"), head.enroll("maha"), head.post_project(shop()))
+    Scene { head, amal, project, .. } = new_scene()
+    maha = head.enroll("maha")
     _ = head.set_role(maha, "mentor")
     amal.begin_turn(project)
     mentors = [head, maha]
@@ -170,8 +162,7 @@ test "when two mentors record the same turn at once, only one of them does" {
 
 test "the latest handover can be corrected until the next turn begins" {
   main.with_server(() => {
-    head = log_in("head")
-    (amal, bilal, project) = (head.enroll("amal"), head.enroll("bilal"), head.post_project(shop()))
+    Scene { head, amal, bilal, project, .. } = new_scene()
     head.oversee_turn(project, amal, [1, 2, 3])
     expect amal.correct(project, 1, [1]).status() == 403
     for missing in [0, 2] { expect head.correct(project, missing, [1]).status() == 404 }
@@ -194,8 +185,8 @@ test "the latest handover can be corrected until the next turn begins" {
 
 test "a handover names the mentor who recorded it, or else who last corrected it" {
   main.with_server(() => {
-    head = log_in("head")
-    (amal, maha, project) = (head.enroll("amal"), head.enroll("maha"), head.post_project(shop()))
+    Scene { head, amal, project, .. } = new_scene()
+    maha = head.enroll("maha")
     _ = head.set_role(maha, "mentor")
     amal.begin_turn(project)
     _ = amal.post("{project}/hand-in", `{"note":"On main"}`)
@@ -215,8 +206,7 @@ test "a handover names the mentor who recorded it, or else who last corrected it
 
 test "finished work that's sent back still pays the student who finished it" {
   main.with_server(() => {
-    head = log_in("head")
-    (amal, project) = (head.enroll("amal"), head.post_project(shop([1, 1])))
+    Scene { head, amal, bilal, dana, project } = new_scene([1, 1])
     head.oversee_turn(project, amal, [1, 2])
     finished = amal.get("{project}/handovers").json_at("handovers")
     reopened = head.post("{project}/reopening", `{"failing":[2,2],"note":"Fails for the client"}`)
@@ -228,8 +218,8 @@ test "finished work that's sent back still pays the student who finished it" {
     expect refusal(head.correct(project, 1, [1])) == "409 final"
     expect amal.get("{project}/handovers").json_at("handovers") == finished
 
-    head.oversee_turn(project, head.enroll("bilal"), [1])
-    head.oversee_turn(project, head.enroll("dana"), [1, 2])
+    head.oversee_turn(project, bilal, [1])
+    head.oversee_turn(project, dana, [1, 2])
     history = amal.get("{project}/handovers")
     expect history.json_at("handovers.1.broken") == "[]"
     expect history.json_at("handovers.2.repaired") == "[2]"
@@ -248,8 +238,7 @@ test "finished work that's sent back still pays the student who finished it" {
 
 test "a reopening takes a complete project, some of its checks and an impartial mentor" {
   main.with_server(() => {
-    head = log_in("head")
-    (amal, project) = (head.enroll("amal"), head.post_project(shop([1, 1])))
+    Scene { head, amal, project, .. } = new_scene([1, 1])
     expect refusal(head.reopen(project, [1])) == "409 not_complete"
     amal.begin_turn(project)
     expect refusal(head.reopen(project, [1])) == "409 not_complete"
@@ -275,8 +264,7 @@ test "a reopening takes a complete project, some of its checks and an impartial 
 
 test "a project can be reopened each time that it's complete, and then canceled" {
   main.with_server(() => {
-    head = log_in("head")
-    (amal, project) = (head.enroll("amal"), head.post_project(shop([1, 1])))
+    Scene { head, amal, project, .. } = new_scene([1, 1])
     for check in [1, 2] {
       head.oversee_turn(project, amal, [1, 2])
       expect head.reopen(project, [check], number: check).status() == 200
@@ -292,11 +280,10 @@ test "a project can be reopened each time that it's complete, and then canceled"
 
 test "a reopening that arrives again without its key doesn't send finished work back" {
   main.with_server(() => {
-    head = log_in("head")
-    project = head.post_project(shop([1, 1]))
-    head.oversee_turn(project, head.enroll("amal"), [1, 2])
+    Scene { head, amal, bilal, project, .. } = new_scene([1, 1])
+    head.oversee_turn(project, amal, [1, 2])
     expect head.reopen(project, [2]).status() == 200
-    head.oversee_turn(project, head.enroll("bilal"), [1, 2])
+    head.oversee_turn(project, bilal, [1, 2])
 
     kill()
     start([])
@@ -317,8 +304,7 @@ test "a reopening that arrives again without its key doesn't send finished work 
 
 test "a reopening's number is tested on the first one too, and only after the other refusals" {
   main.with_server(() => {
-    head = log_in("head")
-    (amal, project) = (head.enroll("amal"), head.post_project(shop([1, 1, 1])))
+    Scene { head, amal, project, .. } = new_scene([1, 1, 1])
     head.oversee_turn(project, amal, [1, 2])
     expect head.drop_check(project, 3).status() == 200
     for number in [0, 2, -1, Int.max_value()] {
@@ -343,9 +329,8 @@ test "a reopening's number is tested on the first one too, and only after the ot
 
 test "of two reopenings and a correction that arrive together, only one is done" {
   main.with_server(() => {
-    head = log_in("head")
-    project = head.post_project(shop([1, 1]))
-    head.oversee_turn(project, head.enroll("amal"), [1, 2])
+    Scene { head, amal, project, .. } = new_scene([1, 1])
+    head.oversee_turn(project, amal, [1, 2])
     statuses = simulate(only: [], () => {
       tasks.map_index(3, i => {
         reply = if i == 0 { head.correct(project, 1, [1]) } else { head.reopen(project, [i]) }

@@ -2,8 +2,8 @@
 import random
 import ./ledger { Ledger }
 import ./terms { Check }
+import ./testing { review }
 
-const review = Review { mentor: "maha", at: Moment.epoch() }
 const students: List<Text> = ["amal", "bilal", "dana", "omar", "rana"]
 
 // Tries one step at random, and enters it in the ledger if it's taken.

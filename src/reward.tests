@@ -1,7 +1,5 @@
 import ./credit { Reopening }
-import ./testing { turn }
-
-const review = Review { mentor: "maha", at: Moment.epoch() }
+import ./testing { review, turn }
 
 // A reward on check 1.
 fn offered(after: Size, follows_reopening: Bool = false) -> Reward {

@@ -1,17 +1,9 @@
 import tasks
 import server/scenarios { Reply, kill, start, wait }
 import ./main
-import ./testing { Person, log_in, refusal, shop }
+import ./testing { Person, Scene, new_scene, refusal, shop }
 
 with scenarios
-
-data Scene { head: Person, amal: Person, bilal: Person, dana: Person, project: Text }
-
-fn new_scene(weights: [Int]) -> Scene {
-  head = log_in("head")
-  (amal, bilal, dana) = (head.enroll("amal"), head.enroll("bilal"), head.enroll("dana"))
-  Scene { head, amal, bilal, dana, project: head.post_project(shop(weights)) }
-}
 
 // Amal passes check 1, and Bilal breaks it and passes the others.
 fn broken_scene() -> Scene {
@@ -26,10 +18,6 @@ fn offered_scene() -> Scene {
   scene = broken_scene()
   expect scene.offer(1, 150).status() == 200
   scene
-}
-
-fn Scene.turn(self, student: Person, take passing: List<Int>) {
-  @head.oversee_turn(@project, student, passing)
 }
 
 fn Scene.offer(self, check: Int, amount: Int) -> Reply { @head.offer(@project, check, amount) }

@@ -6,9 +6,7 @@ import ./project { Acceptance, Claims, Stage }
 import ./reward { Reward, Win, Withdrawal }
 import ./shares { Share }
 import ./terms { Check, Terms }
-import ./testing { turn }
-
-const review = Review { mentor: "maha", at: Moment.epoch() }
+import ./testing { review, turn }
 
 const offered = Reward { check: 1, amount: 150, review, after: 2, follows_reopening: false }
 

@@ -1,9 +1,16 @@
-// A school for scenario tests, with an admin called head.
+// What the tests share. Most of it is a school for scenario tests, with an admin called head.
 import json { Json }
 import server/scenarios { Reply, TestClient, anonymous, as_user, wait }
 import ./credit { Handover, Review }
 
 pub const settings: List<Text> = ["ADMIN_NAME=head", "ADMIN_PASSWORD=head password"]
+
+// A review and a handover, for tests that need no server.
+pub const review = Review { mentor: "maha", at: Moment.epoch() }
+
+pub fn turn(student: Str, take passing: List<Int>) -> Handover {
+  Handover { student, passing, review }
+}
 
 data NewCheck { name: Text, weight: Int }
 
@@ -96,11 +103,6 @@ pub fn Person.oversee_turn(self, project: Str, student: Person, take passing: Li
   expect @record(project, student, passing, number).status() == 200
 }
 
-// A handover for tests that need no server.
-pub fn turn(student: Str, take passing: List<Int>) -> Handover {
-  Handover { student, passing, review: Review { mentor: "maha", at: Moment.epoch() } }
-}
-
 pub fn Person.accept(
   self,
   project: Str,
@@ -150,4 +152,17 @@ pub fn Person.outcomes(self, project: Str) -> List<Text> {
     if history.json_at("rewards.{i}.winner") == "null" { return status }
     "{status} by {history.text_at("rewards.{i}.winner.name")}"
   })
+}
+
+// The usual start of a test: the admin, three qualified students and a project that's just posted.
+pub data Scene { head: Person, amal: Person, bilal: Person, dana: Person, project: Text }
+
+pub fn new_scene(weights: [Int] = [3, 2, 1], fee: Int = 1000) -> Scene {
+  head = log_in("head")
+  (amal, bilal, dana) = (head.enroll("amal"), head.enroll("bilal"), head.enroll("dana"))
+  Scene { head, amal, bilal, dana, project: head.post_project(shop(weights, fee)) }
+}
+
+pub fn Scene.turn(self, student: Person, take passing: List<Int>) {
+  @head.oversee_turn(@project, student, passing)
 }
