@@ -11,7 +11,7 @@ test "the fee is divided among three students, and each share is explained" {
     head.oversee_turn(project, amal, [1])
     head.oversee_turn(project, bilal, [2])
     head.oversee_turn(project, dana, [1, 2, 3])
-    expect amal.get("{project}/shares").text_at("error") == "not_accepted"
+    expect refusal(amal.get("{project}/shares")) == "409 not_accepted"
     expect amal.accept(project, [1, 2, 3]).status() == 403
     expect head.accept(project, [1, 2, 3]).text_at("status") == "accepted"
 
@@ -70,7 +70,7 @@ test "an earned check that fails has to be waived" {
     head.oversee_turn(project, amal, [1])
     head.oversee_turn(project, bilal, [2])
     for one in [1, 2] {
-      expect head.accept(project, [one]).text_at("error") == "not_waived"
+      expect refusal(head.accept(project, [one])) == "409 not_waived"
     }
 
     expect head.accept(project, [1, 2], waived: [1]).status() == 400
@@ -120,15 +120,15 @@ test "a waived check counts in rounding, unless it never passed" {
 test "acceptance needs an earned check, an earner for each that passes, and no turn under way" {
   main.with_server(() => {
     Scene { head, amal, bilal, project, .. } = new_scene()
-    expect head.accept(project, []).text_at("error") == "nothing_passes"
+    expect refusal(head.accept(project, [])) == "409 nothing_passes"
     head.oversee_turn(project, amal, [1])
-    expect head.accept(project, [1, 2]).text_at("error") == "not_earned"
-    expect head.accept(project, [1, 4]).text_at("error") == "unknown_check"
+    expect refusal(head.accept(project, [1, 2])) == "409 not_earned"
+    expect refusal(head.accept(project, [1, 4])) == "400 unknown_check"
     bilal.begin_turn(project)
-    expect head.accept(project, [1]).text_at("error") == "turn_under_way"
+    expect refusal(head.accept(project, [1])) == "409 turn_under_way"
     _ = head.record(project, bilal, [1])
     _ = head.set_role(amal, "mentor")
-    expect amal.accept(project, [1]).text_at("error") == "own_work"
+    expect refusal(amal.accept(project, [1])) == "403 own_work"
 
     // A claim that's waiting ends with the project.
     _ = bilal.add_claim(project)
@@ -200,17 +200,17 @@ test "a canceled project pays nobody, and an accepted one can't be canceled" {
     Scene { head, amal, project: canceled, .. } = new_scene()
     done = head.post_project(shop())
     amal.begin_turn(canceled)
-    expect head.post("{canceled}/cancellation", `{}`).text_at("error") == "turn_under_way"
+    expect refusal(head.post("{canceled}/cancellation", `{}`)) == "409 turn_under_way"
     _ = head.record(canceled, amal, [1])
     expect amal.post("{canceled}/cancellation", `{}`).status() == 403
     expect head.post("{canceled}/cancellation", `{"note":"No client"}`).status() == 200
     expect amal.get("{canceled}/handovers").text_at("canceled.mentor_note") == "No client"
-    expect amal.add_claim(canceled).text_at("error") == "not_open"
-    expect head.accept(canceled, [1]).text_at("error") == "ended"
+    expect refusal(amal.add_claim(canceled)) == "409 not_open"
+    expect refusal(head.accept(canceled, [1])) == "409 ended"
     expect amal.get("/me").int_at("earned") == 0
 
     head.oversee_turn(done, amal, [1])
     _ = head.accept(done, [1])
-    expect head.post("{done}/cancellation", `{}`).text_at("error") == "ended"
+    expect refusal(head.post("{done}/cancellation", `{}`)) == "409 ended"
   })
 }

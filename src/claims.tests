@@ -25,7 +25,7 @@ test "the first claim opens the window, and it ends when the last is withdrawn" 
     expect bilal.add_claim(project).text_at("claims_close_at") == first.text_at("claims_close_at")
     expect amal.add_claim(project).int_at("claims") == 2
     expect amal.withdraw_claim(project).int_at("claims") == 1
-    expect amal.withdraw_claim(project).text_at("error") == "not_claimed"
+    expect refusal(amal.withdraw_claim(project)) == "409 not_claimed"
     expect bilal.withdraw_claim(project).json_at("claims_close_at") == "null"
   })
 }
@@ -81,7 +81,7 @@ test "a project takes no claims after 200 handovers, and can still be accepted" 
   main.with_server(() => {
     Scene { head, amal, project, .. } = new_scene()
     for _ in 0..200 { head.oversee_turn(project, amal, [1]) }
-    expect amal.add_claim(project).text_at("error") == "too_many_handovers"
+    expect refusal(amal.add_claim(project)) == "409 too_many_handovers"
     expect head.accept(project, [1]).status() == 200
   })
 }
@@ -136,7 +136,7 @@ test "claims made at once all count, and one of them gets the work after a power
     start([])
     wait(2s)
     expect students.count(student => student.get(project).json_at("worker") != "null") == 1
-    expect students.all(student => student.add_claim(project).text_at("error") == "not_open")
+    expect students.all(student => refusal(student.add_claim(project)) == "409 not_open")
   })
 }
 

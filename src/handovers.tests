@@ -10,7 +10,7 @@ test "the history shows what each turn gained, broke and repaired" {
   main.with_server(() => {
     Scene { head, amal, bilal, project, .. } = new_scene()
     amal.begin_turn(project)
-    expect bilal.post("{project}/hand-in", `{}`).text_at("error") == "not_their_turn"
+    expect refusal(bilal.post("{project}/hand-in", `{}`)) == "409 not_their_turn"
     expect amal.post("{project}/hand-in", `{"note":"On main"}`).text_at("status") == "handed_in"
     expect head.get("{project}/handovers").text_at("hand_in_note") == "On main"
     expect head.record(project, amal, [1]).text_at("status") == "open"
@@ -31,7 +31,7 @@ test "the history shows what each turn gained, broke and repaired" {
     expect history.json_at("handovers.2.gained") == "[3]"
     expect history.json_at("handovers.2.repaired") == "[1]"
     expect bilal.get(project).text_at("status") == "complete"
-    expect bilal.add_claim(project).text_at("error") == "not_open"
+    expect refusal(bilal.add_claim(project)) == "409 not_open"
   })
 }
 
@@ -57,9 +57,9 @@ test "a hand-in with no note keeps that turn's earlier note, and any other note 
 test "a handover has to name the current worker, and real checks" {
   main.with_server(() => {
     Scene { head, amal, bilal, project, .. } = new_scene()
-    expect head.record(project, amal, [1]).text_at("error") == "not_their_turn"
+    expect refusal(head.record(project, amal, [1])) == "409 not_their_turn"
     amal.begin_turn(project)
-    expect head.record(project, bilal, [1]).text_at("error") == "not_their_turn"
+    expect refusal(head.record(project, bilal, [1])) == "409 not_their_turn"
     for bad in [0, 4, -1] { expect head.record(project, amal, [1, bad]).status() == 400 }
     expect head.get("{project}/handovers").int_at("handovers.size") == 0
   })
@@ -126,10 +126,10 @@ test "nobody judges a project that they worked on, even once they're a mentor" {
     amal.begin_turn(project)
     expect amal.record(project, amal, [1]).status() == 403
     _ = head.set_role(amal, "mentor")
-    expect amal.record(project, amal, [1]).text_at("error") == "own_work"
+    expect refusal(amal.record(project, amal, [1])) == "403 own_work"
     _ = head.record(project, amal, [1])
     bilal.begin_turn(project)
-    expect amal.record(project, bilal, [1]).text_at("error") == "own_work"
+    expect refusal(amal.record(project, bilal, [1])) == "403 own_work"
   })
 }
 
@@ -139,7 +139,7 @@ test "only those who worked on a project see its history, and they keep that rig
     head.oversee_turn(project, amal, [1])
     _ = head.set_skills(amal, "[]")
     expect amal.get("{project}/handovers").status() == 200
-    expect amal.add_claim(project).text_at("error") == "not_qualified"
+    expect refusal(amal.add_claim(project)) == "403 not_qualified"
     expect bilal.get("{project}/handovers").status() == 403
   })
 }
@@ -174,11 +174,11 @@ test "the latest handover can be corrected until the next turn begins" {
     expect history.json_at("handovers.0.corrected_from") == "[1,2,3]"
 
     wait(6s)
-    expect head.correct(project, 1, []).text_at("error") == "final"
+    expect refusal(head.correct(project, 1, [])) == "409 final"
     _ = head.record(project, bilal, [1, 2])
-    expect head.correct(project, 1, []).text_at("error") == "final"
+    expect refusal(head.correct(project, 1, [])) == "409 final"
     _ = head.accept(project, [1, 2])
-    expect head.correct(project, 2, []).text_at("error") == "ended"
+    expect refusal(head.correct(project, 2, [])) == "409 ended"
     expect bilal.get("/me").int_at("earned") == 400
   })
 }
@@ -287,8 +287,7 @@ test "a reopening that arrives again without its key doesn't send finished work 
 
     kill()
     start([])
-    again = head.reopen(project, [2])
-    expect again.status() == 409 and again.text_at("error") == "number_needed"
+    expect refusal(head.reopen(project, [2])) == "409 number_needed"
     for number in [1, 3] {
       expect refusal(head.reopen(project, [2], number)) == "409 wrong_number"
     }
