@@ -48,6 +48,46 @@ test "a statement lists each worker once, in the order that they began, with the
   })
 }
 
+test "a statement names the mentor who accepted it, and the checks that were waived or dropped" {
+  main.with_server(() => {
+    Scene { head, amal, bilal, project, .. } = new_scene([1, 1, 1, 1])
+    mona = head.enroll("mona")
+    expect head.set_role(mona, "mentor").status() == 200
+    head.oversee_turn(project, amal, [1, 2, 3])
+    head.oversee_turn(project, bilal, [1, 4])
+    expect head.drop_check(project, 3).status() == 200
+    body = `{"passing":[1,4],"waived":[2],"note":"Client agreed"}`
+    expect mona.post("{project}/acceptance", body).status() == 200
+
+    statement = amal.get("{project}/shares")
+    expect statement.text_at("accepted_by.name") == "mona"
+    expect statement.text_at("mentor_note") == "Client agreed"
+    expect statement.json_at("passing") == "[1,4]" and statement.int_at("passing_weight") == 4
+    expect head.amounts(project) == [750, 250]
+    expect statement.text_at("shares.0.explanation").ends_with(
+      "That includes check 2, which the mentor waived at acceptance. "
+        + "That includes check 3, which a mentor later dropped."
+    )
+    expect statement.text_at("shares.1.explanation").ends_with("Broke checks 2, 3.")
+  })
+}
+
+test "a tiny share rounds down to 0, and is still explained" {
+  main.with_server(() => {
+    Scene { head, amal, bilal, project, .. } = new_scene([1, 99], fee: 10)
+    head.oversee_turn(project, amal, [1])
+    head.oversee_turn(project, bilal, [1, 2])
+    expect head.accept(project, [1, 2]).status() == 200 and head.amounts(project) == [0, 10]
+
+    statement = amal.get("{project}/shares")
+    expect statement.json_at("shares.0.paid_for") == "[1]"
+    expect statement.text_at("shares.0.explanation")
+      == "Was the first to pass check 1. That's 1 of the 100 in weight that was accepted. "
+        + "That part of the fee of 10 is 0, rounded down."
+    expect statement.text_at("shares.1.explanation").ends_with("is 10, rounded up.")
+  })
+}
+
 test "an extra turn to repair a break changes nobody's pay, whoever takes it" {
   main.with_server(() => {
     Scene { head, amal, bilal, dana, .. } = new_scene()

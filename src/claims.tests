@@ -198,6 +198,18 @@ test "nobody who recorded, corrected or reopened a project can claim it, whoever
   })
 }
 
+test "posting a project isn't judging it, so a mentor who's a student again may work on it" {
+  main.with_server(() => {
+    head = log_in("head")
+    mona = head.enroll("mona")
+    expect head.set_role(mona, "mentor").status() == 200
+    project = mona.post_project(shop())
+    expect head.set_role(mona, "student").status() == 200
+    mona.begin_turn(project)
+    expect head.get(project).text_at("worker.name") == "mona"
+  })
+}
+
 test "a claimant who judges the project within the window is passed over" {
   main.with_server(() => {
     head = log_in("head")

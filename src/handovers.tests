@@ -54,6 +54,22 @@ test "a hand-in with no note keeps that turn's earlier note, and any other note 
   })
 }
 
+test "a student who loses a skill finishes their turn and is paid, and a space counts as a note" {
+  main.with_server(() => {
+    Scene { head, amal, project, .. } = new_scene([1, 1])
+    amal.begin_turn(project)
+    expect head.set_skills(amal, "[]").status() == 200
+    for body in [`{"note":"branch x"}`, `{"note":" "}`] {
+      expect amal.post("{project}/hand-in", body).status() == 200
+    }
+
+    expect head.record(project, amal, [1]).status() == 200
+    expect head.get("{project}/handovers").text_at("handovers.0.student_note") == " "
+    expect refusal(amal.add_claim(project)) == "403 not_qualified"
+    expect head.accept(project, [1]).status() == 200 and amal.get("/me").int_at("earned") == 1000
+  })
+}
+
 test "a handover has to name the current worker, and real checks" {
   main.with_server(() => {
     Scene { head, amal, bilal, project, .. } = new_scene()
@@ -180,6 +196,24 @@ test "the latest handover can be corrected until the next turn begins" {
     _ = head.accept(project, [1, 2])
     expect refusal(head.correct(project, 2, [])) == "409 ended"
     expect bilal.get("/me").int_at("earned") == 400
+  })
+}
+
+test "a correction that completes a project ends its claims, and undoing it doesn't restore them" {
+  main.with_server(() => {
+    Scene { head, amal, dana, project, .. } = new_scene([1, 1])
+    head.oversee_turn(project, amal, [1])
+    expect dana.add_claim(project).status() == 200
+    completed = head.correct(project, 1, [1, 2])
+    expect completed.text_at("status") == "complete" and completed.int_at("claims") == 0
+    undone = head.correct(project, 1, [1])
+    expect undone.text_at("status") == "open" and undone.int_at("claims") == 0
+    expect undone.json_at("claims_close_at") == "null"
+
+    wait(6s)
+    shown = head.get(project)
+    expect shown.text_at("status") == "open" and shown.json_at("worker") == "null"
+    expect head.get("{project}/handovers").json_at("handovers.0.corrected_from") == "[1]"
   })
 }
 

@@ -43,6 +43,29 @@ test "bad terms are refused" {
   })
 }
 
+test "a project's window is a day and its description is empty, unless they're given" {
+  main.with_server(() => {
+    terms = `{"title":"Shop","fee":1000,"skills":["web"],"checks":[{"name":"Cart","weight":1}]}`
+    posted = log_in("head").post("/projects", terms)
+    expect posted.int_at("claim_window_seconds") == 86_400 and posted.text_at("description") == ""
+  })
+}
+
+test "the longest window, title and list of checks are taken, and longer ones are refused" {
+  main.with_server(() => {
+    head = log_in("head")
+    letter = "ش"  // It takes two bytes.
+    for (longest, too_long) in [
+      (shop(window: 2_592_000s), shop(window: 2_592_001s)),
+      (shop(title: letter.repeat(100)), shop(title: letter.repeat(101))),
+      (shop(List.filled(200, 1)), shop(List.filled(201, 1))),
+    ] {
+      expect head.post("/projects", longest).status() == 201
+      expect head.post("/projects", too_long).status() == 400
+    }
+  })
+}
+
 test "a student sees the projects whose every skill they have, newest first" {
   main.with_server(() => {
     head = log_in("head")

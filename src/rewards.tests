@@ -132,6 +132,21 @@ test "a reward that a correction closed isn't brought back by a reopening" {
   })
 }
 
+test "a correction may close a reward while a claim is waiting, and the claim stands" {
+  main.with_server(() => {
+    scene = new_scene([1, 1, 1])
+    Scene { head, dana, project, .. } = scene
+    scene.turn(scene.amal, [1])
+    scene.turn(scene.bilal, [2])
+    expect scene.offer(1, 50).status() == 200 and dana.add_claim(project).int_at("on_offer") == 50
+    corrected = head.correct(project, 2, [1, 2])
+    expect corrected.int_at("claims") == 1 and corrected.int_at("on_offer") == 0
+
+    wait(6s)
+    expect head.record(project, dana, [1, 2, 3]).status() == 200 and scene.outcomes() == ["closed"]
+  })
+}
+
 test "offering a reward is judging, which nobody does as well as working" {
   main.with_server(() => {
     Scene { head, amal, project, .. } = broken_scene()
