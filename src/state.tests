@@ -11,7 +11,7 @@ import ./testing { review, turn }
 const offered = Reward { check: 1, amount: 150, review, after: 2, follows_reopening: false }
 
 // Amal has earned the first check, and Bilal the second.
-fn shop(take stage: Stage) -> Project {
+fn shop(take stage: Stage = :open) -> Project {
   checks = List.filled(2, Check { name: "a check", weight: 1 })
   terms = Terms { title: "Shop", fee: 100, skills: ["web"], checks }
   Project { terms, stage, history: [turn("amal", [1]), turn("bilal", [1, 2])] }
@@ -26,55 +26,61 @@ fn accepted(for_amal: Int, for_bilal: Int) -> Stage {
   :accepted(Acceptance { passing: [1, 2], shares, review })
 }
 
-// Returns the first rule that the edit breaks, or "". Amal has earned 50, and Dana nothing.
-fn broken_by(user: Str, role: Role, take stage: Stage, make_edit: fn(edit State)) -> Text {
-  var before = State {}
-  before.projects.put("shop", shop(stage))
-  before.projects.put("earlier", shop(accepted(50, 50)))
-  for student in ["amal", "dana"] { before.skills.put(student, ["web"]) }
-  var after = copy before, tx = saved_state.fake_tx(user, Moment.epoch(), role.rank)
+// Returns the first rule that the edit breaks, or "".
+fn broken_rule(before: State, take tx: Tx, make_edit: fn(edit State)) -> Text {
+  var after = copy before
   make_edit(edit after)
   saved_state.run_rules(before, after, edit tx)
   tx.broken_rule?.text() else ""
 }
 
-// The same, for a mentor's edit of the shop.
-fn broken_in_shop(take stage: Stage, make_edit: fn(edit Project), mentor: Str = "maha") -> Text {
-  broken_by(mentor, :mentor, stage, state => _ = state.projects.update("shop", make_edit))
+// The same, for a member's edit of a state that has this project, under the id "shop".
+fn broken_by(user: Str, role: Role, project: Project, make_edit: fn(edit State)) -> Text {
+  var before = State {}
+  before.projects.put("shop", project)
+  before.projects.put("earlier", shop(accepted(50, 50)))
+  for student in ["amal", "dana"] { before.skills.put(student, ["web"]) }
+  broken_rule(before, saved_state.fake_tx(user, Moment.epoch(), role.rank), make_edit)
+}
+
+// The same, for a mentor's edit of just that project.
+fn broken_in(project: Project, make_edit: fn(edit Project), mentor: Str = "maha") -> Text {
+  broken_by(mentor, :mentor, project, state => _ = state.projects.update("shop", make_edit))
 }
 
 test "only a mentor records skills or posts a project, which starts with no history" {
-  expect broken_by("omar", :student, :open, state => state.skills.put("omar", ["web"]))
+  expect broken_by("omar", :student, shop(), state => state.skills.put("omar", ["web"]))
     .contains("skills")
-  fresh = Project { terms: shop(:open).terms }
-  expect broken_by("omar", :student, :open, state => state.projects.put("new", fresh))
+  fresh = Project { terms: shop().terms }
+  expect broken_by("omar", :student, shop(), state => state.projects.put("new", fresh))
     .contains("posts")
-  expect broken_by("maha", :mentor, :open, state => state.projects.put("new", shop(:open)))
+  expect broken_by("maha", :mentor, shop(), state => state.projects.put("new", shop()))
     .contains("no history")
-  expect broken_by("maha", :mentor, :open, state => state.projects.put("new", fresh)) == ""
+  expect broken_by("maha", :mentor, shop(), state => state.projects.put("new", fresh)) == ""
   funded = Project { ..fresh, rewards: [offered] }
-  expect broken_by("maha", :mentor, :open, state => state.projects.put("new", funded))
+  expect broken_by("maha", :mentor, shop(), state => state.projects.put("new", funded))
     .contains("no history")
   trimmed = Project { ..fresh, drops: [Drop { check: 2, review }] }
-  expect broken_by("maha", :mentor, :open, state => state.projects.put("new", trimmed))
+  expect broken_by("maha", :mentor, shop(), state => state.projects.put("new", trimmed))
     .contains("no history")
 }
 
 test "a project isn't removed or repriced, nor reopened once it has ended" {
-  expect broken_by("maha", :mentor, :open, state => state.projects.remove("shop")).contains("terms")
-  expect broken_in_shop(:open, shop => shop.terms.fee = 1).contains("terms")
+  expect broken_by("maha", :mentor, shop(), state => state.projects.remove("shop"))
+    .contains("terms")
+  expect broken_in(shop(), shop => shop.terms.fee = 1).contains("terms")
   for ended in [accepted(50, 50), :canceled(review)] {
-    expect broken_in_shop(ended, shop => shop.stage = :open).contains("ending")
+    expect broken_in(shop(ended), shop => shop.stage = :open).contains("ending")
   }
 }
 
 test "only the latest handover's results can change, and only between turns" {
-  expect broken_in_shop(:open, shop => shop.history[1].passing = [1]) == ""
-  expect broken_in_shop(:open, shop => shop.history[0].passing = []).contains("final")
-  expect broken_in_shop(:open, shop => shop.history[1].student = "dana").contains("final")
-  expect broken_in_shop(:open, shop => shop.history[1].student_note = "Mine").contains("final")
-  expect broken_in_shop(:open, shop => _ = shop.history.pop()).contains("final")
-  expect broken_in_shop(:in_progress("dana"), shop => shop.history[1].passing = [1])
+  expect broken_in(shop(), shop => shop.history[1].passing = [1]) == ""
+  expect broken_in(shop(), shop => shop.history[0].passing = []).contains("final")
+  expect broken_in(shop(), shop => shop.history[1].student = "dana").contains("final")
+  expect broken_in(shop(), shop => shop.history[1].student_note = "Mine").contains("final")
+  expect broken_in(shop(), shop => _ = shop.history.pop()).contains("final")
+  expect broken_in(shop(:in_progress("dana")), shop => shop.history[1].passing = [1])
     .contains("final")
 }
 
@@ -84,14 +90,14 @@ fn reopen(edit project: Project) {
 }
 
 test "a reopening changes no handover, and makes the latest final" {
-  expect broken_in_shop(:complete, shop => reopen(edit shop)) == ""
-  expect broken_in_shop(:complete, shop => reopen(edit shop), "amal").contains("judges")
-  expect broken_in_shop(:complete, shop => {
+  expect broken_in(shop(:complete), shop => reopen(edit shop)) == ""
+  expect broken_in(shop(:complete), shop => reopen(edit shop), "amal").contains("judges")
+  expect broken_in(shop(:complete), shop => {
     reopen(edit shop)
     shop.history[1].passing = [1]
   }).contains("final")
 
-  expect broken_in_shop(:complete, shop => {
+  expect broken_in(shop(:complete), shop => {
     reopen(edit shop)
     shop.stage = :complete
   }).contains("complete")
@@ -100,7 +106,7 @@ test "a reopening changes no handover, and makes the latest final" {
   reopen(edit reopened)
   var corrected = copy reopened
   corrected.history[1].passing = [1]
-  for edited in [corrected, shop(:open)] { expect not invariants.keeps_history(reopened, edited) }
+  for edited in [corrected, shop()] { expect not invariants.keeps_history(reopened, edited) }
 }
 
 test "a reopening may follow another, and doesn't replace it" {
@@ -112,7 +118,7 @@ test "a reopening may follow another, and doesn't replace it" {
 
 // Nour corrects the latest handover, which Maha recorded, and stores these as its earlier mentors.
 fn broken_by_correction(mentor: Str, replaced: List<Text>) -> Text {
-  broken_in_shop(:open, shop => {
+  broken_in(shop(), shop => {
     shop.history[1].review.mentor = mentor
     shop.history[1].replaced_mentors = replaced
   }, "nour")
@@ -126,12 +132,12 @@ test "a change to the history adds its own mentor to the judges, and adds or dro
 }
 
 test "a judge isn't given a turn" {
-  broken = broken_in_shop(claimed(["maha"], 0s), shop => shop.stage = :in_progress("maha"))
+  broken = broken_in(shop(claimed(["maha"], 0s)), shop => shop.stage = :in_progress("maha"))
   expect broken.contains("they judged")
 }
 
 test "a judge who already has a turn may finish it" {
-  expect broken_in_shop(:in_progress("maha"), shop => {
+  expect broken_in(shop(:in_progress("maha")), shop => {
     shop.stage = :open
     shop.history.push(Handover { ..turn("maha", [1]), review: Review { ..review, mentor: "nour" } })
   }, "nour") == ""
@@ -139,7 +145,7 @@ test "a judge who already has a turn may finish it" {
 
 test "an acceptance can't take a check out of the latest handover" {
   shares: List<Share> = [Share { student: "amal", weight: 1, amount: 100 }]
-  broken = broken_in_shop(:open, shop => {
+  broken = broken_in(shop(), shop => {
     shop.history[1].passing = [1]
     shop.stage = :accepted(Acceptance { passing: [1], shares, review })
   })
@@ -148,10 +154,10 @@ test "an acceptance can't take a check out of the latest handover" {
 }
 
 test "a turn ends with a handover for its own student" {
-  expect broken_in_shop(:in_progress("dana"), shop => shop.stage = :open).contains("turn ends")
-  expect broken_in_shop(:open, shop => shop.history.push(turn("dana", []))).contains("turn ends")
+  expect broken_in(shop(:in_progress("dana")), shop => shop.stage = :open).contains("turn ends")
+  expect broken_in(shop(), shop => shop.history.push(turn("dana", []))).contains("turn ends")
   for student in ["dana", "amal"] {
-    broken = broken_in_shop(:in_progress("dana"), shop => {
+    broken = broken_in(shop(:in_progress("dana")), shop => {
       shop.stage = :open
       shop.history.push(turn(student, []))
     })
@@ -162,15 +168,15 @@ test "a turn ends with a handover for its own student" {
 
 test "only its student's next note replaces a turn's note, which goes into that turn's handover" {
   waiting: Stage = :handed_in("dana", "branch x")
-  expect broken_in_shop(waiting, shop => shop.stage = :handed_in("dana", "branch y"), "dana") == ""
-  expect broken_in_shop(waiting, shop => shop.stage = :handed_in("dana", "branch y"))
+  expect broken_in(shop(waiting), shop => shop.stage = :handed_in("dana", "branch y"), "dana") == ""
+  expect broken_in(shop(waiting), shop => shop.stage = :handed_in("dana", "branch y"))
     .contains("note")
   for erased in [Stage.handed_in("dana", ""), :in_progress("dana")] {
-    expect broken_in_shop(waiting, shop => shop.stage = erased, "dana").contains("note")
+    expect broken_in(shop(waiting), shop => shop.stage = erased, "dana").contains("note")
   }
 
   for student_note in ["branch x", ""] {
-    broken = broken_in_shop(waiting, shop => {
+    broken = broken_in(shop(waiting), shop => {
       shop.stage = :open
       shop.history.push(Handover { ..turn("dana", []), student_note })
     })
@@ -178,23 +184,23 @@ test "only its student's next note replaces a turn's note, which goes into that 
     expect broken.contains("note") == student_note.is_empty()
   }
 
-  expect broken_in_shop(claimed(["dana"], 0s), shop => shop.stage = waiting).contains("note")
+  expect broken_in(shop(claimed(["dana"], 0s)), shop => shop.stage = waiting).contains("note")
 }
 
 test "a project is only complete if every check passed at its latest handover" {
-  expect broken_in_shop(:open, shop => shop.stage = :complete) == ""
+  expect broken_in(shop(), shop => shop.stage = :complete) == ""
   for check in [1, 2] {
-    expect broken_in_shop(:complete, shop => shop.history[1].passing = [check, check])
+    expect broken_in(shop(:complete), shop => shop.history[1].passing = [check, check])
       .contains("complete")
   }
 }
 
 test "shares add up, follow the checks, and are set by an impartial mentor" {
-  expect broken_in_shop(:open, shop => shop.stage = accepted(50, 50)) == ""
-  expect broken_in_shop(:open, shop => shop.stage = accepted(50, 49)).contains("add up")
-  expect broken_in_shop(:open, shop => shop.stage = accepted(49, 51)).contains("earned")
-  expect broken_in_shop(:open, shop => shop.stage = accepted(50, 50), "amal").contains("judges")
-  expect broken_by("omar", :student, :open, state => {
+  expect broken_in(shop(), shop => shop.stage = accepted(50, 50)) == ""
+  expect broken_in(shop(), shop => shop.stage = accepted(50, 49)).contains("add up")
+  expect broken_in(shop(), shop => shop.stage = accepted(49, 51)).contains("earned")
+  expect broken_in(shop(), shop => shop.stage = accepted(50, 50), "amal").contains("judges")
+  expect broken_by("omar", :student, shop(), state => {
     state.projects.put("shop", shop(accepted(50, 50)))
   }).contains("judges")
 }
@@ -202,14 +208,14 @@ test "shares add up, follow the checks, and are set by an impartial mentor" {
 test "a check that fails at acceptance can't be left out of the shares" {
   shares: List<Share> = [Share { student: "bilal", weight: 1, amount: 100 }]
   unpaid = Acceptance { passing: [2], waived: [1], shares, review }
-  expect broken_in_shop(:open, shop => shop.stage = :accepted(unpaid)).contains("earned")
+  expect broken_in(shop(), shop => shop.stage = :accepted(unpaid)).contains("earned")
 }
 
 test "a check that's paid for is stored as passing or waived" {
   :accepted(even) = accepted(50, 50) else panic("that's an acceptance")
   for waived in [1, 2] {
     acceptance = Acceptance { ..even, passing: [2], waived: [waived] }
-    broken = broken_in_shop(:open, shop => shop.stage = :accepted(acceptance))
+    broken = broken_in(shop(), shop => shop.stage = :accepted(acceptance))
     expect broken.contains("earned") == (waived == 2)
   }
 }
@@ -220,16 +226,6 @@ fn funded_shop(take stage: Stage = :open) -> Project {
   project.history[1].passing = [2]
   project.rewards.push(offered)
   project
-}
-
-// Returns the first rule that a mentor's edit of the project breaks, or "".
-fn broken_in(project: Project, make_edit: fn(edit Project), mentor: Str = "maha") -> Text {
-  var before = State {}
-  before.projects.put("shop", project)
-  var after = copy before, tx = saved_state.fake_tx(mentor, Moment.epoch(), Role.mentor.rank)
-  _ = after.projects.update("shop", make_edit)
-  saved_state.run_rules(before, after, edit tx)
-  tx.broken_rule?.text() else ""
 }
 
 test "a reward is offered between turns, on a broken check, as of now and in its mentor's name" {
@@ -305,14 +301,14 @@ fn trimmed_shop(take stage: Stage = :open) -> Project {
 }
 
 test "a check is dropped by an impartial mentor in their own name, with no claim or turn waiting" {
-  expect broken_in_shop(:open, shop => drop(edit shop)) == ""
-  expect broken_in_shop(:open, shop => drop(edit shop), "amal").contains("judges")
-  expect broken_in_shop(:open, shop => drop(edit shop), "nour").contains("remembers")
+  expect broken_in(shop(), shop => drop(edit shop)) == ""
+  expect broken_in(shop(), shop => drop(edit shop), "amal").contains("judges")
+  expect broken_in(shop(), shop => drop(edit shop), "nour").contains("remembers")
   for stage in [claimed(["dana"]), :in_progress("dana"), :handed_in("dana", "")] {
-    expect broken_in_shop(stage, shop => drop(edit shop)).contains("dropped for good")
+    expect broken_in(shop(stage), shop => drop(edit shop)).contains("dropped for good")
   }
 
-  expect broken_in_shop(:open, shop => {
+  expect broken_in(shop(), shop => {
     drop(edit shop)
     shop.history[1].passing = [1]
   }).contains("dropped for good")
@@ -375,11 +371,9 @@ fn broken_by_move(user: Str, was: Stage, now: Stage) -> Text {
   before.projects.put("earlier", shop(:accepted(Acceptance { passing: [1], shares, review })))
   before.projects.put("shop", shop(with_ids(was, ids)))
 
-  var after = copy before, tx = saved_state.fake_tx(ids.get(user) else "", Moment.epoch())
+  var tx = saved_state.fake_tx(ids.get(user) else "", Moment.epoch())
   swap(edit tx.members, edit joining.members)
-  after.projects.put("shop", shop(with_ids(now, ids)))
-  saved_state.run_rules(before, after, edit tx)
-  tx.broken_rule?.text() else ""
+  broken_rule(before, tx, state => state.projects.put("shop", shop(with_ids(now, ids))))
 }
 
 fn claimed(take students: List<Text>, time_left: Duration = 24h) -> Stage {
