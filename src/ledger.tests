@@ -1,5 +1,6 @@
-// A plain model of one project's rewards, which calls none of the server's code. It keeps what
-// happened in order, and plays all of it again for each question. Checks are counted from 0.
+// A plain model of one project's rewards and drops, and of whether it's complete. It calls none of
+// the server's code. It keeps what happened in order, and plays all of it again for each question.
+// Checks are counted from 0.
 
 pub type Event =
   | handover(student: Text, results: [Bool; 3])
