@@ -1,168 +1,203 @@
 #!/usr/bin/env python3
 """Takes the largest projects through the built server, and kills the server before reading their pay.
 
-Each turn waits out a claim window of a second, so this takes three unless it's given a number.
+Each class below is the story of one project. Each turn waits out a claim window of a second, so the
+projects take their turns side by side, and there are three turns unless this is given a number.
 """
-import json
-import os
-import subprocess
 import sys
-import time
-import urllib.error
-import urllib.request
 
-TURNS = int(sys.argv[1]) if len(sys.argv) > 1 else 3
-FEE, REWARD, CHECKS, MAX_HANDOVERS = 10**12, 10**12, 200, 200
-PASSWORD = "a long password"
-slowest = (0, "")
-
-
-def start():
-    env = dict(os.environ, ADMIN_NAME="head", ADMIN_PASSWORD=PASSWORD)
-    server = subprocess.Popen([os.environ["PROGRAM"]], env=env, stdout=subprocess.PIPE)
-    assert server.stdout.readline(), "the server didn't start"
-    return server
-
-
-def call(who, method, path, body=None):
-    global slowest
-    headers = {"content-type": "application/json"}
-    if who:
-        headers["authorization"] = "Bearer " + who["token"]
-    data = None if body is None else json.dumps(body).encode()
-    request = urllib.request.Request(os.environ["URL"].rstrip("/") + path, data, headers, method=method)
-    began = time.monotonic()
-    with urllib.request.urlopen(request, timeout=60) as reply:
-        answer = json.load(reply)
-    if who:
-        slowest = max(slowest, (time.monotonic() - began, f"{method} {path}"))
-    return answer
+from harness import call, earnings, enroll, log_in, post_project, serving, timings, wait_for_window
 
 
 def text(size):
     return "\x01" * size  # JSON takes six bytes for each of these.
 
 
-def end_turn(head, student, project, number, passing):
-    deadline = time.monotonic() + 60
-    while call(student, "GET", project)["status"] == "open":
-        assert time.monotonic() < deadline, "the work wasn't given out"
-        time.sleep(0.2)
-    call(student, "POST", project + "/hand-in", {"note": text(2000)})
-    call(student, "POST", project + "/hand-in", {})
-    handover = {"student": student["id"], "number": number, "passing": passing, "note": text(2000)}
-    call(head, "POST", project + "/handovers", handover)
+TURNS = int(sys.argv[1]) if len(sys.argv) > 1 else 3
+FEE, REWARD, CHECKS, MAX_HANDOVERS = 10**12, 10**12, 200, 200
+EVERY_CHECK = list(range(1, CHECKS + 1))
+NOTE = text(2000)
+SKILLS = [f"{n:03}" + text(57) for n in range(100)]
+TERMS = {
+    "title": text(200),
+    "description": text(10_000),
+    "fee": FEE,
+    "skills": SKILLS[-20:],
+    "checks": [{"name": text(200), "weight": 10**6}] * CHECKS,
+    "claim_window_seconds": 1,
+}
 
 
-def offer(head, project, check):
-    return call(head, "POST", project + "/rewards", {"check": check, "amount": REWARD, "note": text(2000)})
+class Project:
+    """A story has `play` for each turn, `finish` to accept it, `check` for after the kill, and `pay`,
+    which is what it owes the student who took that turn. Turns count from 1, and each has a new student.
+    """
+
+    def __init__(self, head, students):
+        self.head, self.students = head, students
+        self.path = post_project(head, TERMS)
+
+    def call(self, method, path, body=None):
+        return call(self.head, method, self.path + path, body)
+
+    def end_turn(self, turn, passing):
+        student = self.students[turn - 1]
+        wait_for_window(student, self.path)
+        call(student, "POST", self.path + "/hand-in", {"note": NOTE})
+        call(student, "POST", self.path + "/hand-in", {})
+        self.call("POST", "/handovers", {"student": student["id"], "number": turn, "passing": passing, "note": NOTE})
+
+    def offer(self, check):
+        self.call("POST", "/rewards", {"check": check, "amount": REWARD, "note": NOTE})
+
+    def shares(self):
+        return self.call("GET", "/shares")["shares"]
+
+    def history(self):
+        return self.call("GET", "/handovers")
 
 
-server = start()
-try:
-    head = call(None, "POST", "/login", {"name": "head", "password": PASSWORD})
-    skills = [f"{n:03}" + text(57) for n in range(100)]
-    terms = {
-        "title": text(200),
-        "description": text(10_000),
-        "fee": FEE,
-        "skills": skills[-20:],
-        "checks": [{"name": text(200), "weight": 10**6}] * CHECKS,
-        "claim_window_seconds": 1,
-    }
-    corrected, trimmed, project, sent_back, funded = [
-        "/projects/" + call(head, "POST", "/projects", terms)["id"] for _ in range(5)
-    ]
-    every_check = list(range(1, CHECKS + 1))
-    failing, passing = every_check[:CHECKS // 2], every_check[CHECKS // 2:]
+class ManyEarners(Project):
+    """Each student gains one check, breaks the one before it, and repairs the one before that."""
 
-    students = []
-    for turn in range(1, TURNS + 1):
-        student = call(None, "POST", "/join", {"name": f"student{turn}", "password": PASSWORD})
-        call(head, "PUT", f"/members/{student['id']}/skills", {"skills": skills})
-        students.append(student)
-        for each in [project, sent_back, funded, trimmed, corrected]:
-            call(student, "PUT", each + "/claim")
+    def play(self, turn):
+        self.end_turn(turn, [n for n in range(1, turn + 1) if n != turn - 1])
 
-        # Each student gains one check, breaks the one before it, and repairs the one before that.
-        end_turn(head, student, project, turn, [n for n in range(1, turn + 1) if n != turn - 1])
+    def finish(self):
+        if TURNS == MAX_HANDOVERS:
+            assert call(self.students[0], "PUT", self.path + "/claim", status=409)["error"] == "too_many_handovers"
+        self.call("POST", "/acceptance", {"passing": EVERY_CHECK[:TURNS]})
 
-        # Each also finishes the second project, which is corrected and sent back with a reward for the next.
-        end_turn(head, student, sent_back, turn, every_check)
-        call(head, "PUT", f"{sent_back}/handovers/{turn}", {"passing": every_check, "note": text(2000)})
-        call(head, "POST", sent_back + "/reopening", {"number": turn, "failing": every_check, "note": text(2000)})
-        offer(head, sent_back, turn)
+    def check(self):
+        assert [share["amount"] for share in self.shares()] == [self.pay(turn) for turn in range(1, TURNS + 1)]
+        assert len(self.history()["handovers"]) == TURNS
 
-        # The third takes all 200 offers at once, and half stay open until its last turn. Those are the
-        # slowest to follow.
-        end_turn(head, student, funded, turn, every_check if turn in [1, TURNS] else passing)
+    def pay(self, turn):
+        return FEE // TURNS + (1 if turn <= FEE % TURNS else 0)
+
+
+class AlwaysSentBack(Project):
+    """Each student finishes it, and it's corrected and sent back with a reward for the next."""
+
+    def play(self, turn):
+        self.end_turn(turn, EVERY_CHECK)
+        self.call("PUT", f"/handovers/{turn}", {"passing": EVERY_CHECK, "note": NOTE})
+        self.call("POST", "/reopening", {"number": turn, "failing": EVERY_CHECK, "note": NOTE})
+        self.offer(turn)
+
+    def finish(self):
+        self.call("DELETE", f"/checks/{CHECKS}")  # This drop comes when the project is at its largest.
+        self.call("POST", "/acceptance", {"passing": [1], "waived": EVERY_CHECK[1:-1]})
+
+    def check(self):
+        assert self.shares()[0]["paid_for"] == EVERY_CHECK
+        assert len(self.history()["reopenings"]) == TURNS
+
+    def pay(self, turn):
+        return FEE if turn == 1 else REWARD
+
+
+class DroppedEarly(Project):
+    """After the first turn, every check but one is sent back, given a reward and dropped. The last turn is
+    corrected to win a reward on the one that's left.
+    """
+
+    def play(self, turn):
+        self.end_turn(turn, EVERY_CHECK if turn == 1 else [])
         if turn == 1:
-            call(head, "POST", funded + "/reopening", {"failing": failing})
-            for check in failing:
-                offer(head, funded, check)
-                call(head, "DELETE", f"{funded}/rewards/{2 * check - 1}")
-                offer(head, funded, check)
-        elif turn < TURNS:
-            assert call(student, "GET", "/projects")["projects"][0]["on_offer"] == len(failing) * REWARD
-            assert call(students[0], "GET", funded)["on_offer"] == 0
-
-        # The fourth has every check but one sent back, given a reward and dropped after its first turn.
-        end_turn(head, student, trimmed, turn, every_check if turn == 1 else [])
-        if turn == 1:
-            for check in every_check[1:]:
-                call(head, "POST", trimmed + "/reopening", {"number": check - 1, "failing": [check], "note": text(2000)})
-                offer(head, trimmed, check)
-                assert call(head, "DELETE", f"{trimmed}/checks/{check}")["status"] == "complete"
-            call(head, "POST", trimmed + "/reopening", {"number": CHECKS, "failing": [1]})
-            offer(head, trimmed, 1)
+            for check in EVERY_CHECK[1:]:
+                self.call("POST", "/reopening", {"number": check - 1, "failing": [check], "note": NOTE})
+                self.offer(check)
+                assert self.call("DELETE", f"/checks/{check}")["status"] == "complete"
+            self.call("POST", "/reopening", {"number": CHECKS, "failing": [1]})
+            self.offer(1)
         else:
-            call(head, "PUT", f"{trimmed}/handovers/{turn}", {"passing": [1] if turn == TURNS else []})
+            self.call("PUT", f"/handovers/{turn}", {"passing": [1] if turn == TURNS else []})
 
-        end_turn(head, student, corrected, turn, [])
+    def finish(self):
+        self.call("POST", "/acceptance", {"passing": [1]})
 
-    # The fifth has every check but one dropped, and then its last turn is found to have passed them all.
-    for check in every_check[1:]:
-        call(head, "DELETE", f"{corrected}/checks/{check}")
-    call(head, "PUT", f"{corrected}/handovers/{TURNS}", {"passing": every_check, "note": text(2000)})
+    def check(self):
+        assert self.shares()[0]["paid_for"] == EVERY_CHECK
+        assert len(self.history()["reopenings"]) == CHECKS
 
-    # The last check of the second project is dropped when it's at its largest.
-    call(head, "DELETE", f"{sent_back}/checks/{CHECKS}")
+    def pay(self, turn):
+        return {1: FEE, TURNS: REWARD}.get(turn, 0)
 
-    if TURNS == MAX_HANDOVERS:
-        try:
-            call(students[0], "PUT", project + "/claim")
-            sys.exit("a turn was allowed past the quota")
-        except urllib.error.HTTPError as refusal:
-            assert json.load(refusal)["error"] == "too_many_handovers"
 
-    call(head, "POST", project + "/acceptance", {"passing": list(range(1, TURNS + 1))})
-    call(head, "POST", sent_back + "/acceptance", {"passing": [1], "waived": every_check[1:-1]})
-    call(head, "POST", trimmed + "/acceptance", {"passing": [1]})
-    call(head, "POST", funded + "/acceptance", {"passing": every_check})
-    call(head, "POST", corrected + "/acceptance", {"passing": [], "waived": [1]})
-    server.kill()
-    server.wait()
-    server = start()
+class CorrectedAfterDrops(Project):
+    """Nothing passes. Every check but one is dropped, and then the last turn is found to have passed them all."""
 
-    expected = [FEE // TURNS + (turn < FEE % TURNS) for turn in range(TURNS)]
-    assert [share["amount"] for share in call(head, "GET", project + "/shares")["shares"]] == expected
-    assert call(head, "GET", sent_back + "/shares")["shares"][0]["paid_for"] == every_check
-    assert len(call(head, "GET", sent_back + "/handovers")["reopenings"]) == TURNS
-    assert call(head, "GET", funded + "/shares")["shares"][-1]["reward"] == len(failing) * REWARD
-    statuses = [reward["status"] for reward in call(head, "GET", funded + "/handovers")["rewards"]]
-    assert statuses == ["closed", "won"] * len(failing)
-    assert call(head, "GET", trimmed + "/shares")["shares"][0]["paid_for"] == every_check
-    assert len(call(head, "GET", trimmed + "/handovers")["reopenings"]) == CHECKS
-    assert call(head, "GET", corrected + "/shares")["shares"][-1]["paid_for"] == every_check
-    assert call(head, "GET", corrected + "/handovers")["handovers"][-1]["student_note"] == text(2000)
-    assert not any(check["passing"] for check in call(head, "GET", corrected)["checks"])
-    expected = [expected[0] + 3 * FEE] + [share + REWARD for share in expected[1:]]
-    expected[-1] += (len(failing) + 1) * REWARD + FEE
-    assert [call(student, "GET", "/me")["earned"] for student in students] == expected
-    assert len(call(head, "GET", project + "/handovers")["handovers"]) == TURNS
-    assert call(head, "GET", "/members?limit=200")["members"][1]["earned"] == expected[0]
-    assert call(head, "GET", "/projects")["projects"][0]["status"] == "accepted"
-    print(f"slowest request: {slowest[0] * 1000:.0f} ms, {slowest[1]}")
-finally:
-    server.kill()
-    server.wait()
+    def play(self, turn):
+        self.end_turn(turn, [])
+
+    def finish(self):
+        for check in EVERY_CHECK[1:]:
+            self.call("DELETE", f"/checks/{check}")
+        self.call("PUT", f"/handovers/{TURNS}", {"passing": EVERY_CHECK, "note": NOTE})
+        self.call("POST", "/acceptance", {"passing": [], "waived": [1]})
+
+    def check(self):
+        assert self.shares()[-1]["paid_for"] == EVERY_CHECK
+        assert self.history()["handovers"][-1]["student_note"] == NOTE
+        assert not any(check["passing"] for check in self.call("GET", "")["checks"])
+
+    def pay(self, turn):
+        return FEE if turn == TURNS else 0
+
+
+class ManyRewards(Project):
+    """It takes all 200 offers at once, and half stay open until its last turn. Those are the slowest to follow."""
+
+    FAILING, PASSING = EVERY_CHECK[:CHECKS // 2], EVERY_CHECK[CHECKS // 2:]
+    ON_OFFER = len(FAILING) * REWARD
+
+    def play(self, turn):
+        self.end_turn(turn, EVERY_CHECK if turn in [1, TURNS] else self.PASSING)
+        if turn == 1:
+            self.call("POST", "/reopening", {"failing": self.FAILING})
+            for check in self.FAILING:
+                self.offer(check)
+                self.call("DELETE", f"/rewards/{2 * check - 1}")
+                self.offer(check)
+        elif turn < TURNS:
+            assert self.listed_for(self.students[turn - 1])["on_offer"] == self.ON_OFFER
+            assert call(self.students[0], "GET", self.path)["on_offer"] == 0
+
+    def finish(self):
+        self.call("POST", "/acceptance", {"passing": EVERY_CHECK})
+
+    def check(self):
+        assert self.shares()[-1]["reward"] == self.ON_OFFER
+        assert [reward["status"] for reward in self.history()["rewards"]] == ["closed", "won"] * len(self.FAILING)
+        assert self.listed_for(self.head)["status"] == "accepted"
+
+    def pay(self, turn):
+        return {1: FEE, TURNS: self.ON_OFFER}.get(turn, 0)
+
+    def listed_for(self, member):
+        return call(member, "GET", "/projects")["projects"][0]  # This project is posted last, so it's listed first.
+
+
+with serving(then_kill=True):
+    head, students = log_in("head"), []
+    stories = [ManyEarners, AlwaysSentBack, DroppedEarly, CorrectedAfterDrops, ManyRewards]
+    projects = [story(head, students) for story in stories]
+    for turn in range(1, TURNS + 1):
+        students.append(enroll(head, f"student{turn}", SKILLS))
+        for project in projects:
+            call(students[-1], "PUT", project.path + "/claim")
+        for project in projects:
+            project.play(turn)
+    for project in projects:
+        project.finish()
+
+with serving():
+    for project in projects:
+        project.check()
+    owed = [sum(project.pay(turn) for project in projects) for turn in range(1, TURNS + 1)]
+    assert earnings(*students) == owed
+    assert call(head, "GET", "/members?limit=200")["members"][1]["earned"] == owed[0]
+
+seconds, request = max(timings)
+print(f"slowest request: {seconds * 1000:.0f} ms, {request}")
