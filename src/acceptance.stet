@@ -4,11 +4,12 @@ import server/http { Request, Response, SignedIn, Staff }
 import server/members { Members }
 import server/verbs { Verbs }
 import ./access
-import ./credit { CheckNumber, Note, Review }
 import ./project { Project }
+import ./records { Note, Review }
 import ./state { database, State }
 import ./statement { Statement }
 import ./steps
+import ./terms { CheckNumber }
 
 pub fn add_routes(edit router: http.Router<Text>) {
   router.write("POST /projects/:id/acceptance", accept)

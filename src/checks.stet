@@ -1,9 +1,9 @@
 // The route by which a mentor drops a check that the client no longer wants.
 import server/http { Request, Response, Staff }
 import server/verbs { Verbs }
-import ./credit { Review }
 import ./project { Project }
 import ./projects
+import ./records { Review }
 import ./state { database }
 import ./steps
 

@@ -5,10 +5,12 @@ import server/members { Members }
 import server/saved_state { Tx }
 import server/verbs { Verbs }
 import ./access
-import ./credit { Changes, CheckNumber, Handover, Review, Note }
+import ./credit { Changes }
 import ./project { Project }
+import ./records { Handover, Note, Review }
 import ./state { database, State }
 import ./steps
+import ./terms { CheckNumber }
 import ./views { Person }
 
 pub fn add_routes(edit router: http.Router<Text>) {

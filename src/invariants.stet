@@ -1,11 +1,13 @@
 // What `State.rules` demands of every change to a project, whichever route or job makes it. `was`
 // is the project before the change, and `now` is the project after it.
 import server/members { Members }
-import ./credit { CheckNumber, Handover }
+import ./credit
 import ./project { Project }
+import ./records { Handover }
 import ./reward { Reward }
 import ./shares
 import ./state { State }
+import ./terms { CheckNumber }
 
 fn has_ended(project: Project) -> Bool { project.stage is :accepted(_) | :canceled(_) }
 
@@ -42,7 +44,7 @@ fn is_corrected_or_reopened(was: Handover, now: Handover) -> Bool {
 pub proof fn a_reopening_stays_counted(was: Project, now: Project) {
   require keeps_history(was, now)
 
-  claim credit.reopening_count(now.history) >= credit.reopening_count(was.history)
+  claim records.reopening_count(now.history) >= records.reopening_count(was.history)
 
   // Only the latest handover can change, and it keeps the reopenings that it has.
   if not was.history.is_empty() {
@@ -142,7 +144,7 @@ pub proof fn a_drop_moves_no_credit(was: Project, now: Project, check: CheckNumb
   require keeps_terms_and_ending(was, now), keeps_history(was, now), credits_the_worker(was, now)
   require keeps_drops(was, now), runs_the_wanted_checks(was, now)
 
-  claim if credit.has_drop(was.drops, check) { credit.has_drop(now.drops, check) }
+  claim if records.has_drop(was.drops, check) { records.has_drop(now.drops, check) }
   claim if has_final_results(was, check) { has_final_results(now, check) }
   claim if now.drops != was.drops or has_final_results(was, check) {
     credit.earner(now.history, check) == credit.earner(was.history, check)
@@ -150,7 +152,7 @@ pub proof fn a_drop_moves_no_credit(was: Project, now: Project, check: CheckNumb
 }
 
 spec fn has_final_results(project: Project, check: CheckNumber) -> Bool {
-  credit.has_drop(project.drops, check) and every turn, handover in project.history {
+  records.has_drop(project.drops, check) and every turn, handover in project.history {
     is_final(project, turn) or (handover.not_run.has(check) and not handover.passing.has(check))
   }
 }

@@ -8,12 +8,12 @@ import server/saved_state { Tx }
 import ./acceptance
 import ./access { Role, Viewer }
 import ./claims
-import ./credit { Note }
 import ./handovers
 import ./people
 import ./project { Project, Status }
 import ./projects
 import ./queue
+import ./records { Note }
 import ./reward { Reward }
 import ./state { State }
 import ./views
@@ -36,7 +36,7 @@ spec fn look_alike(student: Str, a: Project, b: Project) -> Bool {
     and a.has_judge(student) == b.has_judge(student)
     and a.terms == b.terms
     and (every check: Int {
-      credit.has_drop(a.drops, check) == credit.has_drop(b.drops, check)
+      records.has_drop(a.drops, check) == records.has_drop(b.drops, check)
     })
     and a.history.size == b.history.size
     and (every turn, handover in a.history {

@@ -2,10 +2,11 @@
 // step that comes at the wrong stage. Who may take the step is left to access.stet.
 import error
 import json { Json }
-import ./credit { CheckNumber, Drop, Handover, Note, Reopening, Review, has_drop, has_ever_passed }
+import ./credit { has_ever_passed }
+import ./records { Drop, Handover, Note, Reopening, Review, has_drop }
 import ./reward { Amount, Reward, Win, Withdrawal }
 import ./shares { Share }
-import ./terms { Terms }
+import ./terms { CheckNumber, Terms }
 
 // A quota on what's stored. It stops new turns, so that one which has begun can always be recorded.
 const max_handovers = 200
@@ -332,10 +333,10 @@ pub fn Project.reopen(edit self, number: Int?, found: [CheckNumber], take review
     == (old @stage is :complete
       and not found.is_empty()
       and (old self).wants_checks(found)
-      and (number else 1) == credit.reopening_count(old @history) + 1)
+      and (number else 1) == records.reopening_count(old @history) + 1)
 
   // That count never falls, so the same reopening is never taken again.
-  claim if succeeds { credit.reopening_count(@history) == (number else 1) }
+  claim if succeeds { records.reopening_count(@history) == (number else 1) }
   claim if succeeds {
     @stage is :open
       and @history.last() is some(latest)

@@ -8,6 +8,7 @@ import ./access { Viewer }
 import ./credit
 import ./paging { Wanted }
 import ./project { Project, Status }
+import ./records
 import ./reward { Amount }
 import ./state { database, State }
 import ./terms { Terms, Weight }
@@ -60,7 +61,7 @@ pub fn check_views(viewer: Viewer, project: Project) -> List<CheckView> {
     result[index].number == index + 1
       and result[index].name == check.name
       and result[index].weight == check.weight
-      and result[index].dropped == credit.has_drop(project.drops, index + 1)
+      and result[index].dropped == records.has_drop(project.drops, index + 1)
       and result[index].earned == credit.has_ever_passed(project.history, index + 1)
   }
 

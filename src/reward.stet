@@ -2,7 +2,9 @@
 //
 // Only what mentors did is stored. Whether a reward is open, won or closed is worked out from the
 // handovers each time, so that it follows their corrections.
-import ./credit { Changes, CheckNumber, Drop, Handover, Review }
+import ./credit { Changes }
+import ./records { Drop, Handover, Review }
+import ./terms { CheckNumber }
 
 // In the same unit as a fee.
 pub type Amount = Int where 1 <= it <= 1_000_000_000_000
@@ -67,7 +69,7 @@ pub spec fn open_amount(
 ) -> Amount? {
   opaque
 
-  if credit.has_drop(drops, check) { return none }
+  if records.has_drop(drops, check) { return none }
   rewards.first_where(reward => reward.check == check and reward.is_unsettled(history))?.amount
 }
 

@@ -1,4 +1,4 @@
-import ./credit { Reopening }
+import ./records { Reopening }
 import ./testing { review, turn }
 
 // A reward on check 1.

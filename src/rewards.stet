@@ -2,12 +2,13 @@
 import json { Json }
 import server/http { Request, Response, Staff }
 import server/verbs { Verbs }
-import ./credit { CheckNumber, Note, Review }
 import ./project { Project }
 import ./projects
+import ./records { Note, Review }
 import ./reward { Amount }
 import ./state { database }
 import ./steps
+import ./terms { CheckNumber }
 
 pub fn add_routes(edit router: http.Router<Text>) {
   router.write("POST /projects/:id/rewards", offer)

@@ -1,7 +1,8 @@
 // Divides a fee by the weight of the checks that each student earned.
-import ./credit { CheckNumber, Handover }
+import ./credit
+import ./records { Handover }
 import ./rounding { keeps_its_unit, shortfall }
-import ./terms { Check, Fee, Weight }
+import ./terms { Check, CheckNumber, Fee, Weight }
 
 pub data Share { student: Text, weight: Int, amount: Int }
 

@@ -1,8 +1,8 @@
 // These tests break each rule in `State.rules` on purpose. The routes never do, so nothing else
 // would notice if a rule were weakened or removed.
 import server/members
-import ./credit { Drop, Handover, Reopening, Review }
 import ./project { Acceptance, Claims, Stage }
+import ./records { Drop, Handover, Reopening, Review }
 import ./reward { Reward, Win, Withdrawal }
 import ./shares { Share }
 import ./terms { Check, Terms }

@@ -2,10 +2,11 @@
 import error
 import json { Json }
 import server/members { Members }
-import ./credit { CheckNumber, Changes, Handover }
+import ./credit { Changes }
 import ./project { Acceptance, Project }
+import ./records { Handover }
 import ./reward { Win }
-import ./terms { Fee }
+import ./terms { CheckNumber, Fee }
 import ./views { Person }
 
 pub data Statement is Json {
@@ -78,7 +79,7 @@ spec fn Explained.describes(self, project: Project, acceptance: Acceptance) -> B
       is_theirs = credit.earner(history, check) == some(student)
       is_paid = acceptance.passing.has(check)
         or acceptance.waived.has(check)
-        or credit.has_drop(project.drops, check)
+        or records.has_drop(project.drops, check)
       @paid_for.has(check) == (is_theirs and is_paid)
         and @lost.has(check) == (is_theirs and not is_paid)
         and @broke.has(check) == has_broken(student, history, check)

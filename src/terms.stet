@@ -19,6 +19,9 @@ pub type RequiredSkills = List<Skill> where 1 <= it.size <= 20
 pub data Check is Json { name: Title, weight: Weight }
 pub type Checks = List<Check> where 1 <= it.size <= 200
 
+// A check's place in its project's list, counting from 1.
+pub type CheckNumber = Int
+
 // From a second to 30 days.
 pub type WindowSeconds = Int where 1 <= it <= 2_592_000
 

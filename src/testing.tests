@@ -1,7 +1,7 @@
 // What the tests share. Most of it is a school for scenario tests, with an admin called head.
 import json { Json }
 import server/scenarios { Reply, TestClient, anonymous, as_user, wait }
-import ./credit { Handover, Review }
+import ./records { Handover, Review }
 
 pub const settings: List<Text> = ["ADMIN_NAME=head", "ADMIN_PASSWORD=head password"]
 
