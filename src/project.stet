@@ -6,7 +6,7 @@ import ./credit { has_ever_passed }
 import ./records { Drop, Handover, Note, Reopening, Review, has_drop }
 import ./reward { Amount, Reward, Win, Withdrawal }
 import ./shares { Share }
-import ./terms { CheckNumber, Terms }
+import ./terms { CheckNumber, Terms, in_order }
 
 // A quota on what's stored. It stops new turns, so that one which has begun can always be recorded.
 const max_handovers = 200
@@ -283,7 +283,8 @@ pub fn Project.record_handover(
   }
 
   @require_turn_of(student)
-  passing = @wanted_checks(found)
+  passing = in_order(found)
+  @require_wanted(passing, @dropped())
   @require_next_number(student, number)
   student_note: Note = @hand_in_note() else ""
   @set_stage_after(passing)
@@ -317,7 +318,8 @@ pub fn Project.correct_handover(edit self, number: Int, found: [CheckNumber], ta
   }
 
   @require_between_turns()
-  passing = @checks_without(found, dropped: @history[number - 1].not_run)
+  passing = in_order(found)
+  @require_wanted(passing, dropped: @history[number - 1].not_run)
   @set_stage_after(passing)
   edit latest = @history[number - 1]
   if latest.corrected_from is none { latest.corrected_from = latest.passing }
@@ -352,7 +354,8 @@ pub fn Project.reopen(edit self, number: Int?, found: [CheckNumber], take review
     fail error.bad_request("name a check that fails", code: "nothing_fails")
   }
 
-  failing = @wanted_checks(found)
+  failing = in_order(found)
+  @require_wanted(failing, @dropped())
   @require_next_reopening(number)
   @history[@history.size - 1].reopenings.push(Reopening { failing, review })
   @stage = :open
@@ -375,7 +378,7 @@ pub fn Project.offer_reward(edit self, check: CheckNumber, amount: Amount, take 
   }
 
   @require_between_turns()
-  _ = @wanted_checks([check])
+  @require_wanted([check], @dropped())
   if not @is_earned(check) or @passes(check) {
     fail error.conflict("a reward is for an earned check that isn't passing", code: "not_broken")
   }
@@ -515,9 +518,8 @@ pub fn Project.accept(edit self, found: [CheckNumber], waived: [CheckNumber], ta
   }
 
   @require_between_turns()
-  @require_known(waived)  // An unknown check in either list is refused before a dropped one.
-  passing = @wanted_checks(found)
-  failing = @wanted_checks(waived)
+  (passing, failing) = (in_order(found), in_order(waived))
+  @require_wanted(passing + failing, @dropped())
   if failing.any(check => passing.has(check)) {
     fail error.bad_request("a check can't be both passing and waived", code: "waived_and_passing")
   }
@@ -628,34 +630,18 @@ fn Project.require_next_reopening(self, number: Int?) {
   }
 }
 
-fn Project.require_known(self, numbers: [CheckNumber]) {
-  if numbers.any(number => not (1 <= number <= @terms.checks.size)) {
+// Refuses a list that names an unknown check, or else one that's among those `dropped`.
+fn Project.require_wanted(self, checks: [CheckNumber], dropped: [CheckNumber]) {
+  claim succeeds
+    == every check in checks { 1 <= check <= @terms.checks.size and not dropped.has(check) }
+
+  if checks.any(check => not (1 <= check <= @terms.checks.size)) {
     fail error.bad_request("this project has no check with that number", code: "unknown_check")
   }
-}
 
-// Returns the numbers in order, and each only once. Fails if one is unknown or has been dropped.
-fn Project.wanted_checks(self, numbers: [CheckNumber]) -> List<CheckNumber> {
-  claim succeeds == @wants_checks(numbers)
-  claim if succeeds { same_checks(result, numbers) }
-
-  @checks_without(numbers, dropped: @dropped())
-}
-
-// The same, as of a time when just these checks had been `dropped`.
-fn Project.checks_without(
-  self,
-  numbers: [CheckNumber],
-  dropped: [CheckNumber],
-) -> List<CheckNumber> {
-  @require_known(numbers)
-  var wanted = numbers.sorted()
-  wanted.dedup()
-  if wanted.any(number => dropped.has(number)) {
+  if checks.any(check => dropped.has(check)) {
     fail error.bad_request("a check with that number has been dropped", code: "dropped_check")
   }
-
-  wanted
 }
 
 spec fn same_checks(a: [CheckNumber], b: [CheckNumber]) -> Bool {

@@ -6,7 +6,7 @@ import ./credit { Changes }
 import ./project { Acceptance, Project }
 import ./records { Handover }
 import ./reward { Win }
-import ./terms { CheckNumber, Fee }
+import ./terms { CheckNumber, Fee, in_order }
 import ./views { Person }
 
 pub data Statement is Json {
@@ -183,15 +183,6 @@ fn explain(student: Person, did: Changes, project: Project, acceptance: Acceptan
 
   explained.explanation = in_words(explained, project, acceptance)
   explained
-}
-
-// Returns the checks sorted, and each only once.
-fn in_order(checks: [CheckNumber]) -> List<CheckNumber> {
-  claim every check: CheckNumber { result.has(check) == checks.has(check) }
-
-  var sorted = checks.sorted()
-  sorted.dedup()
-  sorted
 }
 
 fn in_words(share: Explained, project: Project, acceptance: Acceptance) -> Text {

@@ -22,6 +22,15 @@ pub type Checks = List<Check> where 1 <= it.size <= 200
 // A check's place in its project's list, counting from 1.
 pub type CheckNumber = Int
 
+// Returns the checks sorted, and each only once.
+pub fn in_order(checks: [CheckNumber]) -> List<CheckNumber> {
+  claim every check: CheckNumber { result.has(check) == checks.has(check) }
+
+  var sorted = checks.sorted()
+  sorted.dedup()
+  sorted
+}
+
 // From a second to 30 days.
 pub type WindowSeconds = Int where 1 <= it <= 2_592_000
 
