@@ -115,7 +115,7 @@ pub fn Project.paid_wins(self) -> [Win] {
   if @stage is :accepted(acceptance) { acceptance.wins } else { [] }
 }
 
-// What the project owes the student, for claims. It shares no code with `pay_for`.
+// What the project owes the student, for claims. It shares no code with `share_and_rewards_for`.
 pub spec fn Project.owes(self, student: Str) -> Int {
   @owes_of_fee(student) + @owes_in_rewards(student)
 }
@@ -130,19 +130,19 @@ pub spec fn Project.owes_in_rewards(self, student: Str) -> Int {
   acceptance.wins.filter(win => win.student == student).sum(win => win.amount)
 }
 
-pub fn Project.pay_for(self, student: Str) -> Int {
+pub fn Project.share_and_rewards_for(self, student: Str) -> Int {
   claim result == @owes(student)
 
-  @amount_for(student) + @reward_for(student)
+  @share_for(student) + @rewards_for(student)
 }
 
-pub fn Project.amount_for(self, student: Str) -> Int {
+pub fn Project.share_for(self, student: Str) -> Int {
   claim result == @owes_of_fee(student)
 
   @shares().sum(share => if share.student == student { share.amount } else { 0 })
 }
 
-pub fn Project.reward_for(self, student: Str) -> Int {
+pub fn Project.rewards_for(self, student: Str) -> Int {
   claim result == @owes_in_rewards(student)
 
   @paid_wins().sum(win => if win.student == student { Int(win.amount) } else { 0 })

@@ -72,7 +72,7 @@ pub fn State.earned_by(self, student: Str) -> Int {
     invariant earned == ids[..done].sum(each => @owed_on(each, student))
 
     // `read` borrows the row, where a walk's `value` would copy its whole history.
-    earned += @projects.read(id, project => project.pay_for(student))
+    earned += @projects.read(id, project => project.share_and_rewards_for(student))
       else panic("an indexed row is there")
   }
 

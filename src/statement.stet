@@ -172,8 +172,8 @@ fn explain(student: Person, did: Changes, project: Project, acceptance: Acceptan
 
   var explained = Explained {
     student,
-    amount: project.amount_for(student.id),
-    reward: project.reward_for(student.id),
+    amount: project.share_for(student.id),
+    reward: project.rewards_for(student.id),
     weight: acceptance.weight_for(student.id),
     paid_for,
     lost,
