@@ -5,7 +5,7 @@ import server/members { Members }
 import server/verbs { Verbs }
 import ./access
 import ./project { Project }
-import ./records { Note, Review }
+import ./records { Note }
 import ./state { database, State }
 import ./statement { Statement }
 import ./steps
@@ -28,23 +28,16 @@ fn accept(mentor: Staff<Text>, request: Request, id: Str, body: NewAcceptance) -
     found == body.passing and waived == body.waived
   }
 
-  database.write(request, mentor, (state, tx) => {
-    steps.apply(edit state, tx, id, (viewer, project) => {
-      viewer.require_impartial_mentor(project)
-      review = Review { mentor: viewer.id, at: tx.now, note: body.note }
-      project.accept(body.passing, body.waived, review)
-    })
+  steps.as_mentor(mentor, request, id, body.note, :summary, (project, review) => {
+    project.accept(body.passing, body.waived, review)
   })
 }
 
 data Cancellation is Json { note: Note = "" }
 
 fn cancel(mentor: Staff<Text>, request: Request, id: Str, body: Cancellation) -> Response {
-  database.write(request, mentor, (state, tx) => {
-    steps.apply(edit state, tx, id, (viewer, project) => {
-      viewer.require_impartial_mentor(project)
-      project.cancel(Review { mentor: viewer.id, at: tx.now, note: body.note })
-    })
+  steps.as_mentor(mentor, request, id, body.note, :summary, (project, review) => {
+    project.cancel(review)
   })
 }
 

@@ -2,9 +2,6 @@
 import server/http { Request, Response, Staff }
 import server/verbs { Verbs }
 import ./project { Project }
-import ./projects
-import ./records { Review }
-import ./state { database }
 import ./steps
 
 pub fn add_routes(edit router: http.Router<Text>) {
@@ -14,12 +11,7 @@ pub fn add_routes(edit router: http.Router<Text>) {
 fn drop(mentor: Staff<Text>, request: Request, id: Str, number: Int) -> Response {
   claim before Project.drop_check(_, which, _) { which == number }
 
-  database.write(request, mentor, (state, tx) => {
-    (judge, changed) = steps.save(edit state, tx, id, (viewer, project) => {
-      viewer.require_impartial_mentor(project)
-      project.drop_check(number, Review { mentor: viewer.id, at: tx.now })
-    })
-
-    http.json_of(200, projects.view(tx.members, judge, id, changed))
+  steps.as_mentor(mentor, request, id, note: "", :whole_project, (project, review) => {
+    project.drop_check(number, review)
   })
 }

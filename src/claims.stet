@@ -22,7 +22,7 @@ fn add(caller: SignedIn<Text>, request: Request, id: Str) -> Response {
 }
 
 pub fn add_in(edit state: State, tx: Tx, id: Str) -> Response {
-  steps.apply(edit state, tx, id, (viewer, project) => {
+  steps.apply(edit state, tx, id, :summary, (viewer, project) => {
     viewer.require_qualified_student(project)
     project.add_claim(viewer.id, tx.now)
   })
@@ -33,7 +33,7 @@ fn withdraw(caller: SignedIn<Text>, request: Request, id: Str) -> Response {
 }
 
 pub fn withdraw_in(edit state: State, tx: Tx, id: Str) -> Response {
-  steps.apply(edit state, tx, id, (viewer, project) => project.withdraw_claim(viewer.id))
+  steps.apply(edit state, tx, id, :summary, (viewer, project) => project.withdraw_claim(viewer.id))
 }
 
 // Runs when a project's claim window ends.

@@ -7,7 +7,7 @@ import server/verbs { Verbs }
 import ./access
 import ./history { History }
 import ./project { Project }
-import ./records { Note, Review }
+import ./records { Note }
 import ./state { database, State }
 import ./steps
 import ./terms { CheckNumber }
@@ -27,7 +27,7 @@ fn hand_in(caller: SignedIn<Text>, request: Request, id: Str, body: HandIn) -> R
 }
 
 pub fn hand_in_to(edit state: State, tx: Tx, id: Str, note: Note) -> Response {
-  steps.apply(edit state, tx, id, (viewer, project) => project.hand_in(viewer.id, note))
+  steps.apply(edit state, tx, id, :summary, (viewer, project) => project.hand_in(viewer.id, note))
 }
 
 // The mentor names the student and the number, so that a late or repeated request can't end another
@@ -44,12 +44,8 @@ fn record(mentor: Staff<Text>, request: Request, id: Str, body: NewHandover) -> 
     student == body.student and number == body.number and found == body.passing
   }
 
-  database.write(request, mentor, (state, tx) => {
-    steps.apply(edit state, tx, id, (viewer, project) => {
-      viewer.require_impartial_mentor(project)
-      review = Review { mentor: viewer.id, at: tx.now, note: body.note }
-      project.record_handover(body.student, body.number, body.passing, review)
-    })
+  steps.as_mentor(mentor, request, id, body.note, :summary, (project, review) => {
+    project.record_handover(body.student, body.number, body.passing, review)
   })
 }
 
@@ -64,12 +60,8 @@ fn correct(
 ) -> Response {
   claim before Project.correct_handover(_, _, found, _) { found == body.passing }
 
-  database.write(request, mentor, (state, tx) => {
-    steps.apply(edit state, tx, id, (viewer, project) => {
-      viewer.require_impartial_mentor(project)
-      review = Review { mentor: viewer.id, at: tx.now, note: body.note }
-      project.correct_handover(number, body.passing, review)
-    })
+  steps.as_mentor(mentor, request, id, body.note, :summary, (project, review) => {
+    project.correct_handover(number, body.passing, review)
   })
 }
 
@@ -81,12 +73,8 @@ fn reopen(mentor: Staff<Text>, request: Request, id: Str, body: NewReopening) ->
     number == body.number and found == body.failing
   }
 
-  database.write(request, mentor, (state, tx) => {
-    steps.apply(edit state, tx, id, (viewer, project) => {
-      viewer.require_impartial_mentor(project)
-      review = Review { mentor: viewer.id, at: tx.now, note: body.note }
-      project.reopen(body.number, body.failing, review)
-    })
+  steps.as_mentor(mentor, request, id, body.note, :summary, (project, review) => {
+    project.reopen(body.number, body.failing, review)
   })
 }
 

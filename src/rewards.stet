@@ -3,10 +3,8 @@ import json { Json }
 import server/http { Request, Response, Staff }
 import server/verbs { Verbs }
 import ./project { Project }
-import ./projects
-import ./records { Note, Review }
+import ./records { Note }
 import ./reward { Amount }
-import ./state { database }
 import ./steps
 import ./terms { CheckNumber }
 
@@ -22,26 +20,15 @@ fn offer(mentor: Staff<Text>, request: Request, id: Str, body: NewReward) -> Res
     check == body.check and amount == body.amount
   }
 
-  database.write(request, mentor, (state, tx) => {
-    (judge, changed) = steps.save(edit state, tx, id, (viewer, project) => {
-      viewer.require_impartial_mentor(project)
-      review = Review { mentor: viewer.id, at: tx.now, note: body.note }
-      project.offer_reward(body.check, body.amount, review)
-    })
-
-    http.json_of(200, projects.view(tx.members, judge, id, changed))
+  steps.as_mentor(mentor, request, id, body.note, :whole_project, (project, review) => {
+    project.offer_reward(body.check, body.amount, review)
   })
 }
 
 fn withdraw(mentor: Staff<Text>, request: Request, id: Str, number: Int) -> Response {
   claim before Project.withdraw_reward(_, which, _) { which == number }
 
-  database.write(request, mentor, (state, tx) => {
-    (judge, changed) = steps.save(edit state, tx, id, (viewer, project) => {
-      viewer.require_impartial_mentor(project)
-      project.withdraw_reward(number, Review { mentor: viewer.id, at: tx.now })
-    })
-
-    http.json_of(200, projects.view(tx.members, judge, id, changed))
+  steps.as_mentor(mentor, request, id, note: "", :whole_project, (project, review) => {
+    project.withdraw_reward(number, review)
   })
 }

@@ -36,9 +36,3 @@ pub fn Project.drop_check(edit self, check: CheckNumber, take review: Review) {
     @stage = :complete
   }
 }
-
-spec fn Project.is_done(self) -> Bool {
-  @history.last() is some(latest) and every check in 1..=@terms.checks.size {
-    latest.still_passes(check) or has_drop(@drops, check)
-  }
-}

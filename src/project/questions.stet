@@ -88,6 +88,13 @@ fn Project.is_completed_by(self, passing: [CheckNumber]) -> Bool {
   every check in 1..=@terms.checks.size { passing.has(check) or @is_dropped(check) }
 }
 
+// Whether every check passed at the latest handover and still does, or has been dropped.
+spec fn Project.is_done(self) -> Bool {
+  @history.last() is some(latest) and every check in 1..=@terms.checks.size {
+    latest.still_passes(check) or has_drop(@drops, check)
+  }
+}
+
 // Whether a later turn could win this, which is one of the project's rewards.
 pub fn Project.has_on_offer(self, offered: Reward) -> Bool {
   @stage is not :accepted(_) | :canceled(_)

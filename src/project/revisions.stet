@@ -18,6 +18,8 @@ pub fn Project.correct_handover(edit self, number: Int, found: [CheckNumber], ta
     @history.last() is some(latest) and same_checks(latest.passing, found)
   }
 
+  claim if succeeds { (@stage is :complete) == @is_done() }
+
   if not (1 <= number <= @history.size) { fail error.not_found() }
   if number < @history.size or @worker() is not none {
     fail error.conflict("the next turn has begun, so this handover is final", code: "final")
