@@ -1,5 +1,8 @@
 // What `State.rules` demands of every change to a project, whichever route or job makes it. `was`
-// is the project before the change, and `now` is the project after it.
+// is the project before the change, and `now` is the project after it. The groups are those
+// of `State.rules`, and the numbers are those of the rules in NOTES.md.
+part invariants/proofs
+
 import server/members { Members }
 import ./credit
 import ./project { Project }
@@ -9,15 +12,18 @@ import ./shares
 import ./state { State }
 import ./terms { CheckNumber }
 
-fn has_ended(project: Project) -> Bool { project.stage is :accepted(_) | :canceled(_) }
+// ---- What was handed over stays as it was (rules 2, 5, 8 and 12) ----
 
 pub fn keeps_terms_and_ending(was: Project, now: Project) -> Bool {
   now.terms == was.terms and (not has_ended(was) or now == was)
 }
 
+fn has_ended(project: Project) -> Bool { project.stage is :accepted(_) | :canceled(_) }
+
 // A handover is never removed, and keeps its student and their note. Only the latest can be edited,
 // and only while nobody has begun the next turn. Ending the project can't edit it, or an acceptance
-// could take away an earned check that wasn't waived. After a reopening, it only takes more.
+// could take away an earned check that wasn't waived. Once a handover has a reopening, its only
+// edit is to be given more reopenings.
 pub fn keeps_history(was: Project, now: Project) -> Bool {
   now.history.size >= was.history.size and every turn, handover in was.history {
     now.history[turn] == handover
@@ -40,19 +46,6 @@ fn is_corrected_or_reopened(was: Handover, now: Handover) -> Bool {
   }
 }
 
-// No change that the rules allow frees a reopening's number, so none can be used twice.
-pub proof fn a_reopening_stays_counted(was: Project, now: Project) {
-  require keeps_history(was, now)
-
-  claim records.reopening_count(now.history) >= records.reopening_count(was.history)
-
-  // Only the latest handover can change, and it keeps the reopenings that it has.
-  if not was.history.is_empty() {
-    last = was.history.size - 1
-    prove now.history[..last] == was.history[..last]
-  }
-}
-
 // A turn only ends with a handover in its student's name, and there's no other way to get one.
 pub fn credits_the_worker(was: Project, now: Project) -> Bool {
   if was.worker() is some(student) and now.worker() != some(student) {
@@ -72,6 +65,8 @@ pub fn keeps_the_note(was: Project, now: Project, by: Str) -> Bool {
     later == earlier or (not later.is_empty() and was.worker() == some(by))
   }
 }
+
+// ---- Rewards and drops (rules 2, 3, 5 and 9 to 12) ----
 
 // Rewards only change between turns, in a step of their own. One is never removed, and its only
 // edit is to be withdrawn, while it's open and nobody has a claim.
@@ -137,48 +132,7 @@ pub fn runs_the_wanted_checks(was: Project, now: Project) -> Bool {
   }
 }
 
-// A drop takes no check from its earner, and gives none to anyone. Nor does any later change that
-// the rules allow, once the turns that ran the check are final. They stay final, so the same goes
-// for any number of changes.
-pub proof fn a_drop_moves_no_credit(was: Project, now: Project, check: CheckNumber) {
-  require keeps_terms_and_ending(was, now), keeps_history(was, now), credits_the_worker(was, now)
-  require keeps_drops(was, now), runs_the_wanted_checks(was, now)
-
-  claim if records.has_drop(was.drops, check) { records.has_drop(now.drops, check) }
-  claim if has_final_results(was, check) { has_final_results(now, check) }
-  claim if now.drops != was.drops or has_final_results(was, check) {
-    credit.earner(now.history, check) == credit.earner(was.history, check)
-  }
-}
-
-spec fn has_final_results(project: Project, check: CheckNumber) -> Bool {
-  records.has_drop(project.drops, check) and every turn, handover in project.history {
-    is_final(project, turn) or (handover.not_run.has(check) and not handover.passing.has(check))
-  }
-}
-
-// No change that the rules allow alters a reward that was won at a final handover, or its winner.
-// That handover stays final, so the same goes for any number of changes.
-pub proof fn a_final_win_stays(was: Project, now: Project, index: Size, turn: Size) {
-  require keeps_terms_and_ending(was, now), keeps_history(was, now)
-  require credits_the_worker(was, now), keeps_rewards(was, now)
-  require index < was.rewards.size, was.rewards[index].is_won_at(was.history, turn)
-  require is_final(was, turn)
-
-  claim now.rewards.get(index) == some(was.rewards[index])
-  claim is_final(now, turn) and now.history[turn].student == was.history[turn].student
-  claim was.rewards[index].is_won_at(now.history, turn)
-
-  // The rules keep every handover up to a final one as it is, and a win depends on no others.
-  reward.later_turns_move_no_win(was.rewards[index], was.history, now.history, turn)
-}
-
-spec fn is_final(project: Project, turn: Size) -> Bool {
-  turn < project.history.size
-    and (turn + 1 < project.history.size
-      or not project.history[turn].reopenings.is_empty()
-      or project.stage is :in_progress(_) | :handed_in(_, _) | :accepted(_) | :canceled(_))
-}
+// ---- Pay (rules 1, 2, 3, 9 and 10) ----
 
 pub fn adds_up(now: Project) -> Bool {
   :accepted(acceptance) = now.stage else return true
@@ -206,6 +160,8 @@ pub fn pays_the_winners(now: Project) -> Bool {
   acceptance.wins == reward.wins(now.rewards, now.history)
 }
 
+// ---- Judges (rule 6) ----
+
 pub fn is_judged_impartially(was: Project, now: Project, by: Str, is_mentor: Bool) -> Bool {
   is_judged = now.history != was.history
     or now.rewards != was.rewards
@@ -217,13 +173,25 @@ pub fn is_judged_impartially(was: Project, now: Project, by: Str, is_mentor: Boo
       and was.history.all(handover => handover.student != by))
 }
 
-// Whoever changes a project's history is one of its judges from then on. Nobody else is made one,
-// since that would keep them from its work.
+// Whoever changes a project's history, its rewards or its drops is one of its judges from then on.
+// Nobody else is made one, since that would keep them from its work.
 pub fn remembers_its_judges(was: Project, now: Project, by: Str) -> Bool {
-  now.history == was.history
+  in_history = now.history == was.history
     or (now.was_judged_by(by)
       and judges_are_among(was.history, now.history, besides: none)
       and judges_are_among(now.history, was.history, besides: by))
+
+  // `keeps_rewards` and `keeps_drops` allow no edits but these.
+  in_rewards = every index, each in now.rewards {
+    if was.rewards.get(index) is some(earlier) {
+      each == earlier or (each.withdrawal is some(withdrawal) and withdrawal.review.mentor == by)
+    } else {
+      each.review.mentor == by
+    }
+  }
+
+  in_drops = every index, drop in now.drops { index < was.drops.size or drop.review.mentor == by }
+  in_history and in_rewards and in_drops
 }
 
 // Whether each judge of a handover in `these` is one of the same handover in `those`.
@@ -235,45 +203,12 @@ fn judges_are_among(these: [Handover], those: [Handover], besides: Str?) -> Bool
   }
 }
 
-// The same goes for whoever offers or withdraws a reward. `keeps_rewards` allows no other edit.
-pub fn remembers_who_set_rewards(was: Project, now: Project, by: Str) -> Bool {
-  every index, each in now.rewards {
-    if was.rewards.get(index) is some(earlier) {
-      each == earlier or (each.withdrawal is some(withdrawal) and withdrawal.review.mentor == by)
-    } else {
-      each.review.mentor == by
-    }
-  }
-}
-
-// And for whoever drops a check.
-pub fn remembers_who_dropped(was: Project, now: Project, by: Str) -> Bool {
-  every index, drop in now.drops { index < was.drops.size or drop.review.mentor == by }
-}
-
 pub fn gives_no_turn_to_a_judge(was: Project, now: Project) -> Bool {
   chosen = now.worker() else return true
   was.worker() == some(chosen) or not now.was_judged_by(chosen)
 }
 
-pub fn is_given_out_fairly(
-  state: State,
-  everyone: Members,
-  was: Project,
-  now: Project,
-  at: Moment,
-) -> Bool {
-  chosen = now.worker() else return true
-  if was.worker() == some(chosen) { return true }
-  :claimed(claims) = was.stage else return false
-  earned = state.earned_by(chosen)
-  at >= claims.close_at
-    and claims.students.has(chosen)
-    and state.qualifies(everyone, chosen, was)
-    and claims.students.all(
-      other => not state.qualifies(everyone, other, was) or earned <= state.earned_by(other)
-    )
-}
+// ---- Giving out work (rule 4) ----
 
 // `is_given_out_fairly` trusts the list of claimants, so nobody can put someone else on it.
 pub fn adds_only_own_claim(was: Project, now: Project, by: Str) -> Bool {
@@ -293,7 +228,7 @@ pub fn keeps_others_claims(
   })
 }
 
-// A complete project drops its claims and takes no more, so it mustn't have work left.
+// A complete project ends its claims and takes no new ones, so it mustn't have work left.
 pub fn is_only_complete_when_done(was: Project, now: Project) -> Bool {
   now.stage is not :complete
     or (was.stage is :complete and now.history == was.history)
@@ -310,4 +245,23 @@ pub fn keeps_the_window(was: Project, now: Project, at: Moment) -> Bool {
   } else {
     claims.close_at == at + Duration.from_seconds(was.terms.claim_window_seconds)
   }
+}
+
+pub fn is_given_out_fairly(
+  state: State,
+  everyone: Members,
+  was: Project,
+  now: Project,
+  at: Moment,
+) -> Bool {
+  chosen = now.worker() else return true
+  if was.worker() == some(chosen) { return true }
+  :claimed(claims) = was.stage else return false
+  earned = state.earned_by(chosen)
+  at >= claims.close_at
+    and claims.students.has(chosen)
+    and state.qualifies(everyone, chosen, was)
+    and claims.students.all(
+      other => not state.qualifies(everyone, other, was) or earned <= state.earned_by(other)
+    )
 }

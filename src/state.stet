@@ -106,20 +106,26 @@ pub const database = saved_state.Database<State>.new()
 pub State is saved_state.Stored {
   keeps_members = true
 
+  // The numbers are those of the rules in NOTES.md that each block helps to keep. The groups can't
+  // be functions, since a `proved require` only covers every route and job if it stands here.
   fn rules(before: State, after: State, edit tx: Tx) {
     State { projects, skills } = after  // A new table won't compile until it's listed here.
-
     is_mentor = tx.role >= Role.mentor.rank
+
+    // ---- Setting up ----
+
+    // Rule 4, which goes by the skills that a student has.
     skills_by_mentor = skills.all_changes(before.skills, (_, _, _) => is_mentor)
     kept_skills_by_mentor = tx.keeps_rule("only a mentor records skills", skills_by_mentor)
     proved require kept_skills_by_mentor
 
+    // Rule 4, which also goes by the skills that a project asks for.
     posted_by_mentor =
       projects.all_changes(before.projects, (_, was, _) => was is not none or is_mentor)
     kept_posted_by_mentor = tx.keeps_rule("only a mentor posts a project", posted_by_mentor)
     proved require kept_posted_by_mentor
 
-    // The rules below are about edits, so this stops a new project from getting around them.
+    // The blocks below are about edits, so this stops a new project from getting around them.
     fresh = projects.all_changes(before.projects, (_, was, now) => {
       was is not none
         or (now is some(new)
@@ -132,10 +138,14 @@ pub State is saved_state.Stored {
     kept_fresh = tx.keeps_rule("a project starts open, with no history", fresh)
     proved require kept_fresh
 
+    // ---- What was handed over stays as it was ----
+
+    // Rules 5 and 12.
     fixed = all_edits(before, after, invariants.keeps_terms_and_ending)
     kept_fixed = tx.keeps_rule("a project keeps its terms, and its ending is final", fixed)
     proved require kept_fixed
 
+    // Rules 2, 5 and 8.
     history = all_edits(before, after, invariants.keeps_history)
     kept_history = tx.keeps_rule(
       "a handover is final after a new turn, a reopening or the project's end",
@@ -143,37 +153,51 @@ pub State is saved_state.Stored {
     )
     proved require kept_history
 
+    // Rules 2 and 5.
     credited = all_edits(before, after, invariants.credits_the_worker)
     kept_credited = tx.keeps_rule("a turn ends with its student's handover", credited)
     proved require kept_credited
 
+    // Rule 5.
     notes = all_edits(before, after, (was, now) => invariants.keeps_the_note(was, now, tx.user_id))
     kept_notes = tx.keeps_rule("a student's note is kept until they send another", notes)
     proved require kept_notes
 
+    // ---- Rewards and drops ----
+
+    // Rules 9 and 10.
     rewards = all_edits(before, after, invariants.keeps_rewards)
     kept_rewards = tx.keeps_rule("a reward is only offered or withdrawn, between turns", rewards)
     proved require kept_rewards
 
+    // Rules 11 and 12.
     drops = all_edits(before, after, invariants.keeps_drops)
     kept_drops = tx.keeps_rule("a check is dropped for good, with no claim or turn waiting", drops)
     proved require kept_drops
 
+    // Rules 2, 3 and 5.
     results = all_edits(before, after, invariants.runs_the_wanted_checks)
     kept_results = tx.keeps_rule("a turn has results for just the checks that were wanted", results)
     proved require kept_results
 
+    // ---- Pay ----
+
+    // Rule 1.
     adds_up = all_edits(before, after, (_, now) => invariants.adds_up(now))
     kept_adds_up = tx.keeps_rule("the shares add up to the fee", adds_up)
     proved require kept_adds_up
 
+    // Rules 2, 3 and 10.
     earned = all_edits(before, after, (_, now) => invariants.pays_the_earners(now))
     kept_earned = tx.keeps_rule("the shares go to those who earned the checks", earned)
     proved require kept_earned
 
+    // Rules 3 and 9.
     won = all_edits(before, after, (_, now) => invariants.pays_the_winners(now))
     kept_won = tx.keeps_rule("the rewards go to those who won them", won)
     proved require kept_won
+
+    // ---- Judges (all for rule 6) ----
 
     impartial = all_edits(before, after, (was, now) => {
       invariants.is_judged_impartially(was, now, tx.user_id, is_mentor)
@@ -183,18 +207,16 @@ pub State is saved_state.Stored {
       tx.keeps_rule("only a mentor who didn't work on it judges a project", impartial)
     proved require kept_impartial
 
-    judges = all_edits(before, after, (was, now) => {
-      invariants.remembers_its_judges(was, now, tx.user_id)
-        and invariants.remembers_who_set_rewards(was, now, tx.user_id)
-        and invariants.remembers_who_dropped(was, now, tx.user_id)
-    })
-
+    judges =
+      all_edits(before, after, (was, now) => invariants.remembers_its_judges(was, now, tx.user_id))
     kept_judges = tx.keeps_rule("a project remembers just who has judged it", judges)
     proved require kept_judges
 
     no_judge = all_edits(before, after, invariants.gives_no_turn_to_a_judge)
     kept_no_judge = tx.keeps_rule("nobody is given a project that they judged", no_judge)
     proved require kept_no_judge
+
+    // ---- Giving out work (all for rule 4) ----
 
     own_claim =
       all_edits(before, after, (was, now) => invariants.adds_only_own_claim(was, now, tx.user_id))
@@ -205,7 +227,7 @@ pub State is saved_state.Stored {
       invariants.keeps_others_claims(before, tx.members, was, now, tx.user_id)
     })
 
-    kept_others_claims = tx.keeps_rule("nobody drops someone else's claim", others_claims)
+    kept_others_claims = tx.keeps_rule("nobody ends someone else's claim", others_claims)
     proved require kept_others_claims
 
     done = all_edits(before, after, invariants.is_only_complete_when_done)

@@ -124,7 +124,7 @@ fn broken_by_correction(mentor: Str, replaced: List<Text>) -> Text {
   }, "nour")
 }
 
-test "a change to the history adds its own mentor to the judges, and adds or drops nobody else" {
+test "a change to the history adds its own mentor to the judges, and adds or removes nobody else" {
   expect broken_by_correction("nour", ["maha"]) == ""
   expect broken_by_correction("nour", []).contains("remembers")
   expect broken_by_correction("maha", ["maha"]).contains("remembers")
@@ -399,13 +399,13 @@ test "a student only adds or withdraws their own claim" {
   expect broken_by_move("dana", alone, both) == "" and broken_by_move("dana", both, alone) == ""
   expect broken_by_move("dana", :open, alone).contains("for someone else")
   expect broken_by_move("amal", alone, both).contains("for someone else")
-  expect broken_by_move("amal", both, alone).contains("drops")
-  expect broken_by_move("amal", both, :open).contains("drops")
+  expect broken_by_move("amal", both, alone).contains("ends someone")
+  expect broken_by_move("amal", both, :open).contains("ends someone")
 }
 
 test "a window only ends without a worker if no claimant qualifies" {
   expect broken_by_move("", claimed(["omar", "maha"], 0s), :open) == ""
-  expect broken_by_move("", claimed(["omar", "amal"], 0s), :open).contains("drops")
+  expect broken_by_move("", claimed(["omar", "amal"], 0s), :open).contains("ends someone")
 }
 
 test "a window isn't shortened or stretched" {
