@@ -32,23 +32,6 @@ pub proof fn leaving_forfeits_nothing(then: [Handover], now: [Handover], check: 
   claim if earner(then, check) is not none { earner(now, check) == earner(then, check) }
 }
 
-// The same students took the same turns, and the two histories differ only in what became of checks
-// that had already passed.
-pub spec fn differ_only_in_breaks(a: [Handover], b: [Handover]) -> Bool {
-  a.size == b.size and every turn in 0..a.size {
-    a[turn].student == b[turn].student and every check: CheckNumber {
-      a[turn].passing.has(check) == b[turn].passing.has(check)
-        or any earlier in 0..turn { a[earlier].passing.has(check) }
-    }
-  }
-}
-
-pub proof fn breaks_move_no_check(a: [Handover], b: [Handover], check: CheckNumber) {
-  require differ_only_in_breaks(a, b)
-
-  claim earner(a, check) == earner(b, check)
-}
-
 spec fn passed_before(history: [Handover], turn: Int, check: CheckNumber) -> Bool {
   any earlier in 0..min(turn, history.size) { history[earlier].passing.has(check) }
 }

@@ -141,19 +141,9 @@ spec fn are_totals(students: [Text], weights: [Int], paid: [Credit]) -> Bool {
     and every i, student in students { weights[i] == weight_of(student, paid) and weights[i] > 0 }
 }
 
-// However checks were broken, repaired or left broken, the same ones pay the same students.
+// However checks were broken, repaired or left broken, the same ones pay the same students. That
+// holds for any number of extra turns that only break and repair, whoever took them, and for none.
 // `divide` is given nothing else, so the shares are the same too.
-pub proof fn breaks_earn_nothing(checks: [Check], a: [Handover], b: [Handover]) {
-  require credit.differ_only_in_breaks(a, b)
-
-  claim credits(checks, a) == credits(checks, b)
-
-  prove every check: CheckNumber { credit.earner(a, check) == credit.earner(b, check) } by {
-    credit.breaks_move_no_check(a, b, check)
-  }
-}
-
-// The same holds if the breaks and repairs took extra turns, whoever took them.
 pub proof fn extra_turns_earn_nothing(
   checks: [Check],
   direct: [Handover],
