@@ -60,6 +60,8 @@ spec fn look_alike(student: Str, a: Project, b: Project) -> Bool {
     }
 }
 
+// It's opaque because only `same_rewards` needs to look inside, and the other proofs here are
+// quicker if they don't.
 spec fn have_same_terms(these: [Reward], those: [Reward]) -> Bool {
   opaque
 

@@ -61,6 +61,8 @@ pub spec fn Reward.is_unsettled(self, history: [Handover]) -> Bool {
     and every turn in @after..history.size { not credit.passes_at(history, turn, @check) }
 }
 
+// This and `open_total` are opaque because the privacy proofs only need to know that two projects
+// agree on them, which `privacy.same_rewards` shows once. Looking inside makes those proofs slower.
 pub spec fn open_amount(
   rewards: [Reward],
   history: [Handover],
