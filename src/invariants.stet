@@ -95,7 +95,7 @@ fn is_offered(project: Project, new: Reward) -> Bool {
 }
 
 fn is_withdrawn(project: Project, was: Reward, now: Reward) -> Bool {
-  was.is_open(project.history)
+  was.is_left_open_by(project.history)
     and project.claimants().is_empty()
     and now.withdrawal?.after == some(project.history.size)
     and now == Reward { ..was, withdrawal: now.withdrawal }

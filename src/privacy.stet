@@ -118,7 +118,7 @@ pub fn showing_a_project_tells_nothing(
   proof {
     if is_hidden and state.projects.row(secret_id) is some(secret) {
       // A project's reply is its terms, its checks and its summary.
-      same_checks(access.viewer_for(state, caller), secret, other)
+      same_check_views(access.viewer_for(state, caller), secret, other)
       same_summary(everyone, access.viewer_for(state, caller), secret_id, secret, other)
     }
   }
@@ -232,7 +232,7 @@ pub fn a_claim_tells_nothing(
   proof_only(not is_hidden or identical(before, after))
 }
 
-pub fn a_withdrawal_tells_nothing(
+pub fn withdrawing_a_claim_tells_nothing(
   edit state: State,
   tx: Tx,
   id: Str,
@@ -344,7 +344,7 @@ proof fn same_rewards(student: Str, a: Project, b: Project) {
   }
 }
 
-proof fn same_checks(viewer: Viewer, a: Project, b: Project) {
+proof fn same_check_views(viewer: Viewer, a: Project, b: Project) {
   require not viewer.is_insider(a), look_alike(viewer.id, a, b)
 
   claim if projects.check_views(viewer, a) returns these

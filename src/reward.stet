@@ -9,7 +9,8 @@ import ./terms { CheckNumber }
 // In the same unit as a fee.
 pub type Amount = Int where 1 <= it <= 1_000_000_000_000
 
-// In both of these, `after` is how many handovers the project had at the time.
+// A mentor's withdrawal of a reward. Here and in a Reward, `after` is how many handovers the
+// project had at the time.
 pub data Withdrawal { after: Size, review: Review }
 
 pub data Reward {
@@ -98,8 +99,9 @@ fn Reward.settling_turn(self, history: [Handover]) -> Int? {
   none
 }
 
-// Whether a later turn could win it, if the project hasn't ended or dropped its check.
-pub fn Reward.is_open(self, history: [Handover]) -> Bool {
+// Whether neither a withdrawal nor these handovers have closed it. The project's end or a drop of
+// its check closes it too, so it's `Project.has_on_offer` that says whether it's open.
+pub fn Reward.is_left_open_by(self, history: [Handover]) -> Bool {
   claim result == @is_unsettled(history)
 
   @withdrawal is none and not @was_needless(history) and @settling_turn(history) is none

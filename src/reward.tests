@@ -13,7 +13,7 @@ fn reopened(student: Str, take failing: List<Int>) -> Handover {
 
 // Returns the winner's name, "open" or "closed".
 fn outcome(reward: Reward, history: [Handover]) -> Text {
-  if reward.is_open(history) { return "open" }
+  if reward.is_left_open_by(history) { return "open" }
   wins([reward], history).first()?.student else "closed"
 }
 

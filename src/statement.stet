@@ -12,6 +12,8 @@ import ./views { Person }
 pub data Statement is Json {
   fee: Fee,
   passing: List<CheckNumber>,
+  // The weight that the fee was divided over. Despite its name, which callers rely on, it includes
+  // the waived and dropped checks that were paid for.
   passing_weight: Int,
   accepted_by: Person,
   accepted_at: Moment,
@@ -186,15 +188,15 @@ fn explain(student: Person, did: Changes, project: Project, acceptance: Acceptan
 }
 
 fn in_words(share: Explained, project: Project, acceptance: Acceptance) -> Text {
-  (fee, passing_weight) = (project.terms.fee, acceptance.whole_weight())
+  (fee, whole_weight) = (project.terms.fee, acceptance.whole_weight())
   var sentences = List<Text>()
   if share.paid_for.is_empty() {
     sentences.push("Wasn't the first to pass any accepted check, so the share is 0.")
   } else {
     sentences.push("Was the first to pass {listed(share.paid_for)}.")
-    sentences.push("That's {share.weight} of the {passing_weight} in weight that was accepted.")
+    sentences.push("That's {share.weight} of the {whole_weight} in weight that was accepted.")
     sentences.push(
-      "That part of the fee of {fee} is {share.amount}{rounding(share, fee, passing_weight)}."
+      "That part of the fee of {fee} is {share.amount}{rounding(share, fee, whole_weight)}."
     )
   }
 
@@ -232,8 +234,8 @@ fn what_repairs_add(wins: [Win]) -> Text {
   "{won} The school pays rewards on top of the fee."
 }
 
-fn rounding(share: Explained, fee: Fee, passing_weight: Int) -> Str {
-  (paid, exact) = (i128(share.amount) * passing_weight, i128(fee) * share.weight)
+fn rounding(share: Explained, fee: Fee, whole_weight: Int) -> Str {
+  (paid, exact) = (i128(share.amount) * whole_weight, i128(fee) * share.weight)
   if paid > exact { ", rounded up" } else if paid < exact { ", rounded down" } else { "" }
 }
 

@@ -99,7 +99,7 @@ spec fn Project.is_done(self) -> Bool {
 pub fn Project.has_on_offer(self, offered: Reward) -> Bool {
   @stage is not :accepted(_) | :canceled(_)
     and not @is_dropped(offered.check)
-    and offered.is_open(@history)
+    and offered.is_left_open_by(@history)
 }
 
 // Returns the amount of the check's open reward, if it has one.
